@@ -1,0 +1,170 @@
+// Finds the timestamp in a line. Most formats have a time such as 07:12:36 in them, so this looks
+// for that first, and then for a date before it and a zone after it.
+import time { Date }
+
+pub const day_ms = 86_400_000
+
+// A time that's further into a line of plain text is taken to be part of its message.
+const furthest_stamp = 72
+const digits = ascii_set("0123456789")
+const epoch_keys: List<Text> = [`"ts":`, `"time":`, `"timestamp":`]
+
+// As much of its date as a timestamp gives.
+pub type Day = dated(Date) | yearless(month: Int, day: Int) | unknown
+
+// `start` and `end` are its place in the line, in bytes.
+pub data Stamp { start: Int, end: Int, day: Day, ms_of_day: Int, zone_minutes: Int? = none }
+
+pub fn find(line: [u8]) -> Stamp? {
+  if epoch_at(line, 0) is some(stamp) { return stamp }
+  is_json = line.starts_with("\{")
+  if is_json and epoch_field(line) is some(stamp) { return stamp }
+
+  reach = if is_json { line.size } else { min(line.size, furthest_stamp) }
+  for colon in 2..reach {
+    if line[colon] == ':' and stamp_around(line, colon - 2) is some(stamp) { return stamp }
+  }
+
+  none
+}
+
+// The time as it was written, in milliseconds since 1970. A missing year or date is taken to be the
+// one that comes nearest to `previous`, which carries a log over midnight and the new year.
+pub fn Stamp.local_ms(self, previous: Int) -> Int {
+  if date_near(@day, previous) is some(date) { return date.day_number() * day_ms + @ms_of_day }
+  (previous - @ms_of_day + day_ms / 2).floor_div(day_ms) * day_ms + @ms_of_day
+}
+
+fn date_near(written: Day, previous: Int) -> Date? {
+  match written {
+    :dated(date) => date
+    :unknown => none
+    :yearless(month, day) => {
+      near = time.date(try Moment.checked_from_ms(previous))
+      dates = [-1, 0, 1].filter_map(step => Date.of(near.year + step, month, day))
+      dates.min_by(date => time.days_between(near, date).abs())
+    }
+  }
+}
+
+fn stamp_around(line: [u8], at: Int) -> Stamp? {
+  seconds = try clock_at(line, at)
+  (start, day) = date_before(line, at) else (at, Day.unknown)
+
+  // With no date, digits or colons on either side make it something else, such as a MAC address.
+  is_embedded = line.get(at - 1) is some('0'..='9' | ':')
+    or (line.get(at + 8) == ':' and line.get(at + 11) == ':')
+  if day is :unknown and is_embedded { return none }
+
+  (ms, fraction_end) = fraction_at(line, at + 8)
+  (zone_minutes, end) = zone_at(line, fraction_end)
+  Stamp { start, end, day, ms_of_day: seconds * 1000 + ms, zone_minutes }
+}
+
+// Reads 07:12:36 as seconds since midnight.
+fn clock_at(line: [u8], at: Int) -> Int? {
+  if line.get(at + 5) != ':' { return none }
+  hour = try number_at(line, at, 2)
+  minute = try number_at(line, at + 3, 2)
+  second = try number_at(line, at + 6, 2)
+  if hour > 23 or minute > 59 or second > 60 { return none }
+  (hour * 60 + minute) * 60 + second
+}
+
+// Returns where the date starts, and what it says.
+fn date_before(line: [u8], clock: Int) -> (Int, Day)? {
+  if iso_date_at(line, clock - 11) is some(date) { return (clock - 11, :dated(date)) }
+  if apache_date_at(line, clock - 12) is some(date) { return (clock - 12, :dated(date)) }
+
+  // Syslog writes "Jan  8" or "Jan 18".
+  month = try month_at(line, clock - 7)
+  day = number_at(line, clock - 3, 2) else try number_at(line, clock - 2, 1)
+  (clock - 7, :yearless(month, day))
+}
+
+// Reads 2027-01-08 or 2027/01/08.
+fn iso_date_at(line: [u8], at: Int) -> Date? {
+  Date.of(
+    try number_at(line, at, 4),
+    try number_at(line, at + 5, 2),
+    try number_at(line, at + 8, 2),
+  )
+}
+
+// Reads 08/Jan/2027.
+fn apache_date_at(line: [u8], at: Int) -> Date? {
+  Date.of(try number_at(line, at + 7, 4), try month_at(line, at + 3), try number_at(line, at, 2))
+}
+
+fn month_at(line: [u8], at: Int) -> Int? {
+  if at < 0 { return none }
+  1 + try time.month_names.find_where(name => line[at..].starts_with(name.first_bytes(3)))
+}
+
+// Returns the milliseconds in a fraction of a second, and where it ends.
+fn fraction_at(line: [u8], at: Int) -> (Int, Int) {
+  if line.get(at) is not some('.' | ',') { return (0, at) }
+  end = line.skip(at + 1, digits)
+  width = min(end - at - 1, 3)
+  if width == 0 { return (0, at) }
+  number = number_at(line, at + 1, width) else panic("these are digits")
+  (number * [100, 10, 1][width - 1], end)
+}
+
+// Reads Z, +01:00, +0100 or " +0100", and returns its minutes east of UTC and where it ends.
+fn zone_at(line: [u8], at: Int) -> (Int?, Int) {
+  if line.get(at) == 'Z' { return (0, at + 1) }
+  sign = if line.get(at) == ' ' { at + 1 } else { at }
+  if line.get(sign) is not some('+' | '-') { return (none, at) }
+
+  minutes_at = if line.get(sign + 3) == ':' { sign + 4 } else { sign + 3 }
+  hours = number_at(line, sign + 1, 2) else return (none, at)
+  minutes = number_at(line, minutes_at, 2) else return (none, at)
+  if hours > 14 or minutes % 15 != 0 { return (none, at) }
+  east = hours * 60 + minutes
+  (if line[sign] == '-' { -east } else { east }, minutes_at + 2)
+}
+
+fn epoch_field(line: [u8]) -> Stamp? {
+  for name in epoch_keys {
+    at = (line.find_bytes(name) else continue) + name.size
+    return epoch_at(line, if line.get(at) == ' ' { at + 1 } else { at })
+  }
+
+  none
+}
+
+// Reads the seconds or milliseconds since 1970. Only the years 2014 to 2039 count, so that few
+// other long numbers are mistaken for a time.
+fn epoch_at(line: [u8], start: Int) -> Stamp? {
+  width = line.skip(start, digits) - start
+  if width != 10 and width != 13 { return none }
+  seconds = try number_at(line, start, 10)
+  if not (1_400_000_000 <= seconds < 2_200_000_000) { return none }
+
+  (ms, end) = match width {
+    10 => fraction_at(line, start + 10)
+    else => (try number_at(line, start + 10, 3), start + 13)
+  }
+
+  day = Day.dated(Date.from_day_number(seconds / 86_400))
+  Stamp { start, end, day, ms_of_day: seconds % 86_400 * 1000 + ms, zone_minutes: 0 }
+}
+
+fn number_at(line: [u8], at: Int, width: Int) -> Int? {
+  if at < 0 or at + width > line.size { return none }
+  var number = 0
+  for i in at..at + width { number = number * 10 + try line[i].to_digit(10) }
+  number
+}
+
+// Puts a log's timestamps on one clock, which is that of the first zone that the log names.
+pub data LogClock { previous: Int, home_zone: Int? = none }
+
+pub fn LogClock.time_of(edit self, stamp: Stamp) -> Int {
+  @previous = stamp.local_ms(@previous)
+  zone = stamp.zone_minutes else return @previous
+  home = @home_zone else zone
+  @home_zone = home
+  @previous + (home - zone) * 60_000
+}

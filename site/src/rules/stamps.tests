@@ -1,0 +1,54 @@
+import time
+
+// The time of each line, for a log that's read on 8 January 2027.
+fn times(lines: [Str]) -> List<Text> {
+  var clock = LogClock { previous: 1_799_400_000_000 }
+  lines.map(line => {
+    stamp = find(line) else return "none"
+    time.format_ms(Moment.from_ms(clock.time_of(stamp))).replace("Z", "")
+  })
+}
+
+fn time_in(line: Str) -> Text { times([line])[0] }
+
+test time_in {
+  "2027-01-08T07:12:36.123456Z up"    => "2027-01-08T07:12:36.123"
+  "[2026-11-30 23:59:59,5] up"        => "2026-11-30T23:59:59.500"
+  "INFO 2026/02/03 04:05:06 up"       => "2026-02-03T04:05:06.000"
+  `10.0.0.1 - - [09/Oct/2020:13:15:16 -0700] "GET /"` => "2020-10-09T13:15:16.000"
+  "Jan  7 07:12:36 web sshd[1]: up"   => "2027-01-07T07:12:36.000"
+  "Dec 28 07:12:36 web sshd[1]: up"   => "2026-12-28T07:12:36.000"
+  "07:12:36: up"                      => "2027-01-08T07:12:36.000"
+  "1700000000.25 up"                  => "2023-11-14T22:13:20.250"
+  `{"msg":"up","time":1700000000123}` => "2023-11-14T22:13:20.123"
+  "link 00:11:22:33:44:55 is up"      => "none"
+  "9999999999 bottles"                => "none"
+  "25:00:00 up"                       => "none"
+  ""                                  => "none"
+}
+
+test "a log with no dates runs on past midnight, even with a straggler" {
+  expect times(["Jan  8 23:59:58", "00:00:01", "23:59:59", "00:00:02"])[1..]
+    == ["2027-01-09T00:00:01.000", "2027-01-08T23:59:59.000", "2027-01-09T00:00:02.000"]
+}
+
+test "a log with no years runs on into the new year" {
+  expect times(["Dec 31 23:59:59", "Jan  1 00:00:01"])
+    == ["2026-12-31T23:59:59.000", "2027-01-01T00:00:01.000"]
+}
+
+test "a change of zone takes no time" {
+  expect times([
+    "2026-03-29T01:59:59+01:00", "2026-03-29T03:00:00+02:00", "2026-03-28T20:00:01-0500",
+  ]) == ["2026-03-29T01:59:59.000", "2026-03-29T02:00:00.000", "2026-03-29T02:00:01.000"]
+}
+
+test "a stamp that's cut short at either end stays inside its line" {
+  whole = each("2027-01-08T07:12:36.123+01:00", "08/Jan/2027:07:12:36 +0000", `{"ts":1700000000.5`)
+  for from in 0..whole.size {
+    for to in from..=whole.size {
+      stamp = find(whole[from..to]) else continue
+      expect 0 <= stamp.start < stamp.end <= to - from
+    }
+  }
+}
