@@ -1,0 +1,65 @@
+// Sorts entries into kinds of message, by their patterns.
+import ./levels { Level }
+
+// `first` and `last` are the entries where it first and last appears.
+pub data Kind { pattern: Text, level: Level, first: Size, last: Size, count: Int }
+
+// `kind_of` has each entry's place in `kinds`, which is in order of first appearance.
+pub type Census { pub readonly kinds: List<Kind>, pub readonly kind_of: List<Size> }
+  claim every entry, id in @kind_of {
+    id < @kinds.size and @kinds[id].first <= entry <= @kinds[id].last
+  }
+  claim every id, kind in @kinds {
+    @kind_of.get(kind.first) == id and @kind_of.get(kind.last) == id
+  }
+
+pub fn Census.new(patterns: [Text]) -> Census {
+  claim result.kind_of.size == patterns.size
+  claim every a in 0..patterns.size {
+    every b in 0..patterns.size {
+      (result.kind_of[a] == result.kind_of[b]) == (patterns[a] == patterns[b])
+    }
+  }
+
+  var kinds = List<Kind>(), kind_of = List<Size>(), ids = Map<Text, Size>()
+  for entry, pattern in patterns {
+    invariant every done, id in kind_of { id < kinds.size and kinds[id].pattern == patterns[done] }
+    invariant every id, kind in kinds { ids.get(kind.pattern) == id }
+    invariant every known, id in ids { id < kinds.size and kinds[id].pattern == known }
+
+    if ids.get(pattern) is some(id) {
+      kinds[id].last = entry
+      kinds[id].count += 1
+      kind_of.push(id)
+    } else {
+      ids[pattern] = kinds.size
+      kind_of.push(kinds.size)
+      kinds.push(Kind {
+        pattern,
+        level: levels.level_of(pattern),
+        first: entry,
+        last: entry,
+        count: 1,
+      })
+    }
+  }
+
+  Census { kinds, kind_of }
+}
+
+pub fn Census.kind_at(self, entry: Size) -> read Kind { @kinds[@kind_of[entry]] }
+
+pub fn Census.is_first(self, entry: Size) -> Bool {
+  claim result == not @kind_of[..entry].has(@kind_of[entry])
+
+  @kind_at(entry).first == entry
+}
+
+test "each kind knows its count, and its first and last entries" {
+  census = Census(["up", "WARN slow", "up", "up"])
+  expect census.kind_of == [0, 1, 0, 0]
+  expect census.kinds == [
+    Kind { pattern: "up", level: :routine, first: 0, last: 3, count: 3 },
+    Kind { pattern: "WARN slow", level: :warning, first: 1, last: 1, count: 1 },
+  ]
+}

@@ -1,0 +1,45 @@
+// Some identifiers are spelled like words, as a user's name is. They give themselves away by their
+// variety: a great many shapes are the same but for that one word.
+import ./levels
+import ./shapes { blank_mark }
+
+// With fewer than this, the words may well be states, such as "started" and "stopped".
+const least_variants = 12
+const least_words = 4
+const furthest_word = 24
+
+// Returns each shape's pattern, which has a star for each word that proved to be an identifier.
+pub fn patterns_of(shapes: [Text]) -> List<Text> {
+  claim result.size == shapes.size
+
+  var places = Map<Text, Int>()
+  place_of = shapes.map(shape => places.get_or_insert(shape, places.size))
+  var patterns = places.keys()
+  for position in 0..furthest_word { blank_varied_word(edit patterns, position) }
+  place_of.map(place => patterns[place])
+}
+
+fn blank_varied_word(edit patterns: [Text], position: Int) {
+  cuts = patterns.map(pattern => cut_out(pattern, position))
+  var variants = Map<Text, List<Text>>()
+  for cut in cuts {
+    (rest, word) = cut else continue
+    edit words = variants.get_or_insert(rest, [])
+    if words.size < least_variants and not words.has(word) { words.push(word) }
+  }
+
+  for at, cut in cuts {
+    (rest, _) = cut else continue
+    if variants[rest].size >= least_variants { patterns[at] = rest }
+  }
+}
+
+// Returns the pattern with a star in place of one word, and that word. One that names an error or
+// a warning is never an identifier.
+fn cut_out(pattern: Str, position: Int) -> (Text, Text)? {
+  var words = pattern.split(' ').list()
+  word: Text = try words.get(position)
+  if words.size < least_words or levels.level_of(word) != :routine { return none }
+  words[position] = blank_mark
+  (words.join(" "), word)
+}
