@@ -17,7 +17,23 @@ const links: List<Text> = [
   "stack backtrace:",
 ]
 
-pub fn Role.is_indented(self) -> Bool { self is :frame | :python_frame | :go_frame | :indented }
+pub spec fn joined(lines: [Text]) -> [u8] { lines.flat_map(line => line.bytes) }
+
+// Each line keeps its ending, so that nothing of the original is lost.
+pub fn split_lines(text: Str) -> List<Text> {
+  claim joined(result) == text.bytes
+
+  var lines = List<Text>(), rest: Str = text
+  while not rest.is_empty() {
+    invariant joined(lines) + rest.bytes == text.bytes
+
+    end = (rest.find('\n') else rest.size - 1) + 1
+    lines.push(rest[..end])
+    rest = rest[end..]
+  }
+
+  lines
+}
 
 pub fn examine(text: [u8]) -> Line {
   stamp = stamps.find(text) else return Line { stamp: none, role: role_of(text) }

@@ -1,0 +1,72 @@
+// A log that has been read: its lines, joined into entries, with each one's kind and time.
+import ./kinds { Census }
+import ./learning
+import ./lines { Line, examine, joined, split_lines }
+import ./pace
+import ./spans { Span, tiles }
+import ./stamps { LogClock }
+import ./traces
+
+// Each line keeps its ending, and an entry is a span of lines. The other lists have an item for
+// each entry. Times and gaps are in milliseconds.
+pub type Logbook {
+  pub readonly lines: List<Text>,
+  pub readonly entries: List<Span>,
+  pub readonly census: Census,
+  pub readonly times: List<Int?>,
+  pub readonly gaps: List<Int>,
+  pub readonly follows_silence: List<Bool>,
+}
+  claim tiles(@entries, @lines.size)
+  claim @census.kind_of.size == @entries.size and @times.size == @entries.size
+  claim @gaps.size == @entries.size and @follows_silence.size == @entries.size
+
+// `now` supplies the year, for timestamps that have none.
+pub fn Logbook.new(text: Str, now: Moment = Moment.epoch()) -> Logbook {
+  claim joined(result.lines) == text.bytes
+
+  // No entry begins with a frame of a stack trace, unless the log itself does.
+  claim every entry in result.entries {
+    entry.start == 0
+      or examine(result.lines[entry.start]).role is not :frame | :python_frame | :go_frame | :link
+  }
+
+  texts = split_lines(text)
+  facts = texts.map(line => examine(line))
+  entries = spans.runs(traces.continuations(facts))
+  shapes = entries.map(entry => entry_shape(texts, facts, entry))
+  times = times_of(entries, facts, now)
+  gaps = pace.gaps_before(times)
+
+  Logbook {
+    lines: texts,
+    entries,
+    census: Census(learning.patterns_of(shapes)),
+    times,
+    follows_silence: List.filled_by(gaps.size, entry => pace.is_silence(gaps, entry)),
+    gaps,
+  }
+}
+
+// A new exception under a familiar message is news, so an entry's unindented lines are all part of
+// its shape. Its frames aren't, since one failure has many callers.
+fn entry_shape(texts: [Text], facts: [Line], entry: Span) -> Text {
+  var shape = facts[entry.start].shape(texts[entry.start])
+  for at in entry.start + 1..entry.end {
+    if facts[at].role is :link | :headline | :plain { shape.add(" | {facts[at].shape(texts[at])}") }
+  }
+
+  shape
+}
+
+fn times_of(entries: [Span], facts: [Line], now: Moment) -> List<Int?> {
+  var clock = LogClock { previous: now.ms() }
+  entries.map(entry => facts[entry.start].stamp.map(stamp => clock.time_of(stamp)))
+}
+
+// The number that people know an entry by, which is that of its first line.
+pub fn Logbook.line_number(self, entry: Size) -> Int { @entries[entry].start + 1 }
+
+pub fn Logbook.elapsed_ms(self, from: Size, to: Size) -> Int? {
+  (try @times[to]) - (try @times[from])
+}

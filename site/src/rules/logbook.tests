@@ -1,0 +1,38 @@
+import ./examples { short_outage }
+
+test "a short outage is read into entries, kinds and a silence" {
+  log = Logbook(short_outage)
+  expect (log.lines.size, log.entries.size) == (20, 16)
+  expect log.census.kinds.map(kind => "{log.line_number(kind.first)}: {kind.count} {kind.pattern}")
+    == [
+      "1: 8 INFO served order * in *",
+      "2: 3 INFO mailed receipt *",
+      "6: 2 WARN pool is *% full",
+      "9: 2 ERROR order * failed | java.sql.SQLException: no connection",
+      "17: 1 INFO started",
+    ]
+  expect log.follows_silence == List.filled_by(16, entry => entry == 12)
+  expect log.gaps[12] == 125_000
+  expect log.elapsed_ms(1, 15) == 138_000
+}
+
+test "a new exception under a familiar message is a new kind" {
+  log = Logbook("failed\nAError: x\n  at f\nfailed\nBError: x\n  at f\nfailed\nAError: x\n  at g")
+  expect log.census.kind_of == [0, 1, 0]
+}
+
+test "a timestamp is no part of a kind, wherever it stands" {
+  log = Logbook(
+    each(
+      "Jan 31 23:59:59 up\nFeb  1 00:00:00 up",
+      "a [31/Jan/2027:23:59:59 +0000] up\r\na [01/Feb/2027:00:00:00 +0000] up",
+    )
+  )
+  expect log.census.kind_of == [0, 0]
+  expect log.elapsed_ms(0, 1) == 1000
+}
+
+test "any text can be read, and none of it is lost" (pieces: List<Text>) {
+  text = pieces.join(each("\n", "\r\n", "\n07:00:00"))
+  expect Logbook(text).lines.join("") == text
+}
