@@ -13,6 +13,13 @@ pub spec fn tiles(spans: [Span], total: Int) -> Bool {
   }
 }
 
+pub proof fn tiles_are_in_order(spans: [Span], total: Int) {
+  require tiles(spans, total)
+  claim every b in 0..spans.size {
+    every a in 0..b { spans[a].end <= spans[b].start }
+  }
+}
+
 // Cuts a sequence into runs. `joins[i]` says that item i belongs with the one before it. Both
 // joining lines into entries and folding entries into bands are done this way.
 pub fn runs(joins: [Bool]) -> List<Span> {
