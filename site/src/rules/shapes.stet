@@ -49,7 +49,8 @@ fn add_blank(edit shape: List<u8>) {
 // Some hexadecimal ids happen to have no digits, and the names of some errors have one.
 fn is_identifier(word: [u8]) -> Bool {
   if word.find_in(digits) is not none { return not is_error_name(word) }
-  word.size >= 6 and word.skip(0, hex_letters) == word.size
+  suffix = word.cut_last('_').1 else word.cut_last('-').1 else word
+  suffix.size >= 6 and suffix.skip(0, hex_letters) == suffix.size
 }
 
 pub fn is_error_name(word: [u8]) -> Bool { word.ends_with("Exception") or word.ends_with("Error") }

@@ -7,6 +7,7 @@ test shape_of {
   "dropped [1, 2, 3]"                  => "dropped [*]"
   "user=alice order_id=xyz state=open" => "user=* order_id=* state=open"
   `{"traceId":"xyz","msg":"up"}`       => `{"traceId":"*","msg":"up"}`
+  "charge ch_fedcba on web-abcdef"     => "charge * on *"
   "no such user found"                 => "no such user found"
   "org.aws.S3Exception: denied"        => "org.aws.S3Exception: denied"
   "  INFO \t  up\r\n"                  => "INFO up"
