@@ -1,0 +1,39 @@
+.listing { min-height: 0; overflow: auto; outline-offset: -2px; font: 12.5px/22px var(--mono); }
+
+.line { display: flex; min-height: 22px; padding-right: 12px; }
+.line.first { background: color-mix(in srgb, var(--new) 7%, transparent); }
+.line-number { flex: 0 0 9ch; color: var(--muted-foreground); text-align: right; user-select: none; }
+.flag { flex: 0 0 46px; text-align: center; user-select: none; }
+
+.new {
+  padding: 1px 5px;
+  border-radius: 4px;
+  background: var(--new);
+  color: var(--background);
+  font: 700 9.5px var(--font-sans);
+  letter-spacing: 0.04em;
+  text-transform: uppercase;
+}
+
+.text { flex: 1; min-width: 0; white-space: pre-wrap; overflow-wrap: anywhere; tab-size: 4; }
+.line:not(.level-routine) .text { color: var(--level); }
+.continued .text { padding-left: 12px; border-left: 2px solid color-mix(in srgb, var(--level) 40%, transparent); }
+.stamp { color: var(--muted-foreground); }
+
+.silence {
+  margin: 0;
+  padding: 9px;
+  background: var(--hatching);
+  color: var(--silence);
+  font: 600 13px/22px var(--font-sans);
+  text-align: center;
+}
+
+.silence span {
+  display: inline-flex;
+  align-items: center;
+  gap: 6px;
+  padding: 0 12px;
+  border-radius: 11px;
+  background: var(--background);
+}

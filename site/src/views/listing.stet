@@ -1,0 +1,46 @@
+// The log itself. Only the rows near the screen are drawn.
+import icons { Icon }
+
+import ../rules/folding { Row }
+import ../rules/stamps
+import ../rules/wording
+import ../state/viewer
+
+pub view Listing() {
+  <div id="listing" class="listing" role="region" aria-label="Log" tabindex="0">
+    for row in viewer.rows key row.lines.start row_height 22 {
+      <div class="log-row"><Line row={row}/></div>
+    }
+  </div>
+}
+
+view Line(row: Row) {
+  entry = row.entries.start
+  is_head = viewer.log.entries[entry].start == row.lines.start
+  is_first = viewer.log.census.is_first(entry)
+  level = viewer.log.census.kind_at(entry).level
+
+  if is_head and viewer.log.follows_silence[entry] {
+    <p class="silence">
+      <span>
+        <Icon name={icons.volume_x}/>"Silent for {wording.duration(viewer.log.gaps[entry])}"
+      </span>
+    </p>
+  }
+  <div class="line level-{level.name}" class.first={is_first} class.continued={not is_head}>
+    <span class="line-number">{row.lines.end.with_commas()}</span>
+    <span class="flag">
+      if is_first and is_head { <span class="new">"new"</span> }
+    </span>
+    <LineText text={viewer.log.lines[row.lines.start].trim_end()}/>
+  </div>
+}
+
+view LineText(text: Str) {
+  stamp_end = match stamps.find(text) {
+    some(stamp) if stamp.start == 0 => stamp.end
+    else => 0
+  }
+
+  <span class="text"><span class="stamp">{text[..stamp_end]}</span>{text[stamp_end..]}</span>
+}

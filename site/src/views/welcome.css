@@ -1,0 +1,11 @@
+.welcome {
+  display: grid;
+  grid-template-columns: minmax(0, 56rem);
+  place-content: safe center;
+  gap: 28px;
+  padding: 28px 20px;
+  overflow: auto;
+}
+
+h2 { font-size: clamp(1.7rem, 5vw, 2.6rem); line-height: 1.15; letter-spacing: -0.025em; }
+hgroup p { max-width: 42rem; margin-top: 10px; font-size: 1.05rem; }
