@@ -1,11 +1,12 @@
 import icons { Icon }
 import widgets/dialog
+import widgets/tooltips
 
 import ./state/loader
 import ./state/viewer
-import ./views/listing { Listing }
 import ./views/opener { Opener }
 import ./views/welcome { Welcome }
+import ./views/workspace { Workspace }
 
 view Page() {
   live has_log = viewer.edition > 0
@@ -24,8 +25,9 @@ view Page() {
         <button class="small end" on.click={loader.set_choosing(true)}>"Open a log"</button>
       }
     </header>
-    if @has_log { <Listing key={viewer.edition}/> } else { <Welcome/> }
+    if @has_log { <Workspace key={viewer.edition}/> } else { <Welcome/> }
     if loader.is_choosing { <OpenDialog/> }
+    <tooltips.Tooltips/>
   </div>
 }
 

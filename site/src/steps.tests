@@ -15,3 +15,24 @@ pub fn paste_log(tab: BrowserTab, text: Str) {
 }
 
 pub fn visible_text(tab: BrowserTab) -> List<Text> { tab.texts(css(".line .text")) }
+
+// The listing, with each visible line's number and each band's count.
+pub fn outline(tab: BrowserTab) -> Text {
+  tab.texts(css(".line-number, .band-count"))
+    .map(text => {
+      if text.strip_suffix(" lines") is some(count) { "[{count}]" } else { text }
+    })
+    .join(" ")
+}
+
+pub fn tally(tab: BrowserTab) -> Text { tab.texts(css(".sum")).join("") }
+
+// A thousand lines, a second apart, which are all of one kind but for line 601.
+pub fn long_log() -> Text {
+  List
+    .filled_by(1000, i => {
+      message = if i == 600 { "ERROR disk is full" } else { "INFO tick {i + 1}" }
+      "2027-01-08 03:{(i / 60).zero_pad(2)}:{(i % 60).zero_pad(2)} {message}"
+    })
+    .join("\n")
+}

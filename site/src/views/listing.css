@@ -1,9 +1,13 @@
 .listing { min-height: 0; overflow: auto; outline-offset: -2px; font: 12.5px/22px var(--mono); }
 
-.line { display: flex; min-height: 22px; padding-right: 12px; }
+.line { position: relative; display: flex; min-height: 22px; padding-right: 12px; }
 .line.first { background: color-mix(in srgb, var(--new) 7%, transparent); }
 .line-number { flex: 0 0 9ch; color: var(--muted-foreground); text-align: right; user-select: none; }
 .flag { flex: 0 0 46px; text-align: center; user-select: none; }
+
+.rail { position: absolute; inset: 0 auto 0 0; width: 12px; min-height: 0; border-radius: 0; cursor: pointer; }
+.rail { border-left: 5px solid color-mix(in srgb, var(--routine) 45%, transparent); }
+.rail:hover { border-left-color: var(--foreground); }
 
 .new {
   padding: 1px 5px;

@@ -5,11 +5,21 @@ import ../rules/folding { Row }
 import ../rules/stamps
 import ../rules/wording
 import ../state/viewer
+import ./band { Band }
 
 pub view Listing() {
-  <div id="listing" class="listing" role="region" aria-label="Log" tabindex="0">
+  <div
+    id="listing"
+    class="listing"
+    role="region"
+    aria-label="Log"
+    tabindex="0"
+    on.scroll={if event.top_row_key.to_int() is some(line) { viewer.note_scroll(line) }}
+  >
     for row in viewer.rows key row.lines.start row_height 22 {
-      <div class="log-row"><Line row={row}/></div>
+      <div class="log-row">
+        if row.is_band() { <Band row={row}/> } else { <Line row={row}/> }
+      </div>
     }
   </div>
 }
@@ -28,6 +38,14 @@ view Line(row: Row) {
     </p>
   }
   <div class="line level-{level.name}" class.first={is_first} class.continued={not is_head}>
+    if viewer.unfolded[entry] {
+      <button
+        class="plain rail"
+        aria-label="Fold again around line {row.lines.end.with_commas()}"
+        data-tip="Fold again"
+        on.click={viewer.fold_again(entry)}
+      ></button>
+    }
     <span class="line-number">{row.lines.end.with_commas()}</span>
     <span class="flag">
       if is_first and is_head { <span class="new">"new"</span> }

@@ -1,0 +1,21 @@
+.toolbar {
+  display: flex;
+  flex-wrap: wrap;
+  align-items: center;
+  gap: 6px 16px;
+  padding: 8px 16px;
+  border-bottom: 1px solid var(--border);
+}
+
+.tally-bar {
+  display: flex;
+  justify-content: space-between;
+  gap: 16px;
+  padding: 6px 16px;
+  border-top: 1px solid var(--border);
+  font-size: 12.5px;
+  white-space: nowrap;
+}
+
+.sum { font-weight: 600; font-variant-numeric: tabular-nums; }
+.meaning { overflow: hidden; text-overflow: ellipsis; }
