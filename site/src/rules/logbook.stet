@@ -70,3 +70,5 @@ pub fn Logbook.line_number(self, entry: Size) -> Int { @entries[entry].start + 1
 pub fn Logbook.elapsed_ms(self, from: Size, to: Size) -> Int? {
   (try @times[to]) - (try @times[from])
 }
+
+pub fn Logbook.duration_ms(self) -> Int { @gaps.sum() }

@@ -1,4 +1,5 @@
 // How times and counts are written on the page.
+import time
 
 // Gives a length of time to the second, or more finely if it's under a minute.
 pub fn duration(ms: Int) -> Text {
@@ -33,3 +34,27 @@ pub fn counted(count: Int, noun: Str) -> Text {
 }
 
 expect [counted(1, "line"), counted(1200, "line")] == ["1 line", "1,200 lines"]
+
+pub fn clock(ms: Int) -> Text {
+  at = time.TimeOfDay.from_ms_since_midnight(ms)
+  "{at.hour.zero_pad(2)}:{at.minute.zero_pad(2)}:{at.second.zero_pad(2)}"
+}
+
+// A time on an axis, with no more detail than it takes to tell it from its neighbors.
+pub fn tick(ms: Int, step_ms: Int) -> Text {
+  if step_ms < 1m.ms() { return clock(ms) }
+  if step_ms < 3h.ms() { return clock(ms)[..5] }
+  date = time.date(Moment.from_ms(ms))
+  if step_ms < 24h.ms() {
+    "{time.month_names[date.month - 1][..3]} {date.day} {clock(ms)[..5]}"
+  } else {
+    "{date}"
+  }
+}
+
+test tick {
+  90_005_000, 5000       => "01:00:05"
+  90_000_000, 60_000     => "01:00"
+  97_200_000, 10_800_000 => "Jan 2 03:00"
+  86_400_000, 86_400_000 => "1970-01-02"
+}
