@@ -24,7 +24,7 @@
 .app { display: grid; grid-template: auto minmax(0, 1fr) / minmax(0, 1fr); height: 100dvh; }
 
 .top-bar { display: flex; align-items: center; gap: 12px; height: 46px; padding: 0 16px; background: var(--background); }
-.top-bar h1 { display: flex; align-items: center; gap: 8px; font-size: 15px; white-space: nowrap; }
+.top-bar h1 { display: flex; align-items: center; gap: 8px; margin: 0; font-size: 15px; white-space: nowrap; }
 .top-bar h1 svg { color: var(--new); }
 .top-bar .end { margin-left: auto; }
 .log-name { overflow: hidden; text-overflow: ellipsis; white-space: nowrap; }

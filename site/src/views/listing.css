@@ -1,7 +1,6 @@
-.listing { min-height: 0; overflow: auto; outline-offset: -2px; font: 12.5px/22px var(--mono); }
+.listing { min-height: 0; overflow: auto; outline-offset: -2px; background: var(--card); font: 12.5px/22px var(--mono); }
 
 .line { position: relative; display: flex; min-height: 22px; padding-right: 12px; }
-.line.first { background: color-mix(in srgb, var(--new) 7%, transparent); }
 .line-number { flex: 0 0 9ch; color: var(--muted-foreground); text-align: right; user-select: none; }
 .flag { flex: 0 0 46px; text-align: center; user-select: none; }
 
@@ -18,6 +17,8 @@
   letter-spacing: 0.04em;
   text-transform: uppercase;
 }
+
+.line:not(.level-routine) .new { background: var(--level); }
 
 .text { flex: 1; min-width: 0; white-space: pre-wrap; overflow-wrap: anywhere; tab-size: 4; }
 .line:not(.level-routine) .text { color: var(--level); }

@@ -37,7 +37,7 @@ view Line(row: Row) {
       </span>
     </p>
   }
-  <div class="line level-{level.name}" class.first={is_first} class.continued={not is_head}>
+  <div class="line level-{level.name}" class.continued={not is_head}>
     if viewer.unfolded[entry] {
       <button
         class="plain rail"

@@ -1,0 +1,42 @@
+import test_tabs { BrowserTab, css }
+
+import ./steps { open_log }
+
+with test_tabs
+
+// How far along the strip each match begins and ends, as percentages.
+fn extents(tab: BrowserTab, selector: Str) -> List<Text> {
+  plot = tab.bounding_box(css(".plot"))
+  tab.bounding_boxes(css(selector)).map(box => {
+    [box.x, box.x + box.width].map(x => ((x - plot.x) * 100.0 / plot.width).to_fixed(0)).join("-")
+  })
+}
+
+test "marks and silences lie where they happened, by time and by line" {
+  tab = open_log()
+  expect tab.texts(css(".key")) == ["5 first appearances", "1 silence"]
+  expect extents(tab, ".mark") == ["0-0", "4-4", "6-6", "98-98"]
+  expect tab.texts(css(".pin")) == ["2", "", "", ""]
+  expect extents(tab, ".gap") == ["8-98"]
+  expect tab.texts(css(".tick")) == ["03:00:00", "03:00:30", "03:01:00", "03:01:30", "03:02:00"]
+
+  tab.click("By line")
+  expect extents(tab, ".mark") == ["0-0", "5-5", "25-25", "40-40", "80-80"]
+  expect extents(tab, ".gap") == ["75-80"]
+}
+
+test "the bars and lanes are drawn from each level's own entries" {
+  tab = open_log(
+    text: "03:00:00 INFO a\n03:00:00 INFO a\n03:00:00 WARN b\n03:00:00 ERROR c\n03:00:10 WARN b"
+  )
+  expect tab.attribute(css(".volume .level-routine"), "d") == "M0 100v-100h1v100zM239 100v-25h1v25z"
+  expect tab.attribute(css(".volume .level-warning"), "d") == "M0 100v-50h1v50zM239 100v-25h1v25z"
+  expect tab.attribute(css(".volume .level-error"), "d") == "M0 100v-25h1v25z"
+  expect tab.attribute(css(".lanes .level-warning"), "d") == "M0 1.5h1M239 1.5h1"
+}
+
+test "a log with no times isn't offered a time axis" {
+  tab = open_log(text: "a\nb")
+  expect not tab.is_visible("By line")
+  expect tab.texts(css(".tick")) == ["1", "2"]
+}

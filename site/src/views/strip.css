@@ -1,0 +1,8 @@
+.strip { padding: 0 24px 6px; border-bottom: 1px solid var(--border); background: var(--background); overflow-x: clip; }
+
+.legend { display: flex; align-items: center; gap: 16px; height: 32px; margin: 0 -8px 4px -5px; font-size: 12px; white-space: nowrap; }
+.segmented { flex: none; margin-left: auto; }
+.key { display: flex; align-items: center; gap: 6px; }
+.key::before { content: ""; width: 10px; height: 10px; }
+.new-key::before { border-radius: 50%; background: conic-gradient(var(--new) 0 33%, var(--warn) 0 66%, var(--error) 0); }
+.silence-key::before { border: 1px solid var(--silence); background: var(--hatching); }
