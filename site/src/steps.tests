@@ -36,3 +36,20 @@ pub fn long_log() -> Text {
     })
     .join("\n")
 }
+
+pub fn selected_lines(tab: BrowserTab) -> Text {
+  tab.texts(css(".line.selected .line-number")).join(" ")
+}
+
+// Moves the pointer to a share of the way along the strip.
+pub fn point_along(tab: BrowserTab, x: F64) {
+  tab.point_at(css(".plot"), x * tab.bounding_box(css(".plot")).width, 40.0)
+}
+
+// How far along the strip each match begins and ends, as percentages.
+pub fn extents(tab: BrowserTab, selector: Str) -> List<Text> {
+  plot = tab.bounding_box(css(".plot"))
+  tab.bounding_boxes(css(selector)).map(box => {
+    [box.x, box.x + box.width].map(x => ((x - plot.x) * 100.0 / plot.width).to_fixed(0)).join("-")
+  })
+}

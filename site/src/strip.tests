@@ -1,16 +1,8 @@
-import test_tabs { BrowserTab, css }
+import test_tabs { css }
 
-import ./steps { open_log }
+import ./steps { extents, open_log }
 
 with test_tabs
-
-// How far along the strip each match begins and ends, as percentages.
-fn extents(tab: BrowserTab, selector: Str) -> List<Text> {
-  plot = tab.bounding_box(css(".plot"))
-  tab.bounding_boxes(css(selector)).map(box => {
-    [box.x, box.x + box.width].map(x => ((x - plot.x) * 100.0 / plot.width).to_fixed(0)).join("-")
-  })
-}
 
 test "marks and silences lie where they happened, by time and by line" {
   tab = open_log()

@@ -6,6 +6,7 @@ import ./pace
 import ./spans { Span, tiles }
 import ./stamps { LogClock }
 import ./traces
+import ./wording
 
 // Each line keeps its ending, and an entry is a span of lines. The other lists have an item for
 // each entry. Times and gaps are in milliseconds.
@@ -72,3 +73,13 @@ pub fn Logbook.elapsed_ms(self, from: Size, to: Size) -> Int? {
 }
 
 pub fn Logbook.duration_ms(self) -> Int { @gaps.sum() }
+
+pub fn Logbook.entry_of_line(self, line: Int) -> Size {
+  @entries.partition_point(entry => entry.end <= line)
+}
+
+// Such as "02:24:00, line 85,514".
+pub fn Logbook.place_of(self, entry: Size) -> Text {
+  line = "line {@line_number(entry).with_commas()}"
+  if @times[entry] is some(time) { "{wording.clock(time)}, {line}" } else { line }
+}

@@ -9,3 +9,12 @@ pub live ruler = Scale(viewer.log, @wanted_axis)
 pub live picture = Overview(viewer.log, @ruler)
 
 pub fn set_axis(axis: Axis) { @wanted_axis = axis }
+
+// The entry at a point of the strip. A mark that's within `reach` draws the point to itself, since
+// one pixel may cover hundreds of entries.
+pub fn entry_near(x: F64, reach: F64) -> Size {
+  match @picture.marks.min_by(mark => (mark.x - x).abs()) {
+    some(mark) if (mark.x - x).abs() <= reach => mark.entry
+    else => @ruler.entry_at(x)
+  }
+}

@@ -2,10 +2,14 @@
 import ../rules/folding
 import ../rules/logbook { Logbook }
 import ../rules/spans { Span }
+import ../rules/stepping { Direction }
 import ../rules/zoom { Zoom }
 
 // A log with more lines than this opens zoomed out.
 const longest_to_read = 200
+
+// How many pixels of the listing are left above an entry that it goes to.
+const headroom = 96.0
 
 pub var log = Logbook("")
 pub var name = ""
@@ -18,23 +22,45 @@ pub var zoom_level = Zoom.every_line
 // Which entries have been unfolded by hand.
 pub var unfolded = List<Bool>()
 
-// The first line of the row at the top of the listing.
-var top_line = 0
+pub var selected: Size? = none
 
-pub live rows = @zoom_level.rows(@log, @unfolded)
+// The entry that was last gone to. It stays out of its band when another line is clicked, or the
+// rows would move under the pointer.
+var visited: Size? = none
+
+// The lines that the rows on the screen show or stand for.
+pub var on_screen = Span { start: 0, end: 0 }
+
+pub live landmarks = stepping.landmarks(@log)
+pub live rows = @zoom_level.rows(@log, kept_entries())
+
+fn kept_entries() -> List<Bool> {
+  var kept = copy @unfolded
+  for pinned in [@selected, @visited] {
+    if pinned is some(entry) { kept[entry] = true }
+  }
+
+  kept
+}
 
 pub fn show(take opened: Logbook, title: Str) {
   @log = opened
   @name = title
   @edition += 1
-  @top_line = 0
+  @selected = none
+  @on_screen = Span { start: 0, end: 0 }
   set_zoom(if @log.lines.size > longest_to_read { :firsts } else { :every_line })
 }
 
+// The listing holds on to the selected entry if that's on the screen, and otherwise to its top row.
 pub fn set_zoom(level: Zoom) {
   @zoom_level = level
   @unfolded = List.filled(@log.entries.size, false)
-  scroll_to_line(@top_line)
+  @visited = none
+  match @selected {
+    some(entry) if @on_screen.has(@log.entries[entry].start) => go_to(entry)
+    else => scroll_to_line(@on_screen.start, 0.0)
+  }
 }
 
 pub fn unfold(entries: Span) { @unfolded[entries.start..entries.end].fill(true) }
@@ -44,12 +70,34 @@ pub fn fold_again(entry: Size) {
   start = (@unfolded[..entry].find_last_where(is_open => not is_open) else -1) + 1
   end = entry + (@unfolded[entry..].find(false) else @unfolded.size - entry)
   @unfolded[start..end].fill(false)
-  if @log.entries[start].start < @top_line { scroll_to_line(@log.entries[start].start) }
+  if @selected is some(at) and start <= at < end { @selected = none }
+  if @visited is some(at) and start <= at < end { @visited = none }
+
+  first_line = @log.entries[start].start
+  if first_line < @on_screen.start { scroll_to_line(first_line, headroom) }
 }
 
-pub fn note_scroll(line: Int) { @top_line = line }
+pub fn select(entry: Size) { @selected = entry }
 
-fn scroll_to_line(line: Int) {
+pub fn go_to(entry: Size) {
+  @selected = entry
+  @visited = entry
+  scroll_to_line(@log.entries[entry].start, headroom)
+}
+
+pub fn step_to_landmark(direction: Direction) {
+  if stepping.next(@landmarks, @selected, direction) is some(entry) { go_to(entry) }
+}
+
+// With nothing selected, this starts from the top of the screen.
+pub fn step_to_neighbor(step: Int) {
+  entry = @selected.map(at => at + step) else @log.entry_of_line(@on_screen.start)
+  if 0 <= entry < @log.entries.size { go_to(entry) }
+}
+
+pub fn note_on_screen(lines: Span) { @on_screen = lines }
+
+fn scroll_to_line(line: Int, space_above: F64) {
   row = @rows.get(folding.row_of_line(@rows, line)) else return
-  Window.scroll_to_row("listing", "{row.lines.start}", 0.0)
+  Window.scroll_to_row("listing", "{row.lines.start}", -space_above)
 }

@@ -1,6 +1,8 @@
 .listing { min-height: 0; overflow: auto; outline-offset: -2px; background: var(--card); font: 12.5px/22px var(--mono); }
 
 .line { position: relative; display: flex; min-height: 22px; padding-right: 12px; }
+.line:hover { background: color-mix(in srgb, var(--foreground) 4%, transparent); }
+.line.selected { background: color-mix(in srgb, var(--new) 14%, transparent); }
 .line-number { flex: 0 0 9ch; color: var(--muted-foreground); text-align: right; user-select: none; }
 .flag { flex: 0 0 46px; text-align: center; user-select: none; }
 

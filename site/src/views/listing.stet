@@ -1,27 +1,54 @@
 // The log itself. Only the rows near the screen are drawn.
+import browser
 import icons { Icon }
+import page
 
 import ../rules/folding { Row }
+import ../rules/spans { Span }
 import ../rules/stamps
 import ../rules/wording
 import ../state/viewer
 import ./band { Band }
 
 pub view Listing() {
+  task follow_folding {
+    restart on viewer.rows
+
+    measure()
+  }
+
   <div
     id="listing"
     class="listing"
     role="region"
     aria-label="Log"
     tabindex="0"
-    on.scroll={if event.top_row_key.to_int() is some(line) { viewer.note_scroll(line) }}
+    on.scroll={measure()}
+    on.mount={ResizeObserver(_ => measure()).observe(element)}
   >
     for row in viewer.rows key row.lines.start row_height 22 {
-      <div class="log-row">
+      <div class="log-row" data-line={row.lines.start}>
         if row.is_band() { <Band row={row}/> } else { <Line row={row}/> }
       </div>
     }
   </div>
+}
+
+// Works out which lines are on the screen. Rows differ in height, so this asks the browser.
+action measure() {
+  skip if running
+
+  _ = await Window.next_frame()
+  await next_draw()
+  frame = page.rect("#listing") else return
+  starts = Window.find(".log-row", "data-line").filter_map(((line, _)) => {
+    box = try page.rect(".log-row[data-line='{line}']")
+    if box.overlaps(frame) { line.to_int() } else { none }
+  })
+
+  first = starts.first() else return
+  last = viewer.rows.get(folding.row_of_line(viewer.rows, starts[starts.size - 1])) else return
+  viewer.note_on_screen(Span { start: first, end: last.lines.end })
 }
 
 view Line(row: Row) {
@@ -37,13 +64,21 @@ view Line(row: Row) {
       </span>
     </p>
   }
-  <div class="line level-{level.name}" class.continued={not is_head}>
+  <div
+    class="line level-{level.name}"
+    class.continued={not is_head}
+    class.selected={viewer.selected == entry}
+    on.click={viewer.select(entry)}
+  >
     if viewer.unfolded[entry] {
       <button
         class="plain rail"
         aria-label="Fold again around line {row.lines.end.with_commas()}"
         data-tip="Fold again"
-        on.click={viewer.fold_again(entry)}
+        on.click={
+          event.stop_propagation()
+          viewer.fold_again(entry)
+        }
       ></button>
     }
     <span class="line-number">{row.lines.end.with_commas()}</span>

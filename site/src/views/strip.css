@@ -6,3 +6,11 @@
 .key::before { content: ""; width: 10px; height: 10px; }
 .new-key::before { border-radius: 50%; background: conic-gradient(var(--new) 0 33%, var(--warn) 0 66%, var(--error) 0); }
 .silence-key::before { border: 1px solid var(--silence); background: var(--hatching); }
+.readout { overflow: hidden; text-overflow: ellipsis; font-variant-numeric: tabular-nums; }
+.pattern { font-family: var(--mono); }
+
+.pointable { cursor: crosshair; touch-action: pan-y; }
+.overlay { position: absolute; inset-block: 18px; pointer-events: none; }
+.viewport { min-width: 4px; border: 1px solid #fff4; border-radius: 3px; background: #ffffff12; }
+.pointed { border-left: 1px dashed #fff8; }
+.selection { border-left: 2px solid #fff; }

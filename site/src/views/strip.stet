@@ -1,23 +1,94 @@
-// The minimap of the whole log.
+// The minimap of the whole log, and what the pointer does on it.
+import page
+
 import ../rules/scale { Axis }
 import ../rules/wording { counted }
 import ../state/minimap
 import ../state/viewer
-import ./plot { Plot }
+import ./paths
+import ./plot { Plot, percent }
+
+// A mark is this many pixels wide on each side.
+const mark_reach = 7.0
+
+// The entry under the pointer, and the kind whose lane it's on.
+data Pointed { entry: Size, kind: Size? }
 
 pub view Strip() {
+  var pointed: Pointed? = none
+
   <section class="strip dark" aria-label="Overview">
-    <Legend/>
-    <Plot picture={minimap.picture}></Plot>
+    <Legend pointed={@pointed}/>
+    <Plot
+      picture={minimap.picture}
+      class="pointable"
+      on.pointermove={@pointed = Pointed { entry: entry_under(event), kind: kind_under(event) }}
+      on.pointerleave={@pointed = none}
+      on.pointerup={viewer.go_to(entry_under(event))}
+    >
+      <Viewport/>
+      if @pointed is some(pointed) { <Needle class="pointed" entry={pointed.entry}/> }
+      if viewer.selected is some(entry) { <Needle class="selection" entry={entry}/> }
+    </Plot>
   </section>
 }
 
-view Legend() {
+fn entry_under(event: PointerEvent) -> Size {
+  minimap.entry_near(event.x / event.width, mark_reach / event.width)
+}
+
+// This is none off the lanes, and when there are so many kinds that they share lanes.
+fn kind_under(event: PointerEvent) -> Size? {
+  lanes = try page.rect(".lanes")
+  kinds = viewer.log.census.kinds.size
+  lane = try ((event.client_y - lanes.y) / lanes.height * F64(kinds)).floor().to_int()
+  if paths.lane_count(kinds) == kinds and 0 <= lane < kinds { lane } else { none }
+}
+
+// The part of the log that the listing has on the screen.
+view Viewport() {
+  lines = viewer.on_screen
+
+  if lines.size() > 0 {
+    <Stretch
+      class="viewport"
+      from={viewer.log.entry_of_line(lines.start)}
+      to={viewer.log.entry_of_line(lines.end - 1)}
+    />
+  }
+}
+
+view Stretch(from: Size, to: Size, ...div) {
+  (left, right) = (minimap.ruler.x_of(min(from, to)), minimap.ruler.x_of(max(from, to)))
+
+  <div
+    class="overlay"
+    style.left="{percent(left)}%"
+    style.width="{percent(right - left)}%"
+    ...
+  ></div>
+}
+
+view Needle(entry: Size, ...div) {
+  <div class="overlay" style.left="{percent(minimap.ruler.x_of(entry))}%" ...></div>
+}
+
+view Legend(pointed: Pointed?) {
   live duration_ms = viewer.log.duration_ms()
 
   <div class="legend">
-    <span class="key new-key">"{counted(viewer.log.census.kinds.size, "first appearance")}"</span>
+    <span class="key new-key">{counted(viewer.log.census.kinds.size, "first appearance")}</span>
     <span class="key silence-key">{counted(minimap.picture.silences.size, "silence")}</span>
+    <span class="readout wide-only">
+      if pointed is some(Pointed { entry, kind }) {
+        {viewer.log.place_of(entry)}
+        if kind is some(id) {
+          " · Lane: " <span class="pattern">{viewer.log.census.kinds[id].pattern}</span>
+        }
+      } else {
+        <span class="muted">"Click the strip to go there."</span>
+      }
+    </span>
     if @duration_ms > 0 {
       <div class="segmented" role="group" aria-label="Axis">
         for axis in Axis.all {

@@ -7,6 +7,8 @@
   border-bottom: 1px solid var(--border);
 }
 
+.steps { display: flex; align-items: center; gap: 4px; }
+
 .tally-bar {
   display: flex;
   justify-content: space-between;

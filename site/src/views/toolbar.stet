@@ -1,5 +1,8 @@
 // The controls above the listing, and the tally under it.
+import icons { Icon }
+
 import ../rules/folding
+import ../rules/stepping { Direction }
 import ../rules/wording { counted }
 import ../rules/zoom { Zoom }
 import ../state/viewer
@@ -18,7 +21,32 @@ pub view Toolbar() {
         </button>
       }
     </div>
+    <div class="steps">
+      <button
+        class="small icon"
+        aria-label="Previous new"
+        data-tip="Previous first appearance or silence"
+        data-tip-keys="P"
+        disabled={is_at_end(viewer.landmarks, :back)}
+        on.click={viewer.step_to_landmark(:back)}
+      >
+        <Icon name={icons.chevron_left}/>
+      </button>
+      <button
+        class="small"
+        data-tip="Next first appearance or silence"
+        data-tip-keys="N"
+        disabled={is_at_end(viewer.landmarks, :forward)}
+        on.click={viewer.step_to_landmark(:forward)}
+      >
+        "Next new"<Icon name={icons.chevron_right}/>
+      </button>
+    </div>
   </div>
+}
+
+fn is_at_end(wanted: [Bool], direction: Direction) -> Bool {
+  stepping.next(wanted, viewer.selected, direction) is none
 }
 
 pub view Tally() {

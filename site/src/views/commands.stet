@@ -1,0 +1,49 @@
+// The keyboard's shortcuts, and the dialog that explains the page.
+import widgets/dialog
+import widgets/shortcuts { Command, Keys }
+
+import ../state/viewer
+
+pub table Shortcut | keys: Str | label: Str {
+  zoom_out         | "o"       | "Zoom out, to fold more"
+  zoom_in          | "i"       | "Zoom in, to fold less"
+  next_new         | "n"       | "Next first appearance or silence"
+  previous_new     | "p"       | "Previous first appearance or silence"
+  next_entry       | "j"       | "Next entry"
+  previous_entry   | "k"       | "Previous entry"
+  help             | "?"       | "Help"
+}
+
+pub const all: List<Command<Shortcut>> =
+  Shortcut.all.map(id => Command { id, label: id.label, keys: id.keys })
+
+var is_helping = false
+
+pub fn run(shortcut: Shortcut) {
+  match shortcut {
+    :zoom_out => zoom_by(1)
+    :zoom_in => zoom_by(-1)
+    :next_new => viewer.step_to_landmark(:forward)
+    :previous_new => viewer.step_to_landmark(:back)
+    :next_entry => viewer.step_to_neighbor(1)
+    :previous_entry => viewer.step_to_neighbor(-1)
+    :help => @is_helping = true
+  }
+}
+
+fn zoom_by(step: Int) { viewer.set_zoom(viewer.zoom_level.stepped(step)) }
+
+pub view Help() {
+  if not @is_helping { return }
+
+  <dialog.Dialog aria-label="Help" on.close={@is_helping = false}>
+    <h2>"Reading the strip"</h2>
+    <p>
+      "A dot marks where a kind of message first appears, in amber for a warning and red for an "
+      "error. The bars count entries. Under them, each kind has a lane that shows when it was "
+      "being logged. Hatching is a sudden silence."
+    </p>
+    <shortcuts.Sheet commands={all}/>
+    <footer><button on.click={@is_helping = false}>"Close"</button></footer>
+  </dialog.Dialog>
+}
