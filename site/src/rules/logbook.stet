@@ -83,3 +83,8 @@ pub fn Logbook.place_of(self, entry: Size) -> Text {
   line = "line {@line_number(entry).with_commas()}"
   if @times[entry] is some(time) { "{wording.clock(time)}, {line}" } else { line }
 }
+
+// An entry's time, or its line if it has none.
+pub fn Logbook.moment_of(self, entry: Size) -> Text {
+  @times[entry].map(wording.clock) else @place_of(entry)
+}

@@ -1,0 +1,29 @@
+import ./examples { short_outage }
+
+test "a report has each kind under one heading, whichever bookmark comes first" {
+  log = Logbook(short_outage)
+  (a, b) = each((2, 12), (12, 2))
+  expect Report(log, a, b).as_text(log) == """
+    From 03:00:02, line 3 to 03:02:16, line 17
+    2 min 14 s, 15 lines
+
+    Began:
+    - INFO started (First at 03:02:16)
+
+    Stopped:
+    - INFO mailed receipt * (Last at 03:00:07, never seen again)
+
+    Began and stopped:
+    - WARN pool is *% full (From 03:00:05 to 03:00:11, never seen again)
+    - ERROR order * failed | java.sql.SQLException: no connection (From 03:00:08 to 03:00:09, never seen again)
+
+    """
+}
+
+test "a log with no times is reported by its lines" {
+  log = Logbook("beat\n".repeat(10) + "stall\nwait\nwait\nbeat\n")
+  report = Report(log, 5, 12)
+  expect report.elapsed_ms is none
+  expect report.findings.map(finding => finding.note)
+    == ["Once, at line 11", "First at line 12", "Last at line 10, back at line 14"]
+}
