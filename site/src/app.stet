@@ -1,6 +1,7 @@
 import icons { Icon }
 import widgets/dialog
 import widgets/shortcuts
+import widgets/toasts
 import widgets/tooltips
 
 import ./state/loader
@@ -40,6 +41,7 @@ view Page() {
     if @has_log { <Workspace key={viewer.edition}/> } else { <Welcome/> }
     if loader.is_choosing { <OpenDialog/> }
     <commands.Help/>
+    <toasts.ToastList/>
     <tooltips.Tooltips/>
   </div>
 }

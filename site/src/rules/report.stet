@@ -64,6 +64,12 @@ pub fn Report.under(self, heading: Heading) -> List<Finding> {
   @findings.filter(finding => finding.heading == heading)
 }
 
+pub fn Report.totals(self) -> Text {
+  began = @findings.count(finding => finding.heading is :began | :both)
+  stopped = @findings.count(finding => finding.heading is :stopped | :both)
+  "{counted(began, "kind")} of message began, and {stopped.with_commas()} stopped."
+}
+
 // The report as plain text, for an incident's notes.
 pub fn Report.as_text(self, log: Logbook) -> Text {
   var text = "From {log.place_of(@from)} to {log.place_of(@to)}\n"

@@ -23,6 +23,7 @@ test "a report has each kind under one heading, whichever bookmark comes first" 
 test "a log with no times is reported by its lines" {
   log = Logbook("beat\n".repeat(10) + "stall\nwait\nwait\nbeat\n")
   report = Report(log, 5, 12)
+  expect report.totals() == "2 kinds of message began, and 2 stopped."
   expect report.elapsed_ms is none
   expect report.findings.map(finding => finding.note)
     == ["Once, at line 11", "First at line 12", "Last at line 10, back at line 14"]

@@ -4,6 +4,7 @@ import ../rules/logbook { Logbook }
 import ../rules/spans { Span }
 import ../rules/stepping { Direction }
 import ../rules/zoom { Zoom }
+import ./bookmarks
 
 // A log with more lines than this opens zoomed out.
 const longest_to_read = 200
@@ -36,6 +37,7 @@ pub live rows = @zoom_level.rows(@log, kept_entries())
 
 fn kept_entries() -> List<Bool> {
   var kept = copy @unfolded
+  for _, entry in bookmarks.places { kept[entry] = true }
   for pinned in [@selected, @visited] {
     if pinned is some(entry) { kept[entry] = true }
   }
@@ -47,6 +49,7 @@ pub fn show(take opened: Logbook, title: Str) {
   @log = opened
   @name = title
   @edition += 1
+  bookmarks.clear()
   @selected = none
   @on_screen = Span { start: 0, end: 0 }
   set_zoom(if @log.lines.size > longest_to_read { :firsts } else { :every_line })

@@ -2,6 +2,7 @@
 import widgets/dialog
 import widgets/shortcuts { Command, Keys }
 
+import ../state/bookmarks { Bookmark }
 import ../state/viewer
 
 pub table Shortcut | keys: Str | label: Str {
@@ -11,6 +12,8 @@ pub table Shortcut | keys: Str | label: Str {
   previous_new     | "p"       | "Previous first appearance or silence"
   next_entry       | "j"       | "Next entry"
   previous_entry   | "k"       | "Previous entry"
+  bookmark_a       | "a"       | "Put bookmark A on the selected entry"
+  bookmark_b       | "b"       | "Put bookmark B on the selected entry"
   help             | "?"       | "Help"
 }
 
@@ -27,11 +30,17 @@ pub fn run(shortcut: Shortcut) {
     :previous_new => viewer.step_to_landmark(:back)
     :next_entry => viewer.step_to_neighbor(1)
     :previous_entry => viewer.step_to_neighbor(-1)
+    :bookmark_a => mark_selected(:a)
+    :bookmark_b => mark_selected(:b)
     :help => @is_helping = true
   }
 }
 
 fn zoom_by(step: Int) { viewer.set_zoom(viewer.zoom_level.stepped(step)) }
+
+fn mark_selected(bookmark: Bookmark) {
+  if viewer.selected is some(entry) { bookmarks.toggle(bookmark, entry) }
+}
 
 pub view Help() {
   if not @is_helping { return }

@@ -1,14 +1,33 @@
-.listing { min-height: 0; overflow: auto; outline-offset: -2px; background: var(--card); font: 12.5px/22px var(--mono); }
+.listing { height: 100%; overflow: auto; outline-offset: -2px; background: var(--card); font: 12.5px/22px var(--mono); }
 
 .line { position: relative; display: flex; min-height: 22px; padding-right: 12px; }
 .line:hover { background: color-mix(in srgb, var(--foreground) 4%, transparent); }
 .line.selected { background: color-mix(in srgb, var(--new) 14%, transparent); }
-.line-number { flex: 0 0 9ch; color: var(--muted-foreground); text-align: right; user-select: none; }
+.line-number { flex: none; min-width: 7.5ch; color: var(--muted-foreground); text-align: right; user-select: none; }
 .flag { flex: 0 0 46px; text-align: center; user-select: none; }
 
 .rail { position: absolute; inset: 0 auto 0 0; width: 12px; min-height: 0; border-radius: 0; cursor: pointer; }
 .rail { border-left: 5px solid color-mix(in srgb, var(--routine) 45%, transparent); }
 .rail:hover { border-left-color: var(--foreground); }
+
+.letters { display: flex; flex: 0 0 52px; gap: 2px; padding: 2px 0 0 14px; user-select: none; }
+
+.letters button {
+  justify-content: center;
+  width: 18px;
+  height: 18px;
+  min-height: 0;
+  border: 1px solid var(--bookmark);
+  border-radius: 4px;
+  color: var(--bookmark);
+  font: 700 11px var(--font-sans);
+  text-align: center;
+  visibility: hidden;
+  cursor: pointer;
+}
+
+.line:is(:hover, .selected) .letters button { visibility: visible; }
+.letters button[aria-pressed="true"] { background: var(--bookmark); color: var(--background); visibility: visible; }
 
 .new {
   padding: 1px 5px;

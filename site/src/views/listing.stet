@@ -7,6 +7,7 @@ import ../rules/folding { Row }
 import ../rules/spans { Span }
 import ../rules/stamps
 import ../rules/wording
+import ../state/bookmarks { Bookmark }
 import ../state/viewer
 import ./band { Band }
 
@@ -66,6 +67,7 @@ view Line(row: Row) {
   }
   <div
     class="line level-{level.name}"
+    role="presentation"
     class.continued={not is_head}
     class.selected={viewer.selected == entry}
     on.click={viewer.select(entry)}
@@ -74,6 +76,7 @@ view Line(row: Row) {
       <button
         class="plain rail"
         aria-label="Fold again around line {row.lines.end.with_commas()}"
+        tabindex={if viewer.selected == entry { 0 } else { -1 }}
         data-tip="Fold again"
         on.click={
           event.stop_propagation()
@@ -81,12 +84,30 @@ view Line(row: Row) {
         }
       ></button>
     }
+    <span class="letters">
+      if is_head { <BookmarkButtons entry={entry}/> }
+    </span>
     <span class="line-number">{row.lines.end.with_commas()}</span>
     <span class="flag">
       if is_first and is_head { <span class="new">"new"</span> }
     </span>
     <LineText text={viewer.log.lines[row.lines.start].trim_end()}/>
   </div>
+}
+
+// Only the selected entry's buttons are in the Tab order, or Tab would never get past the listing.
+view BookmarkButtons(entry: Size) {
+  for bookmark in Bookmark.all {
+    <button
+      class="plain"
+      aria-label="Bookmark {bookmark.letter} at line {viewer.log.line_number(entry).with_commas()}"
+      aria-pressed={bookmarks.places.get(bookmark) == entry}
+      tabindex={if viewer.selected == entry { 0 } else { -1 }}
+      on.click={bookmarks.toggle(bookmark, entry)}
+    >
+      {bookmark.letter}
+    </button>
+  }
 }
 
 view LineText(text: Str) {

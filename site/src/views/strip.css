@@ -14,3 +14,20 @@
 .viewport { min-width: 4px; border: 1px solid #fff4; border-radius: 3px; background: #ffffff12; }
 .pointed { border-left: 1px dashed #fff8; }
 .selection { border-left: 2px solid #fff; }
+
+.bookmarked { background: color-mix(in srgb, var(--bookmark) 14%, transparent); }
+.bookmark { bottom: 0; border-left: 2px solid var(--bookmark); }
+
+.bookmark b {
+  position: absolute;
+  bottom: 0;
+  width: 17px;
+  border-radius: 0 4px 4px 0;
+  background: var(--bookmark);
+  color: var(--background);
+  font-size: 11px;
+  line-height: 17px;
+  text-align: center;
+}
+
+.bookmark-a b { right: 100%; border-radius: 4px 0 0 4px; }

@@ -3,34 +3,86 @@ import page
 
 import ../rules/scale { Axis }
 import ../rules/wording { counted }
+import ../state/bookmarks { Bookmark }
 import ../state/minimap
 import ../state/viewer
 import ./paths
 import ./plot { Plot, percent }
 
-// A mark is this many pixels wide on each side.
+// These are in pixels.
 const mark_reach = 7.0
+const least_drag = 5.0
 
 // The entry under the pointer, and the kind whose lane it's on.
 data Pointed { entry: Size, kind: Size? }
 
+// A press on the strip. It becomes a drag, which has a `to`, once the pointer has moved far enough.
+data Press { pointer: Int, start_x: F64, from: Size, to: Size? = none }
+
 pub view Strip() {
   var pointed: Pointed? = none
+  var held: Press? = none
+
+  task cancel_on_escape {
+    run while @held is not none
+
+    await Window.wait_for_key("Escape")
+    @held = none
+  }
+
+  fn begin(event: PointerEvent) {
+    if event.button == 0 {
+      @held = Press { pointer: event.id, start_x: event.x, from: entry_under(event) }
+    }
+  }
+
+  fn move(event: PointerEvent) {
+    entry = entry_under(event)
+    @pointed = Pointed { entry, kind: kind_under(event) }
+    if edit @held is some(press) and press.pointer == event.id {
+      if press.to is not none or (event.x - press.start_x).abs() > least_drag { press.to = entry }
+    }
+  }
+
+  fn finish(event: PointerEvent) {
+    press = @held else return
+    if press.pointer != event.id { return }
+    if press.to is some(to) { bookmarks.set_both(press.from, to) }
+    viewer.go_to(min(press.from, press.to else press.from))
+    @held = none
+  }
 
   <section class="strip dark" aria-label="Overview">
     <Legend pointed={@pointed}/>
     <Plot
       picture={minimap.picture}
       class="pointable"
-      on.pointermove={@pointed = Pointed { entry: entry_under(event), kind: kind_under(event) }}
+      on.pointerdown={begin(event)}
+      on.pointermove={move(event)}
+      on.pointerup={finish(event)}
+      on.pointercancel={@held = none}
       on.pointerleave={@pointed = none}
-      on.pointerup={viewer.go_to(entry_under(event))}
     >
       <Viewport/>
       if @pointed is some(pointed) { <Needle class="pointed" entry={pointed.entry}/> }
       if viewer.selected is some(entry) { <Needle class="selection" entry={entry}/> }
+      if @held is some(Press { from, to: some(to), .. }) {
+        <Stretch class="bookmarked" from={from} to={to}/>
+      } else {
+        <Bookmarks/>
+      }
     </Plot>
   </section>
+}
+
+view Bookmarks() {
+  if bookmarks.pair is some((a, b)) { <Stretch class="bookmarked" from={a} to={b}/> }
+  for bookmark in Bookmark.all {
+    entry = bookmarks.places.get(bookmark) else continue
+    <Needle class="bookmark bookmark-{bookmark.name}" entry={entry}>
+      <b>{bookmark.letter}</b>
+    </Needle>
+  }
 }
 
 fn entry_under(event: PointerEvent) -> Size {
@@ -69,8 +121,8 @@ view Stretch(from: Size, to: Size, ...div) {
   ></div>
 }
 
-view Needle(entry: Size, ...div) {
-  <div class="overlay" style.left="{percent(minimap.ruler.x_of(entry))}%" ...></div>
+view Needle(entry: Size, children: view(), ...div) {
+  <div class="overlay" style.left="{percent(minimap.ruler.x_of(entry))}%" ...>children()</div>
 }
 
 view Legend(pointed: Pointed?) {
@@ -86,7 +138,9 @@ view Legend(pointed: Pointed?) {
           " · Lane: " <span class="pattern">{viewer.log.census.kinds[id].pattern}</span>
         }
       } else {
-        <span class="muted">"Click the strip to go there."</span>
+        <span class="muted">
+          "Click the strip to go there, or drag across it to set two bookmarks."
+        </span>
       }
     </span>
     if @duration_ms > 0 {

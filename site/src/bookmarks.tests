@@ -1,0 +1,90 @@
+import test_tabs { BrowserTab, css }
+
+import ./steps { extents, long_log, open_log, outline, paste_log, point_along, selected_lines }
+
+with test_tabs
+
+fn bookmark(tab: BrowserTab, letter: Str, line: Int) {
+  tab.click(css(".line-number", text: "{line}"))
+  tab.click("Bookmark {letter} at line {line}")
+}
+
+fn begin_drag(tab: BrowserTab, from: F64, to: F64) {
+  point_along(tab, from)
+  tab.pointer_down()
+  point_along(tab, to)
+}
+
+test "two bookmarks give the elapsed time, and what began and stopped" {
+  tab = open_log()
+  bookmark(tab, "B", 3)
+  expect tab.texts(css(".ends button")) == ["A Not set", "B 03:00:02, line 3"]
+  bookmark(tab, "A", 12)
+  expect tab.texts(css(".elapsed p")) == ["7 s 12 lines"]
+  expect tab.is_visible("2 kinds of message began, and 1 stopped.")
+  expect tab.texts(css(".between h3")) == ["Began 2", "Stopped 1"]
+  expect tab.texts(css(".finding")) == [
+    "WARN pool is *% full First at 03:00:05",
+    "ERROR order * failed | java.sql.SQLException: no connection First at 03:00:08",
+    "INFO mailed receipt * Last at 03:00:07, never seen again",
+  ]
+  expect tab.attribute(css(".findings-stopped path"), "d") == "M1 0.5h1M6 0.5h1M12 0.5h1"
+
+  tab.click(css(".findings-stopped .finding"))
+  expect selected_lines(tab) == "8"
+  tab.click("Copy summary")
+  expect tab.copied()?.starts_with("From 03:00:02, line 3 to 03:00:09, line 12\n7 s, 12 lines")
+    == true
+}
+
+test "a drag either way sets both bookmarks, which stay in sight until they're cleared" {
+  tab = open_log(text: long_log())
+  (from, to) = each((0.1, 0.3), (0.3, 0.1))
+  begin_drag(tab, from, to)
+  tab.pointer_up()
+  expect outline(tab) == "1 [99] 101 [199] 301 [299] 601 [399]"
+  expect extents(tab, ".bookmarked, .bookmark") == ["10-30", "10-10", "30-30"]
+  expect tab.texts(css(".elapsed p")) == ["3 min 20 s 201 lines"]
+  expect tab.is_visible("0 kinds of message began, and 0 stopped.")
+
+  // The drag also went to its first entry, and a selected entry is never folded.
+  tab.click("Clear bookmarks")
+  expect (outline(tab), selected_lines(tab)) == ("1 [99] 101 [499] 601 [399]", "101")
+}
+
+test "a drag that leaves the strip stops at the end of the log" {
+  tab = open_log(text: long_log())
+  begin_drag(tab, 0.3, 1.01)
+  tab.pointer_up()
+  expect tab.texts(css(".ends button")) == ["A 03:05:00, line 301", "B 03:16:39, line 1,000"]
+}
+
+test "Escape abandons a drag, and so does an interrupted touch" {
+  tab = open_log(text: long_log())
+  begin_drag(tab, 0.1, 0.3)
+  expect extents(tab, ".bookmarked") == ["10-30"]
+  tab.press("escape")
+  tab.pointer_up()
+  tab.finger_down(css(".plot"), 100.0, 40.0)
+  tab.finger_move(css(".plot"), 300.0, 40.0)
+  tab.cancel_touch()
+  expect tab.count(css(".bookmarked")) == 0
+  expect outline(tab) == "1 [599] 601 [399]"
+}
+
+test "the keys bookmark the selected entry, and a second press removes the bookmark" {
+  tab = open_log(text: "one\ntwo")
+  for key in ["n", "a", "n", "b"] { tab.press(key) }
+  expect tab.texts(css(".elapsed p")) == ["No timestamps 2 lines"]
+  tab.press("b")
+  expect tab.texts(css(".ends button")) == ["A line 1", "B Not set"]
+}
+
+test "bookmarks don't carry over to another log" {
+  tab = open_log()
+  bookmark(tab, "A", 17)
+  expect tab.count(css(".bookmark")) == 1
+  tab.click("Open a log")
+  paste_log(tab, "one")
+  expect tab.count(css(".bookmark")) == 0
+}
