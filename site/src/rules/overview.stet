@@ -66,6 +66,16 @@ fn lanes_of(log: Logbook, scale: Scale) -> List<Lane> {
   lanes
 }
 
+// The runs of columns that have any of the wanted entries.
+pub fn runs_of(scale: Scale, wanted: [Bool]) -> List<Span> {
+  var runs = List<Span>()
+  for entry, is_wanted in wanted {
+    if is_wanted { add_column(edit runs, column_of(scale, entry)) }
+  }
+
+  runs
+}
+
 fn add_column(edit runs: List<Span>, column: Size) {
   if runs.last() is some(last) and column <= last.end {
     runs[runs.size - 1].end = column + 1

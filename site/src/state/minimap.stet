@@ -1,12 +1,14 @@
 // What the strip draws.
 import ../rules/overview { Overview }
 import ../rules/scale { Axis, Scale }
+import ./finder
 import ./viewer
 
 var wanted_axis = Axis.time
 
 pub live ruler = Scale(viewer.log, @wanted_axis)
 pub live picture = Overview(viewer.log, @ruler)
+pub live found = overview.runs_of(@ruler, finder.matches)
 
 pub fn set_axis(axis: Axis) { @wanted_axis = axis }
 

@@ -5,6 +5,7 @@ import ../rules/spans { Span }
 import ../rules/stepping { Direction }
 import ../rules/zoom { Zoom }
 import ./bookmarks
+import ./finder
 
 // A log with more lines than this opens zoomed out.
 const longest_to_read = 200
@@ -36,7 +37,8 @@ pub live landmarks = stepping.landmarks(@log)
 pub live rows = @zoom_level.rows(@log, kept_entries())
 
 fn kept_entries() -> List<Bool> {
-  var kept = copy @unfolded
+  (opened, matches) = (@unfolded[..], finder.matches[..])
+  var kept = List.filled_by(opened.size, entry => opened[entry] or matches[entry])
   for _, entry in bookmarks.places { kept[entry] = true }
   for pinned in [@selected, @visited] {
     if pinned is some(entry) { kept[entry] = true }
@@ -53,13 +55,18 @@ pub fn show(take opened: Logbook, title: Str) {
   @selected = none
   @on_screen = Span { start: 0, end: 0 }
   set_zoom(if @log.lines.size > longest_to_read { :firsts } else { :every_line })
+  finder.search("")
 }
 
-// The listing holds on to the selected entry if that's on the screen, and otherwise to its top row.
 pub fn set_zoom(level: Zoom) {
   @zoom_level = level
   @unfolded = List.filled(@log.entries.size, false)
   @visited = none
+  keep_place()
+}
+
+// The listing holds on to the selected entry if that's on the screen, and otherwise to its top row.
+pub fn keep_place() {
   match @selected {
     some(entry) if @on_screen.has(@log.entries[entry].start) => go_to(entry)
     else => scroll_to_line(@on_screen.start, 0.0)

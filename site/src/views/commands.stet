@@ -14,6 +14,7 @@ pub table Shortcut | keys: Str | label: Str {
   previous_entry   | "k"       | "Previous entry"
   bookmark_a       | "a"       | "Put bookmark A on the selected entry"
   bookmark_b       | "b"       | "Put bookmark B on the selected entry"
+  search           | "/"       | "Search"
   help             | "?"       | "Help"
 }
 
@@ -32,6 +33,7 @@ pub fn run(shortcut: Shortcut) {
     :previous_entry => viewer.step_to_neighbor(-1)
     :bookmark_a => mark_selected(:a)
     :bookmark_b => mark_selected(:b)
+    :search => Window.focus("search")
     :help => @is_helping = true
   }
 }

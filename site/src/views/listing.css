@@ -45,6 +45,7 @@
 .line:not(.level-routine) .text { color: var(--level); }
 .continued .text { padding-left: 12px; border-left: 2px solid color-mix(in srgb, var(--level) 40%, transparent); }
 .stamp { color: var(--muted-foreground); }
+mark { padding: 0; border-radius: 2px; background: color-mix(in srgb, var(--found) 28%, transparent); color: var(--foreground); }
 
 .silence {
   margin: 0;

@@ -2,12 +2,14 @@
 import browser
 import icons { Icon }
 import page
+import text_search
 
 import ../rules/folding { Row }
 import ../rules/spans { Span }
 import ../rules/stamps
 import ../rules/wording
 import ../state/bookmarks { Bookmark }
+import ../state/finder
 import ../state/viewer
 import ./band { Band }
 
@@ -110,11 +112,23 @@ view BookmarkButtons(entry: Size) {
   }
 }
 
+// Marks what a search has found in a line, or else dims its timestamp.
 view LineText(text: Str) {
-  stamp_end = match stamps.find(text) {
-    some(stamp) if stamp.start == 0 => stamp.end
-    else => 0
-  }
+  found = text_search.find_all(text, finder.words)
 
-  <span class="text"><span class="stamp">{text[..stamp_end]}</span>{text[stamp_end..]}</span>
+  <span class="text">
+    if found.last() is some(last) {
+      for i, span in found key i {
+        {text[(found.get(i - 1)?.end else 0)..span.start]}
+        <mark>{text[span.start..span.end]}</mark>
+      }
+      {text[last.end..]}
+    } else if stamps.find(text) is some(stamp) {
+      {text[..stamp.start]}
+      <span class="stamp">{text[stamp.start..stamp.end]}</span>
+      {text[stamp.end..]}
+    } else {
+      {text}
+    }
+  </span>
 }

@@ -12,6 +12,7 @@
 .pointable { cursor: crosshair; touch-action: pan-y; }
 .overlay { position: absolute; inset-block: 18px; pointer-events: none; }
 .viewport { min-width: 4px; border: 1px solid #fff4; border-radius: 3px; background: #ffffff12; }
+.found { position: absolute; top: 19px; width: 100%; height: 7px; stroke: var(--found); pointer-events: none; }
 .pointed { border-left: 1px dashed #fff8; }
 .selection { border-left: 2px solid #fff; }
 

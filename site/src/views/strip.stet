@@ -1,6 +1,7 @@
 // The minimap of the whole log, and what the pointer does on it.
 import page
 
+import ../rules/overview { column_count }
 import ../rules/scale { Axis }
 import ../rules/wording { counted }
 import ../state/bookmarks { Bookmark }
@@ -64,6 +65,14 @@ pub view Strip() {
       on.pointerleave={@pointed = none}
     >
       <Viewport/>
+      <svg
+        class="found"
+        viewBox="0 0 {column_count} 1"
+        preserveAspectRatio="none"
+        aria-hidden="true"
+      >
+        <path d={paths.dashes(minimap.found, 0)}/>
+      </svg>
       if @pointed is some(pointed) { <Needle class="pointed" entry={pointed.entry}/> }
       if viewer.selected is some(entry) { <Needle class="selection" entry={entry}/> }
       if @held is some(Press { from, to: some(to), .. }) {

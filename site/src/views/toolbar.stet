@@ -6,6 +6,7 @@ import ../rules/stepping { Direction }
 import ../rules/wording { counted }
 import ../rules/zoom { Zoom }
 import ../state/viewer
+import ./search_box { SearchBox }
 
 pub view Toolbar() {
   <div class="toolbar">
@@ -27,7 +28,7 @@ pub view Toolbar() {
         aria-label="Previous new"
         data-tip="Previous first appearance or silence"
         data-tip-keys="P"
-        disabled={is_at_end(viewer.landmarks, :back)}
+        disabled={is_at_end(:back)}
         on.click={viewer.step_to_landmark(:back)}
       >
         <Icon name={icons.chevron_left}/>
@@ -36,17 +37,18 @@ pub view Toolbar() {
         class="small"
         data-tip="Next first appearance or silence"
         data-tip-keys="N"
-        disabled={is_at_end(viewer.landmarks, :forward)}
+        disabled={is_at_end(:forward)}
         on.click={viewer.step_to_landmark(:forward)}
       >
         "Next new"<Icon name={icons.chevron_right}/>
       </button>
     </div>
+    <SearchBox/>
   </div>
 }
 
-fn is_at_end(wanted: [Bool], direction: Direction) -> Bool {
-  stepping.next(wanted, viewer.selected, direction) is none
+fn is_at_end(direction: Direction) -> Bool {
+  stepping.next(viewer.landmarks, viewer.selected, direction) is none
 }
 
 pub view Tally() {
