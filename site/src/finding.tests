@@ -37,3 +37,27 @@ test "a search that finds nothing says so, and is gone when another log opens" {
   paste_log(tab, "one")
   expect tab.value("Search") == ""
 }
+
+test "the kinds are listed as they first appear, and can be sorted by count" {
+  tab = open_log()
+  expect tab.texts(css("tbody tr:has(.pick)")) == [
+    "INFO served order * in * 8 03:00:00",
+    "INFO mailed receipt * 3 03:00:01",
+    "WARN pool is *% full 2 03:00:05",
+    "ERROR order * failed | java.sql.SQLException: no connection 2 03:00:08",
+    "INFO started 1 03:02:16",
+  ]
+  tab.click("Count")
+  expect tab.texts(css("td:nth-child(2)")) == ["1", "2", "2", "3", "8"]
+}
+
+test "picking a kind unfolds all of it, in place of a search, until it's picked again" {
+  tab = open_log()
+  tab.click("Only new")
+  tab.type("Search", "served")
+  tab.click("INFO mailed receipt *")
+  expect outline(tab) == "1 2 [2] 5 6 7 8 9 10 11 [4] 16 17 [3]"
+  expect tab.is_visible("3 found") and tab.value("Search") == "" and selected_lines(tab) == "2"
+  tab.click("INFO mailed receipt *")
+  expect outline(tab) == "1 2 [3] 6 [2] 9 10 11 [4] 16 17 [3]"
+}

@@ -1,10 +1,10 @@
-// The entries that someone is looking for. None of them is folded.
+// The entries that someone is looking for, by their words or by their kind. None of them is folded.
 import text_search
 
 import ../rules/stepping { Direction }
 import ./viewer
 
-pub type Wanted = nothing | words(Text)
+pub type Wanted = nothing | words(Text) | kind(Size)
 
 pub var wanted = Wanted.nothing
 
@@ -23,6 +23,7 @@ fn searchable_entries() -> List<Text> {
 fn find_matches() -> List<Bool> {
   match @wanted {
     :nothing => List.filled(viewer.log.entries.size, false)
+    :kind(id) => viewer.log.census.kind_of.map(kind => kind == id)
     :words(typed) => {
       needle = text_search.fold(typed)
       @searchable.map(text => text.contains(needle))
@@ -33,6 +34,12 @@ fn find_matches() -> List<Bool> {
 pub fn search(typed: Str) {
   @wanted = if typed.is_empty() { :nothing } else { :words(typed) }
   viewer.keep_place()
+}
+
+pub fn toggle_kind(id: Size) {
+  if @wanted == :kind(id) { return search("") }
+  @wanted = :kind(id)
+  viewer.go_to(viewer.log.census.kinds[id].first)
 }
 
 // Goes to the next match, starting again from the other end after the last.

@@ -7,7 +7,9 @@ pub view SearchBox() {
     <input
       id="search"
       aria-label="Search"
-      placeholder="Search, even in folds"
+      placeholder={
+        if finder.wanted is :kind(_) { "Showing one kind" } else { "Search, even in folds" }
+      }
       autocomplete="off"
       value={finder.words}
       on.input={finder.search(value)}
