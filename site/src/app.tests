@@ -68,3 +68,12 @@ test "Cancel stops a log that's still being read, and of two pastes the later wi
   expect visible_text(tab) == ["four"]
   expect tab.count(role(:dialog)) == 0
 }
+
+test "both screens fit a phone" {
+  tab = open_tab("/")
+  tab.resize(390, 800)
+  expect not tab.overflows_horizontally(css("html, .welcome"))
+  paste_log(tab, short_outage)
+  tab.type("Search", "order")
+  expect not tab.overflows_horizontally(css("html, .workspace, .toolbar, .listing, .legend"))
+}

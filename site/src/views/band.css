@@ -17,3 +17,10 @@ button:hover { background: color-mix(in srgb, var(--foreground) 8%, transparent)
 .gist { overflow: hidden; text-overflow: ellipsis; }
 .pattern { font: 11px var(--mono); }
 .peek { padding: 0 10px; color: var(--primary-text); }
+
+@media (width < 760px) {
+  .unfold { gap: 6px; padding-left: 12px; }
+  .band-count { min-width: auto; }
+  .gist, .lasting { display: none; }
+  .peek { padding: 0 6px; }
+}

@@ -64,3 +64,13 @@ mark { padding: 0; border-radius: 2px; background: color-mix(in srgb, var(--foun
   border-radius: 11px;
   background: var(--background);
 }
+
+/* On a phone, an entry's number goes above its text. */
+@media (width < 760px) {
+  .listing { font-size: 11.5px; }
+  .line { flex-wrap: wrap; min-height: 0; padding-left: 14px; }
+  .line-number { min-width: 0; }
+  .letters { order: 1; margin-left: auto; }
+  .text { order: 2; flex-basis: 100%; line-height: 17px; }
+  .continued :is(.letters, .line-number, .flag) { display: none; }
+}

@@ -34,3 +34,8 @@ svg { position: absolute; left: 0; width: 100%; overflow: visible; }
 }
 
 .tick { position: absolute; bottom: 0; color: var(--muted-foreground); font-size: 11px; line-height: 15px; white-space: nowrap; translate: -50%; }
+
+@media (width < 760px) {
+  .tick:nth-of-type(even) { display: none; }
+  .pin { scale: 0.8; }
+}

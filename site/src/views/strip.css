@@ -32,3 +32,9 @@
 }
 
 .bookmark-a b { right: 100%; border-radius: 4px 0 0 4px; }
+
+@media (width < 760px), (height < 640px) {
+  .strip { --plot-height: 132px; }
+  .legend { gap: 10px; font-size: 11px; }
+  .segmented button { padding-inline: 6px; font-size: 11px; }
+}

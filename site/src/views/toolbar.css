@@ -21,3 +21,9 @@
 
 .sum { font-weight: 600; font-variant-numeric: tabular-nums; }
 .meaning { overflow: hidden; text-overflow: ellipsis; }
+
+@media (width < 760px) {
+  .toolbar { gap: 6px; padding-inline: 10px; }
+  .segmented { width: 100%; }
+  .segmented button { flex: auto; padding-inline: 4px; }
+}

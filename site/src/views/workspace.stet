@@ -14,11 +14,28 @@ const side_by_side = [
   Pane { label: "Side panel", size: 400, least: 300, collapses: true },
 ]
 
+const stacked = [
+  Pane { label: "Log", least: 200 },
+  Pane { label: "Side panel", size: 200, least: 90, collapses: true },
+]
+
+// This matches the style sheets.
+const narrow_screen = "(width < 760px)"
+
 pub view Workspace() {
+  var is_narrow = Window.matches_media(narrow_screen)
+
+  task follow_width {
+    loop {
+      await Window.wait_for(["resize"])
+      @is_narrow = Window.matches_media(narrow_screen)
+    }
+  }
+
   <main class="workspace">
     <Strip/>
     <div class="body">
-      <Panes panes={side_by_side}>
+      <Panes panes={if @is_narrow { stacked } else { side_by_side }} is_stacked={@is_narrow}>
         view pane(index) {
           <div class="column">
             if index == 0 {
