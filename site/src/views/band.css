@@ -11,7 +11,7 @@
 button { min-height: 0; border-radius: 0; outline-offset: -2px; white-space: nowrap; cursor: pointer; }
 button:hover { background: color-mix(in srgb, var(--foreground) 8%, transparent); }
 
-.unfold { display: flex; flex: 1; align-items: center; justify-content: start; gap: 10px; min-width: 0; padding-left: 130px; overflow: hidden; }
+.unfold { display: flex; flex: 1; align-items: center; justify-content: start; gap: 10px; min-width: 0; padding-left: 135px; overflow: hidden; }
 .band-count { min-width: 5.5rem; font-weight: 600; }
 .tally { color: var(--level); }
 .gist { overflow: hidden; text-overflow: ellipsis; }

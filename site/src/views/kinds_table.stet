@@ -11,8 +11,8 @@ pub KindRow is fields.Fields
 
 const columns = [
   data_table.column("pattern", "Message", cell_class: "wrap"),
-  data_table.column("count", "Count"),
-  data_table.column("first", "First"),
+  data_table.column("count", "Count", width: 72),
+  data_table.column("first", "First", width: 92),
 ]
 
 fn kind_rows() -> List<KindRow> {

@@ -3,7 +3,7 @@
 .line { position: relative; display: flex; min-height: 22px; padding-right: 12px; }
 .line:hover { background: color-mix(in srgb, var(--foreground) 4%, transparent); }
 .line.selected { background: color-mix(in srgb, var(--new) 14%, transparent); }
-.line-number { flex: none; min-width: 7.5ch; color: var(--muted-foreground); text-align: right; user-select: none; }
+.line-number { flex: none; min-width: 8ch; color: var(--muted-foreground); text-align: right; user-select: none; }
 .flag { flex: 0 0 46px; text-align: center; user-select: none; }
 
 .rail { position: absolute; inset: 0 auto 0 0; width: 12px; min-height: 0; border-radius: 0; cursor: pointer; }
