@@ -37,6 +37,9 @@ pub live landmarks = stepping.landmarks(@log)
 pub live rows = @zoom_level.rows(@log, kept_entries())
 
 fn kept_entries() -> List<Bool> {
+  // Reading nothing else here saves rebuilding the longest list of rows at every click.
+  if @zoom_level is :every_line { return @unfolded }
+
   (opened, matches) = (@unfolded[..], finder.matches[..])
   var kept = List.filled_by(opened.size, entry => opened[entry] or matches[entry])
   for _, entry in bookmarks.places { kept[entry] = true }
