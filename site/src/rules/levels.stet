@@ -5,7 +5,7 @@ pub type Level = routine | warning | error
 
 // A word such as "error" that comes later than this is just part of the message.
 const furthest_word = 5
-const separators = ascii_set_where(c => c is not 'a'..='z' | 'A'..='Z')
+const separators = ascii_set_where(c => c is not 'a'..='z' | 'A'..='Z' | '-' | '_')
 
 pub fn level_of(message: Str) -> Level {
   words = message.split_in(separators).filter(word => not word.is_empty())
@@ -28,6 +28,7 @@ fn named(word: Str) -> Level? {
 
 test level_of {
   "ERROR [db] down"                 => :error
+  "unpacked libgpg-error"           => :routine
   "[warn] slow"                     => :warning
   "INFO retrying after error"       => :routine
   `{"msg":"no error at all today","level":"warning"}` => :warning

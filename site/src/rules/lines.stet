@@ -35,7 +35,8 @@ pub fn split_lines(text: Str) -> List<Text> {
   lines
 }
 
-pub fn examine(text: [u8]) -> Line {
+pub fn examine(line: [u8]) -> Line {
+  text = without_container(line)
   stamp = stamps.find(text) else return Line { stamp: none, role: role_of(text) }
   if text[..stamp.start].trim() is "" | "[" {
     return Line { stamp, role: role_of(without_source(text[stamp.end..])) }
@@ -52,6 +53,13 @@ pub fn Line.shape(self, text: [u8]) -> Text {
   (before, after) = (text[..stamp.start], text[stamp.end..])
   if before.trim() is "" | "[" { return shapes.shape_of(after.strip_prefix("]") else after) }
   shapes.shape_of(concat([before, shapes.blank_mark, after]))
+}
+
+// Docker Compose begins every line with its container's name, as in "web-1  | ".
+fn without_container(line: [u8]) -> [u8] {
+  (name, some(rest)) = line.cut('|') else return line
+  is_container = name.ends_with(" ") and not name.trim().has(' ') and not name.has(':')
+  if is_container and line[0] is 'a'..='z' { rest.strip_prefix(" ") else rest } else { line }
 }
 
 // Some collectors put a prefix on every line, even within a trace. After the time, that's

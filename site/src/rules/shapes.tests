@@ -8,6 +8,8 @@ test shape_of {
   "user=alice order_id=xyz state=open" => "user=* order_id=* state=open"
   `{"traceId":"xyz","msg":"up"}`       => `{"traceId":"*","msg":"up"}`
   "charge ch_fedcba on web-abcdef"     => "charge * on *"
+  "version 2.36-9+deb12~rc1"           => "version *"
+  "\u{1b}[1;31mERROR\u{1b}[0m down"    => "ERROR down"
   "no such user found"                 => "no such user found"
   "org.aws.S3Exception: denied"        => "org.aws.S3Exception: denied"
   "  INFO \t  up\r\n"                  => "INFO up"

@@ -40,8 +40,13 @@ test "a trace joins the message above it, with or without timestamps" {
 
 test "a trace holds together when a collector has put a prefix on each line" {
   trace_lines = each(java, python, node, go)
-  prefix =
-    each("2027-01-08T07:00:00Z ", "Jan  8 07:00:00 web app[7]: ", "2027-01-08T07:00:00Z stderr F ")
+  prefix = each(
+    "web-1  | ",
+    "web-1  | 2027-01-08T07:00:00Z ",
+    "2027-01-08T07:00:00Z ",
+    "Jan  8 07:00:00 web app[7]: ",
+    "2027-01-08T07:00:00Z stderr F ",
+  )
   text = "INFO a\nERROR b\n{trace_lines.join("\n")}\nINFO c".replace("\n", "\n{prefix}")
   expect entry_sizes("{prefix}{text}".lines()) == [1, 1 + trace_lines.size, 1]
 }
