@@ -28,6 +28,7 @@ test "two bookmarks give the elapsed time, and what began and stopped" {
     "ERROR order * failed | java.sql.SQLException: no connection First at 03:00:08",
     "INFO mailed receipt * Last at 03:00:07, never seen again",
   ]
+  tab.click("By time")
   expect tab.attribute(css(".findings-stopped path"), "d") == "M1 0.5h1M6 0.5h1M12 0.5h1"
 
   tab.click(css(".findings-stopped .finding"))

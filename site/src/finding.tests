@@ -11,8 +11,9 @@ test "a match inside a folded trace brings its whole entry into sight" {
   expect outline(tab) == "1 2 [3] 6 [2] 9 10 11 12 13 14 15 16 17 [3]"
   expect tally(tab) == "12 visible + 8 folded = 20 lines"
   expect tab.texts(css(".match-count, mark")) == ["1 found", "Cart.save"]
+  tab.click("By time")
   expect tab.attribute(css(".found path"), "d") == "M15 0.5h1"
-  tab.press("escape")
+  tab.press_in("Search", "escape")
   expect outline(tab) == "1 2 [3] 6 [2] 9 10 11 [4] 16 17 [3]"
 }
 
@@ -47,6 +48,7 @@ test "the kinds are listed as they first appear, and can be sorted by count" {
     "ERROR order * failed | java.sql.SQLException: no connection 2 03:00:08",
     "INFO started 1 03:02:16",
   ]
+  expect not tab.overflows_horizontally(css(".side-content, .kinds-table"))
   tab.click("Count")
   expect tab.texts(css("td:nth-child(2)")) == ["1", "2", "2", "3", "8"]
 }

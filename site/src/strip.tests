@@ -5,7 +5,10 @@ import ./steps { extents, open_log }
 with test_tabs
 
 test "marks and silences lie where they happened, by time and by line" {
+  // This log is mostly silence, so it opens by line.
   tab = open_log()
+  expect tab.attribute("By line", "aria-pressed") == "true"
+  tab.click("By time")
   expect tab.texts(css(".key")) == ["5 first appearances", "1 silence"]
   expect extents(tab, ".mark") == ["0-0", "4-4", "6-6", "98-98"]
   expect tab.texts(css(".pin")) == ["2", "", "", ""]
@@ -21,6 +24,7 @@ test "the bars and lanes are drawn from each level's own entries" {
   tab = open_log(
     text: "03:00:00 INFO a\n03:00:00 INFO a\n03:00:00 WARN b\n03:00:00 ERROR c\n03:00:10 WARN b"
   )
+  tab.click("By time")
   expect tab.attribute(css(".volume .level-routine"), "d") == "M0 100v-100h1v100zM239 100v-25h1v25z"
   expect tab.attribute(css(".volume .level-warning"), "d") == "M0 100v-50h1v50zM239 100v-25h1v25z"
   expect tab.attribute(css(".volume .level-error"), "d") == "M0 100v-25h1v25z"

@@ -17,6 +17,7 @@ pub type Logbook {
   pub readonly times: List<Int?>,
   pub readonly gaps: List<Int>,
   pub readonly follows_silence: List<Bool>,
+  pub readonly duration_ms: Int,
 }
   claim tiles(@entries, @lines.size)
   claim @census.kind_of.size == @entries.size and @times.size == @entries.size
@@ -45,6 +46,7 @@ pub fn Logbook.new(text: Str, now: Moment = Moment.epoch()) -> Logbook {
     census: Census(learning.patterns_of(shapes)),
     times,
     follows_silence: List.filled_by(gaps.size, entry => pace.is_silence(gaps, entry)),
+    duration_ms: gaps.sum(),
     gaps,
   }
 }
@@ -72,8 +74,6 @@ pub fn Logbook.elapsed_ms(self, from: Size, to: Size) -> Int? {
   (try @times[to]) - (try @times[from])
 }
 
-pub fn Logbook.duration_ms(self) -> Int { @gaps.sum() }
-
 pub fn Logbook.entry_of_line(self, line: Int) -> Size {
   @entries.partition_point(entry => entry.end <= line)
 }
@@ -81,10 +81,16 @@ pub fn Logbook.entry_of_line(self, line: Int) -> Size {
 // Such as "02:24:00, line 85,514".
 pub fn Logbook.place_of(self, entry: Size) -> Text {
   line = "line {@line_number(entry).with_commas()}"
-  if @times[entry] is some(time) { "{wording.clock(time)}, {line}" } else { line }
+  if @times[entry] is some(time) { "{@time_text(time)}, {line}" } else { line }
 }
 
 // An entry's time, or its line if it has none.
 pub fn Logbook.moment_of(self, entry: Size) -> Text {
-  @times[entry].map(wording.clock) else @place_of(entry)
+  @times[entry].map(time => @time_text(time)) else @place_of(entry)
+}
+
+// The time of day is enough, unless the log is so long that it comes round again.
+fn Logbook.time_text(self, time: Int) -> Text {
+  clock = wording.clock(time)
+  if @duration_ms < stamps.day_ms { clock } else { "{wording.day(time)} {clock}" }
 }

@@ -36,3 +36,8 @@ test "any text can be read, and none of it is lost" (pieces: List<Text>) {
   text = pieces.join(each("\n", "\r\n", "\n07:00:00"))
   expect Logbook(text).lines.join("") == text
 }
+
+test "times have their dates in a log that lasts a day or more" {
+  expect Logbook("2027-01-08 03:00:00 a\n2027-01-09 02:59:59 b").moment_of(1) == "02:59:59"
+  expect Logbook("2027-01-08 03:00:00 a\n2027-01-09 03:00:00 b").moment_of(1) == "Jan 9 03:00:00"
+}

@@ -8,6 +8,16 @@ pub table Axis | label: Str {
   line         | "By line"
 }
 
+// By time, a log that's mostly silence would have all its entries squeezed into a few slivers.
+pub fn best_axis(log: Logbook) -> Axis {
+  var silent_ms = 0
+  for entry, gap in log.gaps {
+    if log.follows_silence[entry] { silent_ms += gap }
+  }
+
+  if silent_ms * 2 > log.duration_ms { :line } else { :time }
+}
+
 // A position is in milliseconds or lines from the log's start, and `extent` is just past the last.
 pub type Scale {
   pub readonly axis: Axis,
@@ -19,7 +29,7 @@ pub type Scale {
 pub fn Scale.new(log: Logbook, wanted: Axis) -> Scale {
   claim result.positions.size == log.entries.size
 
-  axis = if log.duration_ms() > 0 { wanted } else { Axis.line }
+  axis = if log.duration_ms > 0 { wanted } else { Axis.line }
   var positions = List<Int>(), elapsed = 0
   for at, entry in log.entries {
     elapsed += log.gaps[at]

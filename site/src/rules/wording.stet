@@ -40,16 +40,17 @@ pub fn clock(ms: Int) -> Text {
   "{at.hour.zero_pad(2)}:{at.minute.zero_pad(2)}:{at.second.zero_pad(2)}"
 }
 
+pub fn day(ms: Int) -> Text {
+  date = time.date(Moment.from_ms(ms))
+  "{time.month_names[date.month - 1][..3]} {date.day}"
+}
+
 // A time on an axis, with no more detail than it takes to tell it from its neighbors.
 pub fn tick(ms: Int, step_ms: Int) -> Text {
   if step_ms < 1m.ms() { return clock(ms) }
   if step_ms < 3h.ms() { return clock(ms)[..5] }
-  date = time.date(Moment.from_ms(ms))
-  if step_ms < 24h.ms() {
-    "{time.month_names[date.month - 1][..3]} {date.day} {clock(ms)[..5]}"
-  } else {
-    "{date}"
-  }
+  if step_ms < 24h.ms() { return "{day(ms)} {clock(ms)[..5]}" }
+  "{time.date(Moment.from_ms(ms))}"
 }
 
 test tick {

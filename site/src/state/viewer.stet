@@ -1,11 +1,13 @@
 // The log that's open, and which of it is in sight.
 import ../rules/folding
 import ../rules/logbook { Logbook }
+import ../rules/scale
 import ../rules/spans { Span }
 import ../rules/stepping { Direction }
 import ../rules/zoom { Zoom }
 import ./bookmarks
 import ./finder
+import ./minimap
 
 // A log with more lines than this opens zoomed out.
 const longest_to_read = 200
@@ -55,6 +57,7 @@ pub fn show(take opened: Logbook, title: Str) {
   @name = title
   @edition += 1
   bookmarks.clear()
+  minimap.set_axis(scale.best_axis(@log))
   @selected = none
   @on_screen = Span { start: 0, end: 0 }
   set_zoom(if @log.lines.size > longest_to_read { :firsts } else { :every_line })

@@ -20,7 +20,7 @@ pub view Band(row: Row) {
     <button class="plain unfold" aria-label="Unfold {range}" on.click={viewer.unfold(row.entries)}>
       <Icon name={icons.chevrons_up_down}/>
       <b class="band-count">{counted(row.lines.size(), "line")}</b>
-      if @summary.elapsed_ms is some(ms) {
+      if @summary.elapsed_ms is some(ms) and ms > 0 {
         <span class="lasting">"over {wording.duration(ms)}"</span>
       }
       if @summary.errors > 0 {

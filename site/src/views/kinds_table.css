@@ -1,4 +1,4 @@
-.kinds-table { max-height: 100%; border: 0; border-radius: 0; }
+.kinds-table { max-height: 100%; margin: 0; padding: 0; border: 0; border-radius: 0; }
 .kinds-table :global(:is(td, th)) { padding: 5px 4px; font-size: 12px; }
 .kinds-table :global(:is(td, th):first-child) { padding-left: 16px; }
 .kinds-table :global(:is(td, th):last-child) { padding-right: 16px; }

@@ -12,7 +12,7 @@ pub KindRow is fields.Fields
 const columns = [
   data_table.column("pattern", "Message", cell_class: "wrap"),
   data_table.column("count", "Count", width: 72),
-  data_table.column("first", "First", width: 92),
+  data_table.column("first", "First", width: 92, cell_class: "wrap"),
 ]
 
 fn kind_rows() -> List<KindRow> {

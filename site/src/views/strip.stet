@@ -135,8 +135,6 @@ view Needle(entry: Size, children: view(), ...div) {
 }
 
 view Legend(pointed: Pointed?) {
-  live duration_ms = viewer.log.duration_ms()
-
   <div class="legend">
     <span class="key new-key">{counted(viewer.log.census.kinds.size, "first appearance")}</span>
     <span class="key silence-key">{counted(minimap.picture.silences.size, "silence")}</span>
@@ -152,7 +150,7 @@ view Legend(pointed: Pointed?) {
         </span>
       }
     </span>
-    if @duration_ms > 0 {
+    if viewer.log.duration_ms > 0 {
       <div class="segmented" role="group" aria-label="Axis">
         for axis in Axis.all {
           <button
