@@ -21,13 +21,20 @@ view Page() {
     loader.open(:pasted(event.text))
   }
 
+  // Without this, a browser would leave the page to show the file. The dialog shows how it goes.
+  fn take_drop(event: TextEvent) {
+    if event.files.is_empty() { return }
+    loader.set_choosing(@has_log)
+    loader.open_first(event.files)
+  }
+
   fn press(event: KeyEvent) {
     if @has_log and @listener.press(event, commands.all) is some(shortcut) {
       commands.run(shortcut)
     }
   }
 
-  <div class="app" on.paste={paste(event)} on.keydown={press(event)}>
+  <div class="app" on.paste={paste(event)} on.drop={take_drop(event)} on.keydown={press(event)}>
     <header class="top-bar dark">
       <h1><Icon name={icons.chart_no_axes_gantt}/>"Log Overview Strip"</h1>
       if @has_log {

@@ -45,6 +45,22 @@ test "a dropped file is read despite a broken byte, but a compressed one is refu
   expect tab.is_visible("app.log")
 }
 
+test "a file can be dropped on an open log, which stays if the file is too long" {
+  set_time_limit(120s)
+  tab = open_log(text: "one")
+  tab.add_file("long.log", "text/plain", "a\n".repeat(1_000_001))
+  tab.drop_files(css("h1"), ["long.log"])
+  wait(100ms)
+  expect tab.has_text(role(:alert), "a million lines")
+  tab.click("Cancel")
+  expect visible_text(tab) == ["one"]
+
+  tab.add_file("short.log", "text/plain", "two")
+  tab.drop_files(css("h1"), ["short.log"])
+  wait(100ms)
+  expect visible_text(tab) == ["two"]
+}
+
 test "a blank paste is refused, and the open log stays" {
   tab = open_log(text: "one")
   tab.click("Open a log")

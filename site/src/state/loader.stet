@@ -7,8 +7,10 @@ import ./viewer
 
 pub const sample_lines = 200_000
 
-// A browser's tab runs out of memory not far above this.
-const most_megabytes = 150
+// A log of this size takes about a gigabyte of memory, and a browser can't lay out a list that's
+// much longer.
+const most_bytes = 100_000_000
+const most_lines = 1_000_000
 
 pub type Source = sample | pasted(Text) | file(File)
 
@@ -34,9 +36,13 @@ pub action open(source: Source) {
   @is_choosing = false
 }
 
+pub fn open_first(files: [File]) {
+  if files.first() is some(file) { open(:file(file)) }
+}
+
 table Refusal | message: Str {
   blank       | "That has no lines in it. Try another log."
-  too_large   | "That's over 150 MB. Cut it down to the hours around the outage."
+  too_large   | "That's over 100 MB or a million lines. Cut it down to the outage."
   not_text    | "That isn't a text file. If it's compressed, unpack it first."
   unreadable  | "That couldn't be read. Try it again."
 }
@@ -54,14 +60,16 @@ fn read_source(source: Source) -> (Logbook, Text) {
 
 fn read_text(text: Text) -> Logbook {
   if text.is_blank() { fail Refusal.blank }
-  if text.size > most_megabytes * 1_000_000 { fail Refusal.too_large }
+  if is_too_large(text) { fail Refusal.too_large }
   now = Clock.now()
   await worker.run(() => Logbook(text, now: now)) else fail Refusal.unreadable
 }
 
+fn is_too_large(text: Str) -> Bool { text.size > most_bytes or text.lines().size > most_lines }
+
 // A log may have a few broken bytes, so those are replaced and not refused.
 fn text_of(file: File) -> Text {
-  if Files.size(file) > most_megabytes * 1_000_000 { fail Refusal.too_large }
+  if Files.size(file) > most_bytes { fail Refusal.too_large }
   bytes = await Files.read_bytes(file) else fail Refusal.unreadable
   if bytes[..min(bytes.size, 64)].has(0) { fail Refusal.not_text }
   bytes.utf8_lossy().trim_prefix("\u{feff}")

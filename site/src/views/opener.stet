@@ -14,7 +14,7 @@ pub view Opener() {
     loader.open(:pasted(event.text))
   }
 
-  <uploads.DropZone class="opener" on.files={open_first(value)}>
+  <uploads.DropZone class="opener" on.files={loader.open_first(value)}>
     <textarea
       aria-label="Log text"
       placeholder="Paste a log here, or drop a file"
@@ -32,7 +32,7 @@ pub view Opener() {
       } else {
         <button class="primary" on.click={loader.open(:pasted(@draft))}>"Read this log"</button>
       }
-      <uploads.FileButton multiple={false} on.files={open_first(value)}>
+      <uploads.FileButton multiple={false} on.files={loader.open_first(value)}>
         <Icon name={icons.folder_open}/>
         "Choose a file"
       </uploads.FileButton>
@@ -47,8 +47,4 @@ pub view Opener() {
     </div>
     if not loader.problem.is_empty() { <p class="alert danger" role="alert">{loader.problem}</p> }
   </uploads.DropZone>
-}
-
-fn open_first(files: [File]) {
-  if files.first() is some(file) { loader.open(:file(file)) }
 }
