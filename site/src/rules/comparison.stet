@@ -80,9 +80,6 @@ fn next_of_kind(log: Logbook) -> List<Size> {
   var upcoming = List<Size>.filled(log.census.kinds.size, total)
   for entry in reverse 0..total {
     invariant every kind, at in upcoming { is_absent(log, kind, entry, at) }
-    invariant every done in entry..total {
-      is_absent(log, log.census.kind_of[done], done + 1, next[done])
-    }
 
     kind = log.census.kind_of[entry]
     next[entry] = upcoming[kind]

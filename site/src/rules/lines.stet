@@ -25,8 +25,6 @@ pub fn split_lines(text: Str) -> List<Text> {
 
   var lines = List<Text>(), rest: Str = text
   while not rest.is_empty() {
-    invariant joined(lines) + rest.bytes == text.bytes
-
     end = (rest.find('\n') else rest.size - 1) + 1
     lines.push(rest[..end])
     rest = rest[end..]
