@@ -83,6 +83,9 @@ fn role_of(text: [u8]) -> Role {
 }
 
 fn indented_role(words: [u8]) -> Role {
+  // Some loggers pad the shorter levels on the left, to line them up with ERROR.
+  if words.starts_with("INFO ") or words.starts_with("WARN ") { return :plain }
+
   if words.starts_with("at ") or words.starts_with("... ") { return :frame }
   if words.starts_with(`File "`) { return :python_frame }
   if words.starts_with("^") or words.starts_with("~") { return :python_frame }

@@ -52,12 +52,13 @@ test "a trace holds together when a collector has put a prefix on each line" {
 }
 
 test entry_sizes {
-  []                                        => []
+  []                                         => []
   ["\tat a.b(C.java:1)", "\tat a.b(C.java:2)", "up"] => [2, 1]
-  ["Error: refused", "Error: refused"]      => [1, 1]
+  ["Error: refused", "Error: refused"]       => [1, 1]
   ["Error: a", "  at f (a.js:1)", "Error: a", "  at f (a.js:1)"] => [2, 2]
   ["banner", "07:00:00 query", "SELECT 1", "07:00:01 done"] => [1, 2, 1]
-  ["07:00:00 build", "one", "two", "three"] => [1, 1, 1, 1]
+  ["07:00:00 build", "one", "two", "three"]  => [1, 1, 1, 1]
   ["07:00:00  INFO padded", "07:00:00\tINFO\ttabbed", "   07:00:00 indented"] => [1, 1, 1]
+  ["ERROR a", " WARN b", " INFO 07:00:00 c"] => [1, 1, 1]
   ["failed", `  File "a.py", line 1`, "KeyboardInterrupt", "up"] => [3, 1]
 }
