@@ -36,3 +36,15 @@ test "a log with no times isn't offered a time axis" {
   expect not tab.is_visible("By line")
   expect tab.texts(css(".tick")) == ["1", "2"]
 }
+
+test "a selected line's needle stands over the tick that has its number" {
+  tab = open_log()
+  tab.click(css(".line-number", text: "5"))
+  expect extents(tab, ".tick:first-of-type, .selection") == ["20-20", "20-20"]
+}
+
+test "with eighty kinds, each two share a lane" {
+  kinds = List.filled_by(79, i => "z".repeat(i + 1))
+  tab = open_log(text: "{kinds.join("\n")}\nERROR last")
+  expect tab.attribute(css(".lanes .level-error"), "d") == "M237 39.5h1"
+}
