@@ -1,0 +1,96 @@
+// What Only new shows of logs that have stack traces.
+import test_tabs { BrowserTab, css }
+
+import ./steps { open_log, outline, tally }
+
+with test_tabs
+
+type Prefix = bare | container | journal
+
+fn open_only_new(prefix: Prefix, text: Str) -> BrowserTab {
+  var log = ""
+  for at, line in text.lines() {
+    log.add(match prefix {
+      :bare => "{line}\n"
+      :container => "2027-01-08T03:00:00.{at.zero_pad(3)}Z {line}\n"
+      :journal => "Jan  8 03:00:00 web app[7]: {line}\n"
+    })
+  }
+
+  tab = open_log(text: log)
+  tab.click("Only new")
+  tab
+}
+
+fn new_lines(tab: BrowserTab) -> Text { tab.texts(css(".line:has(.new) .line-number")).join(" ") }
+
+data Case {
+  prefix: Prefix,
+  first: Text = "ERROR order failed",
+  second: Text = "ERROR refund failed",
+  stack: Text,
+  visible: Int,
+}
+
+const python = """
+  Traceback (most recent call last):
+    File "a.py", line 3, in f
+      go()
+  requests.exceptions.ReadTimeout: timed out
+  """
+
+const java = "\njava.lang.IllegalStateException: pool closed\n\tat a.Pool.take(Pool.java:12)"
+
+const postgres = """
+  org.postgresql.util.PSQLException: ERROR: duplicate key
+    Detail: Key (id)=(4) already exists.
+  \tat a.Store.save(Store.java:8)
+  """
+
+const node = """
+  Error: connect ECONNREFUSED 10.0.0.1:5432
+      at TCP.done (node:net:1555:16) \{
+    errno: -111,
+    code: 'ECONNREFUSED'
+  }
+  """
+
+const go = """
+  [signal SIGSEGV: segmentation violation code=0x1 addr=0x0 pc=0x4a]
+
+  goroutine 1 [running]:
+  main.pay(0x1)
+  \t/app/main.go:12 +0x1d
+  """
+
+test "two new errors are shown with all of their traces, and no piece of one is a kind" {
+  set_time_limit(120s)
+  Case { prefix, first, second, stack, visible } = each(
+    Case { prefix: :container, first: "ERROR job failed", stack: python, visible: 12 },
+    Case { prefix: :container, stack: java, visible: 10 },
+    Case { prefix: :journal, stack: postgres, visible: 10 },
+    Case { prefix: :bare, stack: postgres, visible: 10 },
+    Case { prefix: :container, stack: node, visible: 14 },
+    Case {
+      prefix: :container,
+      first: "panic: nil pointer dereference",
+      second: "panic: bad address",
+      stack: go,
+      visible: 14,
+    },
+  )
+  tick = "INFO tick 1"
+  tab = open_only_new(prefix, "{tick}\n{first}\n{stack}\n{tick}\n{second}\n{stack}\n{tick}\n{tick}")
+  expect tally(tab) == "{visible} visible + 2 folded = {visible + 2} lines"
+  expect outline(tab).ends_with(" {visible} [2]")
+  expect tab.is_visible("3 first appearances")
+  expect new_lines(tab) == "1 2 {visible / 2 + 2}"
+  expect tab.texts(css("td:nth-child(2)")) == ["4", "1", "1"]
+}
+
+test "an error that follows a trace is a message of its own" {
+  refusals = "Error: refused\n".repeat(3)
+  tab = open_only_new(:container, "INFO tick 1\nERROR order failed\n{node}\n{refusals}")
+  expect new_lines(tab) == "1 2 8"
+  expect outline(tab) == "1 2 3 4 5 6 7 8 [2]"
+}
