@@ -1,0 +1,90 @@
+// Logs are written from entries that are known, in every form, and have to read back as those.
+import ./logbook { Logbook }
+import ./trace_examples { Example }
+
+// Some of these look much like a line of a trace.
+table Message | text: Str {
+  tick        | "INFO tick 1"
+  failure     | "ERROR order failed"
+  padded      | " WARN slow"
+  wide        | "   ERROR down"
+  bracketed   | "[error] db: down"
+  unlabeled   | "order failed"
+  word        | "stopping"
+  tagged      | "worker: started"
+  refusal     | "Error: refused"
+  quoting     | "Request failed: TypeError: no cart"
+  like_frame  | "at least one replica is down (db-2)"
+  crash       | "panic: bad address"
+}
+
+// What a collector puts on every line.
+table Prefix   | text: Str {
+  bare         | ""
+  container    | "2027-01-08T03:00:00.000Z "
+  bracketed    | "[03:00:00] "
+  epoch        | "1799377200.250 "
+  compose      | "web-1  | "
+  compose_time | "web-1  | 2027-01-08T03:00:00.000Z "
+  kubernetes   | "2027-01-08T03:00:00.000Z stderr F "
+  journal      | "Jan  8 03:00:00 web app[7]: "
+  syslog       | "2027-01-08T03:00:00+00:00 web app: "
+}
+
+// What the program itself puts on its messages.
+table Time | text: Str {
+  untimed  | ""
+  dated    | "2027-01-08 07:00:00 "
+  clock    | "[07:00:00] "
+}
+
+data Entry { message: Message, example: Example? = none }
+
+fn Entry.lines(self, time: Time) -> List<Text> {
+  below = @example.map(example => "\n{example.text}") else ""
+  text = "{time.text}{@message.text}{below}"
+  text.split('\n').map(line => "{line}")
+}
+
+// A log that has been through an editor may have lost the spaces that ended its lines.
+fn read_back(entries: [Entry], prefix: Prefix, time: Time, is_edited: Bool = false) -> Logbook {
+  lines = entries.flat_map(entry => entry.lines(time)).map(line => "{prefix.text}{line}")
+  Logbook(lines.map(line => if is_edited { "{line.trim_end()}\r\n" } else { "{line}\n" }).join(""))
+}
+
+fn expect_whole(entries: [Entry], log: Logbook) {
+  expect log.entries.map(entry => entry.size()) == entries.map(entry => entry.lines(:untimed).size)
+}
+
+test "each trace is whole, and ends before the next message, under every prefix" {
+  (example, prefix, time) = (each(Example.all), each(Prefix.all), each(Time.all))
+  entries =
+    Message.all.flat_map(message => { [Entry { message: :failure, example }, Entry { message }] })
+  expect_whole(entries, read_back(entries, prefix, time))
+}
+
+// With no times, "Error: refused" above a trace that has no surer name reads as the start of that
+// trace's message. README.md gives this limit.
+fn is_unsettled(entries: [Entry]) -> Bool {
+  var is_open = false
+  for entry in entries {
+    if entry.message is :tick | :failure | :padded | :wide | :bracketed { is_open = false }
+    if entry.message is :refusal { is_open = true }
+    example = entry.example else continue
+    if is_open and example is :java_short_name | :node_any_name { return true }
+    is_open = false
+  }
+
+  false
+}
+
+test "any messages and traces read back as the entries that were written" (
+  entries: List<Entry>,
+  prefix: Prefix,
+  time: Time,
+  is_edited: Bool,
+) {
+  log = read_back(entries, prefix, time, is_edited: is_edited)
+  expect log.entries == read_back(entries, :bare, time).entries
+  if time is not :untimed or not is_unsettled(entries) { expect_whole(entries, log) }
+}
