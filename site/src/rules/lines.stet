@@ -33,11 +33,16 @@ pub fn split_lines(text: Str) -> List<Text> {
   lines
 }
 
-pub fn examine(line: [u8]) -> Line {
-  text = without_container(line)
+// The line above helps to tell a collector's prefix from the start of a message.
+pub fn examine_all(texts: [Text]) -> List<Line> {
+  List.filled_by(texts.size, at => examine(texts[at], texts.get(at - 1) else ""))
+}
+
+fn examine(line: [u8], above: [u8]) -> Line {
+  text = without_container(line.trim_end())
   stamp = stamps.find(text) else return Line { stamp: none, role: role_of(text) }
   if text[..stamp.start].trim() is "" | "[" {
-    return Line { stamp, role: role_of(without_source(text[stamp.end..])) }
+    return Line { stamp, role: role_of(without_source(after_stamp(text, stamp), above)) }
   }
 
   // A time in the middle of a trace's line is only something that the exception mentions.
@@ -60,14 +65,25 @@ fn without_container(line: [u8]) -> [u8] {
   if is_container and line[0] is 'a'..='z' { rest.strip_prefix(" ") else rest } else { line }
 }
 
+fn after_stamp(text: [u8], stamp: Stamp) -> [u8] {
+  rest = text[stamp.end..].strip_prefix("]") else text[stamp.end..]
+  rest.strip_prefix(" ") else rest
+}
+
 // Some collectors put a prefix on every line, even within a trace. After the time, that's
 // "host program[pid]: " from syslog, and "stderr F " from Kubernetes.
-fn without_source(after_stamp: [u8]) -> [u8] {
-  text = after_stamp.strip_prefix("] ") else after_stamp.strip_prefix(" ") else after_stamp
-  (first, some(rest)) = text.cut(' ') else return text
-  (second, some(message)) = rest.cut(' ') else return text
-  is_syslog = second.ends_with(":") and first is not "Caused"
-  if is_syslog or first is "stdout" | "stderr" { message } else { text }
+fn without_source(text: [u8], above: [u8]) -> [u8] {
+  (host, some(rest)) = text.cut(' ') else return text
+  (program, after) = rest.cut(' ')
+  message = after else []
+  if host is "stdout" | "stderr" and program is "F" | "P" { return message }
+  if not program.ends_with(":") or role_of(text) is not :plain { return text }
+
+  // With no pid, it could be a message's first words, as "job failed:" is. But a trace's line is
+  // indented, or else comes below another from its source.
+  source = text[..host.size + 1 + program.size]
+  is_indented = message.first() is some(' ' | '\t')
+  if program.ends_with("]:") or is_indented or above.contains(source) { message } else { text }
 }
 
 fn role_of(text: [u8]) -> Role {

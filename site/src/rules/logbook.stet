@@ -1,7 +1,7 @@
 // A log that has been read: its lines, joined into entries, with each one's kind and time.
 import ./kinds { Census }
 import ./learning
-import ./lines { Line, examine, joined, split_lines }
+import ./lines { Line, examine_all, joined, split_lines }
 import ./pace
 import ./spans { Span, tiles }
 import ./stamps { LogClock }
@@ -30,11 +30,12 @@ pub fn Logbook.new(text: Str, now: Moment = Moment.epoch()) -> Logbook {
   // No entry begins with a frame of a stack trace, unless the log itself does.
   claim every entry in result.entries {
     entry.start == 0
-      or examine(result.lines[entry.start]).role is not :frame | :python_frame | :go_frame | :link
+      or examine_all(result.lines)[entry.start].role is not :frame | :python_frame | :go_frame
+        | :link
   }
 
   texts = split_lines(text)
-  facts = texts.map(line => examine(line))
+  facts = examine_all(texts)
   entries = spans.runs(traces.continuations(facts))
   shapes = entries.map(entry => entry_shape(texts, facts, entry))
   times = times_of(entries, facts, now)

@@ -1,9 +1,9 @@
-import ./lines { examine }
+import ./lines { examine_all }
 import ./spans
 
 // How many lines each entry has.
 fn entry_sizes(text: [Str]) -> List<Int> {
-  spans.runs(continuations(text.map(line => examine(line)))).map(run => run.size())
+  spans.runs(continuations(examine_all(text.map(line => "{line}")))).map(run => run.size())
 }
 
 const java: List<Text> = [

@@ -19,7 +19,7 @@ table Message | text: Str {
 }
 
 // What a collector puts on every line.
-table Prefix   | text: Str {
+pub table Prefix   | text: Str {
   bare         | ""
   container    | "2027-01-08T03:00:00.000Z "
   bracketed    | "[03:00:00] "
