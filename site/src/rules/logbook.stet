@@ -29,9 +29,8 @@ pub fn Logbook.new(text: Str, now: Moment = Moment.epoch()) -> Logbook {
 
   // No entry begins with a frame of a stack trace, unless the log itself does.
   claim every entry in result.entries {
-    entry.start == 0
-      or examine_all(result.lines)[entry.start].role is not :frame | :python_frame | :go_frame
-        | :link
+    role = examine_all(result.lines)[entry.start].role
+    entry.start == 0 or not (role.marks_trace or role is :caret)
   }
 
   texts = split_lines(text)
@@ -57,7 +56,7 @@ pub fn Logbook.new(text: Str, now: Moment = Moment.epoch()) -> Logbook {
 fn entry_shape(texts: [Text], facts: [Line], entry: Span) -> Text {
   var shape = facts[entry.start].shape(texts[entry.start])
   for at in entry.start + 1..entry.end {
-    if facts[at].role is :link | :headline | :plain { shape.add(" | {facts[at].shape(texts[at])}") }
+    if facts[at].role.tells_kind { shape.add(" | {facts[at].shape(texts[at])}") }
   }
 
   shape

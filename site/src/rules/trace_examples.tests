@@ -1,28 +1,28 @@
 // Traces of the four families, as their runtimes print them below a message.
 
-pub table Example | text: Str {
-  java_after_blank  | "\njava.lang.IllegalStateException: closed\n\tat a.Pool.take(Pool.java:12)"
-  java_any_name     | "com.shop.Cart$Full\n\tat a.Cart.add(Cart.java:3) ~[shop.jar:1.0]\n"
-  java_short_name   | "Boom: no stock\n\tat Main.main(Main.java:3)"
-  java_unindented   | "java.lang.Throwable: x\nat a.B.c(B.java:1)\nat a.B.d(Native Method)"
-  java_thread       | "Exception in thread \"main\" a.Oops: x\n\tat a.Main.main(Main.java:3)"
-  java_detail       | java_detail
-  java_run_on       | java_run_on
-  python_any_name   | "{python_frames}\nrequests.exceptions.ReadTimeout: timed out"
-  python_lowercase  | "{python_frames}\nsocket.timeout"
-  python_run_on     | "{python_frames}\n__main__.f.<locals>.Bad: why: two reasons\n  one\n  two"
-  python_syntax     | "  File \"a.py\", line 1\n    x = (\n        ^\nSyntaxError: never closed"
-  python_chain      | python_chain
-  python_group      | python_group
-  node_details      | node_details
-  node_any_name     | "Declined [CardError]: no funds\n    at pay (/app/pay.js:3:9)"
-  node_run_on       | node_run_on
-  node_json         | "ZodError: [\n  \{\n    \"code\": \"bad\"\n  }\n]\n    at parse (/app/z.js:1:2)"
-  node_uncaught     | node_uncaught
-  node_top_level    | "/app/a.js:1\nthrow new Error('x');\n^\n\nError: x\n    at /app/a.js:1:7"
-  go_signal         | go_signal
-  go_recovered      | "\tpanic: again\n\ngoroutine 1 [running]:\nmain.f()\n\tshop/main.go:3 +0x1"
-  go_calls          | "main.pay\n\t/app/main.go:12\nruntime.goexit\n\t/go/asm_amd64.s:1650"
+pub table Example  | text: Str {
+  java_after_blank | "\njava.lang.IllegalStateException: closed\n\tat a.Pool.take(Pool.java:12)"
+  java_any_name    | "com.shop.Cart$Full\n\tat a.Cart.add(Cart.java:3) ~[shop.jar:1.0]\n"
+  java_short_name  | "Boom: no stock\n\tat Main.main(Main.java:3)"
+  java_unindented  | "java.lang.Throwable: x\nat a.B.c(B.java:1)\nat a.B.d(Native Method)\n... 2 more"
+  java_thread      | "Exception in thread \"main\" a.Oops: x\n\tat a.Main.main(Main.java:3)"
+  java_detail      | java_detail
+  java_run_on      | java_run_on
+  python_any_name  | "{python_frames}\nrequests.exceptions.ReadTimeout: timed out"
+  python_lowercase | "{python_frames}\nsocket.timeout"
+  python_run_on    | "{python_frames}\n__main__.f.<locals>.Bad: why: two reasons\n  one\n  two"
+  python_syntax    | "  File \"a.py\", line 1\n    x = (\n        ^\nSyntaxError: never closed"
+  python_chain     | python_chain
+  python_group     | python_group
+  node_details     | node_details
+  node_any_name    | "Declined [CardError]: no funds\n    at pay (/app/pay.js:3:9)"
+  node_run_on      | node_run_on
+  node_json        | "ZodError: [\n  \{\n    \"code\": \"bad\"\n  }\n]\n    at parse (/app/z.js:1:2)"
+  node_uncaught    | node_uncaught
+  node_top_level   | "/app/a.js:1\nthrow new Error('x');\n^\n\nError: x\n    at /app/a.js:1:7"
+  go_signal        | go_signal
+  go_recovered     | "\tpanic: again\n\ngoroutine 1 [running]:\nmain.f()\n\tshop/main.go:3 +0x1"
+  go_calls         | "main.pay\n\t/app/main.go:12\nruntime.goexit\n\t/go/asm_amd64.s:1650"
 }
 
 const java_detail = """

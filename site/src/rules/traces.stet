@@ -1,44 +1,156 @@
 // Decides which lines continue the entry above them.
 import ./lines { Line }
+import ./roles { Role }
+
+// Where nothing tells them from messages, an exception's text runs on for at most this many
+// unindented lines.
+const longest_run_on = 10
 
 // Says for each line whether it continues the one before.
 pub fn continuations(lines: [Line]) -> List<Bool> {
   claim result.size == lines.size
   claim every i, line in lines {
-    if line.role is :frame | :python_frame | :go_frame | :link { result[i] }
+    if line.role.marks_trace or line.role is :caret { result[i] }
   }
 
-  stamps_begin = where_stamps_begin(lines) else lines.size
+  in_trace = find_traces(lines)
+  stamps_begin = where_stamps_begin(lines, in_trace) else lines.size
   List.filled_by(lines.size, at => {
-    is_in_trace(lines, at) or (at > stamps_begin and lines[at].stamp is none)
+    role = lines[at].role
+    is_stray = lines[at].stamp is none and (at > stamps_begin or role is :blank | :indented)
+    in_trace[at] or role is :caret or is_stray
   })
 }
 
 // If most of a log's messages have a timestamp, then a line with none isn't a message of its own.
-fn where_stamps_begin(lines: [Line]) -> Int? {
-  stamped = lines.count(line => line.stamp is not none)
-  bare = lines.count(line => line.stamp is none and line.role is :plain)
-  if stamped >= bare { lines.find_where(line => line.stamp is not none) } else { none }
-}
-
-fn is_in_trace(lines: [Line], at: Int) -> Bool {
-  is_bare = lines[at].stamp is none
-  match lines[at].role {
-    :frame | :python_frame | :go_frame | :link => true
-    :blank => is_bare or lines.get(at + 1)?.role == :link
-    :indented => is_bare or follows_python_frame(lines, at)
-    :headline => follows_python_frame(lines, at) or opens_trace(lines, at)
-    :plain => lines.get(at + 1)?.role == :go_frame or (is_bare and follows_python_frame(lines, at))
+fn where_stamps_begin(lines: [Line], in_trace: [Bool]) -> Int? {
+  var stamped = 0, bare = 0
+  for at, line in lines {
+    if in_trace[at] { continue }
+    if line.stamp is not none { stamped += 1 } else if line.role.is_prose { bare += 1 }
   }
+
+  if stamped >= max(bare, 1) { lines.find_where(line => line.stamp is not none) } else { none }
 }
 
-// Python names the exception after the last frame, which may have a line of source under it.
-fn follows_python_frame(lines: [Line], at: Int) -> Bool {
-  frame = if lines.get(at - 1)?.role == :indented { at - 2 } else { at - 1 }
-  lines.get(frame)?.role == :python_frame
+// Says for each line whether a trace holds it to the one before. A trace is found by a line that
+// marks it, and followed from there in both directions.
+fn find_traces(lines: [Line]) -> List<Bool> {
+  var in_trace = List.filled(lines.size, false), floor = 0
+  for mark, line in lines {
+    if mark < floor or not line.role.marks_trace { continue }
+    start = start_of(lines, floor, mark)
+    floor = end_of(lines, mark)
+    for at in start..floor { in_trace[at] = true }
+  }
+
+  in_trace
 }
 
-// Straight after another trace's frames, a headline is a new error that had no message before it.
-fn opens_trace(lines: [Line], at: Int) -> Bool {
-  lines.get(at + 1)?.role == :frame and lines.get(at - 1)?.role != :frame
+// `floor` is where the trace before this one ended, or 0.
+fn start_of(lines: [Line], floor: Int, mark: Int) -> Int {
+  var top = mark
+  while top > floor and lines[top - 1].role_beside(lines[mark]) is not :message { top -= 1 }
+
+  above = lines[top..mark].map(line => line.role_beside(lines[mark]))
+  follows_trace = floor > 0 and top == floor
+  match lines[mark].role {
+    :frame | :cause | :suppressed | :python_link => {
+      if follows_trace and resumes(lines[..floor], above, lines[mark].role) { return top }
+      if headline_of(lines, top, mark) is some(headline) {
+        start = top + lead_in(above[..headline - top])
+
+        // Straight after another trace, it's a new error that had no message before it.
+        return if follows_trace and start == top { top + 1 } else { start }
+      }
+    }
+    :go_header => if above.find_last_where(role => role is :go_panic) is some(at) {
+      if is_short(above[at + 1..]) { return top + at + 1 }
+    }
+    :go_frame => if above.last()?.is_prose == true { return top + lead_in(above[..above.size - 1]) }
+    else => {}
+  }
+
+  top + lead_in(above)
 }
+
+// Whether the lines between the last trace and this mark are only an exception's text running on.
+fn resumes(before: [Line], between: [Role], mark: Role) -> Bool {
+  if between.any(role => role is :error_name | :class_name) { return false }
+  last_mark = before.last_where(line => line.role.marks_trace)?.role
+  last_mark is some(:cause | :suppressed) or (last_mark == :python_frame and mark is :python_link)
+}
+
+// The line in top..mark that names the exception. None of them is surely a message.
+fn headline_of(lines: [Line], top: Int, mark: Int) -> Int? {
+  above = lines[top..mark].map(line => line.role_beside(lines[mark]))
+  first = try above.find_where(role => not is_filler(role))
+  last = try above.find_last_where(role => not is_filler(role))
+  is_below_message = is_message(lines, top - 1, mark)
+
+  // Many messages begin with a word and a colon, so those only count in the likeliest places.
+  found = above.find_last_where(role => role is :error_name | :class_name) else {
+    if is_below_message and (above[first] is :name or (above[first] is :tag and first == last)) {
+      first
+    } else if above[last] is :name {
+      last
+    } else {
+      return none
+    }
+  }
+
+  headline = top + found
+  if found == first and is_below_message {
+    end = end_of(lines, mark)
+    if end == lines.size or is_message(lines, end, mark) { return headline }
+  } else if lines.get(headline - 1)?.mentions_time() == true {
+    // This log's messages have their times further along, as an access log's do.
+    if lines[headline..mark].any(line => line.mentions_time()) { return none }
+  }
+
+  if is_short(above[found + 1..]) { headline } else { none }
+}
+
+fn is_short(run_on: [Role]) -> Bool { run_on.count(role => not is_filler(role)) <= longest_run_on }
+
+// Where the last of these lines begin that lead up to a trace. Above a caret, Node prints a line of
+// source and its place.
+fn lead_in(above: [Role]) -> Int {
+  var start = above.size
+  while start > 0 and is_filler(above[start - 1]) {
+    start -= if above[start - 1] is :caret and above.get(start - 3) == :word { 3 } else { 1 }
+  }
+
+  start
+}
+
+fn end_of(lines: [Line], mark: Int) -> Int {
+  var last_mark = lines[mark].role, awaits_name = lines[mark].role is :python_frame
+  for at in mark + 1..lines.size {
+    role = lines[at].role_beside(lines[mark])
+    is_go_call = lines.get(at + 1)?.role == :go_frame
+    belongs = match role {
+      :message => false
+      :node_detail => last_mark is :frame
+      :go_detail => last_mark is :go_frame
+      :error_name | :class_name | :name | :tag | :word => awaits_name or is_go_call
+      :plain | :go_panic => is_go_call
+      else => true
+    }
+
+    if not belongs { return at }
+    if role.marks_trace { last_mark = role }
+
+    // Python names the exception on the first unindented line after its frames.
+    if role is :python_frame { awaits_name = true }
+    if role.tells_kind or role is :blank { awaits_name = false }
+  }
+
+  lines.size
+}
+
+fn is_message(lines: [Line], at: Int, mark: Int) -> Bool {
+  lines.get(at)?.role_beside(lines[mark]) == :message
+}
+
+fn is_filler(role: Role) -> Bool { role is :blank | :indented | :caret }

@@ -62,3 +62,53 @@ test entry_sizes {
   ["ERROR a", " WARN b", " INFO 07:00:00 c"] => [1, 1, 1]
   ["failed", `  File "a.py", line 1`, "KeyboardInterrupt", "up"] => [3, 1]
 }
+
+fn sizes_in(text: Str) -> List<Int> { entry_sizes(text.lines()) }
+
+// The limits that README.md gives.
+test sizes_in {
+  "ERROR a\n  File \"a.py\"\nValueError: one\ntwo\nINFO b" => [3, 1, 1]
+  "ERROR a\n  File \"a.py\"\nserver started"               => [2, 1]
+  "up\nError: refused\norder failed\nBoom: x\n  at f"      => [5]
+  "up\nError: refused\nERROR failed\nBoom: x\n  at f"      => [1, 1, 3]
+  "up\nError: refused\nError: x\n  at f"                   => [1, 3]
+  "up\npanic: one\nand two\n\ngoroutine 1 [running]:"      => [1, 4]
+  "ERROR a\nerror: duplicate key\n  at f"                  => [3]
+  "ERROR a\nBoom: one\nHint: two\nand three\n  at f"       => [5]
+  "db: up\nworker: failed\n  at f"                         => [1, 2]
+  "INFO a\norder failed\n  at f"                           => [1, 2]
+  "Error: a\n  at f \{\n}\n\nError: a\n  at f"             => [4, 2]
+  "ERROR a\n  at f\nexit status 1"                         => [2, 1]
+  "failed\nRuntimeError (x):\n  from a.rb:1\n#0 a.php(3)"  => [1, 2, 1]
+}
+
+test "an exception's text runs on for ten lines, or any number between two labeled messages" {
+  run_on = "and so on\n"
+  expect sizes_in("failed\nError: x\n{run_on.repeat(10)}  at f\nup") == [13, 1]
+  expect sizes_in("failed\nError: x\n{run_on.repeat(11)}  at f\nup").size == 14
+  expect sizes_in("ERROR a\nError: x\n{run_on.repeat(11)}  at f\nup").size == 14
+  expect sizes_in("ERROR a\nError: x\n{run_on.repeat(500)}  at f\nINFO b") == [503, 1]
+}
+
+test "a message whose time is further along isn't an exception's text" {
+  expect sizes_in("web 07:00:00 a\nError: refused\nweb 07:00:01 b\n  at f") == [2, 2]
+}
+
+test "the times that a trace mentions don't make a log one whose messages have times" {
+  expect sizes_in("ERROR a\na.Late: 07:00:00\nnot 07:00:01\n  at f\nINFO b") == [4, 1]
+}
+
+test "another program's line doesn't join a trace in the journal" {
+  lines = ["app[7]: failed", "app[7]: \tat a.B.c(B.java:1)", "kernel:   indented"]
+  expect sizes_in(lines.map(line => "Jan  8 07:00:00 web {line}").join("\n")) == [2, 1]
+}
+
+test "a syslog prefix with no pid is known on the log's first line too" {
+  lines = ["panic: one", "and two", "goroutine 1 [running]:"]
+  expect sizes_in(lines.map(line => "Jan  8 07:00:00 web app: {line}").join("\n")) == [3]
+}
+
+test "a level still marks a message when it looks like a syslog prefix" {
+  lines = ["up", "Error: refused", "WARN db: slow", "WARN db: down", "  at f"]
+  expect sizes_in(lines.map(line => "07:00:00 {line}").join("\n")) == [1, 1, 1, 2]
+}

@@ -19,16 +19,16 @@ table Message | text: Str {
 }
 
 // What a collector puts on every line.
-pub table Prefix   | text: Str {
-  bare         | ""
-  container    | "2027-01-08T03:00:00.000Z "
-  bracketed    | "[03:00:00] "
-  epoch        | "1799377200.250 "
-  compose      | "web-1  | "
-  compose_time | "web-1  | 2027-01-08T03:00:00.000Z "
-  kubernetes   | "2027-01-08T03:00:00.000Z stderr F "
-  journal      | "Jan  8 03:00:00 web app[7]: "
-  syslog       | "2027-01-08T03:00:00+00:00 web app: "
+pub table Prefix | text: Str {
+  bare           | ""
+  container      | "2027-01-08T03:00:00.000Z "
+  bracketed      | "[03:00:00] "
+  epoch          | "1799377200.250 "
+  compose        | "web-1  | "
+  compose_time   | "web-1  | 2027-01-08T03:00:00.000Z "
+  kubernetes     | "2027-01-08T03:00:00.000Z stderr F "
+  journal        | "Jan  8 03:00:00 web app[7]: "
+  syslog         | "2027-01-08T03:00:00+00:00 web app: "
 }
 
 // What the program itself puts on its messages.
@@ -63,16 +63,22 @@ test "each trace is whole, and ends before the next message, under every prefix"
   expect_whole(entries, read_back(entries, prefix, time))
 }
 
-// With no times, "Error: refused" above a trace that has no surer name reads as the start of that
-// trace's message. README.md gives this limit.
+// With no times or levels, the lines below "Error: refused" or a panic read as its text running on,
+// if they lead to a trace that could be its own. README.md gives this limit.
 fn is_unsettled(entries: [Entry]) -> Bool {
-  var is_open = false
+  var is_in_error = false, is_in_panic = false
   for entry in entries {
-    if entry.message is :tick | :failure | :padded | :wide | :bracketed { is_open = false }
-    if entry.message is :refusal { is_open = true }
+    match entry.message {
+      :tick | :failure | :padded | :wide | :bracketed => (is_in_error, is_in_panic) = (false, false)
+      :refusal => is_in_error = true
+      :crash => is_in_panic = entry.example is none
+      else => {}
+    }
+
     example = entry.example else continue
-    if is_open and example is :java_short_name | :node_any_name { return true }
-    is_open = false
+    if is_in_error and example is :java_short_name | :node_any_name { return true }
+    if is_in_panic and example is :go_signal | :go_recovered { return true }
+    (is_in_error, is_in_panic) = (false, false)
   }
 
   false
