@@ -123,6 +123,6 @@ fn split_source(text: [u8], above: [u8], below: [u8]) -> (Source?, [u8]) {
     or message.first() is some(' ' | '\t')
     or above.contains(source)
     or below.contains(source)
-  if not is_source { return (none, text) }
+  if not is_source or stamps.find(source) is not none { return (none, text) }
   (Source { hash: fnv.hash_32(source), role_as_words }, message)
 }

@@ -13,8 +13,9 @@ pub fn continuations(lines: [Line]) -> List<Bool> {
     if line.role.marks_trace or line.role is :caret { result[i] }
   }
 
-  in_trace = find_traces(lines)
-  stamps_begin = where_stamps_begin(lines, in_trace) else lines.size
+  var in_trace = find_traces(lines)
+  stamps_begin = where_times_begin(lines, in_trace, line => line.stamp is not none)
+  widen_to_inner_times(lines, edit in_trace)
   List.filled_by(lines.size, at => {
     role = lines[at].role
     is_stray = lines[at].stamp is none and (at > stamps_begin or role is :blank | :indented)
@@ -23,14 +24,37 @@ pub fn continuations(lines: [Line]) -> List<Bool> {
 }
 
 // If most of a log's messages have a timestamp, then a line with none isn't a message of its own.
-fn where_stamps_begin(lines: [Line], in_trace: [Bool]) -> Int? {
-  var stamped = 0, bare = 0
+// Returns the first line that has one, or the log's end if too few do.
+fn where_times_begin(lines: [Line], in_trace: [Bool], has_time: fn(Line) -> Bool) -> Int {
+  var timed = 0, bare = 0
   for at, line in lines {
     if in_trace[at] { continue }
-    if line.stamp is not none { stamped += 1 } else if line.role.is_prose { bare += 1 }
+    if has_time(line) { timed += 1 } else if line.role.is_prose { bare += 1 }
   }
 
-  if stamped >= max(bare, 1) { lines.find_where(line => line.stamp is not none) } else { none }
+  if timed >= max(bare, 1) and lines.find_where(line => has_time(line)) is some(at) {
+    at
+  } else {
+    lines.size
+  }
+}
+
+// Behind a collector's times, the program's own still show how far each trace reaches.
+fn widen_to_inner_times(lines: [Line], edit in_trace: [Bool]) {
+  begin = where_times_begin(lines, in_trace, line => line.inner_stamp is not none)
+  for at in begin + 1..lines.size {
+    if in_trace[at - 1] and lacks_inner_time(lines[at], lines[at - 1]) { in_trace[at] = true }
+  }
+
+  for at in reverse begin + 1..lines.size - 1 {
+    if in_trace[at + 1] and lacks_inner_time(lines[at], lines[at + 1]) { in_trace[at] = true }
+  }
+}
+
+fn lacks_inner_time(line: Line, neighbor: Line) -> Bool {
+  line.leading_times == 1
+    and line.inner_stamp is none
+    and line.role_beside(neighbor) is not :message
 }
 
 // Says for each line whether a trace holds it to the one before. A trace is found by a line that

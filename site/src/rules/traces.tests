@@ -112,3 +112,8 @@ test "a level still marks a message when it looks like a syslog prefix" {
   lines = ["up", "Error: refused", "WARN db: slow", "WARN db: down", "  at f"]
   expect sizes_in(lines.map(line => "07:00:00 {line}").join("\n")) == [1, 1, 1, 2]
 }
+
+test "the program's own time isn't taken for a syslog host" {
+  lines = ["07:00:00 up", "07:00:01 db: slow", "07:00:01 db: down", "  at f", "07:00:02 up"]
+  expect sizes_in(lines.map(line => "1799377200 {line}").join("\n")) == [1, 1, 2, 1]
+}

@@ -63,6 +63,28 @@ test "each trace is whole, and ends before the next message, under every prefix"
   expect_whole(entries, read_back(entries, prefix, time))
 }
 
+test "the program's own times settle what the text can't, under every prefix" {
+  lines = [
+    "07:00:00 ERROR job failed",
+    "Traceback (most recent call last):",
+    `  File "a.py", line 3, in f`,
+    "sqlalchemy.exc.IntegrityError: duplicate key",
+    "DETAIL:  Key (id)=(4) already exists.",
+    "",
+    "[SQL: INSERT INTO orders]",
+    "07:00:01 tick",
+    "07:00:02 Error: refused",
+    "    at f (a.js:1:2)",
+    "07:00:03 order failed",
+    "Card Declined: no funds",
+    "    at f (a.js:1:2)",
+    "07:00:04 tick",
+  ]
+  prefix = each(Prefix.all)
+  log = Logbook(lines.map(line => "{prefix.text}{line}").join("\n"))
+  expect log.entries.map(entry => entry.size()) == [7, 1, 2, 3, 1]
+}
+
 // With no times or levels, the lines below "Error: refused" or a panic read as its text running on,
 // if they lead to a trace that could be its own. README.md gives this limit.
 fn is_unsettled(entries: [Entry]) -> Bool {
