@@ -89,3 +89,20 @@ test "bookmarks don't carry over to another log" {
   paste_log(tab, "one")
   expect tab.count(css(".bookmark")) == 0
 }
+
+test "midnight makes nothing new, and bookmarks measure across it" {
+  text = """
+    [Thu Jan 07 23:59:58.100 2027] [core:info] served 1
+    [Thu Jan 07 23:59:59.100 2027] [core:info] served 2
+    [Fri Jan 08 00:00:00.100 2027] [core:info] served 3
+    [Fri Jan 08 00:00:01.100 2027] [core:info] served 4
+    """
+  tab = open_log(text: text)
+  tab.click("Only new")
+  expect outline(tab) == "1 [3]"
+  expect tab.texts(css(".pick .pattern")) == ["[core:info] served *"]
+  tab.click("Every line")
+  bookmark(tab, "A", 1)
+  bookmark(tab, "B", 4)
+  expect tab.texts(css(".elapsed strong")) == ["3 s"]
+}
