@@ -9,11 +9,13 @@ import ./stamps { Stamp }
 // really just its first words.
 pub data Source { hash: u32, role_as_words: Role }
 
-// After a collector's time, the program may have written one too, which is the `inner_stamp`.
-// `leading_times` counts those that come before the line's words.
+// After a collector's time, a line may have another. That's its `inner_stamp` if the program dated
+// the line with it, and didn't just mention it. `leading_times` counts those before the line's
+// words.
 pub data Line {
   stamp: Stamp?,
   role: Role,
+  has_inner_time: Bool = false,
   inner_stamp: Stamp? = none,
   leading_times: Int = 0,
   source: Source? = none,
@@ -38,31 +40,42 @@ pub fn split_lines(text: Str) -> List<Text> {
 // The lines on either side help to tell a collector's prefix from the start of a message.
 pub fn examine_all(texts: [Text]) -> List<Line> {
   List.filled_by(texts.size, at => {
-    examine(texts[at], texts.get(at - 1) else "", texts.get(at + 1) else "")
+    examine(texts[at].trim_end(), texts.get(at - 1) else "", texts.get(at + 1) else "")
   })
 }
 
 fn examine(line: [u8], above: [u8], below: [u8]) -> Line {
-  text = without_container(line.trim_end())
-  stamp = stamps.find(text)
-  rest = after_leading(text, stamp) else {
+  text = without_container(line)
+  found = stamps.find(text) else return Line { stamp: none, role: role_of(text) }
+  stamp = found.shifted(line.size - text.size)
+  rest = after_leading(text, found) else {
+    // A time in the middle of a trace's line is only something that the exception mentions.
     role = role_of(text)
-    return Line { stamp: unless_quoted(stamp, role), role }
+    return Line { stamp: if role.is_prose { stamp } else { none }, role }
   }
 
   (source, message) = split_source(rest, above, below)
-  inner_stamp = stamps.find(message)
-  if after_leading(message, inner_stamp) is some(words) {
-    return Line { stamp, role: role_of(words), inner_stamp, leading_times: 2, source }
-  }
+  inner = stamps.find(message)
+    else return Line { stamp, role: role_of(message), leading_times: 1, source }
 
-  role = role_of(message)
-  Line { stamp, role, inner_stamp: unless_quoted(inner_stamp, role), leading_times: 1, source }
+  words = after_leading(message, inner)
+  role = role_of(words else message)
+  is_stamp = words is not none or introduces_stamp(message[..inner.start], role)
+  Line {
+    stamp,
+    role,
+    has_inner_time: words is not none or role.is_prose,
+    inner_stamp: if is_stamp { inner.shifted(line.size - message.size) } else { none },
+    leading_times: if words is none { 1 } else { 2 },
+    source,
+  }
 }
 
-// A time in the middle of a trace's line is only something that the exception mentions.
-fn unless_quoted(stamp: Stamp?, role: Role) -> Stamp? {
-  if role.is_prose { stamp } else { none }
+// A program's own timestamp may come after a level or an access log's address, or be in JSON.
+fn introduces_stamp(before: [u8], role: Role) -> Bool {
+  (role is :message and not (before.strip_suffix("[") else before).trim().has(' '))
+    or (before.ends_with(" [") and before.contains(" - "))
+    or before.starts_with("\{")
 }
 
 // Its role as seen from a line of a trace. Whatever prefix that line has, the rest of the trace has
@@ -76,16 +89,22 @@ pub fn Line.role_beside(self, mark: Line) -> Role {
 pub fn Line.mentions_time(self) -> Bool {
   match @leading_times {
     0 => @stamp is not none
-    1 => @inner_stamp is not none
+    1 => @has_inner_time
     else => false
   }
 }
 
-// The line's shape, leaving out its timestamp.
+// The line's shape, leaving out its timestamps.
 pub fn Line.shape(self, text: [u8]) -> Text {
   stamp = @stamp else return shapes.shape_of(text)
-  (before, after) = (text[..stamp.start], text[stamp.end..])
-  if before.trim() is "" | "[" { return shapes.shape_of(after.strip_prefix("]") else after) }
+  if @leading_times == 0 { return shape_around(text[..stamp.start], text[stamp.end..]) }
+
+  start = if text.get(stamp.end) == ']' { stamp.end + 1 } else { stamp.end }
+  inner = @inner_stamp else return shapes.shape_of(text[start..])
+  shape_around(text[start..inner.start], text[inner.end..])
+}
+
+fn shape_around(before: [u8], after: [u8]) -> Text {
   shapes.shape_of(concat([before, shapes.blank_mark, after]))
 }
 

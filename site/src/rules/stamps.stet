@@ -2,6 +2,8 @@
 // for that first, and then for a date before it and a zone after it.
 import time { Date }
 
+import ./date_words
+
 pub const day_ms = 86_400_000
 
 // A time that's further into a line of plain text is taken to be part of its message.
@@ -14,6 +16,10 @@ pub type Day = dated(Date) | yearless(month: Int, day: Int) | unknown
 
 // `start` and `end` are its place in the line, in bytes.
 pub data Stamp { start: Int, end: Int, day: Day, ms_of_day: Int, zone_minutes: Int? = none }
+
+pub fn Stamp.shifted(self, bytes: Int) -> Stamp {
+  Stamp { ..self, start: @start + bytes, end: @end + bytes }
+}
 
 pub fn find(line: [u8]) -> Stamp? {
   if epoch_at(line, 0) is some(stamp) { return stamp }
@@ -49,7 +55,7 @@ fn date_near(written: Day, previous: Int) -> Date? {
 
 fn stamp_around(line: [u8], at: Int) -> Stamp? {
   seconds = try clock_at(line, at)
-  (start, day) = date_before(line, at) else (at, Day.unknown)
+  (date_start, day) = date_before(line, at) else (at, Day.unknown)
 
   // With no date, digits or colons on either side make it something else, such as a MAC address.
   is_embedded = line.get(at - 1) is some('0'..='9' | ':')
@@ -57,7 +63,11 @@ fn stamp_around(line: [u8], at: Int) -> Stamp? {
   if day is :unknown and is_embedded { return none }
 
   (ms, fraction_end) = fraction_at(line, at + 8)
-  (zone_minutes, end) = zone_at(line, fraction_end)
+  (zone_minutes, zone_end) = zone_at(line, fraction_end)
+  start = date_words.start_of(line, date_start, day is not :unknown)
+
+  // In "Thu Jan 07 23:59:58 2027", the year comes last.
+  end = date_words.end_of(line, zone_end, start < date_start and day is not :dated(_))
   Stamp { start, end, day, ms_of_day: seconds * 1000 + ms, zone_minutes }
 }
 

@@ -41,7 +41,7 @@ fn where_times_begin(lines: [Line], in_trace: [Bool], has_time: fn(Line) -> Bool
 
 // Behind a collector's times, the program's own still show how far each trace reaches.
 fn widen_to_inner_times(lines: [Line], edit in_trace: [Bool]) {
-  begin = where_times_begin(lines, in_trace, line => line.inner_stamp is not none)
+  begin = where_times_begin(lines, in_trace, line => line.has_inner_time)
   for at in begin + 1..lines.size {
     if in_trace[at - 1] and lacks_inner_time(lines[at], lines[at - 1]) { in_trace[at] = true }
   }
@@ -52,9 +52,7 @@ fn widen_to_inner_times(lines: [Line], edit in_trace: [Bool]) {
 }
 
 fn lacks_inner_time(line: Line, neighbor: Line) -> Bool {
-  line.leading_times == 1
-    and line.inner_stamp is none
-    and line.role_beside(neighbor) is not :message
+  line.leading_times == 1 and not line.has_inner_time and line.role_beside(neighbor) is not :message
 }
 
 // Says for each line whether a trace holds it to the one before. A trace is found by a line that

@@ -36,6 +36,7 @@ table Time | text: Str {
   untimed  | ""
   dated    | "2027-01-08 07:00:00 "
   clock    | "[07:00:00] "
+  weekday  | "[Thu Jan 07 23:59:58.100 2027] "
 }
 
 data Entry { message: Message, example: Example? = none }

@@ -1,0 +1,75 @@
+// The words that are written as part of a timestamp, as in "Thu, 7 Jan 2027 11:59:58 PM GMT".
+import time
+
+const weekdays: List<Text> = [
+  "Monday", "Tuesday", "Wednesday", "Thursday", "Friday", "Saturday", "Sunday",
+]
+
+const zones: List<Text> = [
+  "UTC", "GMT", "BST", "CET", "CEST", "EET", "EEST", "EST", "EDT", "CST", "CDT", "MST", "MDT", "PST",
+  "PDT", "AEST", "AEDT", "NZST", "NZDT",
+]
+
+const digits = ascii_set("0123456789")
+const word_bytes = ascii_set_where(c => c is 'a'..='z' | 'A'..='Z' | '0'..='9' | '_')
+const date_bytes = ascii_set("0123456789-/")
+const separators = ascii_set(" ,-/.()")
+
+// Where the timestamp begins, given where the part that was read does. Unless that `has_date`, a
+// month and numbers may stand between it and its weekday.
+pub fn start_of(line: [u8], read_start: Int, has_date: Bool) -> Int {
+  var start = read_start, rest = line[..read_start]
+  for _ in 0..(if has_date { 1 } else { 4 }) {
+    through_word = rest.trim_end_chars(separators)
+    if through_word.is_empty() or rest.size - through_word.size > 2 { break }
+    word = last_word(through_word)
+    rest = through_word[..through_word.size - word.size]
+    if is_weekday(word) {
+      if rest.last() is some('-' | '/' | '.') { break }
+
+      // The date may come first, as in "2027-01-07 Thu 23:59:58".
+      through_date = rest.trim_end_chars(separators)
+      date_start = through_date.trim_end_chars(date_bytes).size
+      is_date = not has_date and through_date[date_start..].count(byte => not byte.is_digit()) == 2
+      return if is_date { date_start } else { rest.size }
+    }
+
+    if not has_date and is_month(word) { start = rest.size } else if not is_number(word) { break }
+  }
+
+  start
+}
+
+// Where the timestamp ends, given where the part that was read does.
+pub fn end_of(line: [u8], read_end: Int, may_have_year: Bool) -> Int {
+  var end = read_end
+  while line.get(end) == ' ' {
+    next = line.skip(end + 1, word_bytes)
+    word = line[end + 1..next]
+    belongs = word is "AM" | "PM"
+      or (word.last() is some('T' | 'C') and zones.any(zone => word == zone.bytes))
+      or (may_have_year and word.size == 4 and word.starts_with("20") and is_number(word))
+      or (line.get(next) == ']' and is_weekday(word))
+    if not belongs { break }
+    end = next
+  }
+
+  end
+}
+
+// A terminal's color code ends in digits and an m, which aren't part of the word after it.
+fn last_word(text: [u8]) -> [u8] {
+  word = text[text.trim_end_chars(word_bytes).size..]
+  after_digits = word.skip(0, digits)
+  if after_digits > 0 and word.get(after_digits) == 'm' { word[after_digits + 1..] } else { word }
+}
+
+fn is_weekday(word: [u8]) -> Bool { weekdays.any(name => stands_for(word, name)) }
+
+fn is_month(word: [u8]) -> Bool { time.month_names.any(name => stands_for(word, name)) }
+
+fn stands_for(word: [u8], name: [u8]) -> Bool {
+  word.size >= 3 and name.starts_with_no_case_ascii(word)
+}
+
+fn is_number(word: [u8]) -> Bool { not word.is_empty() and word.skip(0, digits) == word.size }
