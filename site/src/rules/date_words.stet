@@ -18,6 +18,7 @@ const separators = ascii_set(" ,-/.()")
 // Where the timestamp begins, given where the part that was read does. Unless that `has_date`, a
 // month and numbers may stand between it and its weekday.
 pub fn start_of(line: [u8], read_start: Int, has_date: Bool) -> Int {
+  if read_start == 0 { return 0 }
   var start = read_start, rest = line[..read_start]
   for _ in 0..(if has_date { 1 } else { 4 }) {
     through_word = rest.trim_end_chars(separators)

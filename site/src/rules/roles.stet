@@ -56,7 +56,7 @@ pub fn role_of(text: [u8]) -> Role {
   if text[0].is_space() { return indented_role(words) }
 
   for (beginning, role) in beginnings {
-    if words.starts_with(beginning) { return role }
+    if words[0] == beginning[0] and words.starts_with(beginning) { return role }
   }
 
   if words.starts_with("goroutine ") and words.ends_with("]:") { return :go_header }

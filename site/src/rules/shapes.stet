@@ -22,10 +22,19 @@ pub fn shape_of(line: [u8]) -> Text {
     if word_bytes.has(byte) {
       address_end = end_of_address(line, at)
       end = address_end else line.skip(at, word_bytes)
+      word = line[at..end]
       is_value = address_end is not none
-        or is_identifier(line[at..end])
-        or is_named_value(line[key_start..key_end], line[key_end..at])
-      if is_value { add_blank(edit shape) } else { shape.extend(line[at..end]) }
+        or is_identifier(word)
+        or (line[key_end] is '=' | '"'
+          and is_named_value(line[key_start..key_end], line[key_end..at]))
+
+      // In a browser, pushing a few bytes is quicker than `extend`.
+      if is_value {
+        add_blank(edit shape)
+      } else {
+        for letter in word { shape.push(letter) }
+      }
+
       (key_start, key_end, at) = (at, end, end)
     } else if byte == '@' and at > 0 and key_end == at {
       while shape.last() is some(last) and email_bytes.has(last) { shape.truncate(shape.size - 1) }
@@ -47,7 +56,7 @@ fn add_blank(edit shape: List<u8>) {
     shape.truncate(shape.size - joint.size)
   }
 
-  shape.extend(blank_mark)
+  shape.push(blank_mark[0])
 }
 
 // Some hexadecimal ids happen to have no digits, and the names of some errors have one.
@@ -74,7 +83,6 @@ fn end_of_color(line: [u8], start: Int) -> Int? {
 
 // Whether what follows is an identifier however it's spelled, as after `user=` or `"orderId":"`.
 fn is_named_value(name: [u8], separator: [u8]) -> Bool {
-  if separator.first() is not some('=' | '"') { return false }
   names_one = name is "id" | "user" | "username" | "session" | "token" | "host" | "tenant"
     or name.ends_with("_id")
     or name.ends_with("Id")

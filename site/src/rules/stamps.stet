@@ -18,6 +18,7 @@ pub type Day = dated(Date) | yearless(month: Int, day: Int) | unknown
 pub data Stamp { start: Int, end: Int, day: Day, ms_of_day: Int, zone_minutes: Int? = none }
 
 pub fn Stamp.shifted(self, bytes: Int) -> Stamp {
+  if bytes == 0 { return self }
   Stamp { ..self, start: @start + bytes, end: @end + bytes }
 }
 
@@ -27,8 +28,11 @@ pub fn find(line: [u8]) -> Stamp? {
   if is_json and epoch_field(line) is some(stamp) { return stamp }
 
   reach = if is_json { line.size } else { min(line.size, furthest_stamp) }
-  for colon in 2..reach {
-    if line[colon] == ':' and stamp_around(line, colon - 2) is some(stamp) { return stamp }
+  var from = 2
+  while from < reach and line[from..reach].find(':') is some(offset) {
+    colon = from + offset
+    if stamp_around(line, colon - 2) is some(stamp) { return stamp }
+    from = colon + 1
   }
 
   none
