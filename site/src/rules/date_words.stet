@@ -6,8 +6,8 @@ const weekdays: List<Text> = [
 ]
 
 const zones: List<Text> = [
-  "UTC", "GMT", "BST", "CET", "CEST", "EET", "EEST", "EST", "EDT", "CST", "CDT", "MST", "MDT", "PST",
-  "PDT", "AEST", "AEDT", "NZST", "NZDT",
+  "UTC", "GMT", "BST", "CET", "CEST", "EET", "EEST", "EST", "EDT", "CST", "CDT", "MST", "MDT",
+  "PST", "PDT", "AEST", "AEDT", "NZST", "NZDT",
 ]
 
 const digits = ascii_set("0123456789")

@@ -22,7 +22,11 @@ pub fn label_size(text: [u8]) -> Int? {
   start = if text.starts_with("[") { 1 } else { 0 }
   word = text[start..].cut_in(separators).0
   if start == 0 and word.any(byte => byte is not 'A'..='Z') { return none }
-  if shapes.is_error_name(word) or named(try word.utf8()) is none { none } else { start + word.size }
+  if shapes.is_error_name(word) or named(try word.utf8()) is none {
+    none
+  } else {
+    start + word.size
+  }
 }
 
 fn named(word: Str) -> Level? {

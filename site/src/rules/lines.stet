@@ -39,12 +39,28 @@ pub fn split_lines(text: Str) -> List<Text> {
 
 // The lines on either side help to tell a collector's prefix from the start of a message.
 pub fn examine_all(texts: [Text]) -> List<Line> {
+  margin = margin_of(texts)
   List.filled_by(texts.size, at => {
-    examine(texts[at].trim_end(), texts.get(at - 1) else "", texts.get(at + 1) else "")
+    examine(texts[at].trim_end(), texts.get(at - 1) else "", texts.get(at + 1) else "", margin)
   })
 }
 
-fn examine(line: [u8], above: [u8], below: [u8]) -> Line {
+// The indent that every line has after its time, which is only part of the prefix.
+fn margin_of(texts: [Text]) -> Int {
+  var margin: Int? = none
+  for line in texts {
+    text = without_container(line)
+    rest = after_leading(text, stamps.find(text)) else continue
+    words = rest.trim_start()
+    if words.is_empty() { continue }
+    margin = min(rest.size - words.size, margin else rest.size)
+    if margin == 0 { break }
+  }
+
+  margin else 0
+}
+
+fn examine(line: [u8], above: [u8], below: [u8], margin: Int) -> Line {
   text = without_container(line)
   found = stamps.find(text) else return Line { stamp: none, role: role_of(text) }
   stamp = found.shifted(line.size - text.size)
@@ -54,7 +70,7 @@ fn examine(line: [u8], above: [u8], below: [u8]) -> Line {
     return Line { stamp: if role.is_prose { stamp } else { none }, role }
   }
 
-  (source, message) = split_source(rest, above, below)
+  (source, message) = split_source(rest[min(margin, rest.size)..], above, below)
   inner = stamps.find(message)
     else return Line { stamp, role: role_of(message), leading_times: 1, source }
 

@@ -6,28 +6,28 @@ import ./shapes
 // - One that `is_prose` is a message, unless a trace turns out to have it.
 // - One that `tells_kind` is part of its entry's kind.
 pub table Role | marks_trace: Bool | is_prose: Bool | tells_kind: Bool {
-  frame        | true  | false | false  // "  at Pool.take(Pool.java:12)"
-  python_frame | true  | false | false  // `  File "a.py", line 3`
-  go_frame     | true  | false | false  // "  /app/main.go:12 +0x1d"
-  opener       | true  | false | true  // "Traceback (most recent call last):"
-  group_opener | true  | false | false  // "  + Exception Group Traceback"
-  go_header    | true  | false | true  // "goroutine 1 [running]:"
-  cause        | true  | false | true  // "Caused by: a.Gone: x"
-  suppressed   | true  | false | false  // "  Suppressed: a.Gone: x"
-  python_link  | true  | false | true  // "During handling of the above exception"
-  blank        | false | false | false
-  indented     | false | false | false
-  caret        | false | false | false  // "  ~~~^^^"
-  error_name   | false | false | true  // "TypeError: x"
-  class_name   | false | true  | true  // "com.shop.Gone: x"
-  name         | false | true  | true  // "Gone: x" or "Gone"
-  tag          | false | true  | true  // "gone: x"
-  word         | false | true  | true  // "gone" or "/app/a.js:3"
-  go_panic     | false | true  | true  // "panic: x"
-  go_detail    | false | true  | true  // "exit status 2"
-  node_detail  | false | true  | true  // "}"
-  message      | false | true  | true  // "INFO x"
-  plain        | false | true  | true
+  frame        | true              | false          | false  // "  at Pool.take(Pool.java:12)"
+  python_frame | true              | false          | false  // `  File "a.py", line 3`
+  go_frame     | true              | false          | false  // "  /app/main.go:12 +0x1d"
+  opener       | true              | false          | true  // "Traceback (most recent call last):"
+  group_opener | true              | false          | false  // "  + Exception Group Traceback"
+  go_header    | true              | false          | true  // "goroutine 1 [running]:"
+  cause        | true              | false          | true  // "Caused by: a.Gone: x"
+  suppressed   | true              | false          | false  // "  Suppressed: a.Gone: x"
+  python_link  | true              | false          | true  // "During handling of the above exception"
+  blank        | false             | false          | false
+  indented     | false             | false          | false
+  caret        | false             | false          | false  // "  ~~~^^^"
+  error_name   | false             | false          | true   // "TypeError: x"
+  class_name   | false             | true           | true   // "com.shop.Gone: x"
+  name         | false             | true           | true   // "Gone: x" or "Gone"
+  tag          | false             | true           | true   // "gone: x"
+  word         | false             | true           | true   // "gone" or "/app/a.js:3"
+  go_panic     | false             | true           | true   // "panic: x"
+  go_detail    | false             | true           | true   // "exit status 2"
+  node_detail  | false             | true           | true   // "}"
+  message      | false             | true           | true   // "INFO x"
+  plain        | false             | true           | true
 }
 
 const digits = ascii_set("0123456789")
@@ -75,6 +75,7 @@ fn is_labeled(text: [u8]) -> Bool {
   size = levels.label_size(words) else return false
   padding = text.size - words.size
   padding == 0
+    or (padding == 1 and text[0] == ' ')
     or words.starts_with("INFO ")
     or words.starts_with("WARN ")
     or (padding + size <= "CRITICAL".size and words.get(size) is some(' ' | '\t'))
@@ -89,7 +90,8 @@ fn indented_role(words: [u8]) -> Role {
 
   file = words.cut(' ').0
   is_go = (words.starts_with("/") and words.contains(".go:"))
-    or (is_place(file) and (file.contains(".go:") or file.contains(".s:") or words.contains(" +0x")))
+    or (is_place(file)
+      and (file.contains(".go:") or file.contains(".s:") or words.contains(" +0x")))
   if is_go { :go_frame } else { :indented }
 }
 

@@ -55,6 +55,7 @@ const python_frames = """
     File "a.py", line 3, in f
       DEBUG = go(
               ^^^
+
           cart,
       )
     [Previous line repeated 996 more times]

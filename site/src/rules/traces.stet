@@ -151,11 +151,12 @@ fn end_of(lines: [Line], mark: Int) -> Int {
   for at in mark + 1..lines.size {
     role = lines[at].role_beside(lines[mark])
     is_go_call = lines.get(at + 1)?.role == :go_frame
+    names_exception = awaits_name and lines[at - 1].role is not :blank
     belongs = match role {
       :message => false
       :node_detail => last_mark is :frame
       :go_detail => last_mark is :go_frame
-      :error_name | :class_name | :name | :tag | :word => awaits_name or is_go_call
+      :error_name | :class_name | :name | :tag | :word => names_exception or is_go_call
       :plain | :go_panic => is_go_call
       else => true
     }
@@ -165,7 +166,7 @@ fn end_of(lines: [Line], mark: Int) -> Int {
 
     // Python names the exception on the first unindented line after its frames.
     if role is :python_frame { awaits_name = true }
-    if role.tells_kind or role is :blank { awaits_name = false }
+    if role.tells_kind { awaits_name = false }
   }
 
   lines.size

@@ -75,6 +75,7 @@ test sizes_in {
   "up\npanic: one\nand two\n\ngoroutine 1 [running]:"      => [1, 4]
   "ERROR a\nerror: duplicate key\n  at f"                  => [3]
   "ERROR a\nBoom: one\nHint: two\nand three\n  at f"       => [5]
+  "ERROR a\n  at f\n INFO: b\n  at f\n  c"                 => [2, 3]
   "db: up\nworker: failed\n  at f"                         => [1, 2]
   "INFO a\norder failed\n  at f"                           => [1, 2]
   "Error: a\n  at f \{\n}\n\nError: a\n  at f"             => [4, 2]

@@ -23,6 +23,8 @@ pub table Prefix | text: Str {
   bare           | ""
   container      | "2027-01-08T03:00:00.000Z "
   bracketed      | "[03:00:00] "
+  tabbed         | "2027-01-08T03:00:00.000Z\t"
+  spaced         | "2027-01-08 03:00:00  "
   epoch          | "1799377200.250 "
   compose        | "web-1  | "
   compose_time   | "web-1  | 2027-01-08T03:00:00.000Z "
