@@ -6,11 +6,23 @@ import ./roles { Role }
 // unindented lines.
 const longest_run_on = 10
 
+// It begins with a level, behind a syslog prefix only if every line has one.
+pub spec fn is_labeled(lines: [Line], at: Int) -> Bool {
+  lines[at].role is :message
+    and (lines[at].source is none or every line in lines { line.source is not none })
+}
+
 // Says for each line whether it continues the one before.
 pub fn continuations(lines: [Line]) -> List<Bool> {
   claim result.size == lines.size
   claim every i, line in lines {
     if line.role.marks_trace or line.role is :caret { result[i] }
+  }
+
+  // No trace swallows a labeled message.
+  claim every i, line in lines {
+    is_timed_like_the_rest = line.stamp is not none or every other in lines { other.stamp is none }
+    if is_labeled(lines, i) and is_timed_like_the_rest { not result[i] }
   }
 
   var in_trace = find_traces(lines)
@@ -26,6 +38,8 @@ pub fn continuations(lines: [Line]) -> List<Bool> {
 // If most of a log's messages have a timestamp, then a line with none isn't a message of its own.
 // Returns the first line that has one, or the log's end if too few do.
 fn where_times_begin(lines: [Line], in_trace: [Bool], has_time: fn(Line) -> Bool) -> Int {
+  claim result == lines.size or (0 <= result < lines.size and has_time(lines[result]))
+
   var timed = 0, bare = 0
   for at, line in lines {
     if in_trace[at] { continue }
@@ -41,6 +55,12 @@ fn where_times_begin(lines: [Line], in_trace: [Bool], has_time: fn(Line) -> Bool
 
 // Behind a collector's times, the program's own still show how far each trace reaches.
 fn widen_to_inner_times(lines: [Line], edit in_trace: [Bool]) {
+  require in_trace.size == lines.size
+  claim every i in 0..lines.size { in_trace[i] or not (old in_trace)[i] }
+  claim every i in 0..lines.size {
+    if is_labeled(lines, i) { in_trace[i] == (old in_trace)[i] }
+  }
+
   begin = where_times_begin(lines, in_trace, line => line.has_inner_time)
   for at in begin + 1..lines.size {
     if in_trace[at - 1] and lacks_inner_time(lines[at], lines[at - 1]) { in_trace[at] = true }
@@ -58,6 +78,10 @@ fn lacks_inner_time(line: Line, neighbor: Line) -> Bool {
 // Says for each line whether a trace holds it to the one before. A trace is found by a line that
 // marks it, and followed from there in both directions.
 fn find_traces(lines: [Line]) -> List<Bool> {
+  claim result.size == lines.size
+  claim every i, line in lines { result[i] or not line.role.marks_trace }
+  claim every i in 0..lines.size { not (result[i] and is_labeled(lines, i)) }
+
   var in_trace = List.filled(lines.size, false), floor = 0
   for mark, line in lines {
     if mark < floor or not line.role.marks_trace { continue }
@@ -71,6 +95,10 @@ fn find_traces(lines: [Line]) -> List<Bool> {
 
 // `floor` is where the trace before this one ended, or 0.
 fn start_of(lines: [Line], floor: Int, mark: Int) -> Int {
+  require 0 <= floor <= mark < lines.size
+  claim result >= 0
+    and every i in result..mark { lines[i].role_beside(lines[mark]) is not :message }
+
   var top = mark
   while top > floor and lines[top - 1].role_beside(lines[mark]) is not :message { top -= 1 }
 
@@ -147,6 +175,10 @@ fn lead_in(above: [Role]) -> Int {
 }
 
 fn end_of(lines: [Line], mark: Int) -> Int {
+  require 0 <= mark < lines.size
+  claim mark < result <= lines.size
+  claim every i in mark + 1..result { lines[i].role_beside(lines[mark]) is not :message }
+
   var last_mark = lines[mark].role, awaits_name = lines[mark].role is :python_frame
   for at in mark + 1..lines.size {
     role = lines[at].role_beside(lines[mark])
