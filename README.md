@@ -36,7 +36,15 @@ out an entry's pattern is only tested.
 
 **A stack trace stays with its entry.** It's proved that an entry is folded whole or not at all, and
 that a line that's recognized as a frame never starts an entry, unless it starts the log. Recognizing
-frames, and joining the other lines of a trace, are only tested, on Java, Python, Node and Go.
+frames, and joining the other lines of a trace, are only tested, on Java, Python, Node and Go. So is
+the rule that a collector's prefix doesn't change where a trace begins or ends.
+
+**A trace never swallows the message after it.** It's proved that a line that's recognized as
+beginning with a level is never marked to join the one above, if it has a time or no line does. For a
+line that seems to have a syslog prefix, that's only proved if every line has one. Other messages are
+only tested.
+
+**Messages that differ only in their timestamps are of one kind.** This is only tested.
 
 These are proved too:
 
@@ -54,7 +62,11 @@ These are judgments that the spec leaves open, and an unusual log can fool them.
 
 - **Times** can be in ISO, syslog or Apache form, a bare `07:12:36`, or seconds or milliseconds since
   1970. They're shown in the first zone that the log names. Lines are never sorted, so "first" means
-  first in the text.
+  first in the text. A weekday, a month's name, AM or PM, and a common zone's name are part of the
+  timestamp that they're written in, and ordinary words anywhere else. AM, PM and a zone's name don't
+  change the time that's read.
+- **A collector's prefix** is a time, Compose's `web-1 |`, Kubernetes' `stderr F` or syslog's
+  `host program[pid]:`. The program's own timestamp may follow it.
 - **An entry** is a line and its trace. If most messages have a time, a line with none also joins the
   entry above it. Traces from several processes that are mixed line by line aren't untangled.
 - **A kind** ignores words that have a digit, hashes, addresses, and values such as `user=ann`. So an
@@ -69,6 +81,32 @@ These are judgments that the spec leaves open, and an unusual log can fool them.
 - **A band** has at least two entries. Selected, bookmarked and matching entries stay out of bands,
   and so do those on either side of a silence.
 - **The limits** are 100 MB and a million lines. Bytes that aren't UTF-8 are replaced as a file is read.
+
+## Where a trace begins and ends
+
+A Java, Python, Node or Go trace is found by its frames, and belongs to the message above it. It has
+the blank and indented lines around it, the exception's name and text, its causes, and what the
+runtime prints last, such as Node's `{ errno: -111 }` or Go's `exit status 2`. Go's `panic:` line is a
+message, and so is an error that has no frames, or that comes straight after another trace.
+
+**Where the text can't settle it,** the rule is that an unindented line is an exception's text only
+if it's below the exception's name and more of the trace follows it. A line that begins with a time of
+its own or a level (`INFO`, `[warn]`), or that syslog has from another program, is a message. So:
+
+- If the last exception of a Python trace runs on to an unindented line, that starts an entry.
+- A message with no level or time is taken for an exception's text if it comes between a line such as
+  `Error: refused` and frames that have no such name of their own. To limit the harm, the text above
+  the first frame has at most 10 unindented lines, unless the exception is between two of those sure
+  messages.
+- A name is one word. One that's neither like `TypeError` nor like `com.shop.Gone` has to be next to
+  the frames, or just below one of those sure messages. Outside Python, one in lowercase has to be both.
+
+If most messages have a time of their own, that settles it instead, with or without a prefix. But
+behind a collector's time, a line that begins with a level is still a message.
+
+**Traces of other families,** such as Ruby's, PHP's, Rust's or .NET's, are only recognized where their
+lines look like these. They're whole if only the messages have times. With no times, just their blank
+and indented lines join, and with a time on every line, each line is an entry.
 
 ## The code
 
