@@ -40,7 +40,7 @@ frames, and joining the other lines of a trace, are only tested, on Java, Python
 the rule that a collector's prefix doesn't change where a trace begins or ends.
 
 **A trace never swallows the message after it.** It's proved that a line that's recognized as
-beginning with a level is never marked to join the one above, if it has a time or no line does. For a
+beginning with a level never joins the line above it, if it has a time or no line does. For a
 line that seems to have a syslog prefix, that's only proved if every line has one. Other messages are
 only tested.
 
@@ -104,9 +104,9 @@ its own or a level (`INFO`, `[warn]`), or that syslog has from another program, 
 If most messages have a time of their own, that settles it instead, with or without a prefix. But
 behind a collector's time, a line that begins with a level is still a message.
 
-**Traces of other families,** such as Ruby's, PHP's, Rust's or .NET's, are only recognized where their
-lines look like these. They're whole if only the messages have times. With no times, just their blank
-and indented lines join, and with a time on every line, each line is an entry.
+**Traces of other families** are only recognized where their lines look like these, as .NET's frames
+do. The rest, such as Ruby's and PHP's, are whole if only the messages have times. With no times, just
+their blank and indented lines join, and with a time on every line, each line is an entry.
 
 ## The code
 
