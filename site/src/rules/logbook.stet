@@ -1,11 +1,11 @@
 // A log that has been read: its lines, joined into entries, with each one's kind and time.
 import ./kinds { Census }
 import ./learning
-import ./lines { Line, examine_all, joined, split_lines }
+import ./lines { Line, are_lines, examine_all, joined, split_lines }
 import ./pace
 import ./spans { Span, tiles }
 import ./stamps { LogClock }
-import ./traces
+import ./traces { is_sure_message }
 import ./wording
 
 // Each line keeps its ending, and an entry is a span of lines. The other lists have an item for
@@ -25,12 +25,17 @@ pub type Logbook {
 
 // `now` supplies the year, for timestamps that have none.
 pub fn Logbook.new(text: Str, now: Moment = Moment.epoch()) -> Logbook {
-  claim joined(result.lines) == text.bytes
+  claim joined(result.lines) == text.bytes and are_lines(result.lines)
 
   // No entry begins with a frame of a stack trace, unless the log itself does.
   claim every entry in result.entries {
     role = examine_all(result.lines)[entry.start].role
     entry.start == 0 or not (role.marks_trace or role is :caret)
+  }
+
+  // No entry swallows a message.
+  claim every entry in result.entries {
+    every at in entry.start + 1..entry.end { not is_sure_message(examine_all(result.lines), at) }
   }
 
   texts = split_lines(text)

@@ -12,6 +12,14 @@ pub spec fn is_labeled(lines: [Line], at: Int) -> Bool {
     and (lines[at].source is none or every line in lines { line.source is not none })
 }
 
+// A line that nothing may join to the one above. It has a level, or is unindented in a log with no
+// traces. It also has a time, unless no line does.
+pub spec fn is_sure_message(lines: [Line], at: Int) -> Bool {
+  is_traceless = every line in lines { not line.role.marks_trace }
+  (is_labeled(lines, at) or (is_traceless and lines[at].role is not :blank | :indented | :caret))
+    and (lines[at].stamp is not none or every line in lines { line.stamp is none })
+}
+
 // Says for each line whether it continues the one before.
 pub fn continuations(lines: [Line]) -> List<Bool> {
   claim result.size == lines.size
@@ -19,10 +27,8 @@ pub fn continuations(lines: [Line]) -> List<Bool> {
     if line.role.marks_trace or line.role is :caret { result[i] }
   }
 
-  // No trace swallows a labeled message.
-  claim every i, line in lines {
-    is_timed_like_the_rest = line.stamp is not none or every other in lines { other.stamp is none }
-    if is_labeled(lines, i) and is_timed_like_the_rest { not result[i] }
+  claim every i in 0..lines.size {
+    if is_sure_message(lines, i) { not result[i] }
   }
 
   var in_trace = find_traces(lines)
@@ -61,6 +67,8 @@ fn widen_to_inner_times(lines: [Line], edit in_trace: [Bool]) {
     if is_labeled(lines, i) { in_trace[i] == (old in_trace)[i] }
   }
 
+  claim (old in_trace).has(true) or not in_trace.has(true)
+
   begin = where_times_begin(lines, in_trace, line => line.has_inner_time)
   for at in begin + 1..lines.size {
     if in_trace[at - 1] and lacks_inner_time(lines[at], lines[at - 1]) { in_trace[at] = true }
@@ -81,6 +89,7 @@ fn find_traces(lines: [Line]) -> List<Bool> {
   claim result.size == lines.size
   claim every i, line in lines { result[i] or not line.role.marks_trace }
   claim every i in 0..lines.size { not (result[i] and is_labeled(lines, i)) }
+  claim lines.any(line => line.role.marks_trace) or not result.has(true)
 
   var in_trace = List.filled(lines.size, false), floor = 0
   for mark, line in lines {
