@@ -12,12 +12,14 @@ spec fn is_chain(rows: [Row]) -> Bool {
   }
 }
 
-spec fn is_joined_run(row: Row, entries: [Span], joins: [Bool]) -> Bool {
-  row.entries.start < row.entries.end <= entries.size
-    and entries.size == joins.size
-    and row.lines.start == entries[row.entries.start].start
-    and row.lines.end == entries[row.entries.end - 1].end
-    and every i in row.entries.start + 1..row.entries.end { joins[i] }
+spec fn is_joined_run(row: Row, joins: [Bool]) -> Bool {
+  row.entries.end <= joins.size and every i in row.entries.start + 1..row.entries.end { joins[i] }
+}
+
+spec fn has_bands_before(rows: [Row], joins: [Bool], end: Int) -> Bool {
+  every entry in 1..joins.size {
+    if entry < end and joins[entry] { shares_a_band(rows, entry) }
+  }
 }
 
 proof fn counts_add_up(rows: [Row]) {
