@@ -12,6 +12,8 @@ pub type Census { pub readonly kinds: List<Kind>, pub readonly kind_of: List<Siz
   claim every id, kind in @kinds {
     @kind_of.get(kind.first) == id and @kind_of.get(kind.last) == id
   }
+  claim every id, kind in @kinds { kind.count == @kind_of.count_of(id) }
+  claim every id in 1..@kinds.size { @kinds[id - 1].first < @kinds[id].first }
 
 pub fn Census.new(patterns: [Text]) -> Census {
   claim result.kind_of.size == patterns.size

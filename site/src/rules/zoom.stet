@@ -1,5 +1,7 @@
 // What each level of zoom would like to fold. folding.stet has the last word.
-import ./folding { Row }
+import ./folding {
+  Row, accounts_for, folded_lines, hides, is_foldable, shares_a_band, visible_lines,
+}
 import ./kinds { Kind }
 import ./logbook { Logbook }
 
@@ -14,8 +16,46 @@ pub table Zoom | label: Str   | meaning: Str {
 // A positive step zooms out. It stops at either end.
 pub fn Zoom.stepped(self, step: Int) -> Zoom { Zoom.all.get(Int(self) + step) else self }
 
+// It has at most a thousandth of the entries. Two always count as rare, and 21 never do.
+spec fn is_rare(log: Logbook, kind: Size) -> Bool {
+  count = log.census.kind_of.count_of(kind)
+  count <= 2 or (count < 21 and count * 1000 <= log.entries.size)
+}
+
+// Whether a zoom's `meaning` puts neighbors of these two kinds in one band.
+spec fn means_to_fold(zoom: Zoom, log: Logbook, one: Size, other: Size) -> Bool {
+  require one < log.census.kinds.size and other < log.census.kinds.size
+
+  are_common = not is_rare(log, one) and not is_rare(log, other)
+  are_routine =
+    log.census.kinds[one].level is :routine and log.census.kinds[other].level is :routine
+  match zoom {
+    :every_line => false
+    :repeats => one == other
+    :problems => one == other or (are_common and are_routine)
+    :rare => one == other or are_common
+    :firsts => true
+  }
+}
+
 // `kept` says which entries have to stay in sight, whatever the zoom.
 pub fn Zoom.rows(self, log: Logbook, kept: [Bool]) -> List<Row> {
+  require kept.size == log.entries.size
+  claim visible_lines(result) + folded_lines(result) == log.lines.size
+  claim accounts_for(result, log)
+
+  // No line of a kept entry is hidden, nor one of a first appearance or beside a silence.
+  claim every at, entry in log.entries {
+    if hides(result, entry) { is_foldable(log, at) and not kept[at] }
+  }
+
+  // Each zoom folds just what it says of the rest.
+  claim every at in 1..log.entries.size {
+    are_free = is_foldable(log, at - 1) and is_foldable(log, at) and not (kept[at - 1] or kept[at])
+    is_meant = means_to_fold(self, log, log.census.kind_of[at - 1], log.census.kind_of[at])
+    shares_a_band(result, at) == (are_free and is_meant)
+  }
+
   kind_of = log.census.kind_of
   blends = log.census.kinds.map(kind => @blends(kind, kind_of.size))
   proposed = List.filled_by(kind_of.size, entry => {
