@@ -106,3 +106,21 @@ test "midnight makes nothing new, and bookmarks measure across it" {
   bookmark(tab, "B", 4)
   expect tab.texts(css(".elapsed strong")) == ["3 s"]
 }
+
+test "a bookmark, a match and the selected entry each stay out of bands, at every zoom" {
+  tab = open_log(text: List.filled_by(16, i => "tick {i + 1}.").join("\n"))
+  bookmark(tab, "A", 4)
+  bookmark(tab, "B", 7)
+  tab.click(css(".line-number", text: "10"))
+  tab.type("Search", "tick 13.")
+  for label in ["No repeats", "Problems", "Rare", "Only new"] {
+    tab.click(label)
+    expect outline(tab) == "1 [2] 4 [2] 7 [2] 10 [2] 13 [3]"
+  }
+
+  // Line 7 is now only selected, and line 10 is only the last that was gone to.
+  bookmark(tab, "B", 7)
+  expect outline(tab) == "1 [2] 4 [2] 7 [2] 10 [2] 13 [3]"
+  tab.click(css(".line-number", text: "1"))
+  expect outline(tab) == "1 [2] 4 [5] 10 [2] 13 [3]"
+}

@@ -1,4 +1,5 @@
 // The log that's open, and which of it is in sight.
+import ../rules/attention { Attention }
 import ../rules/folding
 import ../rules/logbook { Logbook }
 import ../rules/scale
@@ -38,18 +39,28 @@ pub var on_screen = Span { start: 0, end: 0 }
 pub live landmarks = stepping.landmarks(@log)
 pub live rows = @zoom_level.rows(@log, kept_entries())
 
+// The proofs cover any Attention. These check that it's made from the right vars.
+tested claim if @selected is some(entry) { is_in_sight(entry) }
+tested claim every _, entry in bookmarks.places { is_in_sight(entry) }
+tested claim every entry, is_match in finder.matches { not is_match or is_in_sight(entry) }
+
+fn is_in_sight(entry: Size) -> Bool {
+  not @rows[folding.row_of_line(@rows, @log.entries[entry].start)].is_band()
+}
+
 fn kept_entries() -> List<Bool> {
   // Reading nothing else here saves rebuilding the longest list of rows at every click.
   if @zoom_level is :every_line { return @unfolded }
 
-  (opened, matches) = (@unfolded[..], finder.matches[..])
-  var kept = List.filled_by(opened.size, entry => opened[entry] or matches[entry])
-  for _, entry in bookmarks.places { kept[entry] = true }
-  for pinned in [@selected, @visited] {
-    if pinned is some(entry) { kept[entry] = true }
+  asked = Attention {
+    unfolded: @unfolded[..],
+    matches: finder.matches[..],
+    bookmarked: bookmarks.places.values(),
+    selected: @selected,
+    visited: @visited,
   }
 
-  kept
+  asked.kept()
 }
 
 pub fn show(take opened: Logbook, title: Str) {
