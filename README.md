@@ -75,9 +75,13 @@ These are judgments that the spec leaves open, and an unusual log can fool them.
   are part of its entry's kind, and its indented frames aren't.
 - **A rare kind** has at most a thousandth of the entries. Two always count as rare, and 21 never do.
 - **A silence** is at least 5 seconds, and five times as long as all but two of the last 500 gaps.
-- **Between two bookmarks** includes both. A kind has *stopped* there if it's never seen again, or if
-  it only comes back afterward, following a pause that's over three times its longest so far. If the
-  log ends before a kind is overdue, the page says that it can't tell.
+- **Between two bookmarks** includes both. A kind that appears there has *stopped* if it's never seen
+  again, or if it only comes back afterward, following a pause. The later bookmark's own kind hasn't.
+- **A pause** needs ten earlier appearances, and is over three times the longest gap between them.
+  Gaps are in time, or in lines if no time passes in the log.
+- **A kind is overdue** once it's been away for twice its longest gap, or for over 20 times its mean
+  gap. If the log ends before that, the page doesn't say that it stopped, but that it can't tell, or
+  only that it began.
 - **A band** has at least two entries. Selected, bookmarked and matching entries stay out of bands,
   and so do those on either side of a silence.
 - **The limits** are 100 MB and a million lines. Bytes that aren't UTF-8 are replaced as a file is read.

@@ -1,6 +1,6 @@
 // What began and what stopped between two entries, counting both of those.
 import ./logbook { Logbook }
-import ./rhythm { Rhythm }
+import ./rhythm { Rhythm, is_overdue, is_pause }
 import ./scale { Scale }
 
 // The kinds that first appear in the stretch, in that order.
@@ -10,6 +10,9 @@ pub fn began(log: Logbook, from: Size, to: Size) -> List<Size> {
     result.has(id)
       == (log.census.kind_of[..to + 1].has(id) and not log.census.kind_of[..from].has(id))
   }
+
+  claim every id in result { id < log.census.kinds.size }
+  claim every at in 1..result.size { result[at - 1] < result[at] }
 
   var found = List<Size>()
   for id, kind in log.census.kinds {
@@ -27,6 +30,27 @@ pub type Fate = gone | paused(back: Size) | unclear
 // `last` is the kind's last entry in the stretch.
 pub data Stop { key kind: Size, last: Size, fate: Fate }
 
+// The positions of a kind's entries before `end`.
+spec fn sightings(kind_of: [Size], positions: [Int], kind: Int, end: Int) -> [Int] {
+  require 0 <= end <= kind_of.size == positions.size
+
+  if end == 0 { return [] }
+  earlier = sightings(kind_of, positions, kind, end - 1)
+  if kind_of[end - 1] == kind { earlier + [positions[end - 1]] } else { earlier }
+}
+
+// What README.md says of an entry's kind in a stretch that ends at `to`, if it stops at that entry.
+spec fn fate_after(log: Logbook, positions: [Int], entry: Size, to: Size) -> Fate? {
+  require entry < to < log.entries.size == positions.size
+
+  kind = log.census.kind_of[entry]
+  seen = sightings(log.census.kind_of, positions, kind, to + 1)
+  away = log.census.kind_of[entry + 1..].find(kind)
+    else return if is_overdue(seen, positions[positions.size - 1]) { :gone } else { :unclear }
+  back = entry + 1 + away
+  if back > to and is_pause(seen, positions[back]) { :paused(back) } else { none }
+}
+
 // The kinds that fall quiet in the stretch, in that order. The kind of its final entry is plainly
 // still going at its end.
 pub fn stopped(log: Logbook, from: Size, to: Size) -> List<Stop> {
@@ -38,6 +62,29 @@ pub fn stopped(log: Logbook, from: Size, to: Size) -> List<Stop> {
       and log.census.kind_of[stop.last] == stop.kind
       and every later in stop.last + 1..to + 1 { log.census.kind_of[later] != stop.kind }
   }
+
+  // Every kind that's never seen again is listed, and no other is said to be gone.
+  claim every last in from..to {
+    if log.census.kinds[log.census.kind_of[last]].last == last {
+      any stop in result { stop.last == last }
+    }
+  }
+
+  claim every stop in result {
+    stop.fate is :paused(_) or not log.census.kind_of[to..].has(stop.kind)
+  }
+
+  // The list has just the stops that the rule gives, each once and with its fate.
+  spec positions = Scale(log, :time).positions
+  claim every stop in result {
+    stop.last < to and fate_after(log, positions, stop.last, to) == stop.fate
+  }
+
+  claim every last in from..to {
+    fate_after(log, positions, last, to) is none or any stop in result { stop.last == last }
+  }
+
+  claim every at in 1..result.size { result[at - 1].last < result[at].last }
 
   scale = Scale(log, :time)
   rhythms = rhythms_up_to(log, scale, to)
@@ -62,8 +109,18 @@ fn fate_of(rhythm: Rhythm, scale: Scale, next: Size) -> Fate? {
 }
 
 fn rhythms_up_to(log: Logbook, scale: Scale, to: Size) -> List<Rhythm> {
+  proved require to < log.entries.size == scale.positions.size
+  claim result.size == log.census.kinds.size
+  claim every kind, found in result {
+    found.sums_up(sightings(log.census.kind_of, scale.positions, kind, to + 1))
+  }
+
   var rhythms = List.filled(log.census.kinds.size, Rhythm {})
-  for entry in 0..=to {
+  for entry in 0..to + 1 {
+    invariant every kind, found in rhythms {
+      found.sums_up(sightings(log.census.kind_of, scale.positions, kind, entry))
+    }
+
     rhythms[log.census.kind_of[entry]].add(scale.positions[entry])
   }
 
@@ -73,13 +130,13 @@ fn rhythms_up_to(log: Logbook, scale: Scale, to: Size) -> List<Rhythm> {
 // For each entry, the next one of its kind, or the number of entries if there's none.
 fn next_of_kind(log: Logbook) -> List<Size> {
   claim result.size == log.entries.size
-  claim every entry, next in result { is_absent(log, log.census.kind_of[entry], entry + 1, next) }
+  claim every entry, next in result { is_next(log, log.census.kind_of[entry], entry + 1, next) }
 
   total = log.entries.size
   var next = List<Size>.filled(total, total)
   var upcoming = List<Size>.filled(log.census.kinds.size, total)
   for entry in reverse 0..total {
-    invariant every kind, at in upcoming { is_absent(log, kind, entry, at) }
+    invariant every kind, at in upcoming { is_next(log, kind, entry, at) }
 
     kind = log.census.kind_of[entry]
     next[entry] = upcoming[kind]
@@ -89,6 +146,8 @@ fn next_of_kind(log: Logbook) -> List<Size> {
   next
 }
 
-spec fn is_absent(log: Logbook, kind: Int, from: Int, until: Int) -> Bool {
-  every entry, other in log.census.kind_of { not (from <= entry < until) or other != kind }
+spec fn is_next(log: Logbook, kind: Int, from: Int, next: Int) -> Bool {
+  0 <= from <= next <= log.entries.size
+    and (next == log.entries.size or log.census.kind_of[next] == kind)
+    and every entry, other in log.census.kind_of { not (from <= entry < next) or other != kind }
 }

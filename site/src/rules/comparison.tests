@@ -44,9 +44,24 @@ test stopped_in {
   "bbbbbbbbbbaaab", 5, 13 => "a12 unclear"
   "bbbbbbbbbbaaba", 5, 11 => ""
   "bbbaaaaaab", 1, 5      => ""
+
+  // Nine appearances are too few, and three times the longest gap is too short.
+  "bbbbbbbbbaaab", 5, 10  => ""
+  "bbbbbbbbbbaab", 5, 11  => ""
+
+  // A kind is overdue at twice its longest gap.
+  "babaaa", 0, 5          => "b2 unclear"
+  "babaaaa", 0, 6         => "b2 gone"
 }
 
 test "a kind that dies after an outage is missed, though the outage was longer" {
   expect stopped_in("b".repeat(50) + "a".repeat(100) + "b".repeat(50) + "a".repeat(50), 190, 210)
     == "b199 gone"
+}
+
+test "a pause goes by the clock in a log that has times" {
+  beats = List.filled_by(10, second => "03:00:0{second} beat\n").join("")
+  (back, fates) = each(("12", List<Fate>()), ("13", [:paused(11)]))
+  log = Logbook("{beats}03:00:10 stall\n03:00:{back} beat")
+  expect stopped(log, 0, 10).map(stop => stop.fate) == fates
 }

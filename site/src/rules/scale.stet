@@ -28,6 +28,11 @@ pub type Scale {
 // A log in which no time passes goes by line, whatever was asked for.
 pub fn Scale.new(log: Logbook, wanted: Axis) -> Scale {
   claim result.positions.size == log.entries.size
+  claim result.extent == (result.positions.last() else 0) + 1
+  claim (result.axis is :time) == (wanted is :time and log.duration_ms > 0)
+  claim every at, position in result.positions {
+    position == if result.axis is :time { log.gaps[..at + 1].sum() } else { log.entries[at].start }
+  }
 
   axis = if log.duration_ms > 0 { wanted } else { Axis.line }
   var positions = List<Int>(), elapsed = 0
