@@ -30,9 +30,17 @@ pub type Fate = gone | paused(back: Size) | unclear
 // `last` is the kind's last entry in the stretch.
 pub data Stop { key kind: Size, last: Size, fate: Fate }
 
+pub spec fn has_each_kind_once(stops: [Stop]) -> Bool {
+  every later, stop in stops {
+    every earlier in 0..later { stops[earlier].kind != stop.kind }
+  }
+}
+
 // The positions of a kind's entries before `end`.
-spec fn sightings(kind_of: [Size], positions: [Int], kind: Int, end: Int) -> [Int] {
+spec fn sightings(kind_of: [Size], positions: [Int], kind: Size, end: Int) -> [Int] {
   require 0 <= end <= kind_of.size == positions.size
+  claim result.size == kind_of[..end].count_of(kind)
+  claim result.size == 0 or any at in 0..end { positions[at] == result[result.size - 1] }
 
   if end == 0 { return [] }
   earlier = sightings(kind_of, positions, kind, end - 1)
@@ -74,6 +82,11 @@ pub fn stopped(log: Logbook, from: Size, to: Size) -> List<Stop> {
     stop.fate is :paused(_) or not log.census.kind_of[to..].has(stop.kind)
   }
 
+  // There's no doubt about a kind that only ever appears once.
+  claim every stop in result {
+    stop.fate is not :unclear or log.census.kind_of.count_of(stop.kind) != 1
+  }
+
   // The list has just the stops that the rule gives, each once and with its fate.
   spec positions = Scale(log, :time).positions
   claim every stop in result {
@@ -85,6 +98,7 @@ pub fn stopped(log: Logbook, from: Size, to: Size) -> List<Stop> {
   }
 
   claim every at in 1..result.size { result[at - 1].last < result[at].last }
+  claim has_each_kind_once(result)
 
   scale = Scale(log, :time)
   rhythms = rhythms_up_to(log, scale, to)
@@ -93,6 +107,8 @@ pub fn stopped(log: Logbook, from: Size, to: Size) -> List<Stop> {
   for last in from..to {
     if next[last] <= to { continue }
     kind = log.census.kind_of[last]
+    prove rhythms[kind].latest <= scale.extent - 1
+    prove 1 <= log.census.kind_of[..to + 1].count_of(kind) <= log.census.kind_of.count_of(kind)
     if fate_of(rhythms[kind], scale, next[last]) is some(fate) {
       stops.push(Stop { kind, last, fate })
     }

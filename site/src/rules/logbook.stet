@@ -22,6 +22,7 @@ pub type Logbook {
   claim tiles(@entries, @lines.size)
   claim @census.kind_of.size == @entries.size and @times.size == @entries.size
   claim @gaps.size == @entries.size and @follows_silence.size == @entries.size
+  claim every gap in @gaps { gap >= 0 }
 
 // `now` supplies the year, for timestamps that have none.
 pub fn Logbook.new(text: Str, now: Moment = Moment.epoch()) -> Logbook {

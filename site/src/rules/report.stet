@@ -1,5 +1,5 @@
 // Puts the comparison of two bookmarks into words.
-import ./comparison { Stop }
+import ./comparison { Stop, has_each_kind_once }
 import ./logbook { Logbook }
 import ./wording { counted }
 
@@ -16,25 +16,87 @@ pub data Finding { key kind: Size, heading: Heading, entry: Size, note: Text }
 // `lines` counts both of the bookmarked entries.
 pub data Report { from: Size, to: Size, elapsed_ms: Int?, lines: Int, findings: List<Finding> }
 
+// The kind is under this heading, or under "Began and stopped".
+spec fn lists(findings: [Finding], kind: Size, heading: Heading) -> Bool {
+  any finding in findings {
+    finding.kind == kind and (finding.heading == heading or finding.heading is :both)
+  }
+}
+
+spec fn has_stopped(stops: [Stop], kind: Size) -> Bool {
+  any stop in stops { stop.kind == kind and stop.fate is not :unclear }
+}
+
 // The bookmarks may be in either order.
 pub fn Report.new(log: Logbook, a: Size, b: Size) -> Report {
+  require a < log.entries.size and b < log.entries.size
+  claim result.from == min(a, b) and result.to == max(a, b)
+  claim match (log.times[min(a, b)], log.times[max(a, b)]) {
+    (some(start), some(end)) => result.elapsed_ms is some(ms) and ms == end - start
+    else => result.elapsed_ms is none
+  }
+
+  // A kind is said to have begun just if it first appears between the bookmarks.
+  claim every id, kind in log.census.kinds {
+    lists(result.findings, id, :began) == (min(a, b) <= kind.first <= max(a, b))
+  }
+
+  // It's said to have stopped just if it's gone or paused.
+  claim every id in 0..log.census.kinds.size {
+    lists(result.findings, id, :stopped)
+      == has_stopped(comparison.stopped(log, min(a, b), max(a, b)), id)
+  }
+
   (from, to) = (min(a, b), max(a, b))
   stops = comparison.stopped(log, from, to)
-  stop_of = Map.of(stops, stop => (stop.kind, stop))
-  newcomers = comparison.began(log, from, to).map(kind => newcomer(log, kind, stop_of.get(kind)))
-  veterans =
-    stops.filter(stop => log.census.kinds[stop.kind].first < from).map(stop => veteran(log, stop))
-
   Report {
     from,
     to,
     elapsed_ms: log.elapsed_ms(from, to),
     lines: log.entries[to].end - log.entries[from].start,
-    findings: newcomers + veterans,
+    findings: newcomers(log, comparison.began(log, from, to), stops) + veterans(log, from, stops),
   }
 }
 
+fn newcomers(log: Logbook, begun: [Size], stops: [Stop]) -> List<Finding> {
+  proved require has_each_kind_once(stops)
+  proved require every stop in stops {
+    stop.fate is not :unclear or log.census.kind_of.count_of(stop.kind) != 1
+  }
+
+  claim result.size == begun.size
+  claim every at, kind in begun {
+    result[at].kind == kind
+      and result[at].heading == if has_stopped(stops, kind) { Heading.both } else { Heading.began }
+  }
+
+  stop_of = Map.of(stops, stop => (stop.kind, stop))
+  prove every stop in stops { stop_of.get(stop.kind) == stop }
+  prove every kind, stop in stop_of {
+    stop.kind == kind and any other in stops { other == stop }
+  }
+
+  begun.map(kind => newcomer(log, kind, stop_of.get(kind)))
+}
+
+fn veterans(log: Logbook, from: Size, stops: [Stop]) -> List<Finding> {
+  claim every finding in result {
+    finding.heading is :unclear
+      or (finding.heading is :stopped and has_stopped(stops, finding.kind))
+  }
+
+  claim every id, kind in log.census.kinds {
+    if kind.first < from and has_stopped(stops, id) { lists(result, id, :stopped) }
+  }
+
+  stops.filter(stop => log.census.kinds[stop.kind].first < from).map(stop => veteran(log, stop))
+}
+
 fn newcomer(log: Logbook, kind: Size, ending: Stop?) -> Finding {
+  claim result.kind == kind and result.heading is :began | :both
+  claim (result.heading is :both)
+    == (ending is some(stop) and (stop.fate is not :unclear or log.census.kinds[kind].count == 1))
+
   (entry, count) = (log.census.kinds[kind].first, log.census.kinds[kind].count)
   since = log.moment_of(entry)
   (heading, note) = match ending {
@@ -47,6 +109,9 @@ fn newcomer(log: Logbook, kind: Size, ending: Stop?) -> Finding {
 }
 
 fn veteran(log: Logbook, stop: Stop) -> Finding {
+  claim result.kind == stop.kind
+  claim result.heading == if stop.fate is :unclear { Heading.unclear } else { Heading.stopped }
+
   heading = if stop.fate is :unclear { Heading.unclear } else { Heading.stopped }
   Finding { kind: stop.kind, heading, entry: stop.last, note: "Last at {stop_note(log, stop)}" }
 }

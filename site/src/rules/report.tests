@@ -28,3 +28,19 @@ test "a log with no times is reported by its lines" {
   expect report.findings.map(finding => finding.note)
     == ["Once, at line 11", "First at line 12", "Last at line 10, back at line 14"]
 }
+
+type Word = up | down | slow | gone
+
+test "no kind is listed twice, and each finding points at one of its entries" (
+  words: List<Word>,
+  a: u8,
+  b: u8,
+) {
+  log = Logbook("up\n".repeat(10) + words.map(word => word.name).join("\n"))
+  report = Report(log, Int(a) % log.entries.size, Int(b) % log.entries.size)
+  expect Set.of(report.findings.map(finding => finding.kind)).size == report.findings.size
+  for finding in report.findings {
+    expect report.from <= finding.entry <= report.to
+    expect log.census.kind_of[finding.entry] == finding.kind
+  }
+}

@@ -1,5 +1,6 @@
 // Where each entry lies along the strip. An `x` is a share of its width, from 0 to 1.
 import ./logbook { Logbook }
+import ./spans
 import ./stamps { day_ms }
 import ./wording
 
@@ -29,12 +30,14 @@ pub type Scale {
 pub fn Scale.new(log: Logbook, wanted: Axis) -> Scale {
   claim result.positions.size == log.entries.size
   claim result.extent == (result.positions.last() else 0) + 1
+  claim every position in result.positions { 0 <= position < result.extent }
   claim (result.axis is :time) == (wanted is :time and log.duration_ms > 0)
   claim every at, position in result.positions {
     position == if result.axis is :time { log.gaps[..at + 1].sum() } else { log.entries[at].start }
   }
 
   axis = if log.duration_ms > 0 { wanted } else { Axis.line }
+  proof spans.tiles_are_in_order(log.entries, log.lines.size)
   var positions = List<Int>(), elapsed = 0
   for at, entry in log.entries {
     elapsed += log.gaps[at]
