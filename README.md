@@ -74,7 +74,9 @@ These are judgments that the spec leaves open, and an unusual log can fool them.
   spellings in otherwise equal messages is learned as an identifier. An exception's name and message
   are part of its entry's kind, and its indented frames aren't.
 - **A rare kind** has at most a thousandth of the entries. Two always count as rare, and 21 never do.
-- **A silence** is at least 5 seconds, and five times as long as all but two of the last 500 gaps.
+- **A silence** is a gap of at least 5 seconds. It's five times as long as all but two of the last 500
+  gaps, and as most of them. The first 20 gaps of a log have too little before them, so they're judged
+  against each other, though none is judged against the 20th.
 - **Between two bookmarks** includes both. A kind that appears there has *stopped* if it's never seen
   again, or if it only comes back afterward, following a pause. The later bookmark's own kind hasn't.
 - **A pause** needs ten earlier appearances, and is over three times the longest gap between them.

@@ -39,6 +39,13 @@ pub fn Logbook.new(text: Str, now: Moment = Moment.epoch()) -> Logbook {
     every at in entry.start + 1..entry.end { not is_sure_message(examine_all(result.lines), at) }
   }
 
+  // The silences are just those that the rule gives. Times that are in order give exact gaps.
+  claim every at in 1..result.entries.size {
+    result.follows_silence[at] == pace.is_sudden(result.gaps, at)
+  }
+
+  claim if pace.are_in_order(result.times) { pace.are_gaps_of(result.gaps, result.times) }
+
   texts = split_lines(text)
   facts = examine_all(texts)
   entries = spans.runs(traces.continuations(facts))

@@ -103,6 +103,10 @@ fn marks_of(log: Logbook, scale: Scale) -> List<Mark> {
 }
 
 fn silences_of(log: Logbook, scale: Scale) -> List<Silence> {
+  claim every entry in 1..log.entries.size {
+    log.follows_silence[entry] == any silence in result { silence.entry == entry }
+  }
+
   var silences = List<Silence>()
   for entry in 1..log.entries.size {
     if not log.follows_silence[entry] { continue }

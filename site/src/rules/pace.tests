@@ -30,3 +30,13 @@ test silences {
 test "a pause stops being sudden once it has become the log's habit" {
   expect silences(List.filled(30, 0) + [60, 60, 60, 60, 60]) == [31, 32, 33]
 }
+
+test "the gaps between the first 20 entries are judged against each other, and no later ones" {
+  expect silences([60] + List.filled(15, 1) + [60, 60, 60]).is_empty()
+  expect silences([60] + List.filled(16, 1) + [60, 60, 60]) == [1, 18, 19]
+}
+
+test "a long gap is forgotten after 500 more" {
+  expect silences([60, 60, 60] + List.filled(497, 1) + [60]) == [1, 2, 3]
+  expect silences([60, 60, 60] + List.filled(498, 1) + [60]) == [1, 2, 3, 502]
+}
