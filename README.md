@@ -107,6 +107,9 @@ its own or a level (`INFO`, `[warn]`), or that syslog has from another program, 
 - A name is one word. One that's neither like `TypeError` nor like `com.shop.Gone` has to be next to
   the frames, or just below one of those sure messages. Outside Python, one in lowercase has to be both.
 
+There's one exception for levels. After a time, words such as `ERROR db:` are read as a prefix if the
+line above has them too, since some loggers put them on each line of a trace.
+
 If most messages have a time of their own, that settles it instead, with or without a prefix. But
 behind a collector's time, a line that begins with a level is still a message.
 

@@ -160,9 +160,12 @@ fn split_source(text: [u8], above: [u8], below: [u8]) -> (Source?, [u8]) {
   role_as_words = role_of(text)
   if role_as_words is not :plain | :message { return (none, text) }
 
+  // "ERROR db:" begins a message, unless it's being repeated on each line of a trace.
+  source = text[..host.size + 1 + program.size]
+  if role_as_words is :message and not above.contains(source) { return (none, text) }
+
   // With no pid, it could be a message's first words, as "job failed:" is. But a trace's line is
   // indented, or else is next to another from its source.
-  source = text[..host.size + 1 + program.size]
   has_pid = program.ends_with("]:") and not program.starts_with("[")
   is_source = has_pid
     or message.first() is some(' ' | '\t')

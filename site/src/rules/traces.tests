@@ -118,3 +118,13 @@ test "the program's own time isn't taken for a syslog host" {
   lines = ["07:00:00 up", "07:00:01 db: slow", "07:00:01 db: down", "  at f", "07:00:02 up"]
   expect sizes_in(lines.map(line => "1799377200 {line}").join("\n")) == [1, 1, 2, 1]
 }
+
+test "a level and a logger's name aren't a syslog prefix, unless the line above has them too" {
+  (text, sizes) = each(
+    ("INFO a\nERROR db:  at most 3 left\nINFO b", [1, 1, 1]),
+    ("INFO a\nERROR app[7]: Caused by: x\nINFO b", [1, 1, 1]),
+    ("INFO a\nERROR app: Error: x\nERROR app:   at f\nERROR app:   at g\nINFO b", [1, 3, 1]),
+    ("INFO a\nERROR app: failed\nERROR app: Boom: x\nERROR app:   at g\nINFO b", [1, 3, 1]),
+  )
+  expect sizes_in(text.lines().map(line => "07:00:00 {line}").join("\n")) == sizes
+}
