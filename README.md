@@ -67,6 +67,7 @@ These are judgments that the spec leaves open, and an unusual log can fool them.
   change the time that's read.
 - **A collector's prefix** is a time, Compose's `web-1 |`, Kubernetes' `stderr F` or syslog's
   `host program[pid]:`. The program's own timestamp may follow it.
+- **A terminal's color codes** are set aside before a line is read.
 - **An entry** is a line and its trace. If most messages have a time, a line with none also joins the
   entry above it. Traces from several processes that are mixed line by line aren't untangled.
 - **A kind** ignores words that have a digit, hashes, addresses, and values such as `user=ann`. So an

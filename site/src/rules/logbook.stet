@@ -1,4 +1,5 @@
 // A log that has been read: its lines, joined into entries, with each one's kind and time.
+import ./colors { uncolored }
 import ./kinds { Census }
 import ./learning
 import ./lines { Line, are_lines, examine_all, joined, split_lines }
@@ -30,13 +31,15 @@ pub fn Logbook.new(text: Str, now: Moment = Moment.epoch()) -> Logbook {
 
   // No entry begins with a frame of a stack trace, unless the log itself does.
   claim every entry in result.entries {
-    role = examine_all(result.lines)[entry.start].role
+    role = examine_all(uncolored(result.lines) else result.lines)[entry.start].role
     entry.start == 0 or not (role.marks_trace or role is :caret)
   }
 
   // No entry swallows a message.
   claim every entry in result.entries {
-    every at in entry.start + 1..entry.end { not is_sure_message(examine_all(result.lines), at) }
+    every at in entry.start + 1..entry.end {
+      not is_sure_message(examine_all(uncolored(result.lines) else result.lines), at)
+    }
   }
 
   // The silences are just those that the rule gives. Times that are in order give exact gaps.
@@ -47,9 +50,11 @@ pub fn Logbook.new(text: Str, now: Moment = Moment.epoch()) -> Logbook {
   claim if pace.are_in_order(result.times) { pace.are_gaps_of(result.gaps, result.times) }
 
   texts = split_lines(text)
-  facts = examine_all(texts)
+  stripped = uncolored(texts)
+  plain = if stripped is some(changed) { changed[..] } else { texts[..] }
+  facts = examine_all(plain)
   entries = spans.runs(traces.continuations(facts))
-  shapes = entries.map(entry => entry_shape(texts, facts, entry))
+  shapes = entries.map(entry => entry_shape(plain, facts, entry))
   times = times_of(entries, facts, now)
   gaps = pace.gaps_before(times)
 

@@ -41,3 +41,15 @@ test "times have their dates in a log that lasts a day or more" {
   expect Logbook("2027-01-08 03:00:00 a\n2027-01-09 02:59:59 b").moment_of(1) == "02:59:59"
   expect Logbook("2027-01-08 03:00:00 a\n2027-01-09 03:00:00 b").moment_of(1) == "Jan 9 03:00:00"
 }
+
+test "colors are no part of a kind" {
+  expect Logbook("\u{1b}[1;31mERROR\u{1b}[0m down").census.kinds[0].pattern == "ERROR down"
+}
+
+test "Node's gray frames are frames, and a red level is a level" {
+  (text, sizes) = each(
+    ("failed\nError: x\n  at f\n\u{1b}[90m  at g (node:a:1:2)\u{1b}[39m\nup\nup", [4, 1, 1]),
+    ("up\nError: refused\n\u{1b}[31mERROR\u{1b}[0m b\nBoom: x\n  at f", [1, 1, 3]),
+  )
+  expect Logbook(text).entries.map(entry => entry.size()) == sizes
+}

@@ -3,12 +3,10 @@
 
 pub const blank_mark = "*"
 
-const escape = 0x1b
 const word_bytes = ascii_set_where(c => c is 'a'..='z' | 'A'..='Z' | '0'..='9' | '_' | '-')
 const email_bytes = ascii_set_where(c => word_bytes.has(c) or c is '.' | '+' | '*')
 const address_bytes = ascii_set("0123456789abcdefABCDEF:")
 const hex_letters = ascii_set("abcdefABCDEF")
-const color_bytes = ascii_set("0123456789;")
 const digits = ascii_set("0123456789")
 
 // What may stand between the parts of one value, such as 10.0.0.1:80 or a list of ids.
@@ -40,8 +38,6 @@ pub fn shape_of(line: [u8]) -> Text {
       while shape.last() is some(last) and email_bytes.has(last) { shape.truncate(shape.size - 1) }
       add_blank(edit shape)
       at = line.skip(at + 1, email_bytes)
-    } else if byte == escape and end_of_color(line, at) is some(end) {
-      at = end
     } else {
       if not byte.is_space() { shape.push(byte) } else if shape.last() != ' ' { shape.push(' ') }
       at += 1
@@ -72,13 +68,6 @@ pub fn is_error_name(word: [u8]) -> Bool { word.ends_with("Exception") or word.e
 fn end_of_address(line: [u8], start: Int) -> Int? {
   end = line.skip(start, address_bytes)
   if end - start >= 7 and line[start..end].count(byte => byte == ':') >= 2 { end } else { none }
-}
-
-// Where a terminal's color code that starts here ends.
-fn end_of_color(line: [u8], start: Int) -> Int? {
-  if line.get(start + 1) != '[' { return none }
-  end = line.skip(start + 2, color_bytes)
-  if line.get(end) == 'm' { end + 1 } else { none }
 }
 
 // Whether what follows is an identifier however it's spelled, as after `user=` or `"orderId":"`.

@@ -9,7 +9,6 @@ test shape_of {
   `{"traceId":"xyz","msg":"up"}`       => `{"traceId":"*","msg":"up"}`
   "charge ch_fedcba on web-abcdef"     => "charge * on *"
   "version 2.36-9+deb12~rc1"           => "version *"
-  "\u{1b}[1;31mERROR\u{1b}[0m down"    => "ERROR down"
   "no such user found"                 => "no such user found"
   "org.aws.S3Exception: denied"        => "org.aws.S3Exception: denied"
   "  INFO \t  up\r\n"                  => "INFO up"

@@ -119,3 +119,16 @@ test "any messages and traces read back as the entries that were written" (
   expect log.entries == read_back(entries, :bare, time).entries
   if time is not :untimed or not is_unsettled(entries) { expect_whole(entries, log) }
 }
+
+test "a terminal's colors change neither the entries nor their kinds" (
+  entries: List<Entry>,
+  prefix: Prefix,
+  time: Time,
+) {
+  lines = entries.flat_map(entry => entry.lines(time))
+  text = lines.map(line => "\u{1b}[36m{prefix.text}\u{1b}[0;90m{line}\u{1b}[m\n").join("")
+  (colored, plain) = (Logbook(text), read_back(entries, prefix, time))
+  expect colored.entries == plain.entries
+  expect colored.census == plain.census
+  expect colored.times == plain.times
+}
