@@ -58,6 +58,16 @@ pub fn end_of(line: [u8], read_end: Int, may_have_year: Bool) -> Int {
   end
 }
 
+// The hour that " AM" or " PM" counts from, if one of them is written here.
+pub fn half_day_at(line: [u8], at: Int) -> Int? {
+  if line.get(at + 2) != 'M' or line.get(at) != ' ' { return none }
+  match line[at + 1..line.skip(at + 1, word_bytes)] {
+    "AM" => 0
+    "PM" => 12
+    else => none
+  }
+}
+
 // A terminal's color code ends in digits and an m, which aren't part of the word after it.
 fn last_word(text: [u8]) -> [u8] {
   word = text[text.trim_end_chars(word_bytes).size..]

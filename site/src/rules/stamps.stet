@@ -28,10 +28,10 @@ pub fn find(line: [u8]) -> Stamp? {
   if is_json and epoch_field(line) is some(stamp) { return stamp }
 
   reach = if is_json { line.size } else { min(line.size, furthest_stamp) }
-  var from = 2
+  var from = 1
   while from < reach and line[from..reach].find(':') is some(offset) {
     colon = from + offset
-    if stamp_around(line, colon - 2) is some(stamp) { return stamp }
+    if stamp_around(line, colon) is some(stamp) { return stamp }
     from = colon + 1
   }
 
@@ -57,32 +57,40 @@ fn date_near(written: Day, previous: Int) -> Date? {
   }
 }
 
-fn stamp_around(line: [u8], at: Int) -> Stamp? {
-  seconds = try clock_at(line, at)
+fn stamp_around(line: [u8], colon: Int) -> Stamp? {
+  seconds = try seconds_after(line, colon)
+  (ms, fraction_end) = fraction_at(line, colon + 6)
+  (at, hour) = try hour_before(line, colon, date_words.half_day_at(line, fraction_end))
   (date_start, day) = date_before(line, at) else (at, Day.unknown)
 
   // With no date, digits or colons on either side make it something else, such as a MAC address.
   is_embedded = line.get(at - 1) is some('0'..='9' | ':')
-    or (line.get(at + 8) == ':' and line.get(at + 11) == ':')
+    or (line.get(colon + 6) == ':' and line.get(colon + 9) == ':')
   if day is :unknown and is_embedded { return none }
 
-  (ms, fraction_end) = fraction_at(line, at + 8)
   (zone_minutes, zone_end) = zone_at(line, fraction_end)
   start = date_words.start_of(line, date_start, day is not :unknown)
 
   // In "Thu Jan 07 23:59:58 2027", the year comes last.
   end = date_words.end_of(line, zone_end, start < date_start and day is not :dated(_))
-  Stamp { start, end, day, ms_of_day: seconds * 1000 + ms, zone_minutes }
+  Stamp { start, end, day, ms_of_day: (hour * 3600 + seconds) * 1000 + ms, zone_minutes }
 }
 
-// Reads 07:12:36 as seconds since midnight.
-fn clock_at(line: [u8], at: Int) -> Int? {
-  if line.get(at + 5) != ':' { return none }
-  hour = try number_at(line, at, 2)
-  minute = try number_at(line, at + 3, 2)
-  second = try number_at(line, at + 6, 2)
-  if hour > 23 or minute > 59 or second > 60 { return none }
-  (hour * 60 + minute) * 60 + second
+// Reads :12:36 as seconds past the hour.
+fn seconds_after(line: [u8], colon: Int) -> Int? {
+  if line.get(colon + 3) != ':' { return none }
+  minute = try number_at(line, colon + 1, 2)
+  second = try number_at(line, colon + 4, 2)
+  if minute > 59 or second > 60 { none } else { minute * 60 + second }
+}
+
+// Returns where the hour starts, and what it is out of 24. It only has one digit with AM or PM,
+// since 1:00:01 by itself is likelier to be a length of time.
+fn hour_before(line: [u8], colon: Int, half_day: Int?) -> (Int, Int)? {
+  width = if half_day is none or line.get(colon - 2) is some('0'..='9') { 2 } else { 1 }
+  hour = try number_at(line, colon - width, width)
+  if hour > 23 { return none }
+  (colon - width, if half_day is some(start) and hour <= 12 { start + hour % 12 } else { hour })
 }
 
 // Returns where the date starts, and what it says.

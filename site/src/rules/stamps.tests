@@ -21,6 +21,14 @@ test time_in {
   "07:12:36: up"                      => "2027-01-08T07:12:36.000"
   "1700000000.25 up"                  => "2023-11-14T22:13:20.250"
   `{"msg":"up","time":1700000000123}` => "2023-11-14T22:13:20.123"
+  "2027-01-08 12:00:01 AM up"         => "2027-01-08T00:00:01.000"
+  "2027-01-08 12:59:59.5 PM up"       => "2027-01-08T12:59:59.500"
+  "2027-01-05 1:00:01 PM up"          => "2027-01-05T13:00:01.000"
+  "9:00:01 AM up"                     => "2027-01-08T09:00:01.000"
+  "15:00:01 PM up"                    => "2027-01-08T15:00:01.000"
+  "15:00:01 AM radio is up"           => "2027-01-08T15:00:01.000"
+  "03:00:01 PM2 is up"                => "2027-01-08T03:00:01.000"
+  "took 1:00:01"                      => "none"
   "link 00:11:22:33:44:55 is up"      => "none"
   "9999999999 bottles"                => "none"
   "25:00:00 up"                       => "none"
@@ -50,5 +58,29 @@ test "a stamp that's cut short at either end stays inside its line" {
       stamp = find(whole[from..to]) else continue
       expect 0 <= stamp.start < stamp.end <= to - from
     }
+  }
+}
+
+// One moment, in each form that has a whole date.
+fn spellings(ms: Int) -> List<Text> {
+  (date, hour) = (Date.from_day_number(ms / 86_400_000), ms / 3_600_000 % 24)
+  rest = "{(ms / 60_000 % 60).zero_pad(2)}:{(ms / 1000 % 60).zero_pad(2)}.{(ms % 1000).zero_pad(3)}"
+  (clock, half) = ("{hour.zero_pad(2)}:{rest}", if hour < 12 { "AM" } else { "PM" })
+  [
+    "{date}T{clock}Z up",
+    "INFO [{date} {clock.replace(".", ",")}] up",
+    "a - - [{date.day.zero_pad(2)}/{time.month_names[date.month - 1][..3]}/{date.year}:{clock} -0700]",
+    "{date} {(hour + 11) % 12 + 1}:{rest} {half} up",
+    "{date} {((hour + 11) % 12 + 1).zero_pad(2)}:{rest} {half} up",
+    "{ms} up",
+    "\{\"ts\":{ms / 1000}.{(ms % 1000).zero_pad(3)}}",
+  ]
+}
+
+test "a moment that's written in any form reads back the same" (day: u16, minute: u16, ms: u16) {
+  for hour in 0..24 {
+    minutes = ((17_000 + Int(day) % 8000) * 24 + hour) * 60 + Int(minute) % 60
+    moment = minutes * 60_000 + Int(ms) % 60_000
+    for line in spellings(moment) { expect find(line)?.local_ms(0) == moment }
   }
 }
