@@ -15,12 +15,38 @@ const word_bytes = ascii_set_where(c => c is 'a'..='z' | 'A'..='Z' | '0'..='9' |
 const date_bytes = ascii_set("0123456789-/")
 const separators = ascii_set(" ,-/.()")
 
+// A number, a weekday or a month begins here, as one does at the start of any timestamp.
+pub spec fn opens_stamp(line: [u8], at: Int) -> Bool {
+  0 <= at < line.size
+    and (line[at].is_digit()
+      or (line[at] is '-' | '/' and line.get(at + 1) is some('0'..='9' | '-' | '/'))
+      or (at + 3 <= line.size and is_short_name(line[at], line[at + 1], line[at + 2])))
+}
+
+pub spec fn is_short_name(first: u8, second: u8, third: u8) -> Bool {
+  (any name in weekdays {
+    is_letter(first, name, 0) and is_letter(second, name, 1) and is_letter(third, name, 2)
+  })
+    or any name in time.month_names {
+      is_letter(first, name, 0) and is_letter(second, name, 1) and is_letter(third, name, 2)
+    }
+}
+
+spec fn is_letter(byte: u8, name: [u8], at: Int) -> Bool {
+  name.get(at) is some(letter) and byte.lower_ascii() == letter.lower_ascii()
+}
+
 // Where the timestamp begins, given where the part that was read does. Unless that `has_date`, a
 // month and numbers may stand between it and its weekday.
 pub fn start_of(line: [u8], read_start: Int, has_date: Bool) -> Int {
+  claim result == read_start or opens_stamp(line, result)
+
   if read_start == 0 { return 0 }
   var start = read_start, rest = line[..read_start]
   for _ in 0..(if has_date { 1 } else { 4 }) {
+    invariant rest.size <= line.size and rest == line[..rest.size]
+    invariant start == read_start or opens_stamp(line, start)
+
     through_word = rest.trim_end_chars(separators)
     if through_word.is_empty() or rest.size - through_word.size > 2 { break }
     word = last_word(through_word)
@@ -70,14 +96,24 @@ pub fn half_day_at(line: [u8], at: Int) -> Int? {
 
 // A terminal's color code ends in digits and an m, which aren't part of the word after it.
 fn last_word(text: [u8]) -> [u8] {
+  claim result.size <= text.size and result == text[text.size - result.size..]
+
   word = text[text.trim_end_chars(word_bytes).size..]
   after_digits = word.skip(0, digits)
   if after_digits > 0 and word.get(after_digits) == 'm' { word[after_digits + 1..] } else { word }
 }
 
-fn is_weekday(word: [u8]) -> Bool { weekdays.any(name => stands_for(word, name)) }
+fn is_weekday(word: [u8]) -> Bool {
+  claim if result { word.size >= 3 and is_short_name(word[0], word[1], word[2]) }
 
-fn is_month(word: [u8]) -> Bool { time.month_names.any(name => stands_for(word, name)) }
+  weekdays.any(name => stands_for(word, name))
+}
+
+fn is_month(word: [u8]) -> Bool {
+  claim if result { word.size >= 3 and is_short_name(word[0], word[1], word[2]) }
+
+  time.month_names.any(name => stands_for(word, name))
+}
 
 fn stands_for(word: [u8], name: [u8]) -> Bool {
   word.size >= 3 and name.starts_with_no_case_ascii(word)

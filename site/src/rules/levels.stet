@@ -1,5 +1,6 @@
 // How serious a message says that it is.
 import ./shapes
+import ./spelling { spells_level }
 
 pub type Level = routine | warning | error
 
@@ -19,6 +20,11 @@ pub fn level_of(message: Str) -> Level {
 
 // The size of the level that a text begins with, if that's in capitals or in brackets.
 pub fn label_size(text: [u8]) -> Int? {
+  claim if spells_level(text) { result is not none }
+  claim if result is not none {
+    text.starts_with("[") or (text.get(0) is some('A'..='Z') and text.get(1) is some('A'..='Z'))
+  }
+
   start = if text.starts_with("[") { 1 } else { 0 }
   word = text[start..].cut_in(separators).0
   if start == 0 and word.any(byte => byte is not 'A'..='Z') { return none }

@@ -1,9 +1,15 @@
 // What one line says about itself: when it was written, and whether it looks like part of a trace.
 import fnv
 
+import ./date_words { opens_stamp }
 import ./roles { Role, role_of }
 import ./shapes
+import ./spelling {
+  after_container, is_level_line, is_trace_line, may_have_time, spells_level, spells_trace,
+}
 import ./stamps { Stamp }
+
+part lines_proofs
 
 // The host and program that syslog names. `role_as_words` is what their line looks like if they're
 // really just its first words.
@@ -49,6 +55,19 @@ pub fn split_lines(text: Str) -> List<Text> {
 
 // The lines on either side help to tell a collector's prefix from the start of a message.
 pub fn examine_all(texts: [Text]) -> List<Line> {
+  claim result.size == texts.size
+  claim every at, line in result {
+    if is_trace_line(texts, at) { line.role.marks_trace }
+  }
+
+  claim every at, line in result {
+    if is_level_line(texts, at) {
+      line.role is :message
+        and line.source is none
+        and (line.stamp is not none or every other in result { other.stamp is none })
+    }
+  }
+
   margin = margin_of(texts)
   List.filled_by(texts.size, at => {
     examine(texts[at].trim_end(), texts.get(at - 1) else "", texts.get(at + 1) else "", margin)
@@ -71,8 +90,17 @@ fn margin_of(texts: [Text]) -> Int {
 }
 
 fn examine(line: [u8], above: [u8], below: [u8], margin: Int) -> Line {
+  claim result.stamp is none or may_have_time(line)
+  claim if spells_trace(after_container(line)) and line.last()?.is_space() == false {
+    result.role.marks_trace
+  }
+
+  claim if spells_level(after_container(line)) { result.role is :message and result.source is none }
+
   text = without_container(line)
   found = stamps.find(text) else return Line { stamp: none, role: role_of(text) }
+  proof has_times_of_its_end(line, line.size - text.size)
+  proof if spells_trace(text) or spells_level(text) { comes_before_any_stamp(text, found.start) }
   stamp = found.shifted(line.size - text.size)
   rest = after_leading(text, found) else {
     // A time in the middle of a trace's line is only something that the exception mentions.
@@ -136,6 +164,9 @@ fn shape_around(before: [u8], after: [u8]) -> Text {
 
 // Docker Compose begins every line with its container's name, as in "web-1  | ".
 fn without_container(line: [u8]) -> [u8] {
+  claim result.size <= line.size and result == line[line.size - result.size..]
+  claim after_container(line).first() is some('a'..='z') or result == after_container(line)
+
   (name, some(rest)) = line.cut('|') else return line
   is_container = name.ends_with(" ") and not name.trim().has(' ') and not name.has(':')
   if is_container and line[0] is 'a'..='z' { rest.strip_prefix(" ") else rest } else { line }

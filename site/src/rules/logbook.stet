@@ -5,6 +5,7 @@ import ./learning
 import ./lines { Line, are_lines, examine_all, joined, split_lines }
 import ./pace
 import ./spans { Span, tiles }
+import ./spelling { is_level_line, is_trace_line }
 import ./stamps { LogClock }
 import ./traces { is_sure_message }
 import ./wording
@@ -39,6 +40,17 @@ pub fn Logbook.new(text: Str, now: Moment = Moment.epoch()) -> Logbook {
   claim every entry in result.entries {
     every at in entry.start + 1..entry.end {
       not is_sure_message(examine_all(uncolored(result.lines) else result.lines), at)
+    }
+  }
+
+  // The same two rules go by the bytes too, so a bug in reading a line can't take them with it.
+  claim every entry in result.entries {
+    entry.start == 0 or not is_trace_line(uncolored(result.lines) else result.lines, entry.start)
+  }
+
+  claim every entry in result.entries {
+    every at in entry.start + 1..entry.end {
+      not is_level_line(uncolored(result.lines) else result.lines, at)
     }
   }
 

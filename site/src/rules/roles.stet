@@ -1,6 +1,7 @@
 // What a line looks like, once its prefix is gone. traces.stet decides by its neighbors what it is.
 import ./levels
 import ./shapes
+import ./spelling { spells_level, spells_trace }
 
 // - A line that `marks_trace` shows by itself that there's a trace here.
 // - One that `is_prose` is a message, unless a trace turns out to have it.
@@ -50,6 +51,9 @@ const beginnings: List<(Text, Role)> = [
 ]
 
 pub fn role_of(text: [u8]) -> Role {
+  claim if spells_level(text) { result is :message }
+  claim if spells_trace(text) and text.last()?.is_space() == false { result.marks_trace }
+
   words = text.trim()
   if words.is_empty() { return :blank }
   if is_labeled(text) { return :message }

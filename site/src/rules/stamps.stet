@@ -2,7 +2,8 @@
 // for that first, and then for a date before it and a zone after it.
 import time { Date }
 
-import ./date_words
+import ./date_words { opens_stamp }
+import ./spelling { is_clock_at, is_long_number_at, may_have_time }
 
 pub const day_ms = 86_400_000
 
@@ -23,6 +24,9 @@ pub fn Stamp.shifted(self, bytes: Int) -> Stamp {
 }
 
 pub fn find(line: [u8]) -> Stamp? {
+  claim if result is some(stamp) { opens_stamp(line, stamp.start) }
+  claim result is none or may_have_time(line)
+
   if epoch_at(line, 0) is some(stamp) { return stamp }
   is_json = line.starts_with("\{")
   if is_json and epoch_field(line) is some(stamp) { return stamp }
@@ -58,6 +62,9 @@ fn date_near(written: Day, previous: Int) -> Date? {
 }
 
 fn stamp_around(line: [u8], colon: Int) -> Stamp? {
+  claim if result is some(stamp) { opens_stamp(line, stamp.start) }
+  claim result is none or line.get(colon) != ':' or is_clock_at(line, colon)
+
   seconds = try seconds_after(line, colon)
   (ms, fraction_end) = fraction_at(line, colon + 6)
   (at, hour) = try hour_before(line, colon, date_words.half_day_at(line, fraction_end))
@@ -95,6 +102,8 @@ fn hour_before(line: [u8], colon: Int, half_day: Int?) -> (Int, Int)? {
 
 // Returns where the date starts, and what it says.
 fn date_before(line: [u8], clock: Int) -> (Int, Day)? {
+  claim if result is some((start, _)) { opens_stamp(line, start) }
+
   if iso_date_at(line, clock - 11) is some(date) { return (clock - 11, :dated(date)) }
   if apache_date_at(line, clock - 12) is some(date) { return (clock - 12, :dated(date)) }
 
@@ -119,6 +128,8 @@ fn apache_date_at(line: [u8], at: Int) -> Date? {
 }
 
 fn month_at(line: [u8], at: Int) -> Int? {
+  claim result is none or opens_stamp(line, at)
+
   if at < 0 { return none }
   1 + try time.month_names.find_where(name => line[at..].starts_with(name.first_bytes(3)))
 }
@@ -159,6 +170,9 @@ fn epoch_field(line: [u8]) -> Stamp? {
 // Reads the seconds or milliseconds since 1970. Only the years 2014 to 2039 count, so that few
 // other long numbers are mistaken for a time.
 fn epoch_at(line: [u8], start: Int) -> Stamp? {
+  claim if result is some(stamp) { opens_stamp(line, stamp.start) }
+  claim result is none or is_long_number_at(line, start)
+
   width = line.skip(start, digits) - start
   if width != 10 and width != 13 { return none }
   seconds = try number_at(line, start, 10)
@@ -174,6 +188,8 @@ fn epoch_at(line: [u8], start: Int) -> Stamp? {
 }
 
 fn number_at(line: [u8], at: Int, width: Int) -> Int? {
+  claim if result is not none and width > 0 { 0 <= at < line.size and line[at].is_digit() }
+
   if at < 0 or at + width > line.size { return none }
   var number = 0
   for i in at..at + width { number = number * 10 + try line[i].to_digit(10) }
