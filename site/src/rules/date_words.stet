@@ -1,6 +1,8 @@
 // The words that are written as part of a timestamp, as in "Thu, 7 Jan 2027 11:59:58 PM GMT".
 import time
 
+import ./spelling { after_stream, spells_level, spells_trace }
+
 const weekdays: List<Text> = [
   "Monday", "Tuesday", "Wednesday", "Thursday", "Friday", "Saturday", "Sunday",
 ]
@@ -69,6 +71,11 @@ pub fn start_of(line: [u8], read_start: Int, has_date: Bool) -> Int {
 
 // Where the timestamp ends, given where the part that was read does.
 pub fn end_of(line: [u8], read_end: Int, may_have_year: Bool) -> Int {
+  claim if line.get(read_end) == ' ' {
+    words = after_stream(line[read_end + 1..])
+    if spells_trace(words) or spells_level(words) { result == read_end }
+  }
+
   var end = read_end
   while line.get(end) == ' ' {
     next = line.skip(end + 1, word_bytes)

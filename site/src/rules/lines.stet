@@ -5,7 +5,8 @@ import ./date_words { opens_stamp }
 import ./roles { Role, role_of }
 import ./shapes
 import ./spelling {
-  after_container, is_level_line, is_trace_line, may_have_time, spells_level, spells_trace,
+  after_container, after_stream, after_time, is_level_line, is_timed_level, is_timed_trace,
+  is_trace_line, may_have_time, repeats_logger, spells_level, spells_trace, text_of,
 }
 import ./stamps { Stamp }
 
@@ -76,9 +77,14 @@ pub fn examine_all(texts: [Text]) -> List<Line> {
 
 // The indent that every line has after its time, which is only part of the prefix.
 fn margin_of(texts: [Text]) -> Int {
+  claim if any line in texts { is_timed_level(text_of(line)) } { result == 0 }
+
   var margin: Int? = none
-  for line in texts {
-    text = without_container(line)
+  for at, line in texts {
+    invariant every done in 0..at { not is_timed_level(text_of(texts[done])) }
+    invariant (margin else 0) >= 0
+
+    text = without_container(line.trim_end())
     rest = after_leading(text, stamps.find(text)) else continue
     words = rest.trim_start()
     if words.is_empty() { continue }
@@ -90,12 +96,16 @@ fn margin_of(texts: [Text]) -> Int {
 }
 
 fn examine(line: [u8], above: [u8], below: [u8], margin: Int) -> Line {
+  spec own = after_container(line)
+  spec is_trimmed = line.last()?.is_space() == false
   claim result.stamp is none or may_have_time(line)
-  claim if spells_trace(after_container(line)) and line.last()?.is_space() == false {
-    result.role.marks_trace
+  claim if is_trimmed and spells_trace(own) { result.role.marks_trace }
+  claim if is_trimmed and margin == 0 and is_timed_trace(own) { result.role.marks_trace }
+  claim if spells_level(own) { result.role is :message and result.source is none }
+  claim if margin == 0 and is_timed_level(own) and after_time(own) is some(rest) {
+    repeats_logger(rest, above)
+      or (result.role is :message and result.source is none and result.stamp is not none)
   }
-
-  claim if spells_level(after_container(line)) { result.role is :message and result.source is none }
 
   text = without_container(line)
   found = stamps.find(text) else return Line { stamp: none, role: role_of(text) }
@@ -111,6 +121,10 @@ fn examine(line: [u8], above: [u8], below: [u8], margin: Int) -> Line {
   (source, message) = split_source(rest[min(margin, rest.size)..], above, below)
   inner = stamps.find(message)
     else return Line { stamp, role: role_of(message), leading_times: 1, source }
+
+  proof if spells_trace(message) or spells_level(message) {
+    comes_before_any_stamp(message, inner.start)
+  }
 
   words = after_leading(message, inner)
   role = role_of(words else message)
@@ -183,6 +197,11 @@ fn after_leading(text: [u8], found: Stamp?) -> [u8]? {
 // Some collectors put a prefix on every line, even within a trace. After the time, that's
 // "host program[pid]: " from syslog, and "stderr F " from Kubernetes.
 fn split_source(text: [u8], above: [u8], below: [u8]) -> (Source?, [u8]) {
+  spec is_trace = spells_trace(after_stream(text)) and text.last()?.is_space() == false
+  claim if is_trace or (spells_level(after_stream(text)) and not repeats_logger(text, above)) {
+    result.0 is none and result.1 == after_stream(text)
+  }
+
   (host, some(rest)) = text.cut(' ') else return (none, text)
   (program, after) = rest.cut(' ')
   message = after else []

@@ -1,6 +1,8 @@
 // What a trace's line and a message's level look like, byte by byte. The claims about entries use
 // these words. They call none of the code that reads a line, so they can't move with a bug in it.
+import time { Date }
 
+const digits = ascii_set("0123456789")
 const indents = ascii_set(" \t")
 const spaces = ascii_set(" ")
 const name_bytes = ascii_set("abcdefghijklmnopqrstuvwxyz0123456789-_.")
@@ -59,12 +61,90 @@ pub spec fn after_container(line: [u8]) -> [u8] {
   if has_one { line[bar + 2..] } else { line }
 }
 
-pub spec fn is_trace_line(lines: [Text], at: Int) -> Bool {
-  spells_trace(after_container(lines[at].trim_end()))
+// It begins with a real date and time, such as 2027-01-08T03:00:00.
+pub spec fn begins_with_time(text: [u8]) -> Bool {
+  text.size >= 19
+    and (every at in 0..19 { text[at].is_digit() == (at is not 4 | 7 | 10 | 13 | 16) })
+    and text[4] == '-'
+    and text[7] == '-'
+    and text[10] is 'T' | ' '
+    and text[13] == ':'
+    and text[16] == ':'
+    and Date.of(number_in(text, 0, 4), number_in(text, 5, 7), number_in(text, 8, 10)) is not none
+    and number_in(text, 11, 13) < 24
+    and number_in(text, 14, 16) < 60
+    and number_in(text, 17, 19) < 60
 }
 
-// It begins with a level, in a log that has no times.
+pub spec fn number_in(text: [u8], start: Int, end: Int) -> Int {
+  require 0 <= start <= end <= text.size
+
+  if start == end {
+    0
+  } else {
+    number_in(text, start, end - 1) * 10 + Int(text[end - 1]) - '0'
+  }
+}
+
+// Where that time ends, with any fraction of a second and a Z.
+pub spec fn time_end(text: [u8]) -> Int {
+  has_fraction = text.get(19) is some('.' | ',') and text.get(20) is some('0'..='9')
+  end = if has_fraction { text.skip(20, digits) } else { 19 }
+  if text.get(end) == 'Z' { end + 1 } else { end }
+}
+
+pub spec fn after_time(text: [u8]) -> [u8]? {
+  if begins_with_time(text) and text.get(time_end(text)) == ' ' {
+    text[time_end(text) + 1..]
+  } else {
+    none
+  }
+}
+
+// The rest after Kubernetes' prefix, or else all of it.
+pub spec fn after_stream(text: [u8]) -> [u8] {
+  if text.starts_with("stdout F ") or text.starts_with("stderr F ") { text[9..] } else { text }
+}
+
+pub spec fn is_timed_trace(text: [u8]) -> Bool {
+  after_time(text) is some(rest) and spells_trace(after_stream(rest))
+}
+
+pub spec fn is_timed_level(text: [u8]) -> Bool {
+  after_time(text) is some(rest) and spells_level(after_stream(rest))
+}
+
+// Its first two words are like "ERROR db:", and the line above has them too.
+pub spec fn repeats_logger(text: [u8], above: [u8]) -> Bool {
+  (level, some(rest)) = text.cut(' ') else return false
+  name = rest.cut(' ').0
+  name.ends_with(":") and above.contains(text[..level.size + 1 + name.size])
+}
+
+pub spec fn text_of(line: [u8]) -> [u8] { after_container(line.trim_end()) }
+
+// Behind a time, it takes a message with a level to show that an indent isn't part of the prefix.
+pub spec fn is_trace_line(lines: [Text], at: Int) -> Bool {
+  spells_trace(text_of(lines[at]))
+    or (is_timed_trace(text_of(lines[at])) and any line in lines { is_timed_level(text_of(line)) })
+}
+
+// It begins with a time and a level, or with a level in a log that has no times.
 pub spec fn is_level_line(lines: [Text], at: Int) -> Bool {
-  spells_level(after_container(lines[at].trim_end()))
-    and every line in lines { not may_have_time(line.trim_end()) }
+  match after_time(text_of(lines[at])) {
+    some(rest) =>
+      spells_level(after_stream(rest)) and (at == 0 or not repeats_logger(rest, lines[at - 1]))
+    none => spells_level(text_of(lines[at]))
+      and every line in lines { not may_have_time(line.trim_end()) }
+  }
+}
+
+// A slip above could leave the claims true of no line at all, so these are some that they cover.
+pub proof fn covers_real_lines() {
+  claim spells_trace(text_of("\tat shop.Pool.take(Pool.java:12)\r\n"))
+  claim spells_trace(text_of(`web-1  |   File "a.py", line 3`))
+  claim spells_trace("\t/app/main.go:12 +0x1d")
+  claim spells_level("[ERROR] db: down") and not may_have_time("[ERROR] db: down")
+  claim is_timed_trace("2027-01-08T03:00:00.250Z stderr F     at f (a.js:1:2)")
+  claim is_timed_level("2027-01-08 03:00:00 INFO up") and not repeats_logger("INFO up", "INFO up")
 }

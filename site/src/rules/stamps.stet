@@ -3,7 +3,10 @@
 import time { Date }
 
 import ./date_words { opens_stamp }
-import ./spelling { is_clock_at, is_long_number_at, may_have_time }
+import ./spelling {
+  begins_with_time, is_clock_at, is_long_number_at, is_timed_level, is_timed_trace, may_have_time,
+  number_in, time_end,
+}
 
 pub const day_ms = 86_400_000
 
@@ -26,6 +29,9 @@ pub fn Stamp.shifted(self, bytes: Int) -> Stamp {
 pub fn find(line: [u8]) -> Stamp? {
   claim if result is some(stamp) { opens_stamp(line, stamp.start) }
   claim result is none or may_have_time(line)
+  claim if is_timed_trace(line) or is_timed_level(line) {
+    result is some(stamp) and stamp.start == 0 and stamp.end == time_end(line)
+  }
 
   if epoch_at(line, 0) is some(stamp) { return stamp }
   is_json = line.starts_with("\{")
@@ -34,6 +40,8 @@ pub fn find(line: [u8]) -> Stamp? {
   reach = if is_json { line.size } else { min(line.size, furthest_stamp) }
   var from = 1
   while from < reach and line[from..reach].find(':') is some(offset) {
+    invariant from == 1 or not (is_timed_trace(line) or is_timed_level(line))
+
     colon = from + offset
     if stamp_around(line, colon) is some(stamp) { return stamp }
     from = colon + 1
@@ -64,6 +72,9 @@ fn date_near(written: Day, previous: Int) -> Date? {
 fn stamp_around(line: [u8], colon: Int) -> Stamp? {
   claim if result is some(stamp) { opens_stamp(line, stamp.start) }
   claim result is none or line.get(colon) != ':' or is_clock_at(line, colon)
+  claim if colon == 13 and (is_timed_trace(line) or is_timed_level(line)) {
+    result is some(stamp) and stamp.start == 0 and stamp.end == time_end(line)
+  }
 
   seconds = try seconds_after(line, colon)
   (ms, fraction_end) = fraction_at(line, colon + 6)
@@ -103,6 +114,7 @@ fn hour_before(line: [u8], colon: Int, half_day: Int?) -> (Int, Int)? {
 // Returns where the date starts, and what it says.
 fn date_before(line: [u8], clock: Int) -> (Int, Day)? {
   claim if result is some((start, _)) { opens_stamp(line, start) }
+  claim if clock == 11 and begins_with_time(line) { result is some((0, :dated(_))) }
 
   if iso_date_at(line, clock - 11) is some(date) { return (clock - 11, :dated(date)) }
   if apache_date_at(line, clock - 12) is some(date) { return (clock - 12, :dated(date)) }
@@ -187,12 +199,20 @@ fn epoch_at(line: [u8], start: Int) -> Stamp? {
   Stamp { start, end, day, ms_of_day: seconds % 86_400 * 1000 + ms, zone_minutes: 0 }
 }
 
-fn number_at(line: [u8], at: Int, width: Int) -> Int? {
-  claim if result is not none and width > 0 { 0 <= at < line.size and line[at].is_digit() }
+fn number_at(line: [u8], at: Int, width: Size) -> Int? {
+  spec has_digits = 0 <= at <= line.size - width
+    and every i in at..at + width { line[i].is_digit() }
+  claim (result is not none) == has_digits
+  claim if has_digits and result is some(number) { number == number_in(line, at, at + width) }
 
   if at < 0 or at + width > line.size { return none }
   var number = 0
-  for i in at..at + width { number = number * 10 + try line[i].to_digit(10) }
+  for i in at..at + width {
+    invariant number == number_in(line, at, i)
+
+    number = number * 10 + try line[i].to_digit(10)
+  }
+
   number
 }
 
