@@ -12,8 +12,19 @@ const furthest_word = 24
 pub fn patterns_of(shapes: [Text]) -> List<Text> {
   claim result.size == shapes.size
 
+  // Learning never splits a kind.
+  claim every a in 0..shapes.size {
+    every b in 0..shapes.size { shapes[a] != shapes[b] or result[a] == result[b] }
+  }
+
   var places = Map<Text, Int>()
-  place_of = shapes.map(shape => places.get_or_insert(shape, places.size))
+  var place_of = List<Int>()
+  for shape in shapes {
+    invariant every done, place in place_of { places.get(shapes[done]) == place }
+
+    place_of.push(places.get_or_insert(shape, places.size))
+  }
+
   var patterns = places.keys()
   for position in 0..furthest_word { blank_varied_word(edit patterns, position) }
   place_of.map(place => patterns[place])

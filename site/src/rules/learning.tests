@@ -18,3 +18,48 @@ test "short messages and the names of errors are never merged" {
   shapes = with_names(12, each("INFO [db] NAME", "the job failed with NAMEException"))
   expect patterns_of(shapes) == shapes
 }
+
+// README.md's rule, a word at a time.
+fn plain_patterns(shapes: [Text]) -> List<Text> {
+  var all_words = shapes.map(shape => shape.split(' ').map(word => "{word}"))
+  for position in 0..5 {
+    before = copy all_words
+    for edit words in all_words {
+      if words.size < 4 or position >= words.size or words[position] == "ERROR" { continue }
+      alike = before.filter(other => {
+        other.size == words.size
+          and other[position] != "ERROR"
+          and other[..position] == words[..position]
+          and other[position + 1..] == words[position + 1..]
+      })
+
+      if Set.of(alike.map(other => other[position])).size >= 12 { words[position] = "*" }
+    }
+  }
+
+  all_words.map(words => words.join(" "))
+}
+
+// Up to 14 messages that differ in one word.
+data Family { is_error: Bool, length: u8, varied: u8, spellings: u8 }
+
+fn Family.shapes(self) -> List<Text> {
+  all_words: List<Text> = [if @is_error { "ERROR" } else { "INFO" }, "z", "zz", "z", "zzz"]
+  List.filled_by(14 - Int(@spellings) % 6, spelling => {
+    var words = all_words[..5 - Int(@length) % 3].map(word => "{word}")
+    words[Int(@varied) % words.size] = "z".repeat(spelling + 1)
+    words.join(" ")
+  })
+}
+
+type Families = List<Family> where it.size <= 8
+
+test "learning merges just the messages that the plain rule does" (families: Families) {
+  shapes = families.flat_map(family => family.shapes())
+  expect patterns_of(shapes) == plain_patterns(shapes)
+}
+
+test "only the first 24 words can be learned" {
+  (position, kinds) = each((23, 1), (24, 12))
+  expect Set.of(patterns_of(with_names(12, "{"so ".repeat(position)}NAME"))).size == kinds
+}
