@@ -31,6 +31,8 @@ test time_in {
   "took 1:00:01"                      => "none"
   "link 00:11:22:33:44:55 is up"      => "none"
   "9999999999 bottles"                => "none"
+  `{"ts": 1700000000}`                => "2023-11-14T22:13:20.000"
+  "07:60:00 up"                       => "none"
   "25:00:00 up"                       => "none"
   ""                                  => "none"
 }

@@ -59,6 +59,7 @@ test entry_sizes {
   ["banner", "07:00:00 query", "SELECT 1", "07:00:01 done"] => [1, 2, 1]
   ["07:00:00 build", "one", "two", "three"]  => [1, 1, 1, 1]
   ["07:00:00  INFO padded", "07:00:00\tINFO\ttabbed", "   07:00:00 indented"] => [1, 1, 1]
+  ["failed", "at new Cart (a.js:1:2)", "at step 1)"] => [2, 1]
   ["ERROR a", " WARN b", " INFO 07:00:00 c"] => [1, 1, 1]
   ["failed", `  File "a.py", line 1`, "KeyboardInterrupt", "up"] => [3, 1]
 }

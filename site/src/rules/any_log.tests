@@ -1,0 +1,46 @@
+// A claim says nothing of a call that panics, so jumbled logs go through all that the page works
+// out.
+import ./bands
+import ./folding
+import ./logbook { Logbook }
+import ./overview { Overview }
+import ./report { Report }
+import ./scale { Axis, Scale }
+import ./zoom { Zoom }
+
+const scraps: List<Text> = [
+  "2027-01-08T03:00:00Z ", "0000-01-01 00:00:00+14:00 ", "9999-12-31T23:59:60-14:00 ",
+  "Feb 29 12:00:00 ", "[07:00:00] ", "1:00:01 PM", "1799377200.250", `{"ts": `, "Thu ", "web-1  | ",
+  "web app[7]: ", "stderr F ", "INFO ", "ERROR db: ", "Error: x", "  at f", "\t/a.go:1",
+  `  File "a.py"`, "Caused by: ", "goroutine 1 [running]:", "panic: ", "^", "}", "[", " ", "\r",
+  "é", "@", "user=", "\u{1b}[31m", "\u{1b}[",
+]
+
+test "any log can be folded, drawn and compared" (lines: List<List<u8>>, a: u8, b: u8) {
+  texts = lines.map(picks => picks.map(pick => scraps[Int(pick) % scraps.size]).join(""))
+  log = Logbook("{texts.join("\n")}\n".repeat(3))
+  total = log.entries.size
+  expect log.lines.size == 3 * max(lines.size, 1)
+
+  for level in Zoom.all {
+    rows = level.rows(log, List.filled(total, false))
+    for line in 0..log.lines.size {
+      row = rows[folding.row_of_line(rows, line)]
+      expect row.lines.has(line) and log.entries[log.entry_of_line(line)].has(line)
+    }
+
+    for band in rows.filter(row => row.is_band()) {
+      kinds = log.census.kind_of[band.entries.start..band.entries.end]
+      summary = bands.summarize(log, band.entries)
+      expect summary.errors == kinds.count(kind => log.census.kinds[kind].level is :error)
+    }
+  }
+
+  for axis in Axis.all {
+    picture = Overview(log, Scale(log, axis))
+    expect picture.columns.sum(column => column.routine + column.warnings + column.errors) == total
+    expect picture.marks.all(mark => log.census.is_first(mark.entry))
+  }
+
+  expect Report(log, Int(a) % total, Int(b) % total).as_text(log).starts_with("From ")
+}
