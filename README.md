@@ -26,35 +26,65 @@ Paste a log, drop a file, or open the 200,000-line sample.
 ## The rules that it keeps
 
 **Visible lines plus folded counts equal the lines in the log, and unfolding restores the original
-text and order.** It's proved that the lines join back into the text that was read, that the counts
-add up however the log is folded, and that putting each band's lines in its place gives back all the
-lines in order.
+text and order.** It's proved that the text is cut just at its line feeds, and that the lines join
+back into it. At every zoom, it's proved that the counts add up, and that putting each band's lines in
+its place gives back all the lines in order.
 
 **A kind's first appearance is never folded away.** It's proved that every folded entry has an earlier
-one of its kind, and that two entries are of one kind just when they have the same pattern. Working
-out an entry's pattern is only tested.
+one of its kind, that two entries are of one kind just when they have the same pattern, and that
+learning an identifier never splits a kind. The rest of working out a pattern is only tested.
 
 **A stack trace stays with its entry.** It's proved that an entry is folded whole or not at all, and
-that a line that's recognized as a frame never starts an entry, unless it starts the log. Recognizing
-frames, and joining the other lines of a trace, are only tested, on Java, Python, Node and Go. So is
-the rule that a collector's prefix doesn't change where a trace begins or ends.
+that none of these lines starts an entry, unless it starts the log:
 
-**A trace never swallows the message after it.** It's proved that a line that's recognized as
-beginning with a level never joins the line above it, if it has a time or no line does. For a
-line that seems to have a syslog prefix, that's only proved if every line has one. Other messages are
-only tested.
+- an indented one that begins with `at `, `... ` or `File "`, or is like `/app/main.go:12`
+- an unindented one that begins with `Caused by:` or `Traceback (most recent call last)`
+
+Behind a time, that's proved if some line of the log begins with such a time and a level.
+
+**A trace never swallows the message after it.** It's proved that a line starts an entry if its first
+word is TRACE, DEBUG, INFO, WARN, WARNING, ERROR, CRITICAL or FATAL, which may be in brackets or have a
+colon. It has to be in one of two places:
+
+- behind a time, unless it repeats words such as `ERROR db:` from the line above
+- in a log where nothing looks like a time, which means no `:12:` and no ten digits in a row
+
+Those two proofs go by a line's bytes, and share no code with the reading of it. They cover Compose's
+prefix, and a time like `2027-01-08 03:00:00` or `2027-01-08T03:00:00.250Z` that's followed by one
+space, and perhaps by Kubernetes' `stdout F` or `stderr F`. They begin once colors have been taken out,
+which is only tested.
+
+For other prefixes, frames and levels, recognizing the line is only tested. What follows is proved:
+
+- A line that's recognized as a frame never starts an entry, unless it starts the log.
+- One that's recognized as beginning with a level starts an entry, if it has a time or no line does. If
+  it seems to have a syslog prefix, that's only proved if every line has one.
+- In a log where no trace is recognized, so does any line that isn't read as blank, indented or a row
+  of carets, again if it has a time or no line does.
+
+Joining the other lines of a trace is only tested, on Java, Python, Node and Go. So are other messages
+after a trace, and the rule that a collector's prefix doesn't change where a trace begins or ends.
 
 **Messages that differ only in their timestamps are of one kind.** This is only tested.
 
-These are proved too:
+These are proved too, by the rules under "How it reads a log":
 
-- No band hides a silence that was found. Finding them is only tested.
-- The kinds that began between two entries are exactly those that first appear there.
-- A kind that's found to have stopped doesn't come again before the later entry. That every kind that
-  stopped is found, and what's said of it afterward, are only tested.
+| What's proved | What's only tested |
+|-|-|
+| Selected, bookmarked, matching and unfolded entries stay out of bands. | Finding the matches, and passing on the page's state. For the first three, that's checked after every event in the page tests. |
+| The entries on either side of a silence stay out of bands. | |
+| Of the rest, two neighbors that aren't first appearances share a band just when the zoom says so. | Reading a kind's level. |
+| The silences are exactly the gaps that the rule picks, and the strip's list has them all. If the times are in order, each gap is the difference between two. | Reading the times, and the gaps in a log whose times go backward. |
+| The kinds that are reported as begun between two bookmarks are exactly those that first appear there. | The notes, the totals and the copied text. |
+| Those reported as stopped are exactly those that paused, or are gone and overdue. None comes again before the later bookmark. | The report's list of kinds that are too near the end to tell. |
+| The elapsed time is the difference between the two entries' times. | Reading and writing a time. |
+| The step behind *Next new* skips no first appearance or silence. | Its button and keys. |
 
-All the rest is only tested: timestamps and elapsed times, what each zoom asks to fold, the strip,
-search, and everything that the page draws from the proved rows and lists.
+The build refuses code that makes a request, loads an address or uses the browser's storage.
+
+The proofs are about calls that return. Indexes and sums that aren't proved safe are checked at run
+time, and that no log fails such a check is only tested. So is all the rest: opening a file, where
+things lie on the strip, search, and everything that the page draws from the proved rows and lists.
 
 ## How it reads a log
 
@@ -68,12 +98,14 @@ These are judgments that the spec leaves open, and an unusual log can fool them.
 - **A collector's prefix** is a time, Compose's `web-1 |`, Kubernetes' `stderr F` or syslog's
   `host program[pid]:`. The program's own timestamp may follow it.
 - **A terminal's color codes** are set aside before a line is read.
-- **An entry** is a line and its trace. If most messages have a time, a line with none also joins the
-  entry above it. Traces from several processes that are mixed line by line aren't untangled.
+- **An entry** is a line and its trace. If at least half of the messages have a time, a later line
+  with none also joins the entry above it, even if it has a level. Traces from several processes that
+  are mixed line by line aren't untangled.
 - **A kind** ignores words that have a digit, hashes, addresses, and values such as `user=ann`. So an
   HTTP 200 and an HTTP 500 are one kind, unless their words differ too. A word that has 12 or more
-  spellings in otherwise equal messages is learned as an identifier. An exception's name and message
-  are part of its entry's kind, and its indented frames aren't.
+  spellings in otherwise equal messages is learned as an identifier, if they have at least four words,
+  it's among the first 24, and it names no error or warning. An exception's name and message are part
+  of its entry's kind, and its indented frames aren't.
 - **A rare kind** has at most a thousandth of the entries. Two always count as rare, and 21 never do.
 - **A silence** is a gap of at least 5 seconds. It's five times as long as all but two of the last 500
   gaps, and as most of them. The first 20 gaps of a log have too little before them, so they're judged
@@ -111,8 +143,8 @@ its own or a level (`INFO`, `[warn]`), or that syslog has from another program, 
 There's one exception for levels. After a time, words such as `ERROR db:` are read as a prefix if the
 line above has them too, since some loggers put them on each line of a trace.
 
-If most messages have a time of their own, that settles it instead, with or without a prefix. But
-behind a collector's time, a line that begins with a level is still a message.
+If at least half of the messages have a time of their own, that settles it instead, with or without a
+prefix. But behind a collector's time, a line that begins with a level is still a message.
 
 **Traces of other families** are only recognized where their lines look like these, as .NET's frames
 do. The rest, such as Ruby's and PHP's, are whole if only the messages have times. With no times, just
@@ -121,8 +153,9 @@ their blank and indented lines join, and with a time on every line, each line is
 ## The code
 
 It's all in site/src. rules/ has the plain functions and their claims, and folding.stet and
-logbook.stet are the places to start. state/ has the page's vars, views/ draws them, and sample/
-writes the sample. The page tests are beside app.stet.
+logbook.stet are the places to start. spelling.stet says which lines the proofs about entries cover.
+state/ has the page's vars, views/ draws them, and sample/ writes the sample. The page tests are beside
+app.stet.
 
 The page uses Stet's look, icons, uploads, data_table, panes, dialog, tabs, toasts, tooltips and
 shortcuts. It leaves out three parts that might seem to fit:
