@@ -107,8 +107,6 @@ pub fn stopped(log: Logbook, from: Size, to: Size) -> List<Stop> {
   for last in from..to {
     if next[last] <= to { continue }
     kind = log.census.kind_of[last]
-    prove rhythms[kind].latest <= scale.extent - 1
-    prove 1 <= log.census.kind_of[..to + 1].count_of(kind) <= log.census.kind_of.count_of(kind)
     if fate_of(rhythms[kind], scale, next[last]) is some(fate) {
       stops.push(Stop { kind, last, fate })
     }

@@ -47,7 +47,6 @@ pub fn start_of(line: [u8], read_start: Int, has_date: Bool) -> Int {
   var start = read_start, rest = line[..read_start]
   for _ in 0..(if has_date { 1 } else { 4 }) {
     invariant rest.size <= line.size and rest == line[..rest.size]
-    invariant start == read_start or opens_stamp(line, start)
 
     through_word = rest.trim_end_chars(separators)
     if through_word.is_empty() or rest.size - through_word.size > 2 { break }

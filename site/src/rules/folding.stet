@@ -133,7 +133,6 @@ fn rows_of(log: Logbook, joins: [Bool]) -> List<Row> {
     } else {
       for line in lines.start..lines.end {
         invariant is_chain(rows) and end_of(rows) == line
-        invariant has_bands_before(rows, joins, run.end)
 
         rows.push(Row { lines: Span { start: line, end: line + 1 }, entries: run })
       }

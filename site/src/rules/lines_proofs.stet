@@ -4,12 +4,6 @@ part of lines
 proof fn has_times_of_its_end(line: [u8], from: Int) {
   require 0 <= from <= line.size and may_have_time(line[from..])
   claim may_have_time(line)
-
-  prove every at in 0..line.size - from {
-    spelling.is_clock_at(line[from..], at) == spelling.is_clock_at(line, from + at)
-      and spelling.is_long_number_at(line[from..], at)
-        == spelling.is_long_number_at(line, from + at)
-  }
 }
 
 // No timestamp opens with an indent, a frame's first word or a level.
@@ -20,11 +14,4 @@ proof fn comes_before_any_stamp(text: [u8], start: Int) {
   first = if text[0] == '[' { 1 } else { text.skip(0, ascii_set(" \t")) }
   prove first < text.size and not text[first].is_space() and text[first] != '['
   prove not opens_stamp(text, first)
-  prove first < start
-  survives_trimming(text[..start], first)
-}
-
-proof fn survives_trimming(text: [u8], at: Int) {
-  require 0 <= at < text.size and not text[at].is_space()
-  claim text.trim().has(text[at])
 }

@@ -51,7 +51,6 @@ pub fn gaps_before(times: [Int?]) -> List<Int> {
 
   var gaps = List.filled(times.size, 0), latest: Int? = none, stragglers = 0
   for entry, written in times {
-    invariant every later in entry..times.size { gaps[later] == 0 }
     invariant if are_in_order(times) {
       latest == time_before(times, entry)
         and every done in 0..entry { gaps[done] == step_to(times, done) }

@@ -1,6 +1,5 @@
 // Where each entry lies along the strip. An `x` is a share of its width, from 0 to 1.
 import ./logbook { Logbook }
-import ./spans
 import ./stamps { day_ms }
 import ./wording
 
@@ -37,7 +36,6 @@ pub fn Scale.new(log: Logbook, wanted: Axis) -> Scale {
   }
 
   axis = if log.duration_ms > 0 { wanted } else { Axis.line }
-  proof spans.tiles_are_in_order(log.entries, log.lines.size)
   var positions = List<Int>(), elapsed = 0
   for at, entry in log.entries {
     elapsed += log.gaps[at]

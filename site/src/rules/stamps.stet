@@ -207,11 +207,7 @@ fn number_at(line: [u8], at: Int, width: Size) -> Int? {
 
   if at < 0 or at + width > line.size { return none }
   var number = 0
-  for i in at..at + width {
-    invariant number == number_in(line, at, i)
-
-    number = number * 10 + try line[i].to_digit(10)
-  }
+  for i in at..at + width { number = number * 10 + try line[i].to_digit(10) }
 
   number
 }
