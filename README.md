@@ -74,7 +74,7 @@ These are proved too, by the rules under "How it reads a log":
 | Selected, bookmarked, matching and unfolded entries stay out of bands. | Finding the matches, and passing on the page's state. For the first three, that's checked after every event in the page tests. |
 | The entries on either side of a silence stay out of bands. | |
 | Of the rest, two neighbors that aren't first appearances share a band just when the zoom says so. | Reading a kind's level. |
-| The silences are exactly the gaps that the rule picks, and the strip's list has them all. If the times are in order, each gap is the difference between two. | Reading the times, and the gaps in a log whose times go backward. |
+| The silences are exactly the gaps that the rule picks, and the strip's list has them all. If the times are in order, each gap is the time since the last entry that has one. | Reading the times, and the gaps in a log whose times go backward. |
 | The kinds that are reported as begun between two bookmarks are exactly those that first appear there. | The notes, the totals and the copied text. |
 | Those reported as stopped are exactly those that paused, or are gone and overdue. None comes again before the later bookmark. | The report's list of kinds that are too near the end to tell. |
 | The elapsed time is the difference between the two entries' times. | Reading and writing a time. |
@@ -109,7 +109,7 @@ These are judgments that the spec leaves open, and an unusual log can fool them.
 - **A rare kind** has at most a thousandth of the entries. Two always count as rare, and 21 never do.
 - **A silence** is a gap of at least 5 seconds. It's five times as long as all but two of the last 500
   gaps, and as most of them. The first 20 gaps of a log have too little before them, so they're judged
-  against each other, though none is judged against the 20th.
+  against each other: each is compared with the others among the first 19.
 - **Between two bookmarks** includes both. A kind that appears there has *stopped* if it's never seen
   again, or if it only comes back afterward, following a pause. The later bookmark's own kind hasn't.
 - **A pause** needs ten earlier appearances, and is over three times the longest gap between them.

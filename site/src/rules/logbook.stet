@@ -25,6 +25,7 @@ pub type Logbook {
   claim @census.kind_of.size == @entries.size and @times.size == @entries.size
   claim @gaps.size == @entries.size and @follows_silence.size == @entries.size
   claim every gap in @gaps { gap >= 0 }
+  claim @duration_ms == @gaps.sum()
 
 // `now` supplies the year, for timestamps that have none.
 pub fn Logbook.new(text: Str, now: Moment = Moment.epoch()) -> Logbook {
@@ -59,6 +60,7 @@ pub fn Logbook.new(text: Str, now: Moment = Moment.epoch()) -> Logbook {
     result.follows_silence[at] == pace.is_sudden(result.gaps, at)
   }
 
+  claim result.follows_silence.first() != true
   claim if pace.are_in_order(result.times) { pace.are_gaps_of(result.gaps, result.times) }
 
   texts = split_lines(text)

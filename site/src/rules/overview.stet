@@ -30,6 +30,10 @@ pub data Overview {
 }
 
 pub fn Overview.new(log: Logbook, scale: Scale) -> Overview {
+  claim every entry in 1..log.entries.size {
+    log.follows_silence[entry] == any silence in result.silences { silence.entry == entry }
+  }
+
   Overview {
     columns: columns_of(log, scale),
     lanes: lanes_of(log, scale),

@@ -47,10 +47,12 @@ pub spec fn are_gaps_of(gaps: [Int], times: [Int?]) -> Bool {
 pub fn gaps_before(times: [Int?]) -> List<Int> {
   claim result.size == times.size
   claim every gap in result { gap >= 0 }
+  claim (result.first() else 0) == 0
   claim if are_in_order(times) { are_gaps_of(result, times) }
 
   var gaps = List.filled(times.size, 0), latest: Int? = none, stragglers = 0
   for entry, written in times {
+    invariant (gaps.first() else 0) == 0 and (entry > 0 or latest is none)
     invariant if are_in_order(times) {
       latest == time_before(times, entry)
         and every done in 0..entry { gaps[done] == step_to(times, done) }
@@ -92,6 +94,7 @@ pub spec fn is_sudden(gaps: [Int], entry: Int) -> Bool {
 // Whether the gap before this entry is a sudden silence. The first few gaps have no past to be
 // compared with, so they're compared with each other.
 pub fn is_silence(gaps: [Int], entry: Size) -> Bool {
+  claim not result or gaps[entry] >= 5000
   claim entry == 0 or result == is_sudden(gaps, entry)
 
   gap = gaps[entry]
