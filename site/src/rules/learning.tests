@@ -63,3 +63,9 @@ test "only the first 24 words can be learned" {
   (position, kinds) = each((23, 1), (24, 12))
   expect Set.of(patterns_of(with_names(12, "{"so ".repeat(position)}NAME"))).size == kinds
 }
+
+test "a customer's name in JSON is learned without the message that's next to it" {
+  accepted = with_names(12, `{"msg":"payment for order accepted","customer":"NAME"}`)
+  patterns = patterns_of(accepted + [`{"msg":"payment for order declined","customer":"ann"}`])
+  expect Set.of(patterns[..12]).size == 1 and patterns[12] != patterns[0]
+}
