@@ -69,3 +69,11 @@ test "a customer's name in JSON is learned without the message that's next to it
   patterns = patterns_of(accepted + [`{"msg":"payment for order declined","customer":"ann"}`])
   expect Set.of(patterns[..12]).size == 1 and patterns[12] != patterns[0]
 }
+
+test "learning one field of a message leaves every other as it was" {
+  (separator, varied) = (each(" ", ",", ", ", ";", "|", " | "), each(0..3))
+  var fields: List<Text> = ["ok", "state=open", "eu"]
+  fields[varied] = "NAME"
+  shape = "the payment has ended{separator}{fields.join(separator)}"
+  expect patterns_of(with_names(12, shape)).all(pattern => pattern == shape.replace("NAME", "*"))
+}
