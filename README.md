@@ -104,7 +104,8 @@ These are judgments that the spec leaves open, and an unusual log can fool them.
 - **A kind** ignores words that have a digit, hashes, addresses, and values such as `user=ann`. So an
   HTTP 200 and an HTTP 500 are one kind, unless their words differ too. A word that has 12 or more
   spellings in otherwise equal messages is learned as an identifier, if they have at least four words,
-  it's among the first 24, and it names no error or warning. An exception's name and message are part
+  it's among the first 24, and it names no error or warning. Such a word ends at a space, a comma, a
+  semicolon or a bar. An exception's name and message are part
   of its entry's kind, and its indented frames aren't.
 - **A rare kind** has at most a thousandth of the entries. Two always count as rare, and 21 never do.
 - **A silence** is a gap of at least 5 seconds. It's five times as long as all but two of the last 500

@@ -8,6 +8,9 @@ const least_variants = 12
 const least_words = 4
 const furthest_word = 24
 
+// JSON and CSV have no spaces between their fields.
+const separators = ascii_set(" ,;|")
+
 // Returns each shape's pattern, which has a star for each word that proved to be an identifier.
 pub fn patterns_of(shapes: [Text]) -> List<Text> {
   claim result.size == shapes.size
@@ -48,9 +51,21 @@ fn blank_varied_word(edit patterns: [Text], position: Int) {
 // Returns the pattern with a star in place of one word, and that word. One that names an error or
 // a warning is never an identifier.
 fn cut_out(pattern: Str, position: Int) -> (Text, Text)? {
-  var words = pattern.split(' ').list()
-  word: Text = try words.get(position)
-  if words.size < least_words or levels.level_of(word) != :routine { return none }
-  words[position] = blank_mark
-  (words.join(" "), word)
+  (start, end) = try word_at(pattern, position)
+  word: Text = pattern[start..end]
+  if pattern.bytes.split_n(' ', least_words).size < least_words { return none }
+  if levels.level_of(word) != :routine { return none }
+  ("{pattern[..start]}{blank_mark}{pattern[end..]}", word)
+}
+
+// Where a word starts and ends, counting from 0.
+fn word_at(pattern: [u8], position: Int) -> (Int, Int)? {
+  var start = 0, end = 0
+  for _ in 0..=position {
+    start = pattern.skip(end, separators)
+    if start == pattern.size { return none }
+    end = start + pattern[start..].find_in_or_end(separators)
+  }
+
+  (start, end)
 }
