@@ -53,3 +53,15 @@ test "Node's gray frames are frames, and a red level is a level" {
   )
   expect Logbook(text).entries.map(entry => entry.size()) == sizes
 }
+
+test "a message on an indented line is part of its kind, as .NET writes it" {
+  log = Logbook("""
+    03:00:00 info: Shop.Orders[0]
+          order 5 placed
+    03:00:01 info: Shop.Orders[0]
+          order 6 placed
+    03:00:02 info: Shop.Orders[0]
+          the gateway is down
+    """)
+  expect log.census.kind_of == [0, 0, 1]
+}
