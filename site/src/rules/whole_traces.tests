@@ -132,3 +132,27 @@ test "a terminal's colors change neither the entries nor their kinds" (
   expect colored.census == plain.census
   expect colored.times == plain.times
 }
+
+// Entries with WHAT in each place that says what went wrong, and WHERE in the frames.
+table Failure   | text: Str {
+  indented      | "  WHAT is down"
+  above_frames  | "  WHAT is down\n  Error: x\n    at WHERE (a.js:1:2)"
+  indented_name | "  System.WHATException: x\n     at Shop.WHERE()"
+  dotnet_inner  | "System.Exception: x\n ---> System.WHATException: y\n   at Shop.WHERE()"
+  java_cause    | "a.Gone: x\n\tat a.WHERE(A.java:1)\nCaused by: a.WHAT: y"
+  java_nested   | "a.Gone: x\n\tat a.WHERE(A.java:1)\n\tCaused by: a.WHAT: y"
+  suppressed    | "a.Gone: x\n\tat a.WHERE(A.java:1)\n\tSuppressed: a.WHAT: y"
+  node_cause    | "TypeError: fetch failed\n    at WHERE (a.js:1:2) \{\n  [cause]: Error: WHAT\n}"
+  node_uncaught | "/app/a.js:1\n  throw e;\n  ^\n\nError: WHAT\n    at WHERE (a.js:1:2)"
+  python        | "  File \"a.py\", line 3, in f\n    WHERE()\nWHATError: x"
+  python_group  | "  + Exception Group Traceback\n  |     WHERE: int = 1\n    | WHATError: x"
+}
+
+test "an entry's kind goes by what went wrong, however it's indented, and not by its frames" {
+  (failure, time) = (each(Failure.all), each(Time.all))
+  entry = "{time.text}ERROR order failed\n{failure.text}\n"
+  entries = [("Disk", "pay"), ("Disk", "ship"), ("Memory", "pay")].map(
+    ((what, place)) => entry.replace("WHAT", what).replace("WHERE", place)
+  )
+  expect Logbook(entries.join("")).census.kind_of == [0, 0, 1]
+}
