@@ -105,8 +105,9 @@ These are judgments that the spec leaves open, and an unusual log can fool them.
   HTTP 200 and an HTTP 500 are one kind, unless their words differ too. A word that has 12 or more
   spellings in otherwise equal messages is learned as an identifier, if they have at least four words,
   it's among the first 24, and it names no error or warning. Such a word ends at a space, a comma, a
-  semicolon or a bar. An exception's name and message are part
-  of its entry's kind, and its indented frames aren't.
+  semicolon or a bar.
+- **An entry's kind** goes by all its lines above the trace, and by the names and messages of the
+  exceptions, even nested ones. The trace's other indented lines don't count.
 - **A rare kind** has at most a thousandth of the entries. Two always count as rare, and 21 never do.
 - **A silence** is a gap of at least 5 seconds. It's five times as long as all but two of the last 500
   gaps, and as most of them. The first 20 gaps of a log have too little before them, so they're judged

@@ -83,12 +83,17 @@ pub fn Logbook.new(text: Str, now: Moment = Moment.epoch()) -> Logbook {
   }
 }
 
-// A new exception under a familiar message is news, so an entry's unindented lines are all part of
-// its shape. Its frames aren't, since one failure has many callers.
+// A new exception under a familiar message is news, so an entry's shape has all that comes above
+// its trace, and the exceptions in that. It leaves out frames, since one failure has many callers.
 fn entry_shape(texts: [Text], facts: [Line], entry: Span) -> Text {
   var shape = facts[entry.start].shape(texts[entry.start])
+  var is_above_trace = not facts[entry.start].role.marks_trace
   for at in entry.start + 1..entry.end {
-    if facts[at].role.tells_kind { shape.add(" | {facts[at].shape(texts[at])}") }
+    role = facts[at].role
+    if role.marks_trace { is_above_trace = false }
+    if role.tells_kind or (is_above_trace and role is :indented) {
+      shape.add(" | {facts[at].shape(texts[at])}")
+    }
   }
 
   shape

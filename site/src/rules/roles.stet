@@ -14,10 +14,11 @@ pub table Role | marks_trace: Bool | is_prose: Bool | tells_kind: Bool {
   group_opener | true              | false          | false  // "  + Exception Group Traceback"
   go_header    | true              | false          | true  // "goroutine 1 [running]:"
   cause        | true              | false          | true  // "Caused by: a.Gone: x"
-  suppressed   | true              | false          | false  // "  Suppressed: a.Gone: x"
+  suppressed   | true              | false          | true  // "  Suppressed: a.Gone: x"
   python_link  | true              | false          | true  // "During handling of the above exception"
   blank        | false             | false          | false
   indented     | false             | false          | false
+  inner_error  | false             | false          | true   // "  [cause]: Error: x"
   caret        | false             | false          | false  // "  ~~~^^^"
   error_name   | false             | false          | true   // "TypeError: x"
   class_name   | false             | true           | true   // "com.shop.Gone: x"
@@ -49,6 +50,9 @@ const beginnings: List<(Text, Role)> = [
   ("runtime stack:", :go_header),
   ("stack backtrace:", :opener),
 ]
+
+// What Java, Node, .NET and Python put before an exception that's inside another.
+const inner_leads: List<Text> = ["Caused by: ", "[cause]: ", "---> ", "| "]
 
 pub fn role_of(text: [u8]) -> Role {
   claim if spells_level(text) { result is :message }
@@ -91,12 +95,23 @@ fn indented_role(words: [u8]) -> Role {
   if words.starts_with(`File "`) { return :python_frame }
   if words.starts_with("+ Exception Group Traceback") { return :group_opener }
   if words[0] is '^' | '~' { return :caret }
+  if names_inner_error(words) { return :inner_error }
 
   file = words.cut(' ').0
   is_go = (words.starts_with("/") and words.contains(".go:"))
     or (is_place(file)
       and (file.contains(".go:") or file.contains(".s:") or words.contains(" +0x")))
   if is_go { :go_frame } else { :indented }
+}
+
+fn names_inner_error(words: [u8]) -> Bool {
+  for lead in inner_leads {
+    if words.strip_prefix(lead) is some(rest) {
+      return named_role(rest) is :error_name | :class_name | :name
+    }
+  }
+
+  named_role(words) is :error_name
 }
 
 // With no indent, this is what tells a frame from "at least one replica is down (db-2)".

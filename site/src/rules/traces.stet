@@ -16,7 +16,8 @@ pub spec fn is_labeled(lines: [Line], at: Int) -> Bool {
 // traces. It also has a time, unless no line does.
 pub spec fn is_sure_message(lines: [Line], at: Int) -> Bool {
   is_traceless = every line in lines { not line.role.marks_trace }
-  (is_labeled(lines, at) or (is_traceless and lines[at].role is not :blank | :indented | :caret))
+  (is_labeled(lines, at)
+      or (is_traceless and lines[at].role is not :blank | :indented | :inner_error | :caret))
     and (lines[at].stamp is not none or every line in lines { line.stamp is none })
 }
 
@@ -36,7 +37,8 @@ pub fn continuations(lines: [Line]) -> List<Bool> {
   widen_to_inner_times(lines, edit in_trace)
   List.filled_by(lines.size, at => {
     role = lines[at].role
-    is_stray = lines[at].stamp is none and (at > stamps_begin or role is :blank | :indented)
+    is_stray =
+      lines[at].stamp is none and (at > stamps_begin or role is :blank | :indented | :inner_error)
     in_trace[at] or role is :caret or is_stray
   })
 }
@@ -217,4 +219,4 @@ fn is_message(lines: [Line], at: Int, mark: Int) -> Bool {
   lines.get(at)?.role_beside(lines[mark]) == :message
 }
 
-fn is_filler(role: Role) -> Bool { role is :blank | :indented | :caret }
+fn is_filler(role: Role) -> Bool { role is :blank | :indented | :inner_error | :caret }
