@@ -129,3 +129,18 @@ test "a level and a logger's name aren't a syslog prefix, unless the line above 
   )
   expect sizes_in(text.lines().map(line => "07:00:00 {line}").join("\n")) == sizes
 }
+
+test "a Java trace is whole when rsyslog has written its tabs as #011" {
+  lines = ["ERROR a", "a.BException: x", "#011at a.B.c(B.java:1)", "#011... 2 more", "INFO b"]
+  expect sizes_in(lines.map(line => "Jan  8 07:00:00 web app[7]: {line}").join("\n")) == [4, 1]
+}
+
+test "Ruby's, PHP's and .NET's traces are whole in a container's log" {
+  trace_text = each(
+    "\tfrom a.rb:5:in 'g'\n\tfrom a.rb:6:in 'h'\n\tfrom a.rb:7:in '<main>'",
+    "Stack trace:\n#0 /a.php(7): f()\n#1 \{main}",
+    "   at A.B()\n--- End of stack trace from previous location ---\n   at A.C()",
+  )
+  lines = "ERROR a\n{trace_text}\nINFO b".lines().map(line => "07:00:00 {line}")
+  expect sizes_in(lines.join("\n")) == [4, 1]
+}
