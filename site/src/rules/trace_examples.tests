@@ -1,4 +1,4 @@
-// Traces of the four families, as their runtimes print them below a message.
+// Traces of each family, as their runtimes print them below a message.
 
 pub table Example  | text: Str {
   java_after_blank | "\njava.lang.IllegalStateException: closed\n\tat a.Pool.take(Pool.java:12)"
@@ -23,6 +23,12 @@ pub table Example  | text: Str {
   go_signal        | go_signal
   go_recovered     | "\tpanic: again\n\ngoroutine 1 [running]:\nmain.f()\n\tshop/main.go:3 +0x1"
   go_calls         | "main.pay\n\t/app/main.go:12\nruntime.goexit\n\t/go/asm_amd64.s:1650"
+  rsyslog_java     | "a.BException: x\n#011at a.B.c(B.java:1)\n#011#011at a.B.d(B.java:2)"
+  rsyslog_go       | "main.pay(0x1)\n#011/app/main.go:12 +0x1d"
+  dotnet_async     | dotnet_async
+  ruby_uncaught    | "\tfrom /app/a.rb:5:in `block in pay'\n\tfrom bin/rails:4:in '<main>'"
+  ruby_logged      | "/app/a.rb:5:in 'Till#pay'\n/app/a.rb:9:in `each'"
+  php              | php
 }
 
 const java_detail = """
@@ -133,4 +139,22 @@ const go_signal = """
   main.main()
   \t_testmain.go:47 +0x1
   exit status 2
+  """
+
+const dotnet_async = """
+  System.Exception: x
+   ---> System.IO.IOException: y
+     at Shop.Till.Pay() in /app/Till.cs:line 3
+     --- End of inner exception stack trace ---
+     at Shop.Cart.Save()
+  --- End of stack trace from previous location ---
+     at Shop.Main()
+  """
+
+const php = """
+  Stack trace:
+  #0 /app/Till.php(7): Shop\\Till->pay('a')
+  #1 [internal function]: run()
+  #2 \{main}
+    thrown in /app/Till.php on line 3
   """

@@ -15,6 +15,7 @@ table Message | text: Str {
   refusal     | "Error: refused"
   quoting     | "Request failed: TypeError: no cart"
   like_frame  | "at least one replica is down (db-2)"
+  numbered    | "#2 is next in line"
   crash       | "panic: bad address"
 }
 
