@@ -62,8 +62,9 @@ For other prefixes, frames and levels, recognizing the line is only tested. What
 - In a log where no trace is recognized, so does any line that isn't read as blank, indented or a row
   of carets, again if it has a time or no line does.
 
-Joining the other lines of a trace is only tested, on Java, Python, Node and Go. So are other messages
-after a trace, and the rule that a collector's prefix doesn't change where a trace begins or ends.
+Joining the other lines of a trace is only tested, on Java, Python, Node, Go, .NET, Ruby and PHP. So
+are other messages after a trace, and the rule that a collector's prefix doesn't change where a trace
+begins or ends.
 
 **Messages that differ only in their timestamps are of one kind.** This is only tested.
 
@@ -125,10 +126,12 @@ These are judgments that the spec leaves open, and an unusual log can fool them.
 
 ## Where a trace begins and ends
 
-A Java, Python, Node or Go trace is found by its frames, and belongs to the message above it. It has
+A trace from Java, Python, Node, Go, .NET, Ruby or PHP is found by its frames, even if rsyslog has
+written their tabs as `#011`. It belongs to the message above it. It has
 the blank and indented lines around it, the exception's name and text, its causes, and what the
 runtime prints last, such as Node's `{ errno: -111 }` or Go's `exit status 2`. Go's `panic:` line is a
-message, and so is an error that has no frames, or that comes straight after another trace.
+message, as is the line where Ruby or PHP names its exception. So is an error that has no frames, or
+that comes straight after another trace.
 
 **Where the text can't settle it,** the rule is that an unindented line is an exception's text only
 if it's below the exception's name and more of the trace follows it. A line that begins with a time of
@@ -148,8 +151,8 @@ line above has them too, since some loggers put them on each line of a trace.
 If at least half of the messages have a time of their own, that settles it instead, with or without a
 prefix. But behind a collector's time, a line that begins with a level is still a message.
 
-**Traces of other families** are only recognized where their lines look like these, as .NET's frames
-do. The rest, such as Ruby's and PHP's, are whole if only the messages have times. With no times, just
+**Traces of other families** are only recognized where their lines look like these. The rest, such as
+Elixir's, are whole if only the messages have times. With no times, just
 their blank and indented lines join, and with a time on every line, each line is an entry.
 
 ## The code

@@ -10,6 +10,7 @@ pub table Role | marks_trace: Bool | is_prose: Bool | tells_kind: Bool {
   frame        | true              | false          | false  // "  at Pool.take(Pool.java:12)"
   python_frame | true              | false          | false  // `  File "a.py", line 3`
   go_frame     | true              | false          | false  // "  /app/main.go:12 +0x1d"
+  script_frame | true              | false          | false  // "#0 /a.php(3): f()"
   opener       | true              | false          | true  // "Traceback (most recent call last):"
   group_opener | true              | false          | false  // "  + Exception Group Traceback"
   go_header    | true              | false          | true  // "goroutine 1 [running]:"
@@ -74,6 +75,13 @@ pub fn role_of(text: [u8]) -> Role {
   if words.strip_prefix("Node.js v") is some(rest) and not rest.has(' ') { return :node_detail }
   if words.strip_prefix("at ") is some(call) and is_call(call) { return :frame }
   if words.starts_with("... ") and words.ends_with(" more") { return :frame }
+  if words.starts_with("--- End of ") and words.contains(" stack trace ") { return :frame }
+  if words is "Stack trace:" { return :opener }
+  if is_php_frame(words) or is_ruby_frame(words) { return :script_frame }
+  if after_escaped_tabs(words) is some(rest) and indented_role(rest).marks_trace {
+    return indented_role(rest)
+  }
+
   if words.skip(0, carets) == words.size { :caret } else { named_role(words) }
 }
 
@@ -93,6 +101,7 @@ fn indented_role(words: [u8]) -> Role {
   if words.starts_with("at ") or words.starts_with("... ") { return :frame }
   if words.starts_with("Suppressed: ") { return :suppressed }
   if words.starts_with(`File "`) { return :python_frame }
+  if words.strip_prefix("from ") is some(call) and is_ruby_frame(call) { return :script_frame }
   if words.starts_with("+ Exception Group Traceback") { return :group_opener }
   if words[0] is '^' | '~' { return :caret }
   if names_inner_error(words) { return :inner_error }
@@ -122,6 +131,29 @@ fn is_call(text: [u8]) -> Bool {
     or (is_place(place) and not place.has(' '))
     or place is "<anonymous>" | "native"
     or place.starts_with("index ")
+}
+
+fn is_php_frame(text: [u8]) -> Bool {
+  (number, some(call)) = (text.strip_prefix("#") else return false).cut(' ') else return false
+  is_number(number)
+    and (call is "\{main}"
+      or call.starts_with("[internal function]: ")
+      or (call.contains(".php(") and call.contains("): ")))
+}
+
+// Such as "a.rb:5:in 'pay'".
+fn is_ruby_frame(text: [u8]) -> Bool {
+  if not text.ends_with("'") { return false }
+  (place, some(method)) = text.cut_bytes(":in ") else return false
+  is_place(place) and not place.has(' ') and not method.contains("': ")
+}
+
+// rsyslog writes a tab as #011.
+fn after_escaped_tabs(text: [u8]) -> [u8]? {
+  var rest = text
+  while rest.strip_prefix("#011") is some(after) { rest = after }
+
+  if 0 < rest.size < text.size { rest } else { none }
 }
 
 // An exception's name is one word, which stands alone or before a colon. Node may put a code in
