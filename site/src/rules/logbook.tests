@@ -65,3 +65,15 @@ test "a message on an indented line is part of its kind, as .NET writes it" {
     """)
   expect log.census.kind_of == [0, 0, 1]
 }
+
+// The time from one line to the next, in a log that's read on 8 January 2027.
+fn time_between(first: Str, second: Str) -> Text {
+  log = Logbook("{first}\n{second}", now: Moment.from_ms(1_799_400_000_000))
+  wording.duration(log.elapsed_ms(0, 1) else return "none")
+}
+
+test time_between {
+  "Jan 7, 2027 6:00:00 PM up", "Jan 8, 2027 9:00:00 AM up"         => "15 h"
+  "01/07/2027 18:00:00 up", "01/08/2027 09:00:00 up"               => "15 h"
+  "[Wed Feb 28 12:00:00 2024] up", "[Fri Mar 01 12:00:00 2024] up" => "2 d"
+}
