@@ -1,3 +1,5 @@
+import time
+
 import ./examples { short_outage }
 
 test "a short outage is read into entries, kinds and a silence" {
@@ -76,4 +78,15 @@ test time_between {
   "Jan 7, 2027 6:00:00 PM up", "Jan 8, 2027 9:00:00 AM up"         => "15 h"
   "01/07/2027 18:00:00 up", "01/08/2027 09:00:00 up"               => "15 h"
   "[Wed Feb 28 12:00:00 2024] up", "[Fri Mar 01 12:00:00 2024] up" => "2 d"
+}
+
+test "a date in numbers may have its day or its month first" (start: u16) {
+  form = each("M/D/Y", "D/M/Y", "D.M.Y", "M-D-Y")
+  lines = [0, 1, 3].map(days => {
+    date = time.Date.from_day_number(17_000 + Int(start) % 8000 + days)
+    written = form.replace("M", "{date.month}").replace("D", date.day.zero_pad(2))
+    "{written.replace("Y", "{date.year}")} 03:00:00 up\n"
+  })
+
+  expect Logbook(lines.join("")).gaps == [0, 24h.ms(), 48h.ms()]
 }

@@ -68,8 +68,20 @@ fn spellings(ms: Int) -> List<Text> {
   (date, hour) = (Date.from_day_number(ms / 86_400_000), ms / 3_600_000 % 24)
   rest = "{(ms / 60_000 % 60).zero_pad(2)}:{(ms / 1000 % 60).zero_pad(2)}.{(ms % 1000).zero_pad(3)}"
   (clock, half) = ("{hour.zero_pad(2)}:{rest}", if hour < 12 { "AM" } else { "PM" })
+  (year, month, day) = (date.year, time.month_names[date.month - 1], date.day)
+  weekday = ["Mon", "Tue", "Wed", "Thu", "Fri", "Sat", "Sun"][date.weekday() - 1]
   [
     "{date}T{clock}Z up",
+    "[GIN] {year}/{date.month.zero_pad(2)}/{day.zero_pad(2)} - {clock} up",
+    "[{date}, {clock}] up",
+    "{date} {weekday} {clock} up",
+    "{date} {"{hour}".pad_start(2)}:{rest} up",
+    "{month[..3]} {day}, {year} {(hour + 11) % 12 + 1}:{rest} {half} up",
+    "{month} {day}, {year} @ {clock} up",
+    "{weekday}, {day} {month[..3]} {year} {clock} GMT up",
+    "{year}-{month[..3]}-{day.zero_pad(2)} {clock} up",
+    "[{weekday} {month[..3]} {day.zero_pad(2)} {clock} {year}] up",
+    "{weekday} {month[..3]} {day} {clock} UTC {year} up",
     "INFO [{date} {clock.replace(".", ",")}] up",
     "a - - [{date.day.zero_pad(2)}/{time.month_names[date.month - 1][..3]}/{date.year}:{clock} -0700]",
     "{date} {(hour + 11) % 12 + 1}:{rest} {half} up",
