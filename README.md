@@ -94,8 +94,11 @@ These are judgments that the spec leaves open, and an unusual log can fool them.
 - **Times** can be in ISO, syslog or Apache form, a bare `07:12:36`, or seconds or milliseconds since
   1970. They're shown in the first zone that the log names. Lines are never sorted, so "first" means
   first in the text. A weekday, a month's name, AM or PM, and a common zone's name are part of the
-  timestamp that they're written in, and ordinary words anywhere else. With AM or PM, the hour may
-  have one digit. A zone's name, and a year that comes after the time, don't change the time that's read.
+  timestamp that they're written in, and ordinary words anywhere else. With a date, AM or PM, the hour
+  may have one digit. A zone's name doesn't change the time that's read.
+- **Dates** may also be like `Jan 7, 2027`, `7 Jan 2027` or `07.01.2027`, and after a weekday the year
+  may follow the time. Those like `01/07/2027` are all read in the order that makes the log's times jump
+  least. A missing year or date is the one that's nearest to the line above.
 - **A collector's prefix** is a time, Compose's `web-1 |`, Kubernetes' `stderr F` or syslog's
   `host program[pid]:`. The program's own timestamp may follow it.
 - **A terminal's color codes** are set aside before a line is read.

@@ -62,7 +62,11 @@ pub fn start_of(line: [u8], read_start: Int, has_date: Bool) -> Int {
       return if is_date { date_start } else { rest.size }
     }
 
-    if not has_date and is_month(word) { start = rest.size } else if not is_number(word) { break }
+    if not has_date and month_of(word) is not none {
+      start = rest.size
+    } else if not is_number(word) {
+      break
+    }
   }
 
   start
@@ -109,16 +113,16 @@ fn last_word(text: [u8]) -> [u8] {
   if after_digits > 0 and word.get(after_digits) == 'm' { word[after_digits + 1..] } else { word }
 }
 
-fn is_weekday(word: [u8]) -> Bool {
+pub fn is_weekday(word: [u8]) -> Bool {
   claim if result { word.size >= 3 and is_short_name(word[0], word[1], word[2]) }
 
   weekdays.any(name => stands_for(word, name))
 }
 
-fn is_month(word: [u8]) -> Bool {
-  claim if result { word.size >= 3 and is_short_name(word[0], word[1], word[2]) }
+pub fn month_of(word: [u8]) -> Int? {
+  claim if result is not none { word.size >= 3 and is_short_name(word[0], word[1], word[2]) }
 
-  time.month_names.any(name => stands_for(word, name))
+  1 + try time.month_names.find_where(name => stands_for(word, name))
 }
 
 fn stands_for(word: [u8], name: [u8]) -> Bool {

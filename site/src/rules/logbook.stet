@@ -6,7 +6,7 @@ import ./lines { Line, are_lines, examine_all, joined, split_lines }
 import ./pace
 import ./spans { Span, tiles }
 import ./spelling { is_level_line, is_trace_line }
-import ./stamps { LogClock }
+import ./stamps
 import ./traces { is_sure_message }
 import ./wording
 
@@ -69,7 +69,7 @@ pub fn Logbook.new(text: Str, now: Moment = Moment.epoch()) -> Logbook {
   facts = examine_all(plain)
   entries = spans.runs(traces.continuations(facts))
   shapes = entries.map(entry => entry_shape(plain, facts, entry))
-  times = times_of(entries, facts, now)
+  times = stamps.times_of(entries.map(entry => facts[entry.start].stamp), now)
   gaps = pace.gaps_before(times)
 
   Logbook {
@@ -97,11 +97,6 @@ fn entry_shape(texts: [Text], facts: [Line], entry: Span) -> Text {
   }
 
   shape
-}
-
-fn times_of(entries: [Span], facts: [Line], now: Moment) -> List<Int?> {
-  var clock = LogClock { previous: now.ms() }
-  entries.map(entry => facts[entry.start].stamp.map(stamp => clock.time_of(stamp)))
 }
 
 // The number that people know an entry by, which is that of its first line.

@@ -3,6 +3,7 @@
 import time { Date }
 
 import ./date_words { opens_stamp }
+import ./dates { Day }
 import ./spelling {
   begins_with_time, is_clock_at, is_long_number_at, is_timed_level, is_timed_trace, may_have_time,
   number_in, time_end,
@@ -14,9 +15,6 @@ pub const day_ms = 86_400_000
 const furthest_stamp = 72
 const digits = ascii_set("0123456789")
 const epoch_keys: List<Text> = [`"ts":`, `"time":`, `"timestamp":`]
-
-// As much of its date as a timestamp gives.
-pub type Day = dated(Date) | yearless(month: Int, day: Int) | unknown
 
 // `start` and `end` are its place in the line, in bytes.
 pub data Stamp { start: Int, end: Int, day: Day, ms_of_day: Int, zone_minutes: Int? = none }
@@ -52,19 +50,23 @@ pub fn find(line: [u8]) -> Stamp? {
 
 // The time as it was written, in milliseconds since 1970. A missing year or date is taken to be the
 // one that comes nearest to `previous`, which carries a log over midnight and the new year.
-pub fn Stamp.local_ms(self, previous: Int) -> Int {
-  if date_near(@day, previous) is some(date) { return date.day_number() * day_ms + @ms_of_day }
+pub fn Stamp.local_ms(self, previous: Int, is_day_first: Bool = false) -> Int {
+  if date_near(@day, previous, is_day_first) is some(date) {
+    return date.day_number() * day_ms + @ms_of_day
+  }
+
   (previous - @ms_of_day + day_ms / 2).floor_div(day_ms) * day_ms + @ms_of_day
 }
 
-fn date_near(written: Day, previous: Int) -> Date? {
+fn date_near(written: Day, previous: Int, is_day_first: Bool) -> Date? {
   match written {
     :dated(date) => date
+    :ambiguous(month_first, day_first) => if is_day_first { day_first } else { month_first }
     :unknown => none
     :yearless(month, day) => {
       near = time.date(try Moment.checked_from_ms(previous))
-      dates = [-1, 0, 1].filter_map(step => Date.of(near.year + step, month, day))
-      dates.min_by(date => time.days_between(near, date).abs())
+      choices = [-1, 0, 1].filter_map(step => Date.of(near.year + step, month, day))
+      choices.min_by(date => time.days_between(near, date).abs())
     }
   }
 }
@@ -78,8 +80,12 @@ fn stamp_around(line: [u8], colon: Int) -> Stamp? {
 
   seconds = try seconds_after(line, colon)
   (ms, fraction_end) = fraction_at(line, colon + 6)
-  (at, hour) = try hour_before(line, colon, date_words.half_day_at(line, fraction_end))
+  half_day = date_words.half_day_at(line, fraction_end)
+  (at, hour) = try hour_before(line, colon, half_day)
   (date_start, day) = date_before(line, at) else (at, Day.unknown)
+
+  // By itself, 1:00:01 is likelier to be a length of time.
+  if day is :unknown and half_day is none and at == colon - 1 { return none }
 
   // With no date, digits or colons on either side make it something else, such as a MAC address.
   is_embedded = line.get(at - 1) is some('0'..='9' | ':')
@@ -90,8 +96,20 @@ fn stamp_around(line: [u8], colon: Int) -> Stamp? {
   start = date_words.start_of(line, date_start, day is not :unknown)
 
   // In "Thu Jan 07 23:59:58 2027", the year comes last.
-  end = date_words.end_of(line, zone_end, start < date_start and day is not :dated(_))
-  Stamp { start, end, day, ms_of_day: (hour * 3600 + seconds) * 1000 + ms, zone_minutes }
+  end = date_words.end_of(line, zone_end, start < date_start and day is :yearless(_, _) | :unknown)
+  ms_of_day = (hour * 3600 + seconds) * 1000 + ms
+  Stamp { start, end, day: with_year(day, line[zone_end..end]), ms_of_day, zone_minutes }
+}
+
+fn with_year(written: Day, last_words: [u8]) -> Day {
+  :yearless(month, day) = written else return written
+  for word in last_words.words() {
+    if dates.year_of(word) is some(year) and Date.of(year, month, day) is some(date) {
+      return :dated(date)
+    }
+  }
+
+  written
 }
 
 // Reads :12:36 as seconds past the hour.
@@ -102,10 +120,9 @@ fn seconds_after(line: [u8], colon: Int) -> Int? {
   if minute > 59 or second > 60 { none } else { minute * 60 + second }
 }
 
-// Returns where the hour starts, and what it is out of 24. It only has one digit with AM or PM,
-// since 1:00:01 by itself is likelier to be a length of time.
+// Returns where the hour starts, and what it is out of 24.
 fn hour_before(line: [u8], colon: Int, half_day: Int?) -> (Int, Int)? {
-  width = if half_day is none or line.get(colon - 2) is some('0'..='9') { 2 } else { 1 }
+  width = if line.get(colon - 2) is some('0'..='9') { 2 } else { 1 }
   hour = try number_at(line, colon - width, width)
   if hour > 23 { return none }
   (colon - width, if half_day is some(start) and hour <= 12 { start + hour % 12 } else { hour })
@@ -118,11 +135,18 @@ fn date_before(line: [u8], clock: Int) -> (Int, Day)? {
 
   if iso_date_at(line, clock - 11) is some(date) { return (clock - 11, :dated(date)) }
   if apache_date_at(line, clock - 12) is some(date) { return (clock - 12, :dated(date)) }
+  if dates.whole_date_before(line, clock) is some(found) { return found }
 
-  // Syslog writes "Jan  8" or "Jan 18".
-  month = try month_at(line, clock - 7)
+  // Syslog writes "Jan  8" or "Jan 18", and pasting may lose one of the spaces.
+  start = if line.get(clock - 3) == ' ' and line.get(clock - 4) != ' ' {
+    clock - 6
+  } else {
+    clock - 7
+  }
+
+  month = try month_at(line, start)
   day = number_at(line, clock - 3, 2) else try number_at(line, clock - 2, 1)
-  (clock - 7, :yearless(month, day))
+  (start, :yearless(month, day))
 }
 
 // Reads 2027-01-08 or 2027/01/08.
@@ -213,12 +237,41 @@ fn number_at(line: [u8], at: Int, width: Size) -> Int? {
 }
 
 // Puts a log's timestamps on one clock, which is that of the first zone that the log names.
-pub data LogClock { previous: Int, home_zone: Int? = none }
+data LogClock { previous: Int, is_day_first: Bool = false, home_zone: Int? = none }
 
-pub fn LogClock.time_of(edit self, stamp: Stamp) -> Int {
-  @previous = stamp.local_ms(@previous)
+fn LogClock.time_of(edit self, stamp: Stamp) -> Int {
+  @previous = stamp.local_ms(@previous, is_day_first: @is_day_first)
   zone = stamp.zone_minutes else return @previous
   home = @home_zone else zone
   @home_zone = home
   @previous + (home - zone) * 60_000
+}
+
+// The times of a log's stamps. Ambiguous dates are all read in one order, which is the one that
+// makes the times jump least, or else that brings them nearest to `now`.
+pub fn times_of(stamps: [Stamp?], now: Moment) -> List<Int?> {
+  claim result.size == stamps.size
+
+  clock = LogClock { previous: now.ms() }
+  month_first = clock.read_all(stamps)
+  if not stamps.any(stamp => stamp?.day is some(:ambiguous(_, _))) { return month_first }
+
+  day_first = LogClock { ..clock, is_day_first: true }.read_all(stamps)
+  if oddness(day_first, now) < oddness(month_first, now) { day_first } else { month_first }
+}
+
+fn LogClock.read_all(self, stamps: [Stamp?]) -> List<Int?> {
+  var clock = copy self
+  stamps.map(written => written.map(stamp => clock.time_of(stamp)))
+}
+
+fn oddness(times: [Int?], now: Moment) -> (Int, Int) {
+  var jumps = 0, latest: Int? = none
+  for written in times {
+    ms = written else continue
+    jumps += (ms - (latest else ms)).abs()
+    latest = ms
+  }
+
+  (jumps, ((latest else now.ms()) - now.ms()).abs())
 }
