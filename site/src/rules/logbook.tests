@@ -90,3 +90,8 @@ test "a date in numbers may have its day or its month first" (start: u16) {
 
   expect Logbook(lines.join("")).gaps == [0, 24h.ms(), 48h.ms()]
 }
+
+test "a guessed year or date adds no time to a log" {
+  expect time_between("Feb 28 23:59:59 up", "Feb 29 00:00:01 up") == "2 s"
+  expect time_between("03:00:00 setting up the logger", "2026-06-01 03:00:02 up") == "2 s"
+}
