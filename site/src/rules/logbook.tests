@@ -95,3 +95,14 @@ test "a guessed year or date adds no time to a log" {
   expect time_between("Feb 28 23:59:59 up", "Feb 29 00:00:01 up") == "2 s"
   expect time_between("03:00:00 setting up the logger", "2026-06-01 03:00:02 up") == "2 s"
 }
+
+test "the time between two lines doesn't depend on the day that they're read" (today: u16) {
+  now = Moment.from_ms((18_000 + Int(today) % 8000) * 24h.ms())
+  for day in 19_722..20_089 {
+    (eve, date) = (time.Date.from_day_number(day), time.Date.from_day_number(day + 1))
+    syslog = [eve, date].map(it => "{time.month_names[it.month - 1][..3]} {it.day.zero_pad(2)}")
+    for (first, second) in [(syslog[0], syslog[1]), ("", syslog[1]), (syslog[0], "{date}")] {
+      expect Logbook("{first} 23:59:59 a\n{second} 00:00:01 b", now: now).elapsed_ms(0, 1) == 2000
+    }
+  }
+}
