@@ -98,7 +98,8 @@ These are judgments that the spec leaves open, and an unusual log can fool them.
   may have one digit. A zone's name doesn't change the time that's read.
 - **Dates** may also be like `Jan 7, 2027`, `7 Jan 2027` or `07.01.2027`, and after a weekday the year
   may follow the time. Those like `01/07/2027` are all read in the order that makes the log's times jump
-  least. A missing year or date is the one that's nearest to the line above.
+  least. A missing year or date is the one that's nearest to the line above, or at the top of a log,
+  to the first date that it gives.
 - **A collector's prefix** is a time, Compose's `web-1 |`, Kubernetes' `stderr F` or syslog's
   `host program[pid]:`. The program's own timestamp may follow it.
 - **A terminal's color codes** are set aside before a line is read.
