@@ -106,3 +106,7 @@ test "the time between two lines doesn't depend on the day that they're read" (t
     }
   }
 }
+
+test "the change to summer time takes no time when the zone is named" {
+  expect time_between("2026-03-29 01:59:59 CET up", "2026-03-29 03:00:00 CEST up") == "1 s"
+}
