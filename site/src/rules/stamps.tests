@@ -98,3 +98,16 @@ test "a moment that's written in any form reads back the same" (day: u16, minute
     for line in spellings(moment) { expect find(line)?.local_ms(0) == moment }
   }
 }
+
+const zone_spellings: List<(Text, Int)> = [
+  (" UTC", 0), (" GMT", 0), (" BST", 1), (" CET", 1), (" CEST", 2), (" EET", 2), (" EEST", 3),
+  (" EST", -5), (" EDT", -4), (" CST", -6), (" CDT", -5), (" MST", -7), (" MDT", -6), (" PST", -8),
+  (" PDT", -7), (" AEST", 10), (" AEDT", 11), (" NZST", 12), (" NZDT", 13), ("+02", 2), ("-03", -3),
+  ("+0400", 4), ("-05:00", -5), (" GMT+0200", 2), (" UTC-03:00", -3), (" +0800 CST", 8),
+]
+
+test "a moment is the same in every zone, however that's written" {
+  (zone, hours) = each(zone_spellings)
+  expect times(["2027-01-08T09:00:00Z", "2027-01-08 {(9 + hours).zero_pad(2)}:00:00{zone} up"])[1]
+    == "2027-01-08T09:00:00.000"
+}
