@@ -95,7 +95,7 @@ These are judgments that the spec leaves open, and an unusual log can fool them.
   1970. They're shown in the first zone that the log names. Lines are never sorted, so "first" means
   first in the text. A weekday, a month's name, AM or PM, and a common zone's name are part of the
   timestamp that they're written in, and ordinary words anywhere else. With a date, AM or PM, the hour
-  may have one digit. A zone's name doesn't change the time that's read.
+  may have one digit. CST is Chicago's and BST is London's, unless an offset is written too.
 - **Dates** may also be like `Jan 7, 2027`, `7 Jan 2027` or `07.01.2027`, and after a weekday the year
   may follow the time. Those like `01/07/2027` are all read in the order that makes the log's times jump
   least. A missing year or date is the one that's nearest to the line above, or at the top of a log,

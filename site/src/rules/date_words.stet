@@ -7,9 +7,11 @@ const weekdays: List<Text> = [
   "Monday", "Tuesday", "Wednesday", "Thursday", "Friday", "Saturday", "Sunday",
 ]
 
-const zones: List<Text> = [
-  "UTC", "GMT", "BST", "CET", "CEST", "EET", "EEST", "EST", "EDT", "CST", "CDT", "MST", "MDT",
-  "PST", "PDT", "AEST", "AEDT", "NZST", "NZDT",
+// Each zone's name, and its hours east of UTC.
+const zones: List<(Text, Int)> = [
+  ("UTC", 0), ("GMT", 0), ("BST", 1), ("CET", 1), ("CEST", 2), ("EET", 2), ("EEST", 3), ("EST", -5),
+  ("EDT", -4), ("CST", -6), ("CDT", -5), ("MST", -7), ("MDT", -6), ("PST", -8), ("PDT", -7),
+  ("AEST", 10), ("AEDT", 11), ("NZST", 12), ("NZDT", 13),
 ]
 
 const digits = ascii_set("0123456789")
@@ -84,7 +86,7 @@ pub fn end_of(line: [u8], read_end: Int, may_have_year: Bool) -> Int {
     next = line.skip(end + 1, word_bytes)
     word = line[end + 1..next]
     belongs = word is "AM" | "PM"
-      or (word.last() is some('T' | 'C') and zones.any(zone => word == zone.bytes))
+      or (word.last() is some('T' | 'C') and zones.any(zone => word == zone.0.bytes))
       or (may_have_year and word.size == 4 and word.starts_with("20") and is_number(word))
       or (line.get(next) == ']' and is_weekday(word))
     if not belongs { break }
@@ -92,6 +94,17 @@ pub fn end_of(line: [u8], read_end: Int, may_have_year: Bool) -> Int {
   }
 
   end
+}
+
+// The minutes east of UTC of a zone that's named among these words.
+pub fn zone_named_in(text: [u8]) -> Int? {
+  for word in text.words() {
+    for (name, hours) in zones {
+      if word == name.bytes { return hours * 60 }
+    }
+  }
+
+  none
 }
 
 // The hour that " AM" or " PM" counts from, if one of them is written here.

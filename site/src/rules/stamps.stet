@@ -92,11 +92,12 @@ fn stamp_around(line: [u8], colon: Int) -> Stamp? {
     or (line.get(colon + 6) == ':' and line.get(colon + 9) == ':')
   if day is :unknown and is_embedded { return none }
 
-  (zone_minutes, zone_end) = zone_at(line, fraction_end)
+  (offset, zone_end) = zone_at(line, fraction_end)
   start = date_words.start_of(line, date_start, day is not :unknown)
 
   // In "Thu Jan 07 23:59:58 2027", the year comes last.
   end = date_words.end_of(line, zone_end, start < date_start and day is :yearless(_, _) | :unknown)
+  zone_minutes = offset else date_words.zone_named_in(line[zone_end..end])
   ms_of_day = (hour * 3600 + seconds) * 1000 + ms
   Stamp { start, end, day: with_year(day, line[zone_end..end]), ms_of_day, zone_minutes }
 }
@@ -180,18 +181,23 @@ fn fraction_at(line: [u8], at: Int) -> (Int, Int) {
   (number * [100, 10, 1][width - 1], end)
 }
 
-// Reads Z, +01:00, +0100 or " +0100", and returns its minutes east of UTC and where it ends.
+// Reads Z, +01, +01:00, " +0100" or " GMT+0100", and returns its minutes east of UTC and its end.
 fn zone_at(line: [u8], at: Int) -> (Int?, Int) {
   if line.get(at) == 'Z' { return (0, at + 1) }
-  sign = if line.get(at) == ' ' { at + 1 } else { at }
+  is_named = line.slice(at, at + 4) is some(" GMT" | " UTC")
+  sign = if is_named { at + 4 } else if line.get(at) == ' ' { at + 1 } else { at }
   if line.get(sign) is not some('+' | '-') { return (none, at) }
 
   minutes_at = if line.get(sign + 3) == ':' { sign + 4 } else { sign + 3 }
   hours = number_at(line, sign + 1, 2) else return (none, at)
-  minutes = number_at(line, minutes_at, 2) else return (none, at)
+  is_whole_hours = sign == at and line.get(sign + 3) is none | some(' ' | ']' | '"' | ',')
+  minutes = if is_whole_hours { 0 } else { number_at(line, minutes_at, 2) else return (none, at) }
   if hours > 14 or minutes % 15 != 0 { return (none, at) }
   east = hours * 60 + minutes
-  (if line[sign] == '-' { -east } else { east }, minutes_at + 2)
+  (
+    if line[sign] == '-' { -east } else { east },
+    if is_whole_hours { minutes_at } else { minutes_at + 2 },
+  )
 }
 
 fn epoch_field(line: [u8]) -> Stamp? {
