@@ -111,3 +111,8 @@ test "a moment is the same in every zone, however that's written" {
   expect times(["2027-01-08T09:00:00Z", "2027-01-08 {(9 + hours).zero_pad(2)}:00:00{zone} up"])[1]
     == "2027-01-08T09:00:00.000"
 }
+
+test "a JSON line's time is its own, and not one that it mentions first" {
+  expect time_in(`{"expires":"2030-01-01T00:00:00Z","msg":"up","time":"2027-01-08T03:00:00Z"}`)
+    == "2027-01-08T03:00:00.000"
+}
