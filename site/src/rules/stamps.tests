@@ -116,3 +116,28 @@ test "a JSON line's time is its own, and not one that it mentions first" {
   expect time_in(`{"expires":"2030-01-01T00:00:00Z","msg":"up","time":"2027-01-08T03:00:00Z"}`)
     == "2027-01-08T03:00:00.000"
 }
+
+const other_fields: List<Text> = [
+  `"expires":"2030-01-01T00:00:00Z"`,
+  `"took":"00:00:05"`,
+  `"time":12`,
+  `"ts":"n/a"`,
+  `"id":1700000000`,
+  `"start_time":"2020-01-01 00:00:00"`,
+  `"msg":"said \"time\":\"01:02:03\""`,
+]
+
+test "no other field changes a JSON line's time" (picks: List<u8>, place: u8) {
+  name = each("ts", "time", "timestamp", "@timestamp", "asctime")
+  for value in [
+    `"2027-01-08T03:00:00Z"`,
+    ` "Fri, 8 Jan 2027 03:00:00 GMT"`,
+    "1799377200",
+    `"1799377200000"`,
+  ] {
+    var fields = picks.map(pick => other_fields[Int(pick) % other_fields.size])
+    fields.retain(field => not field.starts_with("\"{name}\""))
+    fields.insert(Int(place) % (fields.size + 1), "\"{name}\":{value}")
+    expect time_in("\{{fields.join(",")}}") == "2027-01-08T03:00:00.000"
+  }
+}
