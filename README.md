@@ -100,6 +100,8 @@ These are judgments that the spec leaves open, and an unusual log can fool them.
   may follow the time. Those like `01/07/2027` are all read in the order that makes the log's times jump
   least. A missing year or date is the one that's nearest to the line above, or at the top of a log,
   to the first date that it gives.
+- **A JSON line's time** is in its first field that has one and is named `ts`, `time`, `timestamp`,
+  `@timestamp`, `asctime`, `@t` or `$date`. If there's none, it's the first time in the line.
 - **A collector's prefix** is a time, Compose's `web-1 |`, Kubernetes' `stderr F` or syslog's
   `host program[pid]:`. The program's own timestamp may follow it.
 - **A terminal's color codes** are set aside before a line is read.

@@ -14,7 +14,16 @@ pub const day_ms = 86_400_000
 // A time that's further into a line of plain text is taken to be part of its message.
 const furthest_stamp = 72
 const digits = ascii_set("0123456789")
-const epoch_keys: List<Text> = [`"ts":`, `"time":`, `"timestamp":`]
+
+const time_keys: List<Text> = [
+  `"ts"`,
+  `"time"`,
+  `"timestamp"`,
+  `"@timestamp"`,
+  `"asctime"`,
+  `"@t"`,
+  `"$date"`,
+]
 
 // `start` and `end` are its place in the line, in bytes.
 pub data Stamp { start: Int, end: Int, day: Day, ms_of_day: Int, zone_minutes: Int? = none }
@@ -33,12 +42,23 @@ pub fn find(line: [u8]) -> Stamp? {
 
   if epoch_at(line, 0) is some(stamp) { return stamp }
   is_json = line.starts_with("\{")
-  if is_json and epoch_field(line) is some(stamp) { return stamp }
+  if is_json and time_field(line) is some(stamp) { return stamp }
+  first_clock(line, 1, if is_json { line.size } else { min(line.size, furthest_stamp) })
+}
 
-  reach = if is_json { line.size } else { min(line.size, furthest_stamp) }
-  var from = 1
-  while from < reach and line[from..reach].find(':') is some(offset) {
-    invariant from == 1 or not (is_timed_trace(line) or is_timed_level(line))
+// The first timestamp whose hour ends in start..end.
+fn first_clock(line: [u8], start: Int, end: Int) -> Stamp? {
+  spec has_leading_time =
+    start == 1 and end >= 19 and (is_timed_trace(line) or is_timed_level(line))
+  claim if result is some(stamp) { opens_stamp(line, stamp.start) }
+  claim result is none or may_have_time(line)
+  claim if has_leading_time {
+    result is some(stamp) and stamp.start == 0 and stamp.end == time_end(line)
+  }
+
+  var from = start
+  while from < end and line[from..end].find(':') is some(offset) {
+    invariant from == 1 or not has_leading_time
 
     colon = from + offset
     if stamp_around(line, colon) is some(stamp) { return stamp }
@@ -200,10 +220,19 @@ fn zone_at(line: [u8], at: Int) -> (Int?, Int) {
   )
 }
 
-fn epoch_field(line: [u8]) -> Stamp? {
-  for name in epoch_keys {
-    at = (line.find_bytes(name) else continue) + name.size
-    return epoch_at(line, if line.get(at) == ' ' { at + 1 } else { at })
+// The first field of a JSON line that's named as its time, and has one.
+fn time_field(line: [u8]) -> Stamp? {
+  claim if result is some(stamp) { opens_stamp(line, stamp.start) }
+  claim result is none or may_have_time(line)
+
+  for colon in 1..line.size {
+    if line[colon] != ':' or line[colon - 1] != '"' { continue }
+    if not time_keys.any(name => line[..colon].ends_with_no_case_ascii(name)) { continue }
+    value = if line.get(colon + 1) == ' ' { colon + 2 } else { colon + 1 }
+    start = if line.get(value) == '"' { value + 1 } else { value }
+    end = if start > value { start + line[start..].find_or_end('"') } else { start }
+    if epoch_at(line, start) is some(stamp) { return stamp }
+    if first_clock(line, start, end) is some(stamp) { return stamp }
   }
 
   none
