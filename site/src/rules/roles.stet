@@ -98,19 +98,22 @@ fn is_labeled(text: [u8]) -> Bool {
 }
 
 fn indented_role(words: [u8]) -> Role {
+  claim if words.starts_with("at ") or words.starts_with("... ") { result is :frame }
+  claim if words.starts_with(`File "`) { result is :python_frame }
+  claim if words.starts_with("/") and words.contains(".go:") { result is :go_frame }
+
   if words.starts_with("at ") or words.starts_with("... ") { return :frame }
   if words.starts_with("Suppressed: ") { return :suppressed }
   if words.starts_with(`File "`) { return :python_frame }
   if words.strip_prefix("from ") is some(call) and is_ruby_frame(call) { return :script_frame }
   if words.starts_with("+ Exception Group Traceback") { return :group_opener }
   if words[0] is '^' | '~' { return :caret }
-  if names_inner_error(words) { return :inner_error }
 
   file = words.cut(' ').0
   is_go = (words.starts_with("/") and words.contains(".go:"))
     or (is_place(file)
       and (file.contains(".go:") or file.contains(".s:") or words.contains(" +0x")))
-  if is_go { :go_frame } else { :indented }
+  if is_go { :go_frame } else if names_inner_error(words) { :inner_error } else { :indented }
 }
 
 fn names_inner_error(words: [u8]) -> Bool {
