@@ -124,3 +124,11 @@ test "a bookmark, a match and the selected entry each stay out of bands, at ever
   tab.click(css(".line-number", text: "1"))
   expect outline(tab) == "1 [2] 4 [5] 10 [2] 13 [3]"
 }
+
+test "a drag from a log's opening banner gives the elapsed time" {
+  tab = open_log(text: "Attaching to web\n{long_log()}")
+  begin_drag(tab, 0.3, -0.005)
+  tab.pointer_up()
+  expect tab.texts(css(".ends button")) == ["A line 1", "B 03:05:00, line 302"]
+  expect tab.texts(css(".elapsed strong")) == ["5 min"]
+}
