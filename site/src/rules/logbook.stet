@@ -102,6 +102,26 @@ fn entry_shape(texts: [Text], facts: [Line], entry: Span) -> Text {
 // The number that people know an entry by, which is that of its first line.
 pub fn Logbook.line_number(self, entry: Size) -> Int { @entries[entry].start + 1 }
 
+// It runs from the first of these entries that has a time to the last. It takes two times, or else
+// a single entry.
+pub spec fn is_time_across(times: [Int?], elapsed: Int?) -> Bool {
+  ms = elapsed else return every last in 0..times.size {
+    every first in 0..last + 1 {
+      times[first] is none or times[last] is none or (first == last and times.size > 1)
+    }
+  }
+
+  any last in 0..times.size {
+    any first in 0..last + 1 {
+      times[first] is some(start)
+        and times[last] is some(end)
+        and ms == end - start
+        and (first < last or times.size == 1)
+        and every at, time in times { first <= at <= last or time is none }
+    }
+  }
+}
+
 pub fn Logbook.elapsed_ms(self, from: Size, to: Size) -> Int? {
   (try @times[to]) - (try @times[from])
 }

@@ -1,6 +1,6 @@
 // Puts the comparison of two bookmarks into words.
 import ./comparison { Stop, has_each_kind_once }
-import ./logbook { Logbook }
+import ./logbook { Logbook, is_time_across }
 import ./wording { counted }
 
 pub table Heading | title: Str {
@@ -31,10 +31,7 @@ spec fn has_stopped(stops: [Stop], kind: Size) -> Bool {
 pub fn Report.new(log: Logbook, a: Size, b: Size) -> Report {
   require a < log.entries.size and b < log.entries.size
   claim result.from == min(a, b) and result.to == max(a, b)
-  claim match (log.times[min(a, b)], log.times[max(a, b)]) {
-    (some(start), some(end)) => result.elapsed_ms is some(ms) and ms == end - start
-    else => result.elapsed_ms is none
-  }
+  claim is_time_across(log.times[min(a, b)..max(a, b) + 1], result.elapsed_ms)
 
   // A kind is said to have begun just if it first appears between the bookmarks.
   claim every id, kind in log.census.kinds {
