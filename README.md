@@ -78,7 +78,7 @@ These are proved too, by the rules under "How it reads a log":
 | The silences are exactly the gaps that the rule picks, and the strip's list has them all. If the times are in order, each gap is the time since the last entry that has one. | Reading the times, and the gaps in a log whose times go backward. |
 | The kinds that are reported as begun between two bookmarks are exactly those that first appear there. | The notes, the totals and the copied text. |
 | Those reported as stopped are exactly those that paused, or are gone and overdue. None comes again before the later bookmark. | The report's list of kinds that are too near the end to tell. |
-| The elapsed time is the difference between the two entries' times. | Reading and writing a time. |
+| The elapsed time is the difference between the first and last times from one bookmark to the other. | Reading and writing a time. |
 | The step behind *Next new* skips no first appearance or silence. | Its button and keys. |
 
 The build refuses code that makes a request, loads an address or uses the browser's storage.

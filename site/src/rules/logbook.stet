@@ -123,7 +123,14 @@ pub spec fn is_time_across(times: [Int?], elapsed: Int?) -> Bool {
 }
 
 pub fn Logbook.elapsed_ms(self, from: Size, to: Size) -> Int? {
-  (try @times[to]) - (try @times[from])
+  require from <= to < @times.size
+  claim is_time_across(@times[from..to + 1], result)
+
+  stretch = @times[from..to + 1]
+  first = try stretch.find_where(time => time is not none)
+  last = try stretch.find_last_where(time => time is not none)
+  if first == last and from < to { return none }
+  (try stretch[last]) - (try stretch[first])
 }
 
 pub fn Logbook.entry_of_line(self, line: Int) -> Size {
