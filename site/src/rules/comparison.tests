@@ -65,3 +65,18 @@ test "a pause goes by the clock in a log that has times" {
   log = Logbook("{beats}03:00:10 stall\n03:00:{back} beat")
   expect stopped(log, 0, 10).map(stop => stop.fate) == fates
 }
+
+test "an error that's still coming in the log's last second hasn't stopped" {
+  log = Logbook("03:00:00 up\n{"03:00:02 ERROR down\n".repeat(3)}03:00:02 up")
+  expect stopped(log, 0, 4).map(stop => stop.fate) == [:unclear]
+}
+
+test "a kind that's back in the next second hasn't paused" {
+  log = Logbook("{"03:00:00 beat\n".repeat(10)}03:00:00 up\n03:00:01 beat")
+  expect stopped(log, 0, 10).is_empty()
+}
+
+test "a log with milliseconds can show a stop within a second" {
+  log = Logbook("03:00:00.001 beat\n03:00:00.002 beat\n03:00:00.500 up")
+  expect stopped(log, 0, 2).map(stop => stop.fate) == [:gone]
+}
