@@ -97,6 +97,15 @@ pub fn stopped(log: Logbook, from: Size, to: Size) -> List<Stop> {
     fate_after(log, positions, last, to) is none or any stop in result { stop.last == last }
   }
 
+  // No kind that has repeated is said to stop unless the log's clock could show that it was away.
+  spec is_in_seconds = log.duration_ms > 0 and every gap in log.gaps { gap % 1000 == 0 }
+  claim every stop in result {
+    until = if stop.fate is :paused(back) { back } else { positions.size - 1 }
+    stop.fate is :unclear
+      or log.census.kind_of.count_of(stop.kind) == 1
+      or positions[until] - positions[stop.last] > if is_in_seconds { 1000 } else { 1 }
+  }
+
   claim every at in 1..result.size { result[at - 1].last < result[at].last }
   claim has_each_kind_once(result)
 
