@@ -125,7 +125,9 @@ These are judgments that the spec leaves open, and an unusual log can fool them.
   Gaps are in time, or in lines if no time passes in the log.
 - **A kind is overdue** once it's been away for twice its longest gap, or for over 20 times its mean
   gap. If the log ends before that, the page doesn't say that it stopped, but that it can't tell, or
-  only that it began.
+  only that it began. A kind that appears just once is overdue straight away.
+- **An absence** only counts if it's over one step of the log's clock, which is a second if its times
+  are all whole seconds apart.
 - **A band** has at least two entries. Selected, bookmarked and matching entries stay out of bands,
   and so do those on either side of a silence.
 - **The limits** are 100 MB and a million lines. Bytes that aren't UTF-8 are replaced as a file is read.

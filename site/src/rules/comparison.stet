@@ -47,16 +47,31 @@ spec fn sightings(kind_of: [Size], positions: [Int], kind: Size, end: Int) -> [I
   if kind_of[end - 1] == kind { earlier + [positions[end - 1]] } else { earlier }
 }
 
+// Entries whose positions differ by no more than this may have come at the same moment.
+spec fn clock_step(log: Logbook) -> Int {
+  is_in_seconds = log.duration_ms > 0 and every gap in log.gaps { gap % 1000 == 0 }
+  if is_in_seconds { 1000 } else { 1 }
+}
+
 // What README.md says of an entry's kind in a stretch that ends at `to`, if it stops at that entry.
 spec fn fate_after(log: Logbook, positions: [Int], entry: Size, to: Size) -> Fate? {
   require entry < to < log.entries.size == positions.size
 
   kind = log.census.kind_of[entry]
   seen = sightings(log.census.kind_of, positions, kind, to + 1)
-  away = log.census.kind_of[entry + 1..].find(kind)
-    else return if is_overdue(seen, positions[positions.size - 1]) { :gone } else { :unclear }
+  soonest = positions[entry] + clock_step(log)
+  away = log.census.kind_of[entry + 1..].find(kind) else {
+    end = positions[positions.size - 1]
+    is_gone = seen.size == 1 or (end > soonest and is_overdue(seen, end))
+    return if is_gone { :gone } else { :unclear }
+  }
+
   back = entry + 1 + away
-  if back > to and is_pause(seen, positions[back]) { :paused(back) } else { none }
+  if back > to and positions[back] > soonest and is_pause(seen, positions[back]) {
+    :paused(back)
+  } else {
+    none
+  }
 }
 
 // The kinds that fall quiet in the stretch, in that order. The kind of its final entry is plainly
@@ -98,12 +113,11 @@ pub fn stopped(log: Logbook, from: Size, to: Size) -> List<Stop> {
   }
 
   // No kind that has repeated is said to stop unless the log's clock could show that it was away.
-  spec is_in_seconds = log.duration_ms > 0 and every gap in log.gaps { gap % 1000 == 0 }
   claim every stop in result {
     until = if stop.fate is :paused(back) { back } else { positions.size - 1 }
     stop.fate is :unclear
       or log.census.kind_of.count_of(stop.kind) == 1
-      or positions[until] - positions[stop.last] > if is_in_seconds { 1000 } else { 1 }
+      or positions[until] - positions[stop.last] > clock_step(log)
   }
 
   claim every at in 1..result.size { result[at - 1].last < result[at].last }
@@ -112,11 +126,12 @@ pub fn stopped(log: Logbook, from: Size, to: Size) -> List<Stop> {
   scale = Scale(log, :time)
   rhythms = rhythms_up_to(log, scale, to)
   next = next_of_kind(log)
+  step = if log.duration_ms > 0 and log.gaps.all(gap => gap % 1000 == 0) { 1000 } else { 1 }
   var stops = List<Stop>()
   for last in from..to {
     if next[last] <= to { continue }
     kind = log.census.kind_of[last]
-    if fate_of(rhythms[kind], scale, next[last]) is some(fate) {
+    if fate_of(rhythms[kind], scale, next[last], scale.positions[last] + step) is some(fate) {
       stops.push(Stop { kind, last, fate })
     }
   }
@@ -124,10 +139,16 @@ pub fn stopped(log: Logbook, from: Size, to: Size) -> List<Stop> {
   stops
 }
 
-fn fate_of(rhythm: Rhythm, scale: Scale, next: Size) -> Fate? {
+// Up to `soonest`, the log's clock can't show that the kind has been away at all.
+fn fate_of(rhythm: Rhythm, scale: Scale, next: Size, soonest: Int) -> Fate? {
+  end = scale.extent - 1
   match scale.positions.get(next) {
-    some(back) => if rhythm.pauses_until(back) { :paused(next) } else { none }
-    none => if rhythm.is_missed_by(scale.extent - 1) { :gone } else { :unclear }
+    some(back) => if back > soonest and rhythm.pauses_until(back) { :paused(next) } else { none }
+    none => if rhythm.count == 1 or (end > soonest and rhythm.is_missed_by(end)) {
+      :gone
+    } else {
+      :unclear
+    }
   }
 }
 
