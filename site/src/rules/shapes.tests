@@ -1,19 +1,22 @@
 test shape_of {
-  "GET /orders/8123 took 12.5ms"       => "GET /orders/* took *"
+  "GET /orders/8123 took 12.5ms"           => "GET /orders/* took *"
   "job 3f2b8c1e-9d4a-4e0b-a1c2-abcdefabcdef done" => "job * done"
   "commit deadbeef by ann.lee+ci@example.com failed" => "commit * by * failed"
   "from 10.0.0.1:443, fe80::ab:1 or aa:bb:cc:dd:ee:ff" => "from * or *"
-  "drift -5 on pod web-7d9f-xkqzp"     => "drift * on pod *"
-  "dropped [1, 2, 3]"                  => "dropped [*]"
-  "user=alice order_id=xyz state=open" => "user=* order_id=* state=open"
-  `{"traceId":"xyz","msg":"up"}`       => `{"traceId":"*","msg":"up"}`
-  "charge ch_fedcba on web-abcdef"     => "charge * on *"
-  "version 2.36-9+deb12~rc1"           => "version *"
-  "no such user found"                 => "no such user found"
-  "org.aws.S3Exception: denied"        => "org.aws.S3Exception: denied"
-  "  INFO \t  up\r\n"                  => "INFO up"
-  "用户123登录"                        => "用户*登录"
-  ""                                   => ""
+  "drift -5 on pod web-7d9f-xkqzp"         => "drift * on pod *"
+  "dropped [1, 2, 3]"                      => "dropped [*]"
+  "user=alice order_id=xyz state=open"     => "user=* order_id=* state=open"
+  `{"traceId":"xyz","msg":"up"}`           => `{"traceId":"*","msg":"up"}`
+  "charge ch_fedcba on web-abcdef"         => "charge * on *"
+  "version 2.36-9+deb12~rc1"               => "version *"
+  "took 850µs, drift +5, load [  7%]"      => "took *, drift *, load [*%]"
+  "login user=ann.lee host=db.example.com" => "login user=* host=*"
+  "Feed::fetch and Feed::batch"            => "Feed::fetch and Feed::batch"
+  "no such user found"                     => "no such user found"
+  "org.aws.S3Exception: denied"            => "org.aws.S3Exception: denied"
+  "  INFO \t  up\r\n"                      => "INFO up"
+  "用户123登录"                            => "用户*登录"
+  ""                                       => ""
 }
 
 test "numbers and ids never change a shape" (count: Int, id: u64, address: (u8, u8), ms: u32) {
