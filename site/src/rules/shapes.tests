@@ -28,3 +28,29 @@ test "numbers and ids never change a shape" (count: Int, id: u64, address: (u8, 
 test "any text has a shape that's no longer than it" (line: Text) {
   expect shape_of(line).size <= line.size
 }
+
+test "a number is blanked whole, whatever its sign, unit and padding" (number: u16) {
+  (sign, unit) = (each("", "-", "+"), each("", "ms", "µs", "μs", ".5s"))
+  for before in ["took ", "took=", "[", "("] {
+    value = "{sign}{number}{unit}".pad_start(7)
+    expect shape_of("{before}{value} of C++ x = 1") == "{before}* of C++ x = *"
+  }
+}
+
+const syllables: List<Text> = ["ann", "é", "Жан", "7", "a.b", "o-k", "a_b"]
+
+test "a name is blanked whole, and what's around it is kept" (first: u8, more: List<u8>) {
+  name = ([first] + more).map(pick => syllables[Int(pick) % syllables.size]).join("")
+  for shape in [
+    "user=* failed",
+    "host=*.",
+    "user=*,down",
+    "user=*登录失败",
+    `{"userId":"*","a":"b"}`,
+  ] {
+    expect shape_of(shape.replace("*", name)) == shape
+  }
+
+  expect shape_of("user=\"{name} {name}\" left") == `user="*" left`
+  expect shape_of("发给{name}@example.com failed") == "发给* failed"
+}
