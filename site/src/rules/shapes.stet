@@ -6,6 +6,7 @@ pub const blank_mark = "*"
 const word_bytes = ascii_set_where(c => c is 'a'..='z' | 'A'..='Z' | '0'..='9' | '_' | '-')
 const email_bytes = ascii_set_where(c => word_bytes.has(c) or c is '.' | '+' | '*')
 const address_bytes = ascii_set("0123456789abcdefABCDEF:")
+const shortest_address = 7
 const hex_letters = ascii_set("abcdefABCDEF")
 const digits = ascii_set("0123456789")
 
@@ -17,14 +18,13 @@ pub fn shape_of(line: [u8]) -> Text {
   var shape = List<u8>(), at = 0, key_start = 0, key_end = 0
   while at < line.size {
     byte = line[at]
-    if word_bytes.has(byte) {
+    if starts_word(line, at) {
+      is_named =
+        line[key_end] is '=' | '"' and is_named_value(line[key_start..key_end], line[key_end..at])
       address_end = end_of_address(line, at)
-      end = address_end else line.skip(at, word_bytes)
+      end = address_end else if is_named { end_of_name(line, at) } else { end_of_word(line, at) }
       word = line[at..end]
-      is_value = address_end is not none
-        or is_identifier(word)
-        or (line[key_end] is '=' | '"'
-          and is_named_value(line[key_start..key_end], line[key_end..at]))
+      is_value = is_named or address_end is not none or is_identifier(word)
 
       // In a browser, pushing a few bytes is quicker than `extend`.
       if is_value {
@@ -35,7 +35,7 @@ pub fn shape_of(line: [u8]) -> Text {
 
       (key_start, key_end, at) = (at, end, end)
     } else if byte == '@' and at > 0 and key_end == at {
-      while shape.last() is some(last) and email_bytes.has(last) { shape.truncate(shape.size - 1) }
+      remove_mailbox(edit shape)
       add_blank(edit shape)
       at = line.skip(at + 1, email_bytes)
     } else {
@@ -47,7 +47,53 @@ pub fn shape_of(line: [u8]) -> Text {
   shape.trim().utf8_lossy()
 }
 
+fn starts_word(line: [u8], at: Int) -> Bool {
+  at < line.size and (word_bytes.has(line[at]) or is_wide_letter(line, at))
+}
+
+// A letter of two bytes, such as é, Ж or µ. Longer ones may be from a script that has no spaces.
+fn is_wide_letter(line: [u8], at: Int) -> Bool {
+  match line.get(at) {
+    some(0xc3..=0xdf) => at + 1 < line.size
+    some(0xc2) => line[at..].starts_with("µ")
+    else => false
+  }
+}
+
+fn end_of_word(line: [u8], start: Int) -> Int {
+  var end = line.skip(start, word_bytes)
+  while is_wide_letter(line, end) { end = line.skip(end + 2, word_bytes) }
+
+  end
+}
+
+// A name runs to its closing quote, or else over any dots in it.
+fn end_of_name(line: [u8], start: Int) -> Int {
+  quote = line[start - 1]
+  if quote is '"' | '\'' and line[start..].find(quote) is some(size) { return start + size }
+
+  var end = end_of_word(line, start)
+  while line.get(end) == '.' and starts_word(line, end + 1) { end = end_of_word(line, end + 1) }
+
+  end
+}
+
+// Takes back the part of an e-mail address that came before its @.
+fn remove_mailbox(edit shape: List<u8>) {
+  loop {
+    shape.truncate(shape.trim_end_chars(email_bytes).size)
+    if not is_wide_letter(shape, shape.size - 2) { return }
+    shape.truncate(shape.size - 2)
+  }
+}
+
 fn add_blank(edit shape: List<u8>) {
+  // A number's sign and padding are part of it.
+  if shape is [.., ' ' | '=' | '[' | '(', '+'] { shape.truncate(shape.size - 1) }
+  if shape is [.., '=' | '[' | '(', ' '] and not shape.ends_with(" = ") {
+    shape.truncate(shape.size - 1)
+  }
+
   if joints.first_where(joint => shape.ends_with(joint)) is some(joint) {
     shape.truncate(shape.size - joint.size)
   }
@@ -66,8 +112,16 @@ pub fn is_error_name(word: [u8]) -> Bool { word.ends_with("Exception") or word.e
 
 // Where a MAC or IPv6 address that starts here ends.
 fn end_of_address(line: [u8], start: Int) -> Int? {
-  end = line.skip(start, address_bytes)
-  if end - start >= 7 and line[start..end].count(byte => byte == ':') >= 2 { end } else { none }
+  var end = line.skip(start, address_bytes)
+  if end - start < shortest_address { return none }
+
+  // It doesn't end in the middle of a word, as it would in "Feed::fetch".
+  if starts_word(line, end) { end = start + try line[start..end].find_last(':') }
+  if end - start >= shortest_address and line[start..end].count(byte => byte == ':') >= 2 {
+    end
+  } else {
+    none
+  }
 }
 
 // Whether what follows is an identifier however it's spelled, as after `user=` or `"orderId":"`.
