@@ -45,13 +45,14 @@ fn named(word: Str) -> Level? {
 }
 
 test level_of {
-  "ERROR [db] down"                 => :error
-  "unpacked libgpg-error"           => :routine
-  "[warn] slow"                     => :warning
-  "INFO retrying after error"       => :routine
+  "ERROR [db] down"                     => :error
+  "unpacked libgpg-error"               => :routine
+  "[warn] slow"                         => :warning
+  "INFO retrying after error"           => :routine
   `{"msg":"no error at all today","level":"warning"}` => :warning
-  "ERROR water level high"          => :error
-  "TypeError: x is undefined"       => :error
-  "the job has ended with no error" => :routine
-  ""                                => :routine
+  "ERROR could not set log level debug" => :error
+  "ERROR water level high"              => :error
+  "TypeError: x is undefined"           => :error
+  "the job has ended with no error"     => :routine
+  ""                                    => :routine
 }
