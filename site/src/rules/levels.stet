@@ -56,3 +56,10 @@ test level_of {
   "the job has ended with no error"     => :routine
   ""                                    => :routine
 }
+
+test "nothing that a message says outranks its own level" {
+  (label, level) = each(("INFO", Level.routine), ("WARN", Level.warning), ("ERROR", Level.error))
+  form = each("LABEL SAID", "web app[*]: [LABEL] SAID", `level=LABEL msg="SAID"`)
+  said = each("log level debug", "set level=error", `sent {"severity":"warn"}`, "no TypeError")
+  expect level_of(form.replace("LABEL", label).replace("SAID", said)) == level
+}
