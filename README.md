@@ -115,6 +115,8 @@ These are judgments that the spec leaves open, and an unusual log can fool them.
   semicolon or a bar.
 - **An entry's kind** goes by all its lines above the trace, and by the names and messages of the
   exceptions, even nested ones. The trace's other indented lines don't count.
+- **A kind's level** is the first that's named in its first five words. A field such as `level=warn`
+  outranks that, unless the word comes before all the fields.
 - **A rare kind** has at most a thousandth of the entries. Two always count as rare, and 21 never do.
 - **A silence** is a gap of at least 5 seconds. It's five times as long as all but two of the last 500
   gaps, and as most of them. The first 20 gaps of a log have too little before them, so they're judged

@@ -7,15 +7,28 @@ pub type Level = routine | warning | error
 // A word such as "error" that comes later than this is just part of the message.
 const furthest_word = 5
 const separators = ascii_set_where(c => c is not 'a'..='z' | 'A'..='Z' | '-' | '_')
+const field_marks = ascii_set(`={"`)
 
+// A level that comes before any fields outranks one that a field names.
 pub fn level_of(message: Str) -> Level {
-  words = message.split_in(separators).filter(word => not word.is_empty())
+  fields_start = message.cut_in(field_marks).0.find_last(' ') else 0
+  if opening_level(words_of(message[..fields_start])) is some(level) { return level }
+
+  words = words_of(message)
   label = words.find_where(word => word is "level" | "lvl" | "severity")
   if label is some(at) and words.get(at + 1) is some(word) and named(word) is some(level) {
     return level
   }
 
-  words[..min(words.size, furthest_word)].filter_map(named).first() else :routine
+  opening_level(words) else :routine
+}
+
+fn words_of(text: Str) -> List<Str> {
+  text.split_in(separators).filter(word => not word.is_empty())
+}
+
+fn opening_level(words: [Str]) -> Level? {
+  words[..min(words.size, furthest_word)].filter_map(named).first()
 }
 
 // The size of the level that a text begins with, if that's in capitals or in brackets.
@@ -51,6 +64,7 @@ test level_of {
   "INFO retrying after error"           => :routine
   `{"msg":"no error at all today","level":"warning"}` => :warning
   "ERROR could not set log level debug" => :error
+  "error=nil level=info"                => :routine
   "ERROR water level high"              => :error
   "TypeError: x is undefined"           => :error
   "the job has ended with no error"     => :routine
