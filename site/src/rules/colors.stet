@@ -25,6 +25,7 @@ fn without_colors(line: Str) -> Text {
 
 test without_colors {
   "\u{1b}[1;31mERROR\u{1b}[m down" => "ERROR down"
+  "\u{1b}[01;31m\u{1b}[KERROR\u{1b}[m\u{1b}[K down" => "ERROR down"
   "\u{1b}[2Kcleared\u{1b}"         => "\u{1b}[2Kcleared\u{1b}"
   ""                               => ""
 }
