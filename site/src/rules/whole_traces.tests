@@ -127,7 +127,12 @@ test "a terminal's colors change neither the entries nor their kinds" (
   time: Time,
 ) {
   lines = entries.flat_map(entry => entry.lines(time))
-  text = lines.map(line => "\u{1b}[36m{prefix.text}\u{1b}[0;90m{line}\u{1b}[m\n").join("")
+  (on, off) = each(
+    ("\u{1b}[0;90m", "\u{1b}[m"),
+    ("\u{1b}[01;31m\u{1b}[K", "\u{1b}[m\u{1b}[K"),  // grep
+    ("\u{1b}[38:5:196m", "\u{1b}(B\u{1b}[m"),       // tput
+  )
+  text = lines.map(line => "\u{1b}[36m{prefix.text}{on}{line}{off}\n").join("")
   (colored, plain) = (Logbook(text), read_back(entries, prefix, time))
   expect colored.entries == plain.entries
   expect colored.census == plain.census
