@@ -1,7 +1,7 @@
 // A terminal's color codes, which are no part of what a line says.
 
 const escape = 0x1b
-const code_bytes = ascii_set("0123456789;")
+const code_bytes = ascii_set("0123456789;:")
 
 // This is none if there's nothing to take out, which saves copying a large log.
 pub fn uncolored(lines: [Text]) -> List<Text>? {
@@ -30,8 +30,9 @@ test without_colors {
   ""                               => ""
 }
 
-// Where a color code that starts here ends.
+// Where a color code that starts here ends. grep adds [K to each, and tput adds (B to a reset.
 fn end_of_color(line: [u8], start: Int) -> Int? {
+  if line.slice(start + 1, start + 3) is some("[K" | "(B") { return start + 3 }
   if line.get(start + 1) != '[' { return none }
   end = line.skip(start + 2, code_bytes)
   if line.get(end) == 'm' { end + 1 } else { none }
