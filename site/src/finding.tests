@@ -63,3 +63,9 @@ test "picking a kind unfolds all of it, in place of a search, until it's picked 
   tab.click("INFO mailed receipt *")
   expect outline(tab) == "1 2 [3] 6 [2] 9 10 11 [4] 16 17 [3]"
 }
+
+test "a letter that's all through a long line is only marked 200 times" {
+  tab = open_log(text: "hello there ".repeat(2000))
+  tab.type("Search", "e")
+  expect tab.count(css("mark")) == 200
+}
