@@ -69,3 +69,16 @@ test "a letter that's all through a long line is only marked 200 times" {
   tab.type("Search", "e")
   expect tab.count(css("mark")) == 200
 }
+
+test "a longer line draws no more elements, and no longer labels" {
+  typed = each("", "e", "first")
+  sizes = [1000, 2000].map(count => {
+    tab = open_log(text: "first\n{"{"hello there ".repeat(count)}\n".repeat(3)}")
+    tab.click("Only new")
+    tab.type("Search", typed)
+    tab.point_at(css(".lanes"), 100.0, 1.5)
+    (tab.count(css(".log-row[data-line='1'] *")), tab.texts(css(".pattern")).map(text => text.size))
+  })
+
+  expect sizes[0] == sizes[1]
+}
