@@ -20,7 +20,8 @@ Paste a log, drop a file, or open the 200,000-line sample.
   its lines to fold it again. *Next new* steps through the first appearances and silences.
 - **Drag across the strip,** or press A and B beside two lines, to see the time between them and the
   kinds that began or stopped. You can copy that as text.
-- **Search,** or pick a kind in the side panel, to bring those entries out of their bands.
+- **Search,** or pick a kind in the side panel, to bring those entries out of their bands. The first
+  200 matches in a line are marked.
 - Press **?** for the keys.
 
 ## The rules that it keeps

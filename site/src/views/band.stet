@@ -6,6 +6,7 @@ import ../rules/folding { Row }
 import ../rules/spans { Span }
 import ../rules/wording { counted }
 import ../state/viewer
+import ./kind_label { short_pattern }
 
 // How many entries a peek at either end of a long band unfolds.
 const peek = 20
@@ -31,7 +32,7 @@ pub view Band(row: Row) {
       }
       <span class="gist">
         if @summary.kinds == 1 { "all " } else { "{counted(@summary.kinds, "kind")}, led by " }
-        <span class="pattern">{viewer.log.census.kinds[@summary.commonest].pattern}</span>
+        <span class="pattern">{short_pattern(@summary.commonest)}</span>
       </span>
     </button>
     if row.entries.size() > 2 * peek {

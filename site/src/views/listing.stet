@@ -13,6 +13,9 @@ import ../state/finder
 import ../state/viewer
 import ./band { Band }
 
+// A line may be megabytes long, and marking every match in that would freeze the page.
+const most_marks = 200
+
 pub view Listing() {
   task follow_folding {
     restart on viewer.rows
@@ -114,7 +117,8 @@ view BookmarkButtons(entry: Size) {
 
 // Marks what a search has found in a line, or else dims its timestamp.
 view LineText(text: Str) {
-  found = text_search.find_all(text, finder.words)
+  matches = text_search.find_all(text, finder.words)
+  found = matches[..min(matches.size, most_marks)]
 
   <span class="text">
     if found.last() is some(last) {

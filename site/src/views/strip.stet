@@ -7,6 +7,7 @@ import ../rules/wording { counted }
 import ../state/bookmarks { Bookmark }
 import ../state/minimap
 import ../state/viewer
+import ./kind_label { short_pattern }
 import ./paths
 import ./plot { Plot, percent }
 
@@ -142,7 +143,7 @@ view Legend(pointed: Pointed?) {
       if pointed is some(Pointed { entry, kind }) {
         {viewer.log.place_of(entry)}
         if kind is some(id) {
-          " · Lane: " <span class="pattern">{viewer.log.census.kinds[id].pattern}</span>
+          " · Lane: " <span class="pattern">{short_pattern(id)}</span>
         }
       } else {
         <span class="muted">
