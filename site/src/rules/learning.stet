@@ -29,8 +29,23 @@ pub fn patterns_of(shapes: [Text]) -> List<Text> {
   }
 
   var patterns = places.keys()
-  for position in 0..furthest_word { blank_varied_word(edit patterns, position) }
+  for position in 0..furthest_word {
+    if may_vary(patterns, position) { blank_varied_word(edit patterns, position) }
+  }
+
   place_of.map(place => patterns[place])
+}
+
+// Most positions have too few spellings in the whole log, and this finds that out with no copying.
+fn may_vary(patterns: [Text], position: Int) -> Bool {
+  var words = List<Str>()
+  for pattern in patterns {
+    (start, end) = word_at(pattern, position) else continue
+    if not words.has(pattern[start..end]) { words.push(pattern[start..end]) }
+    if words.size >= least_variants { return true }
+  }
+
+  false
 }
 
 fn blank_varied_word(edit patterns: [Text], position: Int) {
