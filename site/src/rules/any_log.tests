@@ -9,11 +9,54 @@ import ./scale { Axis, Scale }
 import ./zoom { Zoom }
 
 const scraps: List<Text> = [
-  "2027-01-08T03:00:00Z ", "0000-01-01 00:00:00+14:00 ", "9999-12-31T23:59:60-14:00 ",
-  "Feb 29 12:00:00 ", "[07:00:00] ", "1:00:01 PM", "1799377200.250", `{"ts": `, "Thu ", "web-1  | ",
-  "web app[7]: ", "stderr F ", "INFO ", "ERROR db: ", "Error: x", "  at f", "\t/a.go:1",
-  `  File "a.py"`, "Caused by: ", "goroutine 1 [running]:", "panic: ", "^", "}", "[", " ", "\r",
-  "é", "@", "user=", "\u{1b}[31m", "\u{1b}[",
+  "2027-01-08T03:00:00Z ",
+  "0000-01-01 00:00:00+14:00 ",
+  "9999-12-31T23:59:60-14:00 ",
+  "Feb 29 12:00:00 ",
+  "[07:00:00] ",
+  "1:00:01 PM",
+  "1799377200.250",
+  `{"ts": `,
+  "Thu ",
+  "web-1  | ",
+  "web app[7]: ",
+  "stderr F ",
+  "INFO ",
+  "ERROR db: ",
+  "Error: x",
+  "  at f",
+  "\t/a.go:1",
+  `  File "a.py"`,
+  "Caused by: ",
+  "goroutine 1 [running]:",
+  "panic: ",
+  "^",
+  "}",
+  "[",
+  " ",
+  "\r",
+  "é",
+  "@",
+  "user=",
+  "\u{1b}[31m",
+  "\u{1b}[",
+  "01/07/2027 ",
+  "Jan 7, 2027 ",
+  "Jan 7 ",
+  "9:00:00",
+  " CET 2027",
+  "+02",
+  " GMT",
+  `"time":"`,
+  `"`,
+  ",",
+  "µ",
+  "登",
+  "::fe",
+  "#011",
+  "#0 \{main}",
+  "  | ",
+  "a.rb:1:in 'f'",
 ]
 
 test "any log can be folded, drawn and compared" (lines: List<List<u8>>, a: u8, b: u8) {
