@@ -10,6 +10,35 @@ It's written in Stet, whose pages are experimental. This one has only been tried
     stet prove          # proves the claims
     stet release        # writes the site to site/dist
 
+## Questions for the owner
+
+The first three can break a rule in the spec with every proof still true, so settle them before a
+release.
+
+1. **Which differences make a new kind?** These pairs are one kind, so the first failure is folded away:
+   HTTP 200 and 500, pino's `"level":30` and `"level":50`, and `s3_upload_ok` and `s3_upload_failed`. So
+   is a new `{"event": "disk_full", "level": "info"}` once 12 such events have been seen. Keeping status
+   codes and event names would need a list of formats, and would mark some ids as new.
+2. **Which collectors must be read?** A trace is cut into single lines behind a prefix from Heroku, PM2,
+   foreman or `kubectl --prefix`, or behind an unknown zone such as IST. It's also cut where another
+   container's line comes in the middle of it. Each prefix could be added, but untangling containers
+   would reorder lines. "Where a trace begins and ends" has the smaller limits.
+3. **Should a line with a level always start an entry?** In a log with times, a bare `FATAL` or Go's
+   `panic:` joins the line above. It's marked as new, but has that line's level, so *Problems* can fold
+   its repeats. A deeply indented `FATAL` below a trace isn't marked at all. Starting an entry there
+   would cut a trace whose text begins with such a word, as `    INFO = 3` in Python's source does now.
+4. **What if the times run backward?** A log that's newest first has negative elapsed times, and "first"
+   means latest. With no date that's read (a bare time, klog's `I0108`, a two-digit year), a gap of over
+   12 hours is taken as a step back. The page could offer to reverse a log, and assume that time goes on.
+5. **Does a mentioned time count?** It does if the line has no other, so journalctl's `Logs begin at`
+   header makes a false silence. And `+1000` just after a time is read as its zone. Reading only a log's
+   commonest form of time would avoid both, but would harm mixed logs.
+6. **Has a kind stopped if it's back before bookmark B?** It isn't listed, so bookmarks around a whole
+   outage can say "0 stopped". Nor is a second pause that's no longer than the first. Both could go
+   under a heading of their own.
+7. **Should the page ask before it loses a log?** A reload or a dropped file discards the log and its
+   bookmarks, since nothing is saved.
+
 ## Using it
 
 Paste a log, drop a file, or open the 200,000-line sample.
@@ -78,7 +107,7 @@ These are proved too, by the rules under "How it reads a log":
 | Of the rest, two neighbors that aren't first appearances share a band just when the zoom says so. | Reading a kind's level. |
 | The silences are exactly the gaps that the rule picks, and the strip's list has them all. If the times are in order, each gap is the time since the last entry that has one. | Reading the times, and the gaps in a log whose times go backward. |
 | The kinds that are reported as begun between two bookmarks are exactly those that first appear there. | The notes, the totals and the copied text. |
-| Those reported as stopped are exactly those that paused, or are gone and overdue. None comes again before the later bookmark. | The report's list of kinds that are too near the end to tell. |
+| Those reported as stopped are exactly those that paused, or are gone and overdue. None comes again before the later bookmark, and one that has repeated was away for over a step of the clock. | The report's list of kinds that are too near the end to tell. |
 | The elapsed time is the difference between the first and last times from one bookmark to the other. | Reading and writing a time. |
 | The step behind *Next new* skips no first appearance or silence. | Its button and keys. |
 
@@ -138,11 +167,11 @@ These are judgments that the spec leaves open, and an unusual log can fool them.
 ## Where a trace begins and ends
 
 A trace from Java, Python, Node, Go, .NET, Ruby or PHP is found by its frames, even if rsyslog has
-written their tabs as `#011`. It belongs to the message above it. It has
-the blank and indented lines around it, the exception's name and text, its causes, and what the
-runtime prints last, such as Node's `{ errno: -111 }` or Go's `exit status 2`. Go's `panic:` line is a
-message, as is the line where Ruby or PHP names its exception. So is an error that has no frames, or
-that comes straight after another trace.
+written their tabs as `#011`. It belongs to the message above it. It has the blank and indented lines
+around it, the exception's name and text, its causes, and what the runtime prints last, such as Node's
+`{ errno: -111 }` or Go's `exit status 2`. Go's `panic:` line is a message, as is the line where Ruby
+or PHP names its exception. So is an error that has no frames, or that comes straight after another
+trace.
 
 **Where the text can't settle it,** the rule is that an unindented line is an exception's text only
 if it's below the exception's name and more of the trace follows it. A line that begins with a time of
@@ -163,8 +192,8 @@ If at least half of the messages have a time of their own, that settles it inste
 prefix. But behind a collector's time, a line that begins with a level is still a message.
 
 **Traces of other families** are only recognized where their lines look like these. The rest, such as
-Elixir's, are whole if only the messages have times. With no times, just
-their blank and indented lines join, and with a time on every line, each line is an entry.
+Elixir's, are whole if only the messages have times. With no times, just their blank and indented lines
+join, and with a time on every line, each line is an entry.
 
 ## The code
 
