@@ -144,3 +144,7 @@ test "Ruby's, PHP's and .NET's traces are whole in a container's log" {
   lines = "ERROR a\n{trace_text}\nINFO b".lines().map(line => "07:00:00 {line}")
   expect sizes_in(lines.join("\n")) == [4, 1]
 }
+
+test "a Ruby frame is known when it's indented no further than its message" {
+  expect sizes_in("07:00:00\t WARN slow\n07:00:00\t\tfrom a.rb:5:in 'g'") == [2]
+}
