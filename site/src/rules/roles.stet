@@ -105,7 +105,7 @@ fn indented_role(words: [u8]) -> Role {
   if words.starts_with("at ") or words.starts_with("... ") { return :frame }
   if words.starts_with("Suppressed: ") { return :suppressed }
   if words.starts_with(`File "`) { return :python_frame }
-  if words.strip_prefix("from ") is some(call) and is_ruby_frame(call) { return :script_frame }
+  if is_ruby_frame(words) { return :script_frame }
   if words.starts_with("+ Exception Group Traceback") { return :group_opener }
   if words[0] is '^' | '~' { return :caret }
 
@@ -144,10 +144,10 @@ fn is_php_frame(text: [u8]) -> Bool {
       or (call.contains(".php(") and call.contains("): ")))
 }
 
-// Such as "a.rb:5:in 'pay'".
+// Such as "a.rb:5:in 'pay'", which may come after "from".
 fn is_ruby_frame(text: [u8]) -> Bool {
   if not text.ends_with("'") { return false }
-  (place, some(method)) = text.cut_bytes(":in ") else return false
+  (place, some(method)) = (text.strip_prefix("from ") else text).cut_bytes(":in ") else return false
   is_place(place) and not place.has(' ') and not method.contains("': ")
 }
 
