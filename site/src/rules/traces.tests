@@ -148,3 +148,8 @@ test "Ruby's, PHP's and .NET's traces are whole in a container's log" {
 test "a Ruby frame is known when it's indented no further than its message" {
   expect sizes_in("07:00:00\t WARN slow\n07:00:00\t\tfrom a.rb:5:in 'g'") == [2]
 }
+
+test "a trace keeps its indent when every message is padded further" {
+  lines = ["   ERROR down", "  + Exception Group Traceback (most recent call last):", "  | Boom: x"]
+  expect sizes_in(lines.map(line => "07:00:00 {line}").join("\n")) == [3]
+}
