@@ -162,3 +162,11 @@ test "an entry's kind goes by what went wrong, however it's indented, and not by
   )
   expect Logbook(entries.join("")).census.kind_of == [0, 0, 1]
 }
+
+test "an entry that's pasted by itself is whole" {
+  (example, message) = (each(Example.all), each(Message.all))
+  entries = [Entry { message, example }]
+  for prefix in Prefix.all {
+    if not is_unsettled(entries) { expect_whole(entries, read_back(entries, prefix, :untimed)) }
+  }
+}
