@@ -88,7 +88,10 @@ fn margin_of(texts: [Text]) -> Int {
     rest = after_leading(text, stamps.find(text)) else continue
     words = rest.trim_start()
     if words.is_empty() { continue }
-    margin = min(rest.size - words.size, margin else rest.size)
+
+    // All of Python's exception group is indented, so some of that indent is its own.
+    own = if words[0] == '+' and role_of(rest) is :group_opener { 1 } else { 0 }
+    margin = min(max(rest.size - words.size - own, 0), margin else rest.size)
     if margin == 0 { break }
   }
 
