@@ -100,7 +100,7 @@ fn is_labeled(text: [u8]) -> Bool {
 fn indented_role(words: [u8]) -> Role {
   claim if words.starts_with("at ") or words.starts_with("... ") { result is :frame }
   claim if words.starts_with(`File "`) { result is :python_frame }
-  claim if words.starts_with("/") and words.contains(".go:") { result is :go_frame }
+  claim if words.starts_with("/") and words.contains(".go:") { result.marks_trace }
 
   if words.starts_with("at ") or words.starts_with("... ") { return :frame }
   if words.starts_with("Suppressed: ") { return :suppressed }
