@@ -3,6 +3,7 @@ import ./colors { uncolored }
 import ./kinds { Census }
 import ./learning
 import ./lines { Line, are_lines, examine_all, joined, split_lines }
+import ./log_clock
 import ./pace
 import ./spans { Span, tiles }
 import ./spelling { is_level_line, is_trace_line }
@@ -69,7 +70,7 @@ pub fn Logbook.new(text: Str, now: Moment = Moment.epoch()) -> Logbook {
   facts = examine_all(plain)
   entries = spans.runs(traces.continuations(facts))
   shapes = entries.map(entry => entry_shape(plain, facts, entry))
-  times = stamps.times_of(entries.map(entry => facts[entry.start].stamp), now)
+  times = log_clock.times_of(entries.map(entry => facts[entry.start].stamp), now)
   gaps = pace.gaps_before(times)
 
   Logbook {

@@ -1,5 +1,7 @@
 import time
 
+import ./log_clock { LogClock }
+
 // The time of each line, for a log that's read on 8 January 2027.
 fn times(lines: [Str]) -> List<Text> {
   var clock = LogClock { previous: 1_799_400_000_000 }
