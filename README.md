@@ -10,45 +10,17 @@ It's written in Stet, whose pages are experimental. This one has only been tried
     stet prove          # proves the claims
     stet release        # writes the site to site/dist
 
-## Questions for the owner
-
-The first three can break a rule in the spec with every proof still true, so settle them before a
-release.
-
-1. **Which differences make a new kind?** These pairs are one kind, so the first failure is folded away:
-   HTTP 200 and 500, pino's `"level":30` and `"level":50`, and `s3_upload_ok` and `s3_upload_failed`. So
-   is a new `{"event": "disk_full", "level": "info"}` once 12 such events have been seen. Keeping status
-   codes and event names would need a list of formats, and would mark some ids as new.
-2. **Which collectors must be read?** A trace is cut into single lines behind a prefix from Heroku, PM2,
-   foreman or `kubectl --prefix`, or behind an unknown zone such as IST. It's also cut where another
-   container's line comes in the middle of it. Each prefix could be added, but untangling containers
-   would reorder lines. "Where a trace begins and ends" has the smaller limits.
-3. **Should a line with a level always start an entry?** In a log with times, a bare `FATAL` or Go's
-   `panic:` joins the line above. It's marked as new, but has that line's level, so *Problems* can fold
-   its repeats. A deeply indented `FATAL` below a trace isn't marked at all. Starting an entry there
-   would cut a trace whose text begins with such a word, as `    INFO = 3` in Python's source does now.
-4. **What if the times run backward?** A log that's newest first has negative elapsed times, and "first"
-   means latest. With no date that's read (a bare time, klog's `I0108`, a two-digit year), a gap of over
-   12 hours is taken as a step back. The page could offer to reverse a log, and assume that time goes on.
-5. **Does a mentioned time count?** It does if the line has no other, so journalctl's `Logs begin at`
-   header makes a false silence. And `+1000` just after a time is read as its zone. Reading only a log's
-   commonest form of time would avoid both, but would harm mixed logs.
-6. **Has a kind stopped if it's back before bookmark B?** It isn't listed, so bookmarks around a whole
-   outage can say "0 stopped". Nor is a second pause that's no longer than the first. Both could go
-   under a heading of their own.
-7. **Should the page ask before it loses a log?** A reload or a dropped file discards the log and its
-   bookmarks, since nothing is saved.
-
 ## Using it
 
-Paste a log, drop a file, or open the 200,000-line sample.
+Paste a log, drop a file, or open the 200,000-line sample. Nothing is saved, so a reload or a dropped
+file discards the log and its bookmarks without asking.
 
 - **The strip** is the whole log, by time or by line. A dot is a first appearance, hatching is a
   silence, and each lane is a kind of message. Click to go there.
 - **Zoom** from *Every line* out to *Only new*. Click a band to unfold it, and the gray rail beside
   its lines to fold it again. *Next new* steps through the first appearances and silences.
 - **Drag across the strip,** or press A and B beside two lines, to see the time between them and the
-  kinds that began or stopped. You can copy that as text.
+  kinds that began, stopped, or paused and came back. You can copy that as text.
 - **Search,** or pick a kind in the side panel, to bring those entries out of their bands. The first
   200 matches in a line are marked.
 - Press **?** for the keys.
@@ -125,7 +97,13 @@ These are judgments that the spec leaves open, and an unusual log can fool them.
   1970. They're shown in the first zone that the log names. Lines are never sorted, so "first" means
   first in the text. A weekday, a month's name, AM or PM, and a common zone's name are part of the
   timestamp that they're written in, and ordinary words anywhere else. With a date, AM or PM, the hour
-  may have one digit. CST is Chicago's and BST is London's, unless an offset is written too.
+  may have one digit. CST is Chicago's and BST is London's, unless an offset is written too. An unknown
+  zone such as IST is an ordinary word, so a trace is cut into single lines behind a prefix with one.
+- **A time that's only mentioned** counts if the line has no other, and `+1000` just after a time is
+  read as its zone.
+- **Times that run backward** are left so. A log that's newest first has negative elapsed times, and
+  there "first" means latest. With no date that's read (a bare time, klog's `I0108`, a two-digit year),
+  a gap of over 12 hours is taken as a step back.
 - **Dates** may also be like `Jan 7, 2027`, `7 Jan 2027` or `07.01.2027`, and after a weekday the year
   may follow the time. Those like `01/07/2027` are all read in the order that makes the log's times jump
   least. A missing year or date is the one that's nearest to the line above, or at the top of a log,
@@ -136,8 +114,8 @@ These are judgments that the spec leaves open, and an unusual log can fool them.
   `host program[pid]:`. The program's own timestamp may follow it.
 - **A terminal's color codes** are set aside before a line is read.
 - **An entry** is a line and its trace. If at least half of the messages have a time, a later line
-  with none also joins the entry above it, even if it has a level. Traces from several processes that
-  are mixed line by line aren't untangled.
+  with none also joins the entry above it, even if it has a level. The lines of several containers or
+  processes aren't untangled, so a trace is cut where another's line comes in the middle of it.
 - **A kind** ignores words that have a digit, hashes, addresses, and values such as `user=ann`. So an
   HTTP 200 and an HTTP 500 are one kind, unless their words differ too. A word that has 12 or more
   spellings in otherwise equal messages is learned as an identifier, if they have at least four words,
@@ -154,7 +132,11 @@ These are judgments that the spec leaves open, and an unusual log can fool them.
 - **Between two bookmarks** includes both. A kind that appears there has *stopped* if it's never seen
   again, or if it only comes back afterward, following a pause. The later bookmark's own kind hasn't.
 - **A pause** needs ten earlier appearances, and is over three times the longest gap between them.
-  Gaps are in time, or in lines if no time passes in the log.
+  Gaps are in time, or in lines if no time passes in the log. An earlier pause is one of those gaps, so
+  a second that's no longer than the first, or up to three times as long, isn't a pause.
+- **Paused and came back** lists each kind that has a pause whose entries on both sides are between the
+  bookmarks. It's there once, even if it's also under another heading, with its longest such pause. The
+  longest come first, and then the earliest. A click goes to the entry before the pause.
 - **A kind is overdue** once it's been away for twice its longest gap, or for over 20 times its mean
   gap. If the log ends before that, the page doesn't say that it stopped, but that it can't tell, or
   only that it began. A kind that appears just once is overdue straight away.
