@@ -80,3 +80,40 @@ test "a log with milliseconds can show a stop within a second" {
   log = Logbook("03:00:00.001 beat\n03:00:00.002 beat\n03:00:00.500 up")
   expect stopped(log, 0, 2).map(stop => stop.fate) == [:gone]
 }
+
+fn came_back_in(text: Str, from: Size, to: Size) -> Text {
+  log = letters(text)
+  came_back(log, from, to)
+    .map(pause => "{log.census.kinds[pause.kind].pattern}{pause.last} to {pause.back}")
+    .join(", ")
+}
+
+test came_back_in {
+  // The entries on both sides have to be in the stretch, but the ten appearances needn't be.
+  "bbbbbbbbbbaaab", 9, 13              => "b9 to 13"
+  "bbbbbbbbbbaaab", 10, 13             => ""
+  "bbbbbbbbbbaaab", 9, 12              => ""
+
+  // Nine appearances are too few, and three times the longest gap is too short.
+  "bbbbbbbbbaaab", 0, 12               => ""
+  "bbbbbbbbbbaab", 0, 12               => ""
+
+  // A second pause has to be over three times as long as the first.
+  "bbbbbbbbbbaaabaaab", 0, 17          => "b9 to 13"
+  "bbbbbbbbbbaaabaaab", 13, 17         => ""
+  "bbbbbbbbbbaaabaaaaaaaaaaaab", 0, 26 => "b13 to 26"
+  "bbbbbbbbbbaaabaaaaaaaaaaaab", 0, 25 => "b9 to 13"
+}
+
+test "the longest pause comes first, and then the earliest" {
+  steady = "ab".repeat(10)
+  expect came_back_in("{steady}axxxxxxab", 0, 28) == "b19 to 28, a20 to 27"
+  expect came_back_in("{steady}axxxxxxbxa", 0, 29) == "a20 to 29, b19 to 27"
+  expect came_back_in("{steady}axxxxxxba", 0, 28) == "b19 to 27, a20 to 28"
+}
+
+test "a kind has only been away if that's for over a step of the clock" {
+  (back, lengths) = each(("01", List<Int>()), ("02", [2000]), ("00.002", [2]))
+  log = Logbook("{"03:00:00 beat\n".repeat(10)}03:00:{back} beat")
+  expect came_back(log, 0, 10).map(pause => pause.length) == lengths
+}
