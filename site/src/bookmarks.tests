@@ -132,3 +132,42 @@ test "a drag from a log's opening banner gives the elapsed time" {
   expect tab.texts(css(".ends button")) == ["A line 1", "B 03:05:00, line 302"]
   expect tab.texts(css(".elapsed strong")) == ["5 min"]
 }
+
+// Ticks come for a minute, and orders cease for the middle of it.
+fn open_lull(a: Int, b: Int) -> BrowserTab {
+  seconds = List.filled_by(60, second => {
+    time = "2027-01-08 03:00:{second.zero_pad(2)}"
+    order = if 15 <= second < 45 { "" } else { "{time} INFO order 1 placed\n" }
+    "{time} INFO tick 1\n{order}"
+  })
+
+  tab = open_log(text: seconds.join(""))
+  tab.resize(1280, 2600)
+  tab.click("Every line")
+  bookmark(tab, "A", a)
+  bookmark(tab, "B", b)
+  tab.click("Only new")
+  tab
+}
+
+test "bookmarks around a whole outage list what paused and came back" {
+  (a, b, elapsed) = each((11, 71, "45 s"), (30, 62, "31 s"))
+  tab = open_lull(a, b)
+  note = "Last at 03:00:14, back at 03:00:45, 31 s"
+  expect tab.texts(css(".elapsed strong")) == [elapsed]
+  expect tab.is_visible("0 kinds of message began, and 0 stopped. 1 paused and came back.")
+  expect tab.texts(css(".between h3")) == ["Paused and came back 1"]
+  expect tab.texts(css(".finding")) == ["INFO order * placed {note}"]
+
+  tab.click(css(".finding"))
+  expect selected_lines(tab) == "30"
+  tab.click("Copy summary")
+  expect tab.copied()?.ends_with("Paused and came back:\n- INFO order * placed ({note})\n") == true
+}
+
+test "a kind hasn't paused and come back if either side of its pause is outside the bookmarks" {
+  (a, b, headings) = each((11, 61, "Stopped 1"), (31, 71, ""))
+  tab = open_lull(a, b)
+  expect tab.texts(css(".between h3")).join(", ") == headings
+  expect not tab.has_text(css(".between"), "came back")
+}

@@ -1,16 +1,17 @@
 // Puts the comparison of two bookmarks into words.
-import ./comparison { Stop, has_each_kind_once }
+import ./comparison { Pause, Stop, has_each_kind_once }
 import ./logbook { Logbook, is_time_across }
 import ./wording { counted }
 
 pub table Heading | title: Str {
   began           | "Began"
   stopped         | "Stopped"
+  came_back       | "Paused and came back"
   both            | "Began and stopped"
   unclear         | "Too near the log's end to tell"
 }
 
-// `entry` is the place to look at: where the kind began, or else where it stopped.
+// `entry` is the place to look at: where the kind began, or else where it stopped or paused.
 pub data Finding { key kind: Size, heading: Heading, entry: Size, note: Text }
 
 // `lines` counts both of the bookmarked entries.
@@ -44,6 +45,12 @@ pub fn Report.new(log: Logbook, a: Size, b: Size) -> Report {
       == has_stopped(comparison.stopped(log, min(a, b), max(a, b)), id)
   }
 
+  // It's said to have paused and come back just if it has.
+  claim every id in 0..log.census.kinds.size {
+    (any finding in result.findings { finding.kind == id and finding.heading is :came_back })
+      == any pause in comparison.came_back(log, min(a, b), max(a, b)) { pause.kind == id }
+  }
+
   (from, to) = (min(a, b), max(a, b))
   stops = comparison.stopped(log, from, to)
   Report {
@@ -51,7 +58,9 @@ pub fn Report.new(log: Logbook, a: Size, b: Size) -> Report {
     to,
     elapsed_ms: log.elapsed_ms(from, to),
     lines: log.entries[to].end - log.entries[from].start,
-    findings: newcomers(log, comparison.began(log, from, to), stops) + veterans(log, from, stops),
+    findings: newcomers(log, comparison.began(log, from, to), stops)
+      + veterans(log, from, stops)
+      + comparison.came_back(log, from, to).map(pause => returner(log, pause)),
   }
 }
 
@@ -113,6 +122,19 @@ fn veteran(log: Logbook, stop: Stop) -> Finding {
   Finding { kind: stop.kind, heading, entry: stop.last, note: "Last at {stop_note(log, stop)}" }
 }
 
+fn returner(log: Logbook, pause: Pause) -> Finding {
+  claim result.kind == pause.kind and result.heading is :came_back and result.entry == pause.last
+
+  length = if log.duration_ms > 0 {
+    wording.duration(pause.length)
+  } else {
+    counted(pause.length, "line")
+  }
+
+  note = "Last at {log.moment_of(pause.last)}, back at {log.moment_of(pause.back)}, {length}"
+  Finding { kind: pause.kind, heading: :came_back, entry: pause.last, note }
+}
+
 fn stop_note(log: Logbook, stop: Stop) -> Text {
   last = log.moment_of(stop.last)
   match stop.fate {
@@ -129,7 +151,9 @@ pub fn Report.under(self, heading: Heading) -> List<Finding> {
 pub fn Report.totals(self) -> Text {
   began = @findings.count(finding => finding.heading is :began | :both)
   stopped = @findings.count(finding => finding.heading is :stopped | :both)
-  "{counted(began, "kind")} of message began, and {stopped.with_commas()} stopped."
+  came_back = @findings.count(finding => finding.heading is :came_back)
+  text = "{counted(began, "kind")} of message began, and {stopped.with_commas()} stopped."
+  if came_back == 0 { text } else { "{text} {came_back.with_commas()} paused and came back." }
 }
 
 // The report as plain text, for an incident's notes.

@@ -29,16 +29,38 @@ test "a log with no times is reported by its lines" {
     == ["Once, at line 11", "First at line 12", "Last at line 10, back at line 14"]
 }
 
+test "a kind that came back is listed as such, and under its other heading too" {
+  log = Logbook("beat\n".repeat(10) + "stall\n  at f\nwait\nbeat\n")
+  report = Report(log, 12, 0)
+  expect report.totals() == "3 kinds of message began, and 2 stopped. 1 paused and came back."
+  expect report.as_text(log) == """
+    From line 1 to line 14
+    14 lines
+
+    Began:
+    - beat (First at line 1)
+
+    Paused and came back:
+    - beat (Last at line 10, back at line 14, 4 lines)
+
+    Began and stopped:
+    - stall (Once, at line 11)
+    - wait (Once, at line 13)
+
+    """
+}
+
 type Word = up | down | slow | gone
 
-test "no kind is listed twice, and each finding points at one of its entries" (
+test "a kind is only listed again for a pause, and each finding points at one of its entries" (
   words: List<Word>,
   a: u8,
   b: u8,
 ) {
   log = Logbook("up\n".repeat(10) + words.map(word => word.name).join("\n"))
   report = Report(log, Int(a) % log.entries.size, Int(b) % log.entries.size)
-  expect Set.of(report.findings.map(finding => finding.kind)).size == report.findings.size
+  listings = report.findings.map(finding => (finding.kind, finding.heading is :came_back))
+  expect Set.of(listings).size == listings.size
   for finding in report.findings {
     expect report.from <= finding.entry <= report.to
     expect log.census.kind_of[finding.entry] == finding.kind
