@@ -171,3 +171,13 @@ test "a kind hasn't paused and come back if either side of its pause is outside 
   expect tab.texts(css(".between h3")).join(", ") == headings
   expect not tab.has_text(css(".between"), "came back")
 }
+
+test "journalctl's header makes no silence, and adds no time" {
+  header = "-- Logs begin at Mon 2026-12-07 09:00:00 UTC, end at Fri 2027-01-08 03:10:00 UTC. --"
+  ticks = List.filled_by(8, second => "Jan 08 03:00:0{second} web app[7]: INFO tick 1")
+  tab = open_log(text: "{header}\n{ticks.join("\n")}")
+  expect tab.texts(css(".key")) == ["2 first appearances", "0 silences"]
+  bookmark(tab, "A", 1)
+  bookmark(tab, "B", 9)
+  expect tab.texts(css(".elapsed strong")) == ["7 s"]
+}
