@@ -1,6 +1,7 @@
 import time
 
 import ./examples { short_outage }
+import ./timeless_kinds { When, spellings }
 
 test "a short outage is read into entries, kinds and a silence" {
   log = Logbook(short_outage)
@@ -109,4 +110,20 @@ test "the time between two lines doesn't depend on the day that they're read" (t
 
 test "the change to summer time takes no time when the zone is named" {
   expect time_between("2026-03-29 01:59:59 CET up", "2026-03-29 03:00:00 CEST up") == "1 s"
+}
+
+test "a notice between dashes changes no time, wherever it is and whatever it names" (when: When) {
+  (place, prefix, ending) = (each(0..3), each("", "web-1  | "), each("\n", "\r\n"))
+  for spelling in spellings(when) {
+    var texts: List<Text> = ["Jan 08 03:00:00 up", "Jan 08 03:00:01 -- up --"]
+    times = Logbook(texts.join("\n")).times
+    texts.insert(place, "-- Journal begins at {spelling}. --")
+    log = Logbook(texts.map(text => "{prefix}{text}{ending}").join(""))
+    expect log.times.filter(found => found is not none) == times and log.duration_ms == 1000
+  }
+}
+
+test "a line with dashes at only one end keeps its time" {
+  expect time_between(each("-- at 03:00:00", "at 03:00:00 --", "--- 03:00:00 ---"), "03:00:07 up")
+    == "7 s"
 }

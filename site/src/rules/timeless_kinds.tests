@@ -4,14 +4,14 @@ import time { Date }
 import ./logbook { Logbook }
 import ./whole_traces { Prefix }
 
-data When { day: u16, hour: u8, is_summer: Bool }
+pub data When { day: u16, hour: u8, is_summer: Bool }
 
 const day_names: List<Text> = [
   "Monday", "Tuesday", "Wednesday", "Thursday", "Friday", "Saturday", "Sunday",
 ]
 
 // One moment, in each of the ways that it might be written.
-fn spellings(when: When) -> List<Text> {
+pub fn spellings(when: When) -> List<Text> {
   date = Date.from_day_number(18_000 + Int(when.day) % 4000)
   (long_day, long_month) = (day_names[date.weekday() - 1], time.month_names[date.month - 1])
   (weekday, month, day, year) = (long_day[..3], long_month[..3], date.day.zero_pad(2), date.year)
