@@ -100,7 +100,8 @@ These are judgments that the spec leaves open, and an unusual log can fool them.
   may have one digit. CST is Chicago's and BST is London's, unless an offset is written too. An unknown
   zone such as IST is an ordinary word, so a trace is cut into single lines behind a prefix with one.
 - **A time that's only mentioned** counts if the line has no other, and `+1000` just after a time is
-  read as its zone.
+  read as its zone. But a line that begins with `-- ` and ends with ` --`, as journalctl's header does,
+  has no time.
 - **Times that run backward** are left so. A log that's newest first has negative elapsed times, and
   there "first" means latest. With no date that's read (a bare time, klog's `I0108`, a two-digit year),
   a gap of over 12 hours is taken as a step back.

@@ -40,6 +40,9 @@ pub fn find(line: [u8]) -> Stamp? {
     result is some(stamp) and stamp.start == 0 and stamp.end == time_end(line)
   }
 
+  // journalctl's notices are about the log, as in "-- Logs begin at 09:00:00. --".
+  if line.starts_with("-- ") and line.ends_with(" --") { return none }
+
   if epoch_at(line, 0) is some(stamp) { return stamp }
   is_json = line.starts_with("\{")
   if is_json and time_field(line) is some(stamp) { return stamp }
