@@ -94,3 +94,19 @@ test "an error that follows a trace is a message of its own" {
   expect new_lines(tab) == "1 2 8"
   expect outline(tab) == "1 2 3 4 5 6 7 8 [2]"
 }
+
+test "a trace stays with its entry behind Heroku, PM2, foreman and kubectl" {
+  set_time_limit(120s)
+  prefix = each(
+    "2027-01-08T03:00:00.000000+00:00 app[web.1]:",
+    "0|api      |",
+    "03:00:00 web.1  |",
+    "[pod/api-7d9f8b-xk2lp/api]",
+    "[pod/api-7d9f8b-xk2lp/api] 2027-01-08T03:00:00.000000000Z",
+  )
+  (tick, stack) = ("INFO tick 1", "{java}\n\tat a.Shop.buy(Shop.java:7)")
+  text = "{tick}\nERROR order failed{stack}\n{tick}\nERROR refund failed{stack}\n{tick}\n{tick}"
+  tab = open_only_new(:bare, text.lines().map(line => "{prefix} {line}").join("\n"))
+  expect new_lines(tab) == "1 2 7"
+  expect outline(tab) == "1 2 3 4 5 6 7 8 9 10 [2]"
+}
