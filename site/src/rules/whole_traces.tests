@@ -32,6 +32,12 @@ pub table Prefix | text: Str {
   kubernetes     | "2027-01-08T03:00:00.000Z stderr F "
   journal        | "Jan  8 03:00:00 web app[7]: "
   syslog         | "2027-01-08T03:00:00+00:00 web app: "
+  heroku         | "2027-01-08T03:00:00.000000+00:00 app[web.1]: "
+  pm2            | "0|web      | "
+  pm2_time       | "0|web | 2027-01-08T03:00:00: "
+  foreman        | "03:00:00 web.1  | "
+  kubectl        | "[pod/web-7d9f8b-xk2lp/web] "
+  kubectl_time   | "[pod/web/web] 2027-01-08T03:00:00.000000000Z "
 }
 
 // What the program itself puts on its messages.
@@ -119,6 +125,35 @@ test "any messages and traces read back as the entries that were written" (
   log = read_back(entries, prefix, time, is_edited: is_edited)
   expect log.entries == read_back(entries, :bare, time).entries
   if time is not :untimed or not is_unsettled(entries) { expect_whole(entries, log) }
+}
+
+// Pieces of a process's name. Some look like a level, an exception or a part of a time.
+const name_parts: List<Text> = [
+  "api", "API", "error", "INFO", "debug", "TypeError", "at", "3", "sat", "é", "-", "_", ".",
+  "a-name-that-is-long-enough-to-put-the-time-far-along",
+]
+
+test "whatever its process is called, a prefix changes no entry, kind or level" (
+  entries: List<Entry>,
+  time: Time,
+  picks: (u8, u8?, u8?),
+) {
+  prefix = each(Prefix.heroku, :pm2, :pm2_time, :foreman, :kubectl, :kubectl_time)
+  name = [some(picks.0), picks.1, picks.2]
+    .filter_map(pick => name_parts[Int(try pick) % name_parts.size])
+    .join("")
+  lines = entries.flat_map(entry => entry.lines(time))
+  log = Logbook(lines.map(line => "{prefix.text.replace("web", name)}{line}\n").join(""))
+  bare = read_back(entries, :bare, time)
+  expect log.entries == bare.entries
+  expect log.census.kind_of == bare.census.kind_of
+  expect log.census.kinds.map(kind => kind.level) == bare.census.kinds.map(kind => kind.level)
+}
+
+test "the same message from two processes is two kinds, unless only their numbers differ" {
+  prefix = each(Prefix.heroku, :pm2, :pm2_time, :foreman, :kubectl, :kubectl_time)
+  lines = ["web-1", "web-2", "db"].map(name => "{prefix.text.replace("web", name)}ERROR down")
+  expect Logbook(lines.join("\n")).census.kind_of == [0, 0, 1]
 }
 
 test "a terminal's colors change neither the entries nor their kinds" (
