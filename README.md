@@ -111,8 +111,10 @@ These are judgments that the spec leaves open, and an unusual log can fool them.
   to the first date that it gives.
 - **A JSON line's time** is in its first field that has one and is named `ts`, `time`, `timestamp`,
   `@timestamp`, `asctime`, `@t` or `$date`. If there's none, it's the first time in the line.
-- **A collector's prefix** is a time, Compose's `web-1 |`, Kubernetes' `stderr F` or syslog's
-  `host program[pid]:`. The program's own timestamp may follow it.
+- **A collector's prefix** is a time, Compose's `web-1 |`, Kubernetes' `stderr F`, syslog's
+  `host program[pid]:`, Heroku's `app[web.1]:`, PM2's `0|api |`, foreman's `03:00:00 web.1 |` or
+  kubectl's `[pod/api-7d9f/api]`. The program's own timestamp may follow it. In the last four, the name
+  can be anything. It's part of the kind, but for its numbers, and is never read as a level.
 - **A terminal's color codes** are set aside before a line is read.
 - **An entry** is a line and its trace. If at least half of the messages have a time, a later line
   with none also joins the entry above it, even if it has a level. The lines of several containers or
@@ -158,7 +160,8 @@ trace.
 
 **Where the text can't settle it,** the rule is that an unindented line is an exception's text only
 if it's below the exception's name and more of the trace follows it. A line that begins with a time of
-its own or a level (`INFO`, `[warn]`), or that syslog has from another program, is a message. So:
+its own or a level (`INFO`, `[warn]`), or that syslog, Heroku or foreman has from another program, is a
+message. So:
 
 - If the last exception of a Python trace runs on to an unindented line, that starts an entry.
 - A message with no level or time is taken for an exception's text if it comes between a line such as

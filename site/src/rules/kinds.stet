@@ -15,7 +15,8 @@ pub type Census { pub readonly kinds: List<Kind>, pub readonly kind_of: List<Siz
   claim every id, kind in @kinds { kind.count == @kind_of.count_of(id) }
   claim every id in 1..@kinds.size { @kinds[id - 1].first < @kinds[id].first }
 
-pub fn Census.new(patterns: [Text]) -> Census {
+pub fn Census.new(patterns: [Text], entry_levels: [Level]) -> Census {
+  require entry_levels.size == patterns.size
   claim result.kind_of.size == patterns.size
   claim every a in 0..patterns.size {
     every b in 0..patterns.size {
@@ -38,7 +39,7 @@ pub fn Census.new(patterns: [Text]) -> Census {
       kind_of.push(kinds.size)
       kinds.push(Kind {
         pattern,
-        level: levels.level_of(pattern),
+        level: entry_levels[entry],
         first: entry,
         last: entry,
         count: 1,
@@ -58,7 +59,7 @@ pub fn Census.is_first(self, entry: Size) -> Bool {
 }
 
 test "each kind knows its count, and its first and last entries" {
-  census = Census(["up", "WARN slow", "up", "up"])
+  census = Census(["up", "WARN slow", "up", "up"], [:routine, :warning, :routine, :routine])
   expect census.kind_of == [0, 1, 0, 0]
   expect census.kinds == [
     Kind { pattern: "up", level: :routine, first: 0, last: 3, count: 3 },

@@ -9,6 +9,26 @@ const furthest_word = 5
 const separators = ascii_set_where(c => c is not 'a'..='z' | 'A'..='Z' | '-' | '_')
 const field_marks = ascii_set(`={"`)
 
+// Most of a log's shapes are repeats, so each is only read once.
+pub fn levels_of(messages: [Text]) -> List<Level> {
+  claim result == messages.map(message => level_of(message))
+
+  var known = Map<Text, Level>(), found = List<Level>()
+  for message in messages {
+    invariant every other, level in known { level == level_of(other) }
+
+    if known.get(message) is some(level) {
+      found.push(level)
+    } else {
+      level = level_of(message)
+      known[message] = level
+      found.push(level)
+    }
+  }
+
+  found
+}
+
 // A level that comes before any fields outranks one that a field names.
 pub fn level_of(message: Str) -> Level {
   fields_start = message.cut_in(field_marks).0.find_last(' ') else 0

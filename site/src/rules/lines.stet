@@ -2,23 +2,25 @@
 import fnv
 
 import ./date_words { opens_stamp }
+import ./processes
 import ./roles { Role, role_of }
 import ./shapes
+import ./spans { Span }
 import ./spelling {
-  after_container, after_stream, after_time, is_level_line, is_timed_level, is_timed_trace,
-  is_trace_line, may_have_time, repeats_logger, spells_level, spells_trace, text_of,
+  after_container, after_stream, after_time, begins_with_time, is_level_line, is_timed_level,
+  is_timed_trace, is_trace_line, may_have_time, repeats_logger, spells_level, spells_trace, text_of,
 }
 import ./stamps { Stamp }
 
 part lines_proofs
 
-// The host and program that syslog names. `role_as_words` is what their line looks like if they're
-// really just its first words.
+// The host and program that syslog names, or the process that Heroku or foreman does.
+// `role_as_words` is what their line looks like if they're really just its first words.
 pub data Source { hash: u32, role_as_words: Role }
 
 // After a collector's time, a line may have another. That's its `inner_stamp` if the program dated
 // the line with it, and didn't just mention it. `leading_times` counts those before the line's
-// words.
+// words. `process` is the place, in bytes, of a prefix that processes.stet knows.
 pub data Line {
   stamp: Stamp?,
   role: Role,
@@ -26,6 +28,7 @@ pub data Line {
   inner_stamp: Stamp? = none,
   leading_times: Int = 0,
   source: Source? = none,
+  process: Span? = none,
 }
 
 pub spec fn joined(lines: [Text]) -> [u8] { lines.flat_map(line => line.bytes) }
@@ -84,7 +87,7 @@ fn margin_of(texts: [Text]) -> Int {
     invariant every done in 0..at { not is_timed_level(text_of(texts[done])) }
     invariant (margin else 0) >= 0
 
-    text = without_container(line.trim_end())
+    (_, text) = split_sender(line.trim_end())
     rest = after_leading(text, stamps.find(text)) else continue
     words = rest.trim_start()
     if words.is_empty() { continue }
@@ -110,20 +113,22 @@ fn examine(line: [u8], above: [u8], below: [u8], margin: Int) -> Line {
       or (result.role is :message and result.source is none and result.stamp is not none)
   }
 
-  text = without_container(line)
-  found = stamps.find(text) else return Line { stamp: none, role: role_of(text) }
+  (sender, text) = split_sender(line)
+  found = stamps.find(text) else return Line { stamp: none, role: role_of(text), process: sender }
   proof has_times_of_its_end(line, line.size - text.size)
   proof if spells_trace(text) or spells_level(text) { comes_before_any_stamp(text, found.start) }
   stamp = found.shifted(line.size - text.size)
   rest = after_leading(text, found) else {
     // A time in the middle of a trace's line is only something that the exception mentions.
     role = role_of(text)
-    return Line { stamp: if role.is_prose { stamp } else { none }, role }
+    return Line { stamp: if role.is_prose { stamp } else { none }, role, process: sender }
   }
 
-  (source, message) = split_source(rest[min(margin, rest.size)..], above, below)
+  behind = rest[min(margin, rest.size)..]
+  (source, message) = split_source(behind, above, below)
+  process = place_of(line.size - behind.size, processes.size_after_time(behind)) else sender
   inner = stamps.find(message)
-    else return Line { stamp, role: role_of(message), leading_times: 1, source }
+    else return Line { stamp, role: role_of(message), leading_times: 1, source, process }
 
   proof if spells_trace(message) or spells_level(message) {
     comes_before_any_stamp(message, inner.start)
@@ -139,7 +144,12 @@ fn examine(line: [u8], above: [u8], below: [u8], margin: Int) -> Line {
     inner_stamp: if is_stamp { inner.shifted(line.size - message.size) } else { none },
     leading_times: if words is none { 1 } else { 2 },
     source,
+    process,
   }
+}
+
+fn place_of(start: Size, size: Size) -> Span? {
+  if size > 0 { Span { start, end: start + size } } else { none }
 }
 
 // A program's own timestamp may come after a level or an access log's address, or be in JSON.
@@ -165,18 +175,37 @@ pub fn Line.mentions_time(self) -> Bool {
   }
 }
 
-// The line's shape, leaving out its timestamps.
+// The line's shape, leaving out its timestamps and its process.
 pub fn Line.shape(self, text: [u8]) -> Text {
-  stamp = @stamp else return shapes.shape_of(text)
-  if @leading_times == 0 { return shape_around(text[..stamp.start], text[stamp.end..]) }
+  from = @process?.end else 0
+  stamp = @stamp else return shapes.shape_of(text[from..])
+  if @leading_times == 0 {
+    return shape_around(text[from..stamp.start], text[stamp.end..])
+  }
 
-  start = if text.get(stamp.end) == ']' { stamp.end + 1 } else { stamp.end }
+  start = max(from, if text.get(stamp.end) == ']' { stamp.end + 1 } else { stamp.end })
   inner = @inner_stamp else return shapes.shape_of(text[start..])
   shape_around(text[start..inner.start], text[inner.end..])
 }
 
+// A process's name tells kinds apart, so it goes back in front once the level has been read.
+pub fn Line.with_process(self, text: [u8], shape: Str) -> Text {
+  place = @process else return shape
+  "{shapes.shape_of(text[place.start..place.end])} {shape}"
+}
+
 fn shape_around(before: [u8], after: [u8]) -> Text {
   shapes.shape_of(concat([before, shapes.blank_mark, after]))
+}
+
+// Returns the place of PM2's or kubectl's prefix, and the line without that or Compose's.
+fn split_sender(line: [u8]) -> (Span?, [u8]) {
+  spec own = after_container(line)
+  claim result.1.size <= line.size and result.1 == line[line.size - result.1.size..]
+  claim if spells_trace(own) or spells_level(own) or begins_with_time(own) { result.1 == own }
+
+  size = processes.size_before_time(line)
+  (place_of(0, size), if size > 0 { line[size..] } else { without_container(line) })
 }
 
 // Docker Compose begins every line with its container's name, as in "web-1  | ".
@@ -194,7 +223,10 @@ fn after_leading(text: [u8], found: Stamp?) -> [u8]? {
   stamp = try found
   if text[..stamp.start].trim() is not "" | "[" { return none }
   rest = text[stamp.end..].strip_prefix("]") else text[stamp.end..]
-  rest.strip_prefix(" ") else rest
+
+  // PM2 puts a colon after its time.
+  if rest is ":" { return rest[1..] }
+  rest.strip_prefix(" ") else rest.strip_prefix(": ") else rest
 }
 
 // Some collectors put a prefix on every line, even within a trace. After the time, that's
@@ -203,6 +235,11 @@ fn split_source(text: [u8], above: [u8], below: [u8]) -> (Source?, [u8]) {
   spec is_trace = spells_trace(after_stream(text)) and text.last()?.is_space() == false
   claim if is_trace or (spells_level(after_stream(text)) and not repeats_logger(text, above)) {
     result.0 is none and result.1 == after_stream(text)
+  }
+
+  size = processes.size_after_time(text)
+  if size > 0 {
+    return (Source { hash: fnv.hash_32(text.cut(' ').0), role_as_words: :message }, text[size..])
   }
 
   (host, some(rest)) = text.cut(' ') else return (none, text)

@@ -2,6 +2,7 @@
 import ./colors { uncolored }
 import ./kinds { Census }
 import ./learning
+import ./levels
 import ./lines { Line, are_lines, examine_all, joined, split_lines }
 import ./log_clock
 import ./pace
@@ -70,13 +71,18 @@ pub fn Logbook.new(text: Str, now: Moment = Moment.epoch()) -> Logbook {
   facts = examine_all(plain)
   entries = spans.runs(traces.continuations(facts))
   shapes = entries.map(entry => entry_shape(plain, facts, entry))
+  patterns = learning.patterns_of(List.filled_by(entries.size, at => {
+    head = entries[at].start
+    facts[head].with_process(plain[head], shapes[at])
+  }))
+
   times = log_clock.times_of(entries.map(entry => facts[entry.start].stamp), now)
   gaps = pace.gaps_before(times)
 
   Logbook {
     lines: texts,
     entries,
-    census: Census(learning.patterns_of(shapes)),
+    census: Census(patterns, levels.levels_of(shapes)),
     times,
     follows_silence: List.filled_by(gaps.size, entry => pace.is_silence(gaps, entry)),
     duration_ms: gaps.sum(),

@@ -153,3 +153,9 @@ test "a trace keeps its indent when every message is padded further" {
   lines = ["   ERROR down", "  + Exception Group Traceback (most recent call last):", "  | Boom: x"]
   expect sizes_in(lines.map(line => "07:00:00 {line}").join("\n")) == [3]
 }
+
+test "another process's line isn't an exception's text, behind Heroku or foreman" {
+  (own, other) = each(("app[web.1]:", "heroku[router]:"), ("web.1  |", "web.2  |"))
+  lines = ["{own} Error: x", "{other} served", "{own}   at f"]
+  expect sizes_in(lines.map(line => "07:00:00 {line}").join("\n")) == [1, 2]
+}
