@@ -1,0 +1,42 @@
+// A first failure stands out, however much it looks like the routine messages around it.
+import test_tabs { BrowserTab, css }
+
+import ./steps { open_log, outline }
+
+with test_tabs
+
+// In a line, # is its number, and TIME is that many seconds past three.
+fn open_only_new(lines: [Text]) -> BrowserTab {
+  var text = ""
+  for at, line in lines {
+    time = "2027-01-08 03:00:{(at + 1).zero_pad(2)}"
+    text.add("{line.replace("#", "{at + 1}").replace("TIME", time)}\n")
+  }
+
+  tab = open_log(text: text)
+  tab.click("Only new")
+  tab
+}
+
+// Some lines for each of the values, which have it in place of the form's $.
+fn lines_with(form: Str, values: Str, repeats: Size = 1) -> List<Text> {
+  values.split(' ').list().flat_map(value => List.filled(repeats, form.replace("$", value)))
+}
+
+// The visible lines that are drawn as routine, as warnings and as errors.
+fn lines_by_level(tab: BrowserTab) -> List<Text> {
+  ["routine", "warning", "error"].map(
+    level => tab.texts(css(".line.level-{level} .line-number")).join(" ")
+  )
+}
+
+test "a level in pino's, klog's or Serilog's code tells kinds apart" {
+  (form, levels) = each(
+    (`{"level":$,"time":179937720#000,"msg":"sync ended"}`, "30 40 50"),
+    ("$0108 03:00:0#.100000 1 sync.go:12] sync ended", "I W E"),
+    ("[03:00:0# $] sync ended", "INF WRN FTL"),
+  )
+  tab = open_only_new(lines_with(form, levels, repeats: 3))
+  expect outline(tab) == "1 [2] 4 [2] 7 [2]"
+  expect lines_by_level(tab) == ["1", "4", "7"]
+}
