@@ -24,6 +24,9 @@ pub fn Census.new(patterns: [Text], entry_levels: [Level]) -> Census {
     }
   }
 
+  // A warning or an error is never of one kind with a routine message, or with each other.
+  claim every entry, level in entry_levels { result.kinds[result.kind_of[entry]].level == level }
+
   var kinds = List<Kind>(), kind_of = List<Size>(), ids = Map<Text, Size>()
   for entry, pattern in patterns {
     invariant every done, id in kind_of { id < kinds.size and kinds[id].pattern == patterns[done] }

@@ -80,6 +80,11 @@ fn named(word: Str) -> Level? {
 test level_of {
   "ERROR [db] down"                     => :error
   "unpacked libgpg-error"               => :routine
+  "[* WRN] slow" => :warning
+  "[* FTL] down" => :error
+  "[alert] *#*: worker exited" => :error
+  "sent an alert" => :routine
+  "drew index.ftl" => :routine
   "[warn] slow"                         => :warning
   "INFO retrying after error"           => :routine
   `{"msg":"no error at all today","level":"warning"}` => :warning
