@@ -127,7 +127,17 @@ These are judgments that the spec leaves open, and an unusual log can fool them.
 - **An entry's kind** goes by all its lines above the trace, and by the names and messages of the
   exceptions, even nested ones. The trace's other indented lines don't count.
 - **A kind's level** is the first that's named in its first five words. A field such as `level=warn`
-  outranks that, unless the word comes before all the fields.
+  outranks that, unless the word comes before all the fields. Routine messages, warnings and errors are
+  never of one kind. These are all the levels, and a message with none of them is routine:
+
+  | | Words, in any case | As written | pino's `"level":` | klog's letter |
+  |-|-|-|-|-|
+  | Routine | trace, debug, info, notice | | 10, 20, 30 | `I0108` |
+  | Warning | warn, warning, wrn | | 40 | `W` |
+  | Error | err, error, severe, crit, critical, fatal, panic, emerg, `[alert]` | `FTL`, and a name that ends in `Error` or `Exception` | 50, 60 | `E`, `F` |
+
+  pino's number has to be in the outermost JSON object, and klog's letter has to begin the message.
+  The copied summary puts a kind's level in brackets if its pattern doesn't show it.
 - **A rare kind** has at most a thousandth of the entries. Two always count as rare, and 21 never do.
 - **A silence** is a gap of at least 5 seconds. It's five times as long as all but two of the last 500
   gaps, and as most of them. The first 20 gaps of a log have too little before them, so they're judged

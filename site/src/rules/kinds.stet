@@ -1,8 +1,13 @@
-// Sorts entries into kinds of message, by their patterns.
+// Sorts entries into kinds of message, by their patterns and levels.
 import ./levels { Level }
 
 // `first` and `last` are the entries where it first and last appears.
 pub data Kind { pattern: Text, level: Level, first: Size, last: Size, count: Int }
+
+// A pattern may not show its kind's level, and plain text has no color to show it with.
+pub fn Kind.as_text(self) -> Text {
+  if levels.level_of(@pattern) == @level { @pattern } else { "[{@level.name}] {@pattern}" }
+}
 
 // `kind_of` has each entry's place in `kinds`, which is in order of first appearance.
 pub type Census { pub readonly kinds: List<Kind>, pub readonly kind_of: List<Size> }
@@ -20,33 +25,28 @@ pub fn Census.new(patterns: [Text], entry_levels: [Level]) -> Census {
   claim result.kind_of.size == patterns.size
   claim every a in 0..patterns.size {
     every b in 0..patterns.size {
-      (result.kind_of[a] == result.kind_of[b]) == (patterns[a] == patterns[b])
+      (result.kind_of[a] == result.kind_of[b]) == (patterns[a] == patterns[b] and entry_levels[a] == entry_levels[b])
     }
   }
 
   // A warning or an error is never of one kind with a routine message, or with each other.
   claim every entry, level in entry_levels { result.kinds[result.kind_of[entry]].level == level }
 
-  var kinds = List<Kind>(), kind_of = List<Size>(), ids = Map<Text, Size>()
+  var kinds = List<Kind>(), kind_of = List<Size>(), ids = Map<(Text, Level), Size>()
   for entry, pattern in patterns {
-    invariant every done, id in kind_of { id < kinds.size and kinds[id].pattern == patterns[done] }
-    invariant every id, kind in kinds { ids.get(kind.pattern) == id }
-    invariant every known, id in ids { id < kinds.size and kinds[id].pattern == known }
+    invariant every done, id in kind_of { id < kinds.size and kinds[id].pattern == patterns[done] and kinds[id].level == entry_levels[done] }
+    invariant every id, kind in kinds { ids.get((kind.pattern, kind.level)) == id }
+    invariant every known, id in ids { id < kinds.size and (kinds[id].pattern, kinds[id].level) == known }
 
-    if ids.get(pattern) is some(id) {
+    level = entry_levels[entry]
+    if ids.get((pattern, level)) is some(id) {
       kinds[id].last = entry
       kinds[id].count += 1
       kind_of.push(id)
     } else {
-      ids[pattern] = kinds.size
+      ids[(pattern, level)] = kinds.size
       kind_of.push(kinds.size)
-      kinds.push(Kind {
-        pattern,
-        level: entry_levels[entry],
-        first: entry,
-        last: entry,
-        count: 1,
-      })
+      kinds.push(Kind { pattern, level, first: entry, last: entry, count: 1 })
     }
   }
 

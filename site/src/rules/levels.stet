@@ -1,4 +1,5 @@
 // How serious a message says that it is.
+import ./field_values
 import ./shapes
 import ./spelling { spells_level }
 
@@ -8,6 +9,8 @@ pub type Level = routine | warning | error
 const furthest_word = 5
 const separators = ascii_set_where(c => c is not 'a'..='z' | 'A'..='Z' | '-' | '_')
 const field_marks = ascii_set(`={"`)
+const digits = ascii_set("0123456789")
+const pino_name = `"level"`
 
 // Most of a log's shapes are repeats, so each is only read once.
 pub fn levels_of(messages: [Text]) -> List<Level> {
@@ -29,23 +32,72 @@ pub fn levels_of(messages: [Text]) -> List<Level> {
   found
 }
 
-// A level that comes before any fields outranks one that a field names.
 pub fn level_of(message: Str) -> Level {
+  stated_level(message) else opening_level(words_of(message)) else :routine
+}
+
+// A level that comes before any fields outranks one that a field names.
+fn stated_level(message: Str) -> Level? {
   fields_start = message.cut_in(field_marks).0.find_last(' ') else 0
   if opening_level(words_of(message[..fields_start])) is some(level) { return level }
 
   words = words_of(message)
-  label = words.find_where(word => word is "level" | "lvl" | "severity")
-  if label is some(at) and words.get(at + 1) is some(word) and named(word) is some(level) {
-    return level
+  label = try words.find_where(word => word is "level" | "lvl" | "severity")
+  named(try words.get(label + 1))
+}
+
+// klog begins a message with a letter for its level and then the date, as in "W0108 03:00:00".
+pub fn klog_level(words: [u8]) -> Level? {
+  if words.get(5) != ' ' or words.get(8) != ':' or words.skip(1, digits) != 5 { return none }
+  match words[0] {
+    'I' => :routine
+    'W' => :warning
+    'E' | 'F' => :error
+    else => none
+  }
+}
+
+// pino's level is a number in a JSON line's outermost object. One that's stated before that, in the
+// line's shape, outranks it.
+pub fn pino_level(line: [u8], shape: Str) -> Level? {
+  if not shape.contains(pino_name) { return none }
+
+  var depth = 0, from = 0
+  while line[from..].find_bytes(pino_name) is some(offset) {
+    passed = line[from..from + offset]
+    depth += passed.count(byte => byte == '{') - passed.count(byte => byte == '}')
+    from += offset + pino_name.size
+    if depth == 1 and field_values.start_after(line, from) is some(start) {
+      level = try numbered(try field_values.number_at(line, start))
+      return stated_level(shape.cut_text(pino_name).0) else level
+    }
   }
 
-  opening_level(words) else :routine
+  none
 }
 
-fn words_of(text: Str) -> List<Str> {
-  text.split_in(separators).filter(word => not word.is_empty())
+fn numbered(number: [u8]) -> Level? {
+  match number {
+    "10" | "20" | "30" => :routine
+    "40" => :warning
+    "50" | "60" => :error
+    else => none
+  }
 }
+
+// "alert" is only a level in brackets.
+fn words_of(text: Str) -> List<Str> {
+  var words = List<Str>(), start = text.bytes.skip(0, separators)
+  while start < text.size {
+    end = start + text.bytes[start..].find_in_or_end(separators)
+    words.push(if start > 0 and is_alert(text.bytes[start - 1..]) { "error" } else { text[start..end] })
+    start = text.bytes.skip(end, separators)
+  }
+
+  words
+}
+
+fn is_alert(text: [u8]) -> Bool { text.starts_with_no_case_ascii("[alert]") }
 
 fn opening_level(words: [Str]) -> Level? {
   words[..min(words.size, furthest_word)].filter_map(named).first()
@@ -61,7 +113,7 @@ pub fn label_size(text: [u8]) -> Int? {
   start = if text.starts_with("[") { 1 } else { 0 }
   word = text[start..].cut_in(separators).0
   if start == 0 and word.any(byte => byte is not 'A'..='Z') { return none }
-  if shapes.is_error_name(word) or named(try word.utf8()) is none {
+  if shapes.is_error_name(word) or (named(try word.utf8()) is none and not is_alert(text)) {
     none
   } else {
     start + word.size
@@ -71,8 +123,9 @@ pub fn label_size(text: [u8]) -> Int? {
 fn named(word: Str) -> Level? {
   match word.lower_ascii() {
     "trace" | "debug" | "info" | "notice" => :routine
-    "warn" | "warning" => :warning
+    "warn" | "warning" | "wrn" => :warning
     "err" | "error" | "severe" | "crit" | "critical" | "fatal" | "panic" | "emerg" => :error
+    "ftl" if word == "FTL" => :error  // In lowercase, it ends the name of a template.
     else => if shapes.is_error_name(word) { :error } else { none }
   }
 }

@@ -20,10 +20,12 @@ pub data Source { hash: u32, role_as_words: Role }
 
 // After a collector's time, a line may have another. That's its `inner_stamp` if the program dated
 // the line with it, and didn't just mention it. `leading_times` counts those before the line's
-// words. `process` is the place, in bytes, of a prefix that processes.stet knows.
+// words, which begin at the byte `words_start`. `process` is the place of a prefix that
+// processes.stet knows.
 pub data Line {
   stamp: Stamp?,
   role: Role,
+  words_start: Int,
   has_inner_time: Bool = false,
   inner_stamp: Stamp? = none,
   leading_times: Int = 0,
@@ -114,21 +116,23 @@ fn examine(line: [u8], above: [u8], below: [u8], margin: Int) -> Line {
   }
 
   (sender, text) = split_sender(line)
-  found = stamps.find(text) else return Line { stamp: none, role: role_of(text), process: sender }
-  proof has_times_of_its_end(line, line.size - text.size)
+  start = line.size - text.size
+  found = stamps.find(text) else return Line { stamp: none, role: role_of(text), words_start: start, process: sender }
+  proof has_times_of_its_end(line, start)
   proof if spells_trace(text) or spells_level(text) { comes_before_any_stamp(text, found.start) }
-  stamp = found.shifted(line.size - text.size)
+  stamp = found.shifted(start)
   rest = after_leading(text, found) else {
     // A time in the middle of a trace's line is only something that the exception mentions.
     role = role_of(text)
-    return Line { stamp: if role.is_prose { stamp } else { none }, role, process: sender }
+    return Line { stamp: if role.is_prose { stamp } else { none }, role, words_start: start, process: sender }
   }
 
   behind = rest[min(margin, rest.size)..]
   (source, message) = split_source(behind, above, below)
   process = place_of(line.size - behind.size, processes.size_after_time(behind)) else sender
+  words_start = line.size - message.size
   inner = stamps.find(message)
-    else return Line { stamp, role: role_of(message), leading_times: 1, source, process }
+    else return Line { stamp, role: role_of(message), words_start, leading_times: 1, source, process }
 
   proof if spells_trace(message) or spells_level(message) {
     comes_before_any_stamp(message, inner.start)
@@ -140,8 +144,9 @@ fn examine(line: [u8], above: [u8], below: [u8], margin: Int) -> Line {
   Line {
     stamp,
     role,
+    words_start: line.size - (words else message).size,
     has_inner_time: words is not none or role.is_prose,
-    inner_stamp: if is_stamp { inner.shifted(line.size - message.size) } else { none },
+    inner_stamp: if is_stamp { inner.shifted(words_start) } else { none },
     leading_times: if words is none { 1 } else { 2 },
     source,
     process,

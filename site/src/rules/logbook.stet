@@ -2,7 +2,7 @@
 import ./colors { uncolored }
 import ./kinds { Census }
 import ./learning
-import ./levels
+import ./levels { Level }
 import ./lines { Line, are_lines, examine_all, joined, split_lines }
 import ./log_clock
 import ./pace
@@ -57,6 +57,12 @@ pub fn Logbook.new(text: Str, now: Moment = Moment.epoch()) -> Logbook {
     }
   }
 
+  // An entry's kind has the level that's read from that entry's own lines, whatever is learned.
+  claim every at, entry in result.entries {
+    bare = uncolored(result.lines) else result.lines
+    result.census.kinds[result.census.kind_of[at]].level == own_level(bare, examine_all(bare), entry)
+  }
+
   // The silences are just those that the rule gives. Times that are in order give exact gaps.
   claim every at in 1..result.entries.size {
     result.follows_silence[at] == pace.is_sudden(result.gaps, at)
@@ -76,13 +82,18 @@ pub fn Logbook.new(text: Str, now: Moment = Moment.epoch()) -> Logbook {
     facts[head].with_process(plain[head], shapes[at])
   }))
 
+  named = levels.levels_of(shapes)
+  entry_levels = List.filled_by(entries.size, at => {
+    unnamed_level(plain, facts, entries[at], shapes[at]) else named[at]
+  })
+
   times = log_clock.times_of(entries.map(entry => facts[entry.start].stamp), now)
   gaps = pace.gaps_before(times)
 
   Logbook {
     lines: texts,
     entries,
-    census: Census(patterns, levels.levels_of(shapes)),
+    census: Census(patterns, entry_levels),
     times,
     follows_silence: List.filled_by(gaps.size, entry => pace.is_silence(gaps, entry)),
     duration_ms: gaps.sum(),
@@ -104,6 +115,17 @@ fn entry_shape(texts: [Text], facts: [Line], entry: Span) -> Text {
   }
 
   shape
+}
+
+spec fn own_level(texts: [Text], facts: [Line], entry: Span) -> Level {
+  shape = entry_shape(texts, facts, entry)
+  unnamed_level(texts, facts, entry, shape) else levels.level_of(shape)
+}
+
+// A level that the entry's shape doesn't show, and that outranks the words in it.
+fn unnamed_level(texts: [Text], facts: [Line], entry: Span, shape: Str) -> Level? {
+  head = texts[entry.start].bytes
+  levels.klog_level(head[facts[entry.start].words_start..]) else levels.pino_level(head, shape)
 }
 
 // The number that people know an entry by, which is that of its first line.

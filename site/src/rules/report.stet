@@ -166,7 +166,7 @@ pub fn Report.as_text(self, log: Logbook) -> Text {
     findings = @under(heading)
     if not findings.is_empty() { text.add("\n{heading.title}:\n") }
     for finding in findings {
-      text.add("- {log.census.kinds[finding.kind].pattern} ({finding.note})\n")
+      text.add("- {log.census.kinds[finding.kind].as_text()} ({finding.note})\n")
     }
   }
 

@@ -50,6 +50,12 @@ test "a kind that came back is listed as such, and under its other heading too" 
     """
 }
 
+test "the summary gives a level that a kind's pattern doesn't show" {
+  log = Logbook("\{\"level\":30}\n\{\"level\":50}")
+  expect Report(log, 0, 1).as_text(log).lines().filter(line => line.starts_with("-"))
+    == [`- [error] {"level":*} (First at line 2)`, `- {"level":*} (Once, at line 1)`]
+}
+
 type Word = up | down | slow | gone
 
 test "a kind is only listed again for a pause, and each finding points at one of its entries" (
