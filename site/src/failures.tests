@@ -40,3 +40,15 @@ test "a level in pino's, klog's or Serilog's code tells kinds apart" {
   expect outline(tab) == "1 [2] 4 [2] 7 [2]"
   expect lines_by_level(tab) == ["1", "4", "7"]
 }
+
+test "a server's error is a new kind, and other statuses aren't" {
+  form = each(
+    `10.0.0.# - - [08/Jan/2027:03:00:0# +0000] "GET /cart/# HTTP/1.1" $ 50#`,
+    "TIME INFO served status=$ ms=50#",
+    `{"msg":"served","statusCode":$,"ms":50#}`,
+  )
+  tab = open_only_new(lines_with(form, "200 304 404 502 503 500 200 200 200"))
+  expect outline(tab) == "1 [2] 4 [5]"
+  expect lines_by_level(tab) == ["1", "", "4"]
+  expect tab.texts(css("td:nth-child(2)")) == ["6", "3"]
+}
