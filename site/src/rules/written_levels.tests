@@ -38,8 +38,8 @@ fn forms() -> List<Form> {
 const names = "ann bob cy di ed flo gus hal ida jo kim lou"
 
 // There are enough names for them to be learned as identifiers.
-fn read_back(chosen: [Form], prefix: Prefix) -> Logbook {
-  lines = names.words().list().flat_map(name => chosen.map(form => form.text.replace("NAME", name)))
+fn read_back(texts: [Text], prefix: Prefix) -> Logbook {
+  lines = names.words().list().flat_map(name => texts.map(text => text.replace("NAME", name)))
   Logbook(lines.map(line => "{prefix.text}{line}\n").join(""))
 }
 
@@ -48,10 +48,56 @@ test "a code tells kinds apart just when it changes the level, under every prefi
   all = forms()
   for text in Set.of(all.map(form => form.family)) {
     chosen = all.filter(form => form.family == text)
-    census = read_back(chosen, prefix).census
+    census = read_back(chosen.map(form => form.text), prefix).census
     expect census.kinds.size == Set.of(chosen.map(form => form.level)).size
     for at, form in chosen {
       expect (form.text, census.kind_at(at).level) == (form.text, form.level)
     }
   }
+}
+
+// Messages that have an HTTP status at the $, with the level that they name.
+const with_status: List<(Text, Level)> = [
+  (
+    `10.0.0.1 - NAME [08/Jan/2027:03:00:01 +0000] "GET /a HTTP/1.1" $ 503 "-" "curl/8" 512`,
+    :routine,
+  ),
+  (`INFO NAME sent "CONNECT a.com:443 HTTP/2" $`, :routine),
+  (`INFO NAME sent "POST /cart" $ in 500 ms`, :routine),
+  (`{"log":"it was NAME \"GET / HTTP/1.1\" $ 12"}`, :routine),
+  ("INFO served to NAME status=$", :routine),
+  ("WARN served to NAME with status: $.", :warning),
+  (`ERROR served to NAME http.status_code="$" ms=500`, :error),
+  ("DEBUG served to NAME \{'status_code': $, 'ms': 500}", :routine),
+  (`{"level":30,"msg":"served to NAME at last","res":{"statusCode":$}}`, :routine),
+  (`{"level": "warn", "status": "$", "by": "NAME"}`, :warning),
+  (`{"log":"it was NAME {\"status\":$}"}`, :routine),
+]
+
+test "a status from 500 to 599 is an error of its own kind, and any other is ignored" (
+  prefix: Prefix,
+  pick: u8,
+) {
+  (form, named) = with_status[each(0..with_status.size)]
+  statuses = [200, 500, 599, 500 + Int(pick) % 100, 404, 499, 600, 50, 5020]
+  census = read_back(statuses.map(status => form.replace("$", "{status}")), prefix).census
+  expect census.kind_of[..9] == [0, 1, 1, 1, 0, 0, 0, 0, 0]
+  expect census.kinds.map(kind => kind.level) == [named, :error]
+}
+
+test "a number that's no HTTP status is still ignored" {
+  form = each(
+    "took $ ms",
+    "exit status $",
+    "exit_status=$",
+    "status=$ms",
+    "status=$.5",
+    "status=ok size=$",
+    `said "hello there" $ times`,
+    `ran "SELECT 1" $ times`,
+    `"GET /a?status=$&status=$ HTTP/1.1" 200`,
+    "INFO no Http5xxError or 5xx in $",
+  )
+  log = Logbook("{form.replace("$", "200")}\n{form.replace("$", "502")}")
+  expect log.census.kinds.map(kind => kind.level) == [:routine]
 }
