@@ -119,11 +119,16 @@ These are judgments that the spec leaves open, and an unusual log can fool them.
 - **An entry** is a line and its trace. If at least half of the messages have a time, a later line
   with none also joins the entry above it, even if it has a level. The lines of several containers or
   processes aren't untangled, so a trace is cut where another's line comes in the middle of it.
-- **A kind** ignores words that have a digit, hashes, addresses, and values such as `user=ann`. So an
-  HTTP 200 and an HTTP 500 are one kind, unless their words differ too. A word that has 12 or more
-  spellings in otherwise equal messages is learned as an identifier, if they have at least four words,
-  it's among the first 24, and it names no error or warning. Such a word ends at a space, a comma, a
-  semicolon or a bar.
+- **A kind** ignores words that have a digit, hashes, addresses, and values such as `user=ann`. A word
+  that has 12 or more spellings in otherwise equal messages is learned as an identifier, if they have at
+  least four words, it's among the first 24, and it names no error or warning. Such a word ends at a
+  space, a comma, a semicolon or a bar.
+- **These tell kinds apart** all the same. They're the whole rule, so a failure that only shows in some
+  other number or identifier, such as a 404, `code=500` or `web-1-failed`, is still folded away.
+  - Whether a message is routine, a warning or an error.
+  - An HTTP status from 500 to 599, after an access log's quoted request or in a field named `status`,
+    `status_code` or `statusCode`. A field has `=` or `:` after its name, and a status in an address's
+    query doesn't count. Such a message is an error whatever level it names, and its pattern has `5xx`.
 - **An entry's kind** goes by all its lines above the trace, and by the names and messages of the
   exceptions, even nested ones. The trace's other indented lines don't count.
 - **A kind's level** is the first that's named in its first five words. A field such as `level=warn`

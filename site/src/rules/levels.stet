@@ -33,6 +33,7 @@ pub fn levels_of(messages: [Text]) -> List<Level> {
 }
 
 pub fn level_of(message: Str) -> Level {
+  if shapes.has_server_error(message) { return :error }
   stated_level(message) else opening_level(words_of(message)) else :routine
 }
 

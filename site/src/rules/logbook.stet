@@ -11,6 +11,7 @@ import ./spelling { is_level_line, is_trace_line }
 import ./stamps
 import ./traces { is_sure_message }
 import ./wording
+import ./shapes
 
 // Each line keeps its ending, and an entry is a span of lines. The other lists have an item for
 // each entry. Times and gaps are in milliseconds.
@@ -60,7 +61,8 @@ pub fn Logbook.new(text: Str, now: Moment = Moment.epoch()) -> Logbook {
   // An entry's kind has the level that's read from that entry's own lines, whatever is learned.
   claim every at, entry in result.entries {
     bare = uncolored(result.lines) else result.lines
-    result.census.kinds[result.census.kind_of[at]].level == own_level(bare, examine_all(bare), entry)
+    result.census.kinds[result.census.kind_of[at]].level
+      == own_level(bare, examine_all(bare), entry)
   }
 
   // The silences are just those that the rule gives. Times that are in order give exact gaps.
@@ -125,7 +127,9 @@ spec fn own_level(texts: [Text], facts: [Line], entry: Span) -> Level {
 // A level that the entry's shape doesn't show, and that outranks the words in it.
 fn unnamed_level(texts: [Text], facts: [Line], entry: Span, shape: Str) -> Level? {
   head = texts[entry.start].bytes
-  levels.klog_level(head[facts[entry.start].words_start..]) else levels.pino_level(head, shape)
+  coded = levels.klog_level(head[facts[entry.start].words_start..])
+    else try levels.pino_level(head, shape)
+  if shapes.has_server_error(shape) { :error } else { coded }
 }
 
 // The number that people know an entry by, which is that of its first line.

@@ -1,7 +1,11 @@
 // A line's shape is its text with a star in place of each number and identifier, so messages that
 // differ only in those have the same shape.
+import ./field_values
 
 pub const blank_mark = "*"
+
+// This stands for an HTTP status from 500 to 599. As a word of the line, it would be blanked.
+const server_error_mark = "5xx"
 
 const word_bytes = ascii_set_where(c => c is 'a'..='z' | 'A'..='Z' | '0'..='9' | '_' | '-')
 const email_bytes = ascii_set_where(c => word_bytes.has(c) or c is '.' | '+' | '*')
@@ -9,6 +13,8 @@ const address_bytes = ascii_set("0123456789abcdefABCDEF:")
 const shortest_address = 7
 const hex_letters = ascii_set("abcdefABCDEF")
 const digits = ascii_set("0123456789")
+const capitals = ascii_set_where(c => c is 'A'..='Z')
+const quotes = ascii_set(`"'\`)
 
 // What may stand between the parts of one value, such as 10.0.0.1:80 or a list of ids.
 const joints: List<Text> = ["*", "*.", "*:", "*~", "*+", "*,", "*, "]
@@ -27,10 +33,12 @@ pub fn shape_of(line: [u8]) -> Text {
       is_value = is_named or address_end is not none or is_identifier(word)
 
       // In a browser, pushing a few bytes is quicker than `extend`.
-      if is_value {
-        add_blank(edit shape)
-      } else {
+      if not is_value {
         for letter in word { shape.push(letter) }
+      } else if byte == '5' and word.size == 3 and is_status(line, key_start, key_end, at) {
+        shape.extend(server_error_mark)
+      } else {
+        add_blank(edit shape)
       }
 
       (key_start, key_end, at) = (at, end, end)
@@ -45,6 +53,30 @@ pub fn shape_of(line: [u8]) -> Text {
   }
 
   shape.trim().utf8_lossy()
+}
+
+pub fn has_server_error(shape: [u8]) -> Bool {
+  shape.find_all_bytes(server_error_mark)
+    .any(at => not starts_word(shape, at + server_error_mark.size))
+}
+
+// Whether the number that starts here is an HTTP status. The word before it is its key.
+fn is_status(line: [u8], key_start: Int, key_end: Int, at: Int) -> Bool {
+  if field_values.number_at(line, at) is none { return false }
+  if line[key_start..key_end] is "status" | "status_code" | "statusCode"
+      and field_values.start_after(line, key_end) is some(start) {
+    // In an address's query, it's only something that was asked for.
+    return line.skip(start, quotes) == at and line.get(key_start - 1) is not some('?' | '&')
+  }
+
+  through_quoted = line[..at].trim_end().strip_suffix(`"`) else return false
+  through_quoted.cut_last('"').1 is some(quoted) and is_request(quoted)
+}
+
+fn is_request(text: [u8]) -> Bool {
+  method = text.skip(0, capitals)
+  (method > 0 and text[method..].starts_with(" /"))
+    or text.cut_last(' ').1?.starts_with("HTTP/") == true
 }
 
 fn starts_word(line: [u8], at: Int) -> Bool {
