@@ -52,3 +52,17 @@ test "a server's error is a new kind, and other statuses aren't" {
   expect lines_by_level(tab) == ["1", "", "4"]
   expect tab.texts(css("td:nth-child(2)")) == ["6", "3"]
 }
+
+test "a word for failure, or a new event, is never taken for an identifier" {
+  states = "queued waiting started running paused resumed retried synced built tested shipped done"
+  events = "login logout view click search cart pay ship refund signup reset invite"
+  (lines, expected) = each(
+    (lines_with("TIME INFO s3_part#_$ id=#", "ok failed", repeats: 3), "1 [2] 4 [2]"),
+    (lines_with("TIME INFO job 1 is now $", "{states} failed"), "1 [11] 13"),
+    (
+      lines_with(`{"event": "$", "level": "info"}`, "{events} disk_full"),
+      "1 2 3 4 5 6 7 8 9 10 11 12 13",
+    ),
+  )
+  expect outline(open_only_new(lines)) == expected
+}
