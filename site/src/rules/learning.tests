@@ -19,16 +19,18 @@ test "short messages and the names of errors are never merged" {
   expect patterns_of(shapes) == shapes
 }
 
+const telling: List<Text> = ["ERROR", "failed", "Timeout", "event=up"]
+
 // README.md's rule, a word at a time.
 fn plain_patterns(shapes: [Text]) -> List<Text> {
   var all_words = shapes.map(shape => shape.split(' ').map(word => "{word}"))
   for position in 0..5 {
     before = copy all_words
     for edit words in all_words {
-      if words.size < 4 or position >= words.size or words[position] == "ERROR" { continue }
+      if words.size < 4 or position >= words.size or telling.has(words[position]) { continue }
       alike = before.filter(other => {
         other.size == words.size
-          and other[position] != "ERROR"
+          and not telling.has(other[position])
           and other[..position] == words[..position]
           and other[position + 1..] == words[position + 1..]
       })
@@ -40,14 +42,18 @@ fn plain_patterns(shapes: [Text]) -> List<Text> {
   all_words.map(words => words.join(" "))
 }
 
-// Up to 14 messages that differ in one word.
-data Family { is_error: Bool, length: u8, varied: u8, spellings: u8 }
+// Up to 14 messages that differ in one word. The first may have a word that's never learned there.
+data Family { is_error: Bool, length: u8, varied: u8, spellings: u8, first: u8 }
 
 fn Family.shapes(self) -> List<Text> {
   all_words: List<Text> = [if @is_error { "ERROR" } else { "INFO" }, "z", "zz", "z", "zzz"]
   List.filled_by(14 - Int(@spellings) % 6, spelling => {
     var words = all_words[..5 - Int(@length) % 3].map(word => "{word}")
     words[Int(@varied) % words.size] = "z".repeat(spelling + 1)
+    if spelling == 0 and telling.get(Int(@first) % 8) is some(word) {
+      words[Int(@varied) % words.size] = word
+    }
+
     words.join(" ")
   })
 }
