@@ -129,6 +129,12 @@ These are judgments that the spec leaves open, and an unusual log can fool them.
   - An HTTP status from 500 to 599, after an access log's quoted request or in a field named `status`,
     `status_code` or `statusCode`. A field has `=` or `:` after its name, and a status in an address's
     query doesn't count. Such a message is an error whatever level it names, and its pattern has `5xx`.
+  - The words fail, failed, failure, error, timeout, refused and denied, in any case. They're never
+    learned as identifiers, nor lost from a name that underscores join. The rest of such a name is
+    ignored if it has a digit, so `s3_put_failed` and `s3_get_failed` are both `*_failed`. A value
+    such as `user=failed` is ignored whole.
+  - The value of a field named `event`, no word of which is learned as an identifier. Its numbers are
+    still ignored. If it's one name, that only loses the parts with a digit, so `s3_put` is `*_put`.
 - **An entry's kind** goes by all its lines above the trace, and by the names and messages of the
   exceptions, even nested ones. The trace's other indented lines don't count.
 - **A kind's level** is the first that's named in its first five words. A field such as `level=warn`

@@ -64,13 +64,13 @@ fn blank_varied_word(edit patterns: [Text], position: Int) {
 }
 
 // Returns the pattern with a star in place of one word, and that word. One that names an error or
-// a warning is never an identifier.
+// a warning is never an identifier, and nor is an event. The star keeps any word for failure.
 fn cut_out(pattern: Str, position: Int) -> (Text, Text)? {
   (start, end) = try word_at(pattern, position)
   word: Text = pattern[start..end]
   if pattern.bytes.split_n(' ', least_words).size < least_words { return none }
-  if levels.level_of(word) != :routine { return none }
-  ("{pattern[..start]}{blank_mark}{pattern[end..]}", word)
+  if levels.level_of(word) != :routine or shapes.is_in_event(pattern, start, end) { return none }
+  ("{pattern[..start]}{blank_mark}{shapes.failures_in(word)}{pattern[end..]}", word)
 }
 
 // Where a word starts and ends, counting from 0.

@@ -13,6 +13,9 @@ const address_bytes = ascii_set("0123456789abcdefABCDEF:")
 const shortest_address = 7
 const hex_letters = ascii_set("abcdefABCDEF")
 const digits = ascii_set("0123456789")
+const name_joints = ascii_set("_-")
+const uuid_size = 36
+const non_letters = ascii_set_where(c => c is not 'a'..='z' | 'A'..='Z')
 const capitals = ascii_set_where(c => c is 'A'..='Z')
 const quotes = ascii_set(`"'\`)
 
@@ -20,8 +23,13 @@ const quotes = ascii_set(`"'\`)
 const joints: List<Text> = ["*", "*.", "*:", "*~", "*+", "*,", "*, "]
 const assignments: List<Text> = ["=", `="`, "='", `":"`, `": "`]
 
+const failure_words: List<Text> = [
+  "fail", "failed", "failure", "error", "timeout", "refused", "denied",
+]
+
 pub fn shape_of(line: [u8]) -> Text {
   var shape = List<u8>(), at = 0, key_start = 0, key_end = 0
+  var event_end = 0, is_event_a_name = false
   while at < line.size {
     byte = line[at]
     if starts_word(line, at) {
@@ -35,10 +43,21 @@ pub fn shape_of(line: [u8]) -> Text {
       // In a browser, pushing a few bytes is quicker than `extend`.
       if not is_value {
         for letter in word { shape.push(letter) }
+        if word is "event"
+            and at >= event_end
+            and field_values.start_after(line, end) is some(start) {
+          event_end = field_values.end_of(line, start)
+          is_event_a_name = not line[start..event_end].any(other => other is ' ' | '{')
+        }
+      } else if is_named or address_end is not none {
+        add_blank(edit shape)
       } else if byte == '5' and word.size == 3 and is_status(line, key_start, key_end, at) {
         shape.extend(server_error_mark)
+      } else if at < event_end and is_event_a_name {
+        add_event_name(edit shape, word)
       } else {
         add_blank(edit shape)
+        if word.has('_') { shape.extend(failures_in(word)) }
       }
 
       (key_start, key_end, at) = (at, end, end)
@@ -53,6 +72,48 @@ pub fn shape_of(line: [u8]) -> Text {
   }
 
   shape.trim().utf8_lossy()
+}
+
+// The words for failure in an identifier, as in "_failed". They go after its star.
+pub fn failures_in(identifier: [u8]) -> Text {
+  var found = ""
+  for word in identifier.split_in(non_letters) {
+    if failure_words.any(failure => word.equals_no_case_ascii(failure)) {
+      found.add("_{word.utf8_lossy()}")
+    }
+  }
+
+  found
+}
+
+// An event's name, such as s3_upload, only loses the parts that are identifiers by themselves.
+fn add_event_name(edit shape: List<u8>, name: [u8]) {
+  for at, part in name.split_in(name_joints).filter(part => not part.is_empty()) {
+    may_be_of_uuid = name.size >= uuid_size and part.skip(0, hex_letters) == part.size
+    is_blank = may_be_of_uuid or is_identifier(part)
+    if at > 0 and not (is_blank and shape.ends_with(blank_mark)) { shape.push('_') }
+    if is_blank {
+      add_blank(edit shape)
+      shape.extend(failures_in(part))
+    } else {
+      shape.extend(part)
+    }
+  }
+}
+
+// Whether any of start..end is in a field that's named "event".
+pub fn is_in_event(shape: [u8], start: Int, end: Int) -> Bool {
+  var from = 0
+  while shape[from..end].find_bytes("event") is some(offset) {
+    is_whole = from + offset == 0 or not word_bytes.has(shape[from + offset - 1])
+    from += offset + "event".size
+    if is_whole and field_values.start_after(shape, from) is some(value) {
+      from = field_values.end_of(shape, value)
+      if from > start { return true }
+    }
+  }
+
+  false
 }
 
 pub fn has_server_error(shape: [u8]) -> Bool {
@@ -135,7 +196,7 @@ fn add_blank(edit shape: List<u8>) {
 
 // Some hexadecimal ids happen to have no digits, and the names of some errors have one.
 fn is_identifier(word: [u8]) -> Bool {
-  if word.find_in(digits) is not none { return not is_error_name(word) }
+  if word.find_in(digits) is not none { return not is_error_name(word) or word.ends_with("_Error") }
   suffix = word.cut_last('_').1 else word.cut_last('-').1 else word
   suffix.size >= 6 and suffix.skip(0, hex_letters) == suffix.size
 }

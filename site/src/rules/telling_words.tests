@@ -82,4 +82,5 @@ test "the words outside an event are still learned, and its numbers are still ig
   )
   expect Set.of(kinds_with("INFO job # sent {field} ok", names)).size == 1
   expect kinds_with("event=3f2b8c1e-$-4e0b-a1c2-0123456789ab", ["9d4a", "beef"]) == [0, 0]
+  expect kinds_with("event=$", ["1", "-2", "3.5", "4-5"]) == [0, 0, 0, 0]
 }
