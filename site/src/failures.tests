@@ -66,3 +66,12 @@ test "a word for failure, or a new event, is never taken for an identifier" {
   )
   expect outline(open_only_new(lines)) == expected
 }
+
+test "Problems shows every crash, though it has no time of its own" {
+  messages =
+    List<Text>.filled(3, "TIME INFO tick 1") + [each("FATAL out of memory", "panic: nil map")]
+  tab = open_only_new(messages + messages + messages)
+  tab.click("Problems")
+  expect outline(tab) == "1 2 3 4 [2] 7 8 [2] 11 12"
+  expect lines_by_level(tab) == ["1 2", "", "3 4 7 8 11 12"]
+}
