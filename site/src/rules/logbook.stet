@@ -7,7 +7,7 @@ import ./lines { Line, are_lines, examine_all, joined, split_lines }
 import ./log_clock
 import ./pace
 import ./spans { Span, tiles }
-import ./spelling { is_level_line, is_trace_line }
+import ./spelling { is_level_line, is_trace_line, spells_crash }
 import ./stamps
 import ./traces { is_sure_message }
 import ./wording
@@ -63,6 +63,15 @@ pub fn Logbook.new(text: Str, now: Moment = Moment.epoch()) -> Logbook {
     bare = uncolored(result.lines) else result.lines
     result.census.kinds[result.census.kind_of[at]].level
       == own_level(bare, examine_all(bare), entry)
+  }
+
+  // A crash never passes for routine by joining the entry above it.
+  claim every at, entry in result.entries {
+    every line in entry.start + 1..entry.end {
+      if spells_crash((uncolored(result.lines) else result.lines)[line]) {
+        result.census.kinds[result.census.kind_of[at]].level is :error
+      }
+    }
   }
 
   // The silences are just those that the rule gives. Times that are in order give exact gaps.

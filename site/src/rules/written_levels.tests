@@ -101,3 +101,17 @@ test "a number that's no HTTP status is still ignored" {
   log = Logbook("{form.replace("$", "200")}\n{form.replace("$", "502")}")
   expect log.census.kinds.map(kind => kind.level) == [:routine]
 }
+
+test "a crash makes an error of whatever message it joins, unless it's indented" {
+  (crash, prefix) =
+    (each("FATAL out of memory", "panic: nil map"), each(Prefix.bare, :compose, :pm2, :kubectl))
+  (above, level) = each(
+    ("03:00:00 INFO up", Level.routine),
+    ("03:00:00 WARN slow\nSELECT 1\n  at f", Level.warning),
+    (`{"level":30,"time":1799377201000}`, Level.routine),
+    ("I0108 03:00:00.100000 1 a.go:12] up", Level.routine),
+  )
+  lines = "{above}\n  {crash}\n{above}\n{crash}\n{above}\n{above}\n{above}\n03:00:01 up\n03:00:01 up".lines()
+  census = Logbook(lines.map(line => "{prefix.text}{line}\n").join("")).census
+  expect [0, 1, 2].map(entry => census.kind_at(entry).level) == [level, :error, level]
+}
