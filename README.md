@@ -119,7 +119,9 @@ These are judgments that the spec leaves open, and an unusual log can fool them.
 - **An entry** is a line and its trace. If at least half of the messages have a time, a later line
   with none also joins the entry above it, even if it has a level. The lines of several containers or
   processes aren't untangled, so a trace is cut where another's line comes in the middle of it.
-- **A kind** ignores words that have a digit, hashes, addresses, and values such as `user=ann`. A word
+- **A crash** is an unindented line that begins with `FATAL` or `panic:`. If it joins the entry above
+  it, it makes that an error. An indented one doesn't, and deep below a trace it isn't marked at all.
+ words that have a digit, hashes, addresses, and values such as `user=ann`. A word
   that has 12 or more spellings in otherwise equal messages is learned as an identifier, if they have at
   least four words, it's among the first 24, and it names no error or warning. Such a word ends at a
   space, a comma, a semicolon or a bar.

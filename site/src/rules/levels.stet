@@ -47,6 +47,8 @@ fn stated_level(message: Str) -> Level? {
   named(try words.get(label + 1))
 }
 
+pub fn is_crash(words: [u8]) -> Bool { words.starts_with("FATAL") or words.starts_with("panic:") }
+
 // klog begins a message with a letter for its level and then the date, as in "W0108 03:00:00".
 pub fn klog_level(words: [u8]) -> Level? {
   if words.get(5) != ' ' or words.get(8) != ':' or words.skip(1, digits) != 5 { return none }

@@ -8,7 +8,7 @@ import ./shapes
 import ./spans { Span }
 import ./spelling {
   after_container, after_stream, after_time, begins_with_time, is_level_line, is_timed_level,
-  is_timed_trace, is_trace_line, may_have_time, repeats_logger, spells_level, spells_trace, text_of,
+  is_timed_trace, is_trace_line, may_have_time, repeats_logger, spells_crash, spells_level, spells_trace, text_of,
 }
 import ./stamps { Stamp }
 
@@ -74,6 +74,10 @@ pub fn examine_all(texts: [Text]) -> List<Line> {
     }
   }
 
+  claim every at, line in result {
+    if spells_crash(texts[at]) { line.words_start == 0 }
+  }
+
   margin = margin_of(texts)
   List.filled_by(texts.size, at => {
     examine(texts[at].trim_end(), texts.get(at - 1) else "", texts.get(at + 1) else "", margin)
@@ -109,6 +113,7 @@ fn examine(line: [u8], above: [u8], below: [u8], margin: Int) -> Line {
   claim result.stamp is none or may_have_time(line)
   claim if is_trimmed and spells_trace(own) { result.role.marks_trace }
   claim if is_trimmed and margin == 0 and is_timed_trace(own) { result.role.marks_trace }
+  claim if spells_crash(line) { result.words_start == 0 }
   claim if spells_level(own) { result.role is :message and result.source is none }
   claim if margin == 0 and is_timed_level(own) and after_time(own) is some(rest) {
     repeats_logger(rest, above)
@@ -119,7 +124,7 @@ fn examine(line: [u8], above: [u8], below: [u8], margin: Int) -> Line {
   start = line.size - text.size
   found = stamps.find(text) else return Line { stamp: none, role: role_of(text), words_start: start, process: sender }
   proof has_times_of_its_end(line, start)
-  proof if spells_trace(text) or spells_level(text) { comes_before_any_stamp(text, found.start) }
+  proof if spells_trace(text) or spells_level(text) or spells_crash(text) { comes_before_any_stamp(text, found.start) }
   stamp = found.shifted(start)
   rest = after_leading(text, found) else {
     // A time in the middle of a trace's line is only something that the exception mentions.
@@ -208,6 +213,7 @@ fn split_sender(line: [u8]) -> (Span?, [u8]) {
   spec own = after_container(line)
   claim result.1.size <= line.size and result.1 == line[line.size - result.1.size..]
   claim if spells_trace(own) or spells_level(own) or begins_with_time(own) { result.1 == own }
+  claim if spells_crash(line) { result.1 == line }
 
   size = processes.size_before_time(line)
   (place_of(0, size), if size > 0 { line[size..] } else { without_container(line) })

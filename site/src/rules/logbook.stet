@@ -135,6 +135,10 @@ spec fn own_level(texts: [Text], facts: [Line], entry: Span) -> Level {
 
 // A level that the entry's shape doesn't show, and that outranks the words in it.
 fn unnamed_level(texts: [Text], facts: [Line], entry: Span, shape: Str) -> Level? {
+  for at in entry.start + 1..entry.end {
+    if levels.is_crash(texts[at].bytes[facts[at].words_start..]) { return :error }
+  }
+
   head = texts[entry.start].bytes
   coded = levels.klog_level(head[facts[entry.start].words_start..])
     else try levels.pino_level(head, shape)
