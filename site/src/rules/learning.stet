@@ -79,7 +79,10 @@ fn word_at(pattern: [u8], position: Int) -> (Int, Int)? {
   for _ in 0..=position {
     start = pattern.skip(end, separators)
     if start == pattern.size { return none }
-    end = start + pattern[start..].find_in_or_end(separators)
+
+    // In a browser, this is quicker than `find_in_or_end`.
+    end = start
+    while end < pattern.size and not separators.has(pattern[end]) { end += 1 }
   }
 
   (start, end)

@@ -134,7 +134,8 @@ fn examine(line: [u8], above: [u8], below: [u8], margin: Int) -> Line {
 
   behind = rest[min(margin, rest.size)..]
   (source, message) = split_source(behind, above, below)
-  process = place_of(line.size - behind.size, processes.size_after_time(behind)) else sender
+  process_size = if source is none { 0 } else { processes.size_after_time(behind) }
+  process = place_of(line.size - behind.size, process_size) else sender
   words_start = line.size - message.size
   inner = stamps.find(message)
     else return Line { stamp, role: role_of(message), words_start, leading_times: 1, source, process }

@@ -15,7 +15,7 @@ const hex_letters = ascii_set("abcdefABCDEF")
 const digits = ascii_set("0123456789")
 const name_joints = ascii_set("_-")
 const uuid_size = 36
-const non_letters = ascii_set_where(c => c is not 'a'..='z' | 'A'..='Z')
+const letters = ascii_set_where(c => c is 'a'..='z' | 'A'..='Z')
 const capitals = ascii_set_where(c => c is 'A'..='Z')
 const quotes = ascii_set(`"'\`)
 
@@ -43,7 +43,7 @@ pub fn shape_of(line: [u8]) -> Text {
       // In a browser, pushing a few bytes is quicker than `extend`.
       if not is_value {
         for letter in word { shape.push(letter) }
-        if word is "event"
+        if byte == 'e' and word is "event"
             and at >= event_end
             and field_values.start_after(line, end) is some(start) {
           event_end = field_values.end_of(line, start)
@@ -76,10 +76,12 @@ pub fn shape_of(line: [u8]) -> Text {
 
 // The words for failure in an identifier, as in "_failed". They go after its star.
 pub fn failures_in(identifier: [u8]) -> Text {
-  var found = ""
-  for word in identifier.split_in(non_letters) {
-    if failure_words.any(failure => word.equals_no_case_ascii(failure)) {
-      found.add("_{word.utf8_lossy()}")
+  var found = "", end = 0
+  while end < identifier.size {
+    start = end
+    end = max(identifier.skip(start, letters), start + 1)
+    if failure_words.any(word => word.size == end - start and identifier[start..end].equals_no_case_ascii(word)) {
+      found.add("_{identifier[start..end].utf8_lossy()}")
     }
   }
 
