@@ -25,18 +25,26 @@ pub fn Census.new(patterns: [Text], entry_levels: [Level]) -> Census {
   claim result.kind_of.size == patterns.size
   claim every a in 0..patterns.size {
     every b in 0..patterns.size {
-      (result.kind_of[a] == result.kind_of[b]) == (patterns[a] == patterns[b] and entry_levels[a] == entry_levels[b])
+      (result.kind_of[a] == result.kind_of[b])
+        == (patterns[a] == patterns[b] and entry_levels[a] == entry_levels[b])
     }
   }
 
-  // A warning or an error is never of one kind with a routine message, or with each other.
+  // Every entry has its kind's level, so no warning or error is of one kind with a routine message.
   claim every entry, level in entry_levels { result.kinds[result.kind_of[entry]].level == level }
 
   var kinds = List<Kind>(), kind_of = List<Size>(), ids = Map<(Text, Level), Size>()
   for entry, pattern in patterns {
-    invariant every done, id in kind_of { id < kinds.size and kinds[id].pattern == patterns[done] and kinds[id].level == entry_levels[done] }
+    invariant every done, id in kind_of {
+      id < kinds.size
+        and kinds[id].pattern == patterns[done]
+        and kinds[id].level == entry_levels[done]
+    }
+
     invariant every id, kind in kinds { ids.get((kind.pattern, kind.level)) == id }
-    invariant every known, id in ids { id < kinds.size and (kinds[id].pattern, kinds[id].level) == known }
+    invariant every known, id in ids {
+      id < kinds.size and (kinds[id].pattern, kinds[id].level) == known
+    }
 
     level = entry_levels[entry]
     if ids.get((pattern, level)) is some(id) {

@@ -93,7 +93,9 @@ fn words_of(text: Str) -> List<Str> {
   var words = List<Str>(), start = text.bytes.skip(0, separators)
   while start < text.size {
     end = start + text.bytes[start..].find_in_or_end(separators)
-    words.push(if start > 0 and is_alert(text.bytes[start - 1..]) { "error" } else { text[start..end] })
+    words.push(
+      if start > 0 and is_alert(text.bytes[start - 1..]) { "error" } else { text[start..end] }
+    )
     start = text.bytes.skip(end, separators)
   }
 
@@ -136,11 +138,11 @@ fn named(word: Str) -> Level? {
 test level_of {
   "ERROR [db] down"                     => :error
   "unpacked libgpg-error"               => :routine
-  "[* WRN] slow" => :warning
-  "[* FTL] down" => :error
-  "[alert] *#*: worker exited" => :error
-  "sent an alert" => :routine
-  "drew index.ftl" => :routine
+  "[* WRN] slow"                        => :warning
+  "[* FTL] down"                        => :error
+  "[alert] *#*: worker exited"          => :error
+  "sent an alert"                       => :routine
+  "drew index.ftl"                      => :routine
   "[warn] slow"                         => :warning
   "INFO retrying after error"           => :routine
   `{"msg":"no error at all today","level":"warning"}` => :warning

@@ -8,7 +8,8 @@ import ./shapes
 import ./spans { Span }
 import ./spelling {
   after_container, after_stream, after_time, begins_with_time, is_level_line, is_timed_level,
-  is_timed_trace, is_trace_line, may_have_time, repeats_logger, spells_crash, spells_level, spells_trace, text_of,
+  is_timed_trace, is_trace_line, may_have_time, repeats_logger, spells_crash, spells_level,
+  spells_trace, text_of,
 }
 import ./stamps { Stamp }
 
@@ -122,14 +123,23 @@ fn examine(line: [u8], above: [u8], below: [u8], margin: Int) -> Line {
 
   (sender, text) = split_sender(line)
   start = line.size - text.size
-  found = stamps.find(text) else return Line { stamp: none, role: role_of(text), words_start: start, process: sender }
+  found = stamps.find(text)
+    else return Line { stamp: none, role: role_of(text), words_start: start, process: sender }
   proof has_times_of_its_end(line, start)
-  proof if spells_trace(text) or spells_level(text) or spells_crash(text) { comes_before_any_stamp(text, found.start) }
+  proof if spells_trace(text) or spells_level(text) or spells_crash(text) {
+    comes_before_any_stamp(text, found.start)
+  }
+
   stamp = found.shifted(start)
   rest = after_leading(text, found) else {
     // A time in the middle of a trace's line is only something that the exception mentions.
     role = role_of(text)
-    return Line { stamp: if role.is_prose { stamp } else { none }, role, words_start: start, process: sender }
+    return Line {
+      stamp: if role.is_prose { stamp } else { none },
+      role,
+      words_start: start,
+      process: sender,
+    }
   }
 
   behind = rest[min(margin, rest.size)..]
@@ -137,8 +147,14 @@ fn examine(line: [u8], above: [u8], below: [u8], margin: Int) -> Line {
   process_size = if source is none { 0 } else { processes.size_after_time(behind) }
   process = place_of(line.size - behind.size, process_size) else sender
   words_start = line.size - message.size
-  inner = stamps.find(message)
-    else return Line { stamp, role: role_of(message), words_start, leading_times: 1, source, process }
+  inner = stamps.find(message) else return Line {
+    stamp,
+    role: role_of(message),
+    words_start,
+    leading_times: 1,
+    source,
+    process,
+  }
 
   proof if spells_trace(message) or spells_level(message) {
     comes_before_any_stamp(message, inner.start)

@@ -8,7 +8,8 @@ proof fn has_times_of_its_end(line: [u8], from: Int) {
 
 // No timestamp opens with an indent, a frame's first word, a level or a crash.
 proof fn comes_before_any_stamp(text: [u8], start: Int) {
-  require (spells_trace(text) or spells_level(text) or spells_crash(text)) and opens_stamp(text, start)
+  require (spells_trace(text) or spells_level(text) or spells_crash(text))
+    and opens_stamp(text, start)
   claim text[..start].trim().size > 0 and text[..start].trim() != "[".bytes
 
   first = if text[0] == '[' { 1 } else { text.skip(0, ascii_set(" \t")) }

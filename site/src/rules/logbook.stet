@@ -6,12 +6,12 @@ import ./levels { Level }
 import ./lines { Line, are_lines, examine_all, joined, split_lines }
 import ./log_clock
 import ./pace
+import ./shapes { has_server_error }
 import ./spans { Span, tiles }
 import ./spelling { is_level_line, is_trace_line, spells_crash }
 import ./stamps
 import ./traces { is_sure_message }
 import ./wording
-import ./shapes
 
 // Each line keeps its ending, and an entry is a span of lines. The other lists have an item for
 // each entry. Times and gaps are in milliseconds.
@@ -142,7 +142,7 @@ fn unnamed_level(texts: [Text], facts: [Line], entry: Span, shape: Str) -> Level
   head = texts[entry.start].bytes
   coded = levels.klog_level(head[facts[entry.start].words_start..])
     else try levels.pino_level(head, shape)
-  if shapes.has_server_error(shape) { :error } else { coded }
+  if has_server_error(shape) { :error } else { coded }
 }
 
 // The number that people know an entry by, which is that of its first line.

@@ -11,7 +11,9 @@ const name_ends = ascii_set(" \t:[]|")
 // PM2's "0|api  | " and kubectl's "[pod/api-7d9f/api] " begin the line.
 pub fn size_before_time(line: [u8]) -> Int {
   claim 0 <= result <= line.size
-  claim result == 0 or line.starts_with("[pod/") or (line[0].is_digit() and not begins_with_time(line))
+  claim result == 0
+    or line.starts_with("[pod/")
+    or (line[0].is_digit() and not begins_with_time(line))
 
   if line.starts_with("[pod/") { return size_through(line, line.find_or_end(']'), "]") }
 
@@ -47,20 +49,20 @@ fn size_through(text: [u8], at: Int, closer: [u8]) -> Int {
 
 test size_before_time {
   "12|My App: jobs | up" => 18
-  "0|api |" => 7
-  "[pod/a/b]" => 9
-  "[pod/a/b" => 0
+  "0|api |"              => 7
+  "[pod/a/b]"            => 9
+  "[pod/a/b"             => 0
   "1799377200|INFO | up" => 0
-  "7|03:00:00 | up" => 0
-  "7|ERROR|down" => 0
-  "7|" => 0
+  "7|03:00:00 | up"      => 0
+  "7|ERROR|down"         => 0
+  "7|"                   => 0
 }
 
 test size_after_time {
-  "heroku[router]: at=info" => 16
-  "worker.12 |   at f" => 12
-  "ERROR | down" => 0
-  "ERROR[main]: down" => 0
+  "heroku[router]: at=info"        => 16
+  "worker.12 |   at f"             => 12
+  "ERROR | down"                   => 0
+  "ERROR[main]: down"              => 0
   "error[E0308]: mismatched types" => 0
-  "" => 0
+  ""                               => 0
 }

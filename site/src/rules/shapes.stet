@@ -43,7 +43,8 @@ pub fn shape_of(line: [u8]) -> Text {
       // In a browser, pushing a few bytes is quicker than `extend`.
       if not is_value {
         for letter in word { shape.push(letter) }
-        if byte == 'e' and word is "event"
+        if byte == 'e'
+            and word is "event"
             and at >= event_end
             and field_values.start_after(line, end) is some(start) {
           event_end = field_values.end_of(line, start)
@@ -80,7 +81,9 @@ pub fn failures_in(identifier: [u8]) -> Text {
   while end < identifier.size {
     start = end
     end = max(identifier.skip(start, letters), start + 1)
-    if failure_words.any(word => word.size == end - start and identifier[start..end].equals_no_case_ascii(word)) {
+    if failure_words.any(
+      word => word.size == end - start and identifier[start..end].equals_no_case_ascii(word)
+    ) {
       found.add("_{identifier[start..end].utf8_lossy()}")
     }
   }

@@ -40,7 +40,9 @@ pub spec fn begins_with_word(text: [u8], word: [u8]) -> Bool {
   text.starts_with(word) and text.get(word.size) is none | some(' ' | '\t' | ':' | ']')
 }
 
-pub spec fn spells_crash(line: [u8]) -> Bool { line.starts_with("FATAL") or line.starts_with("panic:") }
+pub spec fn spells_crash(line: [u8]) -> Bool {
+  line.starts_with("FATAL") or line.starts_with("panic:")
+}
 
 // Something in it is written like the middle of 07:12:36, or has ten digits in a row.
 pub spec fn may_have_time(line: [u8]) -> Bool {
