@@ -115,3 +115,11 @@ test "a crash makes an error of whatever message it joins, unless it's indented"
   census = Logbook(lines.map(line => "{prefix.text}{line}\n").join("")).census
   expect [0, 1, 2].map(entry => census.kind_at(entry).level) == [level, :error, level]
 }
+
+test "a level or a status isn't lost by being taken for a process's name" {
+  (word, level) =
+    each(("info", Level.routine), ("WARN", Level.warning), ("status=502", Level.error))
+  form = each("app[$]:", "$[main]:", "$ |", "$,took=0.5 |")
+  said = if level is :error { "served" } else { "no error" }
+  expect Logbook("03:00:00 {form.replace("$", word)} {said}").census.kinds[0].level == level
+}
