@@ -125,6 +125,10 @@ pub fn label_size(text: [u8]) -> Int? {
   }
 }
 
+pub fn is_level(word: [u8]) -> Bool {
+  word.equals_no_case_ascii("alert") or (word.utf8() is some(text) and named(text) is not none)
+}
+
 fn named(word: Str) -> Level? {
   match word.lower_ascii() {
     "trace" | "debug" | "info" | "notice" => :routine
