@@ -33,8 +33,13 @@ back into it. At every zoom, it's proved that the counts add up, and that puttin
 its place gives back all the lines in order.
 
 **A kind's first appearance is never folded away.** It's proved that every folded entry has an earlier
-one of its kind, that two entries are of one kind just when they have the same pattern, and that
-learning an identifier never splits a kind. The rest of working out a pattern is only tested.
+one of its kind, that two entries are of one kind just when they have the same pattern and level, and
+that learning an identifier never splits a kind. The rest of working out a pattern is only tested.
+
+**A warning or an error is never of one kind with a routine message.** It's proved that each entry's
+kind has the level that's read from that entry's own lines, whatever is learned. It's also proved that
+an entry is an error if a line that joins it has `FATAL` or `panic:` as its first bytes, once colors are
+out. The rest of reading a level is only tested, as are statuses, words for failure and events.
 
 **A stack trace stays with its entry.** It's proved that an entry is folded whole or not at all, and
 that none of these lines starts an entry, unless it starts the log:
@@ -80,6 +85,7 @@ These are proved too, by the rules under "How it reads a log":
 | The silences are exactly the gaps that the rule picks, and the strip's list has them all. If the times are in order, each gap is the time since the last entry that has one. | Reading the times, and the gaps in a log whose times go backward. |
 | The kinds that are reported as begun between two bookmarks are exactly those that first appear there. | The notes, the totals and the copied text. |
 | Those reported as stopped are exactly those that paused, or are gone and overdue. None comes again before the later bookmark, and one that has repeated was away for over a step of the clock. | The report's list of kinds that are too near the end to tell. |
+| Those reported as paused and came back are exactly those that have a pause with both sides between the bookmarks. Each is found once, with its longest, and in order. | That the report keeps that order, and each one's note and click. |
 | The elapsed time is the difference between the first and last times from one bookmark to the other. | Reading and writing a time. |
 | The step behind *Next new* skips no first appearance or silence. | Its button and keys. |
 
@@ -114,7 +120,8 @@ These are judgments that the spec leaves open, and an unusual log can fool them.
 - **A collector's prefix** is a time, Compose's `web-1 |`, Kubernetes' `stderr F`, syslog's
   `host program[pid]:`, Heroku's `app[web.1]:`, PM2's `0|api |`, foreman's `03:00:00 web.1 |` or
   kubectl's `[pod/api-7d9f/api]`. The program's own timestamp may follow it. In the last four, the name
-  can be anything. It's part of the kind, but for its numbers, and is never read as a level.
+  can be anything. It's part of the kind, but for its numbers, and is never read as a level. But
+  `app[WARN]:` is a level and not Heroku's, and a name from Compose or syslog can be read as one.
 - **A terminal's color codes** are set aside before a line is read.
 - **An entry** is a line and its trace. If at least half of the messages have a time, a later line
   with none also joins the entry above it, even if it has a level. The lines of several containers or
@@ -162,7 +169,8 @@ These are judgments that the spec leaves open, and an unusual log can fool them.
   a second that's no longer than the first, or up to three times as long, isn't a pause.
 - **Paused and came back** lists each kind that has a pause whose entries on both sides are between the
   bookmarks. It's there once, even if it's also under another heading, with its longest such pause. The
-  longest come first, and then the earliest. A click goes to the entry before the pause.
+  longest come first, and then the earliest. The totals count them if there are any, and a click
+  goes to the entry before the pause.
 - **A kind is overdue** once it's been away for twice its longest gap, or for over 20 times its mean
   gap. If the log ends before that, the page doesn't say that it stopped, but that it can't tell, or
   only that it began. A kind that appears just once is overdue straight away.
