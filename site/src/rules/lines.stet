@@ -143,8 +143,13 @@ fn examine(line: [u8], above: [u8], below: [u8], margin: Int) -> Line {
   }
 
   behind = rest[min(margin, rest.size)..]
-  (source, message) = split_source(behind, above, below)
-  process_size = if source is none { 0 } else { processes.size_after_time(behind) }
+  process_size = processes.size_after_time(behind)
+  (source, message) = if process_size == 0 {
+    split_source(behind, above, below)
+  } else {
+    (source_of_process(behind), behind[process_size..])
+  }
+
   process = place_of(line.size - behind.size, process_size) else sender
   words_start = line.size - message.size
   inner = stamps.find(message) else return Line {
@@ -173,6 +178,10 @@ fn examine(line: [u8], above: [u8], below: [u8], margin: Int) -> Line {
     source,
     process,
   }
+}
+
+fn source_of_process(text: [u8]) -> Source {
+  Source { hash: fnv.hash_32(text.cut(' ').0), role_as_words: :message }
 }
 
 fn place_of(start: Size, size: Size) -> Span? {
@@ -263,11 +272,6 @@ fn split_source(text: [u8], above: [u8], below: [u8]) -> (Source?, [u8]) {
   spec is_trace = spells_trace(after_stream(text)) and text.last()?.is_space() == false
   claim if is_trace or (spells_level(after_stream(text)) and not repeats_logger(text, above)) {
     result.0 is none and result.1 == after_stream(text)
-  }
-
-  size = processes.size_after_time(text)
-  if size > 0 {
-    return (Source { hash: fnv.hash_32(text.cut(' ').0), role_as_words: :message }, text[size..])
   }
 
   (host, some(rest)) = text.cut(' ') else return (none, text)
