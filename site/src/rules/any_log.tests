@@ -57,6 +57,23 @@ const scraps: List<Text> = [
   "#0 \{main}",
   "  | ",
   "a.rb:1:in 'f'",
+  "0|api |",
+  "[pod/a/b]",
+  "app[web.1]:",
+  "web.1 |",
+  "-- ",
+  " --",
+  ":",
+  "\\",
+  "FATAL",
+  "[alert]",
+  "E0108 ",
+  `{"level":50`,
+  `"GET /" `,
+  "status=",
+  "502",
+  "event=",
+  "s3_failed",
 ]
 
 test "any log can be folded, drawn and compared" (lines: List<List<u8>>, a: u8, b: u8) {
