@@ -159,3 +159,8 @@ test "another process's line isn't an exception's text, behind Heroku or foreman
   lines = ["{own} Error: x", "{other} served", "{own}   at f"]
   expect sizes_in(lines.map(line => "07:00:00 {line}").join("\n")) == [1, 2]
 }
+
+test "a logger's name on each line of a trace is known behind a collector's time too" {
+  prefix = "03:00:00 web.1 | 07:00:00 ERROR app:"
+  expect sizes_in("{prefix} Error: x\n{prefix}   at f") == [2]
+}
