@@ -205,3 +205,12 @@ test "an entry that's pasted by itself is whole" {
     if not is_unsettled(entries) { expect_whole(entries, read_back(entries, prefix, :untimed)) }
   }
 }
+
+test "no prefix changes a trace that has the program's time, level and logger on each line" {
+  text = "order failed\n{each(Example.all).text}"
+  lines = text.lines().map(line => "07:00:00 ERROR app: {line}") + ["07:00:01 INFO up"]
+  for prefix in Prefix.all {
+    expect Logbook(lines.map(line => "{prefix.text}{line}").join("\n")).entries
+      == Logbook(lines.join("\n")).entries
+  }
+}
