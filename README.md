@@ -203,8 +203,8 @@ message. So:
   the frames, or just below one of those sure messages. Outside Python, one in lowercase has to be both.
 
 There's one exception for levels. After a time, words such as `ERROR db:` are read as a prefix if the
-line above has them too, since some loggers put them on each line of a trace. That's only straight after
-the line's first time, so such a trace is cut if a collector adds another.
+line above has them too, since some loggers put them on each line of a trace. With no time before them,
+from the program or a collector, each such line is a message.
 
 If at least half of the messages have a time of their own, that settles it instead, with or without a
 prefix. But behind a collector's time, a line that begins with a level is still a message.

@@ -166,16 +166,17 @@ fn examine(line: [u8], above: [u8], below: [u8], margin: Int) -> Line {
   }
 
   words = after_leading(message, inner)
-  role = role_of(words else message)
+  (logger, said) = if words is some(after) { split_logger(after, above) } else { (none, message) }
+  role = role_of(said)
   is_stamp = words is not none or introduces_stamp(message[..inner.start], role)
   Line {
     stamp,
     role,
-    words_start: line.size - (words else message).size,
+    words_start: line.size - said.size,
     has_inner_time: words is not none or role.is_prose,
     inner_stamp: if is_stamp { inner.shifted(words_start) } else { none },
     leading_times: if words is none { 1 } else { 2 },
-    source,
+    source: logger else source,
     process,
   }
 }
@@ -295,4 +296,10 @@ fn split_source(text: [u8], above: [u8], below: [u8]) -> (Source?, [u8]) {
     or below.contains(source)
   if not is_source or stamps.find(source) is not none { return (none, text) }
   (Source { hash: fnv.hash_32(source), role_as_words }, message)
+}
+
+// After the program's own time, the only prefix is a repeated one such as "ERROR db: ".
+fn split_logger(text: [u8], above: [u8]) -> (Source?, [u8]) {
+  (source, message) = split_source(text, above, [])
+  if source?.role_as_words == :message { (source, message) } else { (none, text) }
 }
