@@ -79,6 +79,12 @@ pub fn examine_all(texts: [Text]) -> List<Line> {
     if spells_crash(texts[at]) { line.words_start == 0 }
   }
 
+  prove every text in texts {
+    if spells_crash(text) { spells_crash(text.trim_end()) }
+  } by {
+    keeps_crash_when_trimmed(text)
+  }
+
   margin = margin_of(texts)
   List.filled_by(texts.size, at => {
     examine(texts[at].trim_end(), texts.get(at - 1) else "", texts.get(at + 1) else "", margin)

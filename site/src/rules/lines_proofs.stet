@@ -16,3 +16,7 @@ proof fn comes_before_any_stamp(text: [u8], start: Int) {
   prove first < text.size and not text[first].is_space() and text[first] != '['
   prove not opens_stamp(text, first)
 }
+
+proof fn keeps_crash_when_trimmed(line: Str) {
+  claim if spells_crash(line) { spells_crash(line.trim_end()) }
+}
