@@ -128,7 +128,7 @@ These are judgments that the spec leaves open, and an unusual log can fool them.
   processes aren't untangled, so a trace is cut where another's line comes in the middle of it.
 - **A crash** is an unindented line that begins with `FATAL` or `panic:`. If it joins the entry above
   it, it makes that an error. An indented one doesn't, and deep below a trace it isn't marked at all.
- words that have a digit, hashes, addresses, and values such as `user=ann`. A word
+- **A kind** ignores words that have a digit, hashes, addresses, and values such as `user=ann`. A word
   that has 12 or more spellings in otherwise equal messages is learned as an identifier, if they have at
   least four words, it's among the first 24, and it names no error or warning. Such a word ends at a
   space, a comma, a semicolon or a bar.
