@@ -162,8 +162,26 @@ These are judgments that the spec leaves open, and an unusual log can fool them.
 - **A silence** is a gap of at least 5 seconds. It's five times as long as all but two of the last 500
   gaps, and as most of them. The first 20 gaps of a log have too little before them, so they're judged
   against each other: each is compared with the others among the first 19.
+- **A surge** is a flood of a kind that's already known, even a routine one. The log is cut into
+  minutes from its first time, as *By time* lays it out, so a late or untimed entry is in the minute of
+  the one above. If no time passes, it's cut every 1,000 lines, by each entry's first line. Each kind's
+  entries are counted in each minute, and the axis makes no difference.
+  - A kind's *opening* is the minute of its first appearance, and the next. No surge begins there.
+  - Its *usual*, at a later minute, is its highest count in its opening or in any other earlier minute.
+    Those others leave out the five just before, and each of its earlier surges with the five minutes
+    on either side.
+  - A minute is *high* if its count is at least 20, and over three times the usual.
+  - A surge begins at a high minute and keeps that usual. It goes on until five minutes in a row aren't
+    high, or the log ends, and finishes with its last high minute. Its entries are all of that kind's
+    from its first minute to its last.
+- **Slow growth isn't marked as a surge,** since the usual grows with it. Nor is a flood in a kind's
+  opening, which also sets the usual for the rest of the log.
 - **Between two bookmarks** includes both. A kind that appears there has *stopped* if it's never seen
   again, or if it only comes back afterward, following a pause. The later bookmark's own kind hasn't.
+- **Surged** lists each kind that has an entry of a surge between the bookmarks. It's there once, even
+  if it's also under another heading, with the largest such surge, or the earliest of those. The note
+  is the whole surge's, and a click goes to its first entry. Errors come first, then warnings, then
+  routine kinds, each by that entry. The totals count them if there are any.
 - **A pause** needs ten earlier appearances, and is over three times the longest gap between them.
   Gaps are in time, or in lines if no time passes in the log. An earlier pause is one of those gaps, so
   a second that's no longer than the first, or up to three times as long, isn't a pause.
@@ -177,7 +195,7 @@ These are judgments that the spec leaves open, and an unusual log can fool them.
 - **An absence** only counts if it's over one step of the log's clock, which is a second if its times
   are all whole seconds apart.
 - **A band** has at least two entries. Selected, bookmarked and matching entries stay out of bands,
-  and so do those on either side of a silence.
+  and so do a surge's first entry and those on either side of a silence.
 - **The limits** are 100 MB and a million lines. Bytes that aren't UTF-8 are replaced as a file is read.
 
 ## Where a trace begins and ends
