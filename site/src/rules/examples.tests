@@ -22,3 +22,47 @@ pub const short_outage = """
   2027-01-08 03:02:18 INFO served order 9 in 10ms
   2027-01-08 03:02:19 INFO served order 10 in 8ms
   """
+
+// A message and how often it comes. A plan such as "0:1 10:30" has one in minute 0 and 30 in
+// minute 10, each after one of that minute's first ticks.
+pub data Flood { message: Str, plan: Str }
+
+fn Flood.count_in(self, minute: Int) -> Int {
+  @plan.split(' ').list().sum(part => part.strip_prefix("{minute}:")?.to_int() else 0)
+}
+
+// Half an hour with a tick at each second, but for the `quiet` minutes.
+pub fn flooded_log(floods: [Flood], quiet: List<Int> = []) -> Text {
+  var text = ""
+  for minute in 0..30 {
+    if quiet.has(minute) { continue }
+    counts = floods.map(flood => flood.count_in(minute))
+    for second in 0..60 {
+      time = "2027-01-08 03:{minute.zero_pad(2)}:{second.zero_pad(2)}"
+      text.add("{time} INFO tick 1\n")
+      for at, flood in floods {
+        if second < counts[at] { text.add("{time} {flood.message}\n") }
+      }
+    }
+  }
+
+  text
+}
+
+pub fn timeouts(plan: Str) -> Text { flooded_log([Flood { message: "ERROR pay timeout", plan }]) }
+
+pub fn traced_timeouts(plan: Str) -> Text {
+  message = "ERROR pay timeout\njava.io.IOException: closed\n\tat a.Pay.send(Pay.java:12)"
+  flooded_log([Flood { message, plan }])
+}
+
+// 5,000 lines with no times. Line 2 and every tenth from 3,010 to 4,000 are timeouts.
+pub fn untimed_timeouts() -> Text {
+  List
+    .filled_by(5000, at => {
+      line = at + 1
+      is_timeout = line == 2 or (3010 <= line <= 4000 and line % 10 == 0)
+      if is_timeout { "ERROR pay timeout" } else { "INFO tick 1" }
+    })
+    .join("\n")
+}

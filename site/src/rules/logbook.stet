@@ -10,6 +10,7 @@ import ./shapes { has_server_error }
 import ./spans { Span, tiles }
 import ./spelling { is_level_line, is_trace_line, spells_crash }
 import ./stamps
+import ./surges { Surges }
 import ./traces { is_sure_message }
 import ./wording
 
@@ -23,6 +24,7 @@ pub type Logbook {
   pub readonly gaps: List<Int>,
   pub readonly follows_silence: List<Bool>,
   pub readonly duration_ms: Int,
+  pub readonly surges: Surges,
 }
   claim tiles(@entries, @lines.size)
   claim @census.kind_of.size == @entries.size and @times.size == @entries.size
@@ -100,11 +102,13 @@ pub fn Logbook.new(text: Str, now: Moment = Moment.epoch()) -> Logbook {
 
   times = log_clock.times_of(entries.map(entry => facts[entry.start].stamp), now)
   gaps = pace.gaps_before(times)
+  census = Census(patterns, entry_levels)
 
   Logbook {
     lines: texts,
+    surges: Surges(census, surges.minutes_of(entries, gaps)),
     entries,
-    census: Census(patterns, entry_levels),
+    census,
     times,
     follows_silence: List.filled_by(gaps.size, entry => pace.is_silence(gaps, entry)),
     duration_ms: gaps.sum(),

@@ -16,6 +16,8 @@ test "the page finds just the kinds and the silence that the story has" {
 test "nine kinds pause and come back in the sample's outage" {
   set_time_limit(120s)
   log = Logbook(log_text(200_000))
+  expect not log.surges.begins_at.has(true)  // Its floods are all of new kinds.
+
   report = Report(log, log.entry_of_line(18_931), log.entry_of_line(191_731))
   expect (report.under(:stopped).size, report.under(:both).size) == (1, 15)
 
