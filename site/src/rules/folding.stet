@@ -32,10 +32,12 @@ pub spec fn has_its_entries(row: Row, entries: [Span]) -> Bool {
   start <= row.lines.start < end and row.lines.end == row.lines.start + 1
 }
 
-// Its kind has appeared before, and it's neither the last before a silence nor the first after one.
+// Its kind has appeared before, it doesn't begin a surge, and it's neither the last before a silence
+// nor the first after one.
 pub spec fn is_foldable(log: Logbook, entry: Int) -> Bool {
   0 <= entry < log.entries.size
     and log.census.kind_of[..entry].has(log.census.kind_of[entry])
+    and not log.surges.begins_at[entry]
     and not log.follows_silence[entry]
     and (entry + 1 == log.entries.size or not log.follows_silence[entry + 1])
 }
@@ -105,6 +107,7 @@ fn may_fold(log: Logbook, entry: Size) -> Bool {
   claim result == is_foldable(log, entry)
 
   not log.census.is_first(entry)
+    and not log.surges.begins_at[entry]
     and not log.follows_silence[entry]
     and log.follows_silence.get(entry + 1) != true
 }

@@ -10,7 +10,7 @@ import ./shapes { has_server_error }
 import ./spans { Span, tiles }
 import ./spelling { is_level_line, is_trace_line, spells_crash }
 import ./stamps
-import ./surges { Surges }
+import ./surges { Surge, Surges }
 import ./traces { is_sure_message }
 import ./wording
 
@@ -29,6 +29,7 @@ pub type Logbook {
   claim tiles(@entries, @lines.size)
   claim @census.kind_of.size == @entries.size and @times.size == @entries.size
   claim @gaps.size == @entries.size and @follows_silence.size == @entries.size
+  claim @surges.begins_at.size == @entries.size and @surges.of_kind.size == @census.kinds.size
   claim every gap in @gaps { gap >= 0 }
   claim @duration_ms == @gaps.sum()
 
@@ -196,6 +197,22 @@ pub fn Logbook.place_of(self, entry: Size) -> Text {
 // An entry's time, or its line if it has none.
 pub fn Logbook.moment_of(self, entry: Size) -> Text {
   @times[entry].map(time => @time_text(time)) else @place_of(entry)
+}
+
+// The surge that an entry is the first of.
+pub fn Logbook.surge_at(self, entry: Size) -> Surge? {
+  @surges.of_kind[@census.kind_of[entry]].first_where(surge => surge.first == entry)
+}
+
+// Such as "From 03:10:00 to 03:11:29, 60 entries, up to 30 a minute, usually at most 1".
+pub fn Logbook.surge_note(self, surge: Surge) -> Text {
+  rate = if @duration_ms > 0 { "a minute" } else { "per 1,000 lines" }
+  [
+    "From {@moment_of(surge.first)} to {@moment_of(surge.last)}",
+    "{surge.size.with_commas()} entries",
+    "up to {surge.peak.with_commas()} {rate}",
+    "usually at most {surge.usual.with_commas()}",
+  ].join(", ")
 }
 
 // The time of day is enough, unless the log is so long that it comes round again.

@@ -10,7 +10,7 @@ pub table Zoom | label: Str   | meaning: Str {
   repeats      | "No repeats" | "Runs of one kind of message are folded."
   problems     | "Problems"   | "Routine messages are folded, leaving warnings, errors and rare ones."
   rare         | "Rare"       | "All common messages are folded, even errors."
-  firsts       | "Only new"   | "All is folded but first appearances and silences."
+  firsts       | "Only new"   | "All is folded but first appearances, surges and silences."
 }
 
 // A positive step zooms out. It stops at either end.
@@ -44,7 +44,8 @@ pub fn Zoom.rows(self, log: Logbook, kept: [Bool]) -> List<Row> {
   claim visible_lines(result) + folded_lines(result) == log.lines.size
   claim accounts_for(result, log)
 
-  // No line of a kept entry is hidden, nor one of a first appearance or beside a silence.
+  // No line of a kept entry is hidden, nor one of a first appearance, a surge's first entry or one
+  // beside a silence.
   claim every at, entry in log.entries {
     if hides(result, entry) { is_foldable(log, at) and not kept[at] }
   }

@@ -8,8 +8,8 @@ import ../state/viewer
 pub table Shortcut | keys: Str | label: Str {
   zoom_out         | "o"       | "Zoom out, to fold more"
   zoom_in          | "i"       | "Zoom in, to fold less"
-  next_new         | "n"       | "Next first appearance or silence"
-  previous_new     | "p"       | "Previous first appearance or silence"
+  next_new         | "n"       | "Next first appearance, surge or silence"
+  previous_new     | "p"       | "Previous first appearance, surge or silence"
   next_entry       | "j"       | "Next entry"
   previous_entry   | "k"       | "Previous entry"
   bookmark_a       | "a"       | "Put bookmark A on the selected entry"

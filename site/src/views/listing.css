@@ -29,7 +29,7 @@
 .line:is(:hover, .selected) .letters button { visibility: visible; }
 .letters button[aria-pressed="true"] { background: var(--bookmark); color: var(--background); visibility: visible; }
 
-.new {
+.new, .surge {
   padding: 1px 5px;
   border-radius: 4px;
   background: var(--new);
@@ -40,6 +40,18 @@
 }
 
 .line:not(.level-routine) .new { background: var(--level); }
+.surge { padding-inline: 2px; background: var(--level); letter-spacing: 0; }
+
+.surge-note {
+  display: flex;
+  align-items: center;
+  gap: 6px;
+  margin: 0;
+  padding: 3px 12px 3px calc(52px + 46px + 8ch);
+  background: color-mix(in srgb, var(--level) 10%, transparent);
+  color: var(--level);
+  font: 600 12px/18px var(--font-sans);
+}
 
 .text { flex: 1; min-width: 0; white-space: pre-wrap; overflow-wrap: anywhere; tab-size: 4; }
 .line:not(.level-routine) .text { color: var(--level); }
@@ -70,6 +82,7 @@ mark { padding: 0; border-radius: 2px; background: color-mix(in srgb, var(--foun
   .listing { font-size: 11.5px; }
   .line { flex-wrap: wrap; min-height: 0; padding-left: 14px; }
   .line-number { min-width: 0; }
+  .surge-note { padding-left: 14px; }
   .letters { order: 1; margin-left: auto; }
   .text { order: 2; flex-basis: 100%; line-height: 17px; }
   .continued :is(.letters, .line-number, .flag) { display: none; }

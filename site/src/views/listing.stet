@@ -62,12 +62,18 @@ view Line(row: Row) {
   is_head = viewer.log.entries[entry].start == row.lines.start
   is_first = viewer.log.census.is_first(entry)
   level = viewer.log.census.kind_at(entry).level
+  begins_surge = is_head and viewer.log.surges.begins_at[entry]
 
   if is_head and viewer.log.follows_silence[entry] {
     <p class="silence">
       <span>
         <Icon name={icons.volume_x}/>"Silent for {wording.duration(viewer.log.gaps[entry])}"
       </span>
+    </p>
+  }
+  if begins_surge and viewer.log.surge_at(entry) is some(surge) {
+    <p class="surge-note level-{level.name}">
+      <Icon name={icons.trending_up}/>{viewer.log.surge_note(surge)}
     </p>
   }
   <div
@@ -95,6 +101,7 @@ view Line(row: Row) {
     <span class="line-number">{row.lines.end.with_commas()}</span>
     <span class="flag">
       if is_first and is_head { <span class="new">"new"</span> }
+      if begins_surge { <span class="surge">"surge"</span> }
     </span>
     <LineText text={viewer.log.lines[row.lines.start].trim_end()}/>
   </div>

@@ -26,7 +26,7 @@ pub view Toolbar() {
       <button
         class="small icon"
         aria-label="Previous new"
-        data-tip="Previous first appearance or silence"
+        data-tip="Previous first appearance, surge or silence"
         data-tip-keys="P"
         disabled={is_at_end(:back)}
         on.click={viewer.step_to_landmark(:back)}
@@ -35,7 +35,7 @@ pub view Toolbar() {
       </button>
       <button
         class="small"
-        data-tip="Next first appearance or silence"
+        data-tip="Next first appearance, surge or silence"
         data-tip-keys="N"
         disabled={is_at_end(:forward)}
         on.click={viewer.step_to_landmark(:forward)}

@@ -1,0 +1,95 @@
+import test_tabs { BrowserTab, css }
+
+import ./rules/examples { Flood, flooded_log, timeouts, traced_timeouts, untimed_timeouts }
+import ./steps { open_log, outline, selected_lines }
+
+with test_tabs
+
+const first_note = "From 03:10:00 to 03:11:29, 60 entries, up to 30 a minute, usually at most 1"
+
+fn three_floods() -> Text {
+  flooded_log([
+    Flood { message: "ERROR pay timeout", plan: "0:1 12:20" },
+    Flood { message: "WARN retrying", plan: "0:1 11:30" },
+    Flood { message: "INFO cache miss", plan: "0:1 10:60" },
+  ])
+}
+
+// The lines that Next new selects, until it can go no further.
+fn stops(tab: BrowserTab) -> List<Text> {
+  var found = List<Text>()
+  while not tab.is_disabled("Next new") {
+    tab.click("Next new")
+    found.push(selected_lines(tab))
+  }
+
+  found
+}
+
+test "a surge's first entry is in sight, with a tag and a note" {
+  tab = open_log(text: timeouts("0:1 10:30 11:30"))
+  expect outline(tab) == "1 2 [600] 603 [1,258]"
+  expect tab.texts(css(".line:has(.surge) .line-number")) == ["603"]
+  expect tab.texts(css(".surge-note")) == [first_note]
+  expect tab.has_text(css(".meaning"), "surges")
+
+  for label in ["Rare", "Problems", "No repeats"] {
+    tab.click(label)
+    expect tab.texts(css(".line:has(.surge) .line-number")) == ["603"]
+  }
+}
+
+test "the buttons and keys for what's new stop at a surge, both ways" {
+  set_time_limit(120s)
+  tab = open_log(text: timeouts("0:1 10:30 11:30"))
+  tab.click("Every line")
+  expect stops(tab) == ["1", "2", "603"]
+  expect tab.texts(css(".surge-note")) == [first_note]
+
+  tab.press("j")
+  tab.click("Previous new")
+  expect selected_lines(tab) == "603"
+  for (key, line) in [("p", "2"), ("n", "603")] {
+    tab.press(key)
+    expect selected_lines(tab) == line
+  }
+}
+
+test "a flood of a new kind is only new" {
+  tab = open_log(text: timeouts("10:40 11:40 12:40"))
+  expect tab.texts(css(".line:has(.new) .line-number")) == ["1", "602"]
+  expect tab.count(css(".surge, .surge-note")) == 0
+}
+
+test "kinds of every level can surge" {
+  tab = open_log(text: three_floods())
+  expect outline(tab) == "1 2 3 4 [600] 605 [119] 725 [89] 815 [1,098]"
+}
+
+test "a surge's first entry keeps its trace, and is tagged once" {
+  tab = open_log(text: traced_timeouts("0:1 10:20"))
+  expect outline(tab) == "1 2 3 4 [600] 605 606 607 [1,256]"
+  expect tab.count(css(".surge")) == 1
+  expect tab.texts(css(".surge-note"))
+    == ["From 03:10:00 to 03:10:19, 20 entries, up to 20 a minute, usually at most 1"]
+}
+
+test "a surge can follow a silence" {
+  flood = Flood { message: "ERROR pay timeout", plan: "0:1 10:30" }
+  tab = open_log(text: flooded_log([flood], quiet: [8, 9]))
+  expect outline(tab) == "1 2 [478] 481 482 483 [1,228]"
+  expect stops(tab) == ["1", "2", "482", "483"]
+}
+
+test "an entry that ends a silence and begins a surge is one stop" {
+  tab = open_log(text: "03:00:00 a\n03:00:01 a\n03:00:02 a\n" + "03:09:00 a\n".repeat(20))
+  expect (tab.count(css(".silence")), tab.count(css(".surge"))) == (1, 1)
+  expect stops(tab) == ["1", "4"]
+}
+
+test "with no times, a surge's note goes by lines" {
+  tab = open_log(text: untimed_timeouts())
+  expect outline(tab) == "1 2 [3,007] 3,010 [1,990]"
+  expect tab.texts(css(".surge-note"))
+    == ["From line 3,010 to line 4,000, 100 entries, up to 100 per 1,000 lines, usually at most 1"]
+}
