@@ -1,7 +1,7 @@
-import test_tabs { BrowserTab, css }
+import test_tabs { BrowserTab, css, wait }
 
 import ./rules/examples { Flood, flooded_log, timeouts, traced_timeouts, untimed_timeouts }
-import ./steps { open_log, outline, selected_lines }
+import ./steps { extents, open_log, outline, selected_lines }
 
 with test_tabs
 
@@ -58,7 +58,8 @@ test "the buttons and keys for what's new stop at a surge, both ways" {
 test "a flood of a new kind is only new" {
   tab = open_log(text: timeouts("10:40 11:40 12:40"))
   expect tab.texts(css(".line:has(.new) .line-number")) == ["1", "602"]
-  expect tab.count(css(".surge, .surge-note")) == 0
+  expect tab.count(css(".surge, .surge-note, .surge-mark, .surging")) == 0
+  expect tab.texts(css(".key")) == ["2 first appearances", "0 silences"]
 }
 
 test "kinds of every level can surge" {
@@ -78,6 +79,7 @@ test "a surge can follow a silence" {
   flood = Flood { message: "ERROR pay timeout", plan: "0:1 10:30" }
   tab = open_log(text: flooded_log([flood], quiet: [8, 9]))
   expect outline(tab) == "1 2 [478] 481 482 483 [1,228]"
+  expect tab.texts(css(".key")) == ["2 first appearances", "1 silence", "1 surge"]
   expect stops(tab) == ["1", "2", "482", "483"]
 }
 
@@ -92,4 +94,56 @@ test "with no times, a surge's note goes by lines" {
   expect outline(tab) == "1 2 [3,007] 3,010 [1,990]"
   expect tab.texts(css(".surge-note"))
     == ["From line 3,010 to line 4,000, 100 entries, up to 100 per 1,000 lines, usually at most 1"]
+}
+
+fn click_at(tab: BrowserTab, selector: Str, x: F64, y: F64) {
+  tab.point_at(css(selector), x, y)
+  tab.pointer_down()
+  tab.pointer_up()
+}
+
+test "a surge has a mark to click and a stretch of its lane, on either axis" {
+  (axis, place, stretch) =
+    each(("By time", "33-34", "M80 1.5h12"), ("By line", "32-33", "M77 1.5h20"))
+  tab = open_log(text: timeouts("0:1 10:30 11:30"))
+  tab.click(axis)
+  expect tab.texts(css(".key")) == ["2 first appearances", "0 silences", "1 surge"]
+  expect extents(tab, ".surge-mark.level-error") == [place]
+  expect tab.attribute(css(".lanes .surging.level-error"), "d") == stretch
+
+  click_at(tab, ".surge-mark", 3.0, 11.0)
+  expect selected_lines(tab) == "603"
+}
+
+test "surges have their levels' colors, and share a mark on a strip that's too narrow for them" {
+  tab = open_log(text: three_floods())
+  expect tab.texts(css(".surge-key")) == ["3 surges"]
+  expect ["routine", "warning", "error"].flat_map(
+    level => extents(tab, ".surge-mark.level-{level}")
+  ) == ["33-34", "36-37", "39-41"]
+
+  tab.resize(390, 800)
+  wait(200ms)
+  expect tab.texts(css(".surge-mark.level-error")) == ["3"]
+  expect tab.texts(css(".surge-key")) == ["3 surges"]
+  click_at(tab, ".surge-mark", 22.0, 14.0)
+  expect selected_lines(tab) == "605"
+}
+
+test "a dot and a surge's mark at the same place can each be seen and clicked, even on a phone" {
+  width = each(1280, 320)
+  tab = open_log(text: flooded_log([
+    Flood { message: "ERROR disk is full", plan: "10:1" },
+    Flood { message: "ERROR pay timeout", plan: "0:1 10:30" },
+  ]))
+  tab.resize(width, 800)
+  wait(200ms)
+  mark = tab.bounding_box(css(".surge-mark"))
+  expect not tab.bounding_boxes(css(".pin, .key, .legend button")).any(box => box.overlaps(mark))
+  expect tab.bounding_boxes(css(".legend button")).all(box => box.x + box.width <= F64(width))
+
+  click_at(tab, ".surge-mark", 7.0, 8.0)
+  expect selected_lines(tab) == "604"
+  click_at(tab, ".pin[data-tip*=disk]", 5.0, 5.0)
+  expect selected_lines(tab) == "603"
 }

@@ -12,10 +12,11 @@ const mark_width = 0.012
 // How many entries of each level a column has.
 pub data Column { routine: Int = 0, warnings: Int = 0, errors: Int = 0 }
 
-// The runs of columns in which one kind appears.
-pub data Lane { level: Level, runs: List<Span> = [] }
+// The runs of columns in which one kind appears, and those that its surges stretch over.
+pub data Lane { level: Level, runs: List<Span> = [], surges: List<Span> = [] }
 
-// Where `count` kinds begin. `entry` and `pattern` are the first one's, and `level` is the worst.
+// Where `count` kinds or surges begin. `entry` and `pattern` are the first one's, and `level` is
+// the worst.
 pub data Mark { key entry: Size, x: F64, pattern: Text, level: Level, count: Int }
 
 // `entry` is the one that ends it.
@@ -67,6 +68,12 @@ fn lanes_of(log: Logbook, scale: Scale) -> List<Lane> {
     add_column(edit lanes[kind].runs, column_of(scale, entry))
   }
 
+  for kind, found in log.surges.of_kind {
+    lanes[kind].surges = found.map(surge => {
+      Span { start: column_of(scale, surge.first), end: column_of(scale, surge.last) + 1 }
+    })
+  }
+
   lanes
 }
 
@@ -91,15 +98,28 @@ fn add_column(edit runs: List<Span>, column: Size) {
 fn marks_of(log: Logbook, scale: Scale) -> List<Mark> {
   claim result.sum(mark => mark.count) == log.census.kinds.size
 
+  marks_at(log, scale, log.census.kinds.map(kind => kind.first), mark_width)
+}
+
+// Surges that begin closer than `width` share a mark.
+pub fn surge_marks(log: Logbook, scale: Scale, width: F64) -> List<Mark> {
+  firsts = log.surges.of_kind.flat_map(found => found.map(surge => surge.first))
+  marks_at(log, scale, firsts.sorted(), width)
+}
+
+fn marks_at(log: Logbook, scale: Scale, entries: [Size], width: F64) -> List<Mark> {
+  claim result.sum(mark => mark.count) == entries.size
+
   var marks = List<Mark>()
-  for kind in log.census.kinds {
-    x = scale.x_of(kind.first)
-    if marks.last() is some(last) and x - last.x < mark_width {
+  for entry in entries {
+    x = scale.x_of(entry)
+    kind = log.census.kind_at(entry)
+    if marks.last() is some(last) and x - last.x < width {
       edit mark = marks[marks.size - 1]
       mark.count += 1
       if Int(kind.level) > Int(mark.level) { mark.level = kind.level }
     } else {
-      marks.push(Mark { entry: kind.first, x, pattern: kind.pattern, level: kind.level, count: 1 })
+      marks.push(Mark { entry, x, pattern: kind.pattern, level: kind.level, count: 1 })
     }
   }
 

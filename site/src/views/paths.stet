@@ -33,11 +33,12 @@ fn count_from(column: Column, level: Level) -> Int {
 
 pub fn lane_count(kinds: Int) -> Int { min(kinds, most_lanes) }
 
-pub fn lanes(all: [Lane], level: Level) -> Text {
+// The columns that `runs_of` picks, on each lane of this level.
+pub fn lanes(all: [Lane], level: Level, runs_of: fn(Lane) -> List<Span>) -> Text {
   var path = ""
   for kind, lane in all {
     if lane.level == level {
-      path.add(dashes(lane.runs, kind * lane_count(all.size) / all.size))
+      path.add(dashes(runs_of(lane), kind * lane_count(all.size) / all.size))
     }
   }
 

@@ -6,6 +6,7 @@ svg { position: absolute; left: 0; width: 100%; overflow: visible; }
 .volume .level-routine { opacity: 0.45; }
 .lanes { bottom: 20px; height: calc((100% - 40px) * 0.63); }
 .lanes path { stroke: var(--level); stroke-width: 2px; vector-effect: non-scaling-stroke; shape-rendering: crispEdges; }
+.lanes .surging { stroke-width: 9px; stroke-linecap: round; opacity: 0.6; shape-rendering: auto; }
 
 .gap {
   position: absolute;

@@ -29,7 +29,11 @@ pub view Plot(picture: Overview, children: view(), ...div) {
       aria-label="Where each kind of message appears"
     >
       for level in Level.all {
-        <path class="level-{level.name}" d={paths.lanes(picture.lanes, level)}/>
+        surges = paths.lanes(picture.lanes, level, lane => lane.surges)
+        if not surges.is_empty() { <path class="surging level-{level.name}" d={surges}/> }
+      }
+      for level in Level.all {
+        <path class="level-{level.name}" d={paths.lanes(picture.lanes, level, lane => lane.runs)}/>
       }
     </svg>
     for silence in picture.silences {
@@ -42,11 +46,7 @@ pub view Plot(picture: Overview, children: view(), ...div) {
     }
     for mark in picture.marks {
       <div class="mark level-{mark.level.name}" style.left="{percent(mark.x)}%">
-        <span class="pin" data-tip={describe(mark)}>
-          if mark.count > 1 {
-            if mark.count > 99 { "99+" } else { "{mark.count}" }
-          }
-        </span>
+        <span class="pin" data-tip={describe(mark)}><MarkCount count={mark.count}/></span>
       </div>
     }
     for i, tick in picture.ticks key i {
@@ -54,6 +54,12 @@ pub view Plot(picture: Overview, children: view(), ...div) {
     }
     children()
   </div>
+}
+
+pub view MarkCount(count: Int) {
+  if count > 1 {
+    if count > 99 { "99+" } else { "{count}" }
+  }
 }
 
 fn describe(mark: Mark) -> Text {

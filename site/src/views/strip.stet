@@ -10,6 +10,7 @@ import ../state/viewer
 import ./kind_label { short_pattern }
 import ./paths
 import ./plot { Plot, percent }
+import ./surge_row { SurgeRow }
 
 // These are in pixels.
 const mark_reach = 7.0
@@ -59,6 +60,7 @@ pub view Strip() {
     <Plot
       picture={minimap.picture}
       class="pointable"
+      class.has-surges={not minimap.surge_marks.is_empty()}
       on.pointerdown={begin(event)}
       on.pointermove={move(event)}
       on.pointerup={finish(event)}
@@ -66,6 +68,7 @@ pub view Strip() {
       on.pointerleave={@pointed = none}
     >
       <Viewport/>
+      if not minimap.surge_marks.is_empty() { <SurgeRow/> }
       <svg
         class="found"
         viewBox="0 0 {column_count} 1"
@@ -95,8 +98,12 @@ view Bookmarks() {
   }
 }
 
+// The surges' row is above the plot, and there its marks come before the dots.
 fn entry_under(event: PointerEvent) -> Size {
-  minimap.entry_near(event.x / event.width, mark_reach / event.width)
+  x = event.x / event.width
+  surge = minimap.mark_near(minimap.surge_marks, x, minimap.surge_mark_width / 2.0 / event.width)
+  if event.y < 0.0 and surge is some(entry) { return entry }
+  minimap.entry_near(x, mark_reach / event.width)
 }
 
 // This is none off the lanes, and when there are so many kinds that they share lanes.
@@ -136,9 +143,12 @@ view Needle(entry: Size, children: view(), ...div) {
 }
 
 view Legend(pointed: Pointed?) {
+  live surges = minimap.surge_marks.sum(mark => mark.count)
+
   <div class="legend">
     <span class="key new-key">{counted(viewer.log.census.kinds.size, "first appearance")}</span>
     <span class="key silence-key">{counted(minimap.picture.silences.size, "silence")}</span>
+    if @surges > 0 { <span class="key surge-key">{counted(@surges, "surge")}</span> }
     <span class="readout wide-only">
       if pointed is some(Pointed { entry, kind }) {
         {viewer.log.place_of(entry)}

@@ -1,0 +1,36 @@
+// The marks for surges. They have a row of their own above the plot, so that they and the dots never
+// hide each other.
+import browser
+
+import ../rules/overview { Mark }
+import ../state/minimap
+import ./plot { MarkCount, percent }
+
+pub view SurgeRow() {
+  <div
+    class="surge-row"
+    on.mount={
+      ResizeObserver(sizes => minimap.set_width(sizes[0].content_rect.width)).observe(element)
+    }
+  >
+    for mark in minimap.surge_marks {
+      <span
+        class="surge-mark level-{mark.level.name}"
+        class.counted={mark.count > 1}
+        style.left="{percent(mark.x)}%"
+        data-tip={describe(mark)}
+      >
+        <MarkCount count={mark.count}/>
+      </span>
+    }
+  </div>
+}
+
+fn describe(mark: Mark) -> Text {
+  pattern = mark.pattern.first_chars(120)
+  if mark.count == 1 {
+    "Surge: {pattern}"
+  } else {
+    "{mark.count.with_commas()} surges, from {pattern}"
+  }
+}
