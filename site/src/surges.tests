@@ -1,7 +1,7 @@
 import test_tabs { BrowserTab, css, wait }
 
 import ./rules/examples { Flood, flooded_log, timeouts, traced_timeouts, untimed_timeouts }
-import ./steps { extents, open_log, outline, selected_lines }
+import ./steps { extents, open_log, outline, point_along, selected_lines }
 
 with test_tabs
 
@@ -146,4 +146,38 @@ test "a dot and a surge's mark at the same place can each be seen and clicked, e
   expect selected_lines(tab) == "604"
   click_at(tab, ".pin[data-tip*=disk]", 5.0, 5.0)
   expect selected_lines(tab) == "603"
+}
+
+fn bookmark_both_ends(tab: BrowserTab) {
+  point_along(tab, 0.0)
+  tab.pointer_down()
+  point_along(tab, 1.01)
+  tab.pointer_up()
+}
+
+test "bookmarks list a kind that surged once, with its largest surge" {
+  tab = open_log(text: timeouts("0:1 10:30 20:40"))
+  bookmark_both_ends(tab)
+  note = "From 03:20:00 to 03:20:39, 40 entries, up to 40 a minute, usually at most 1"
+  expect tab.texts(css(".ends button")) == ["A 03:00:00, line 1", "B 03:29:59, line 1,871"]
+  expect tab.texts(css(".between h3"))[..2] == ["Began 1", "Surged 1"]
+  expect tab.texts(css(".findings-surged .finding")) == ["ERROR pay timeout {note}"]
+  expect tab.is_visible("2 kinds of message began, and 1 stopped. 1 surged.")
+
+  tab.click(css(".findings-surged .finding"))
+  expect selected_lines(tab) == "1,233"
+  tab.click("Copy summary")
+  expect tab.copied()?.contains("\nSurged:\n- ERROR pay timeout ({note})\n") == true
+
+  // Both bookmarks go on the tick after the surge's first entry.
+  for key in ["j", "a", "b"] { tab.press(key) }
+  expect tab.is_visible("0 kinds of message began, and 0 stopped.")
+  expect not tab.is_visible(css(".findings-surged"))
+}
+
+test "errors that surged are listed first, then warnings, then routine kinds" {
+  tab = open_log(text: three_floods())
+  bookmark_both_ends(tab)
+  expect tab.texts(css(".findings-surged .pattern"))
+    == ["ERROR pay timeout", "WARN retrying", "INFO cache miss"]
 }

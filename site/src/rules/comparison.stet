@@ -1,7 +1,8 @@
-// What began, stopped or paused between two entries, counting both of those.
+// What began, surged, stopped or paused between two entries, counting both of those.
 import ./logbook { Logbook }
 import ./rhythm { Rhythm, is_overdue, is_pause }
 import ./scale { Scale }
+import ./surges { Surge }
 
 // The kinds that first appear in the stretch, in that order.
 pub fn began(log: Logbook, from: Size, to: Size) -> List<Size> {
@@ -20,6 +21,30 @@ pub fn began(log: Logbook, from: Size, to: Size) -> List<Size> {
   }
 
   found
+}
+
+// The kinds that have an entry of a surge in the stretch, each with its largest such surge. The
+// worst levels come first, and then the earliest.
+pub fn surged(log: Logbook, from: Size, to: Size) -> List<Surge> {
+  require from <= to < log.entries.size
+
+  // A stretch may lie within a surge and yet have none of its entries.
+  var appears = List.filled(log.census.kinds.size, false)
+  for entry in from..to + 1 { appears[log.census.kind_of[entry]] = true }
+
+  var found = List<Surge>()
+  for kind, own in log.surges.of_kind {
+    if appears[kind] and largest_over(own, from, to) is some(surge) { found.push(surge) }
+  }
+
+  found.sorted_by(surge => (-Int(log.census.kind_at(surge.first).level), surge.first))
+}
+
+// On a tie, it's the earliest.
+fn largest_over(own: [Surge], from: Size, to: Size) -> Surge? {
+  own
+    .filter(surge => surge.first <= to and from <= surge.last)
+    .min_by(surge => (-surge.size, surge.first))
 }
 
 // - `gone`: it never appears again.

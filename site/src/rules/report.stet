@@ -1,17 +1,20 @@
 // Puts the comparison of two bookmarks into words.
 import ./comparison { Pause, Stop, has_each_kind_once }
 import ./logbook { Logbook, is_time_across }
+import ./surges { Surge }
 import ./wording { counted }
 
 pub table Heading | title: Str {
   began           | "Began"
+  surged          | "Surged"
   stopped         | "Stopped"
   came_back       | "Paused and came back"
   both            | "Began and stopped"
   unclear         | "Too near the log's end to tell"
 }
 
-// `entry` is the place to look at: where the kind began, or else where it stopped or paused.
+// `entry` is the place to look at: where the kind or its surge began, or else where it stopped or
+// paused.
 pub data Finding { key kind: Size, heading: Heading, entry: Size, note: Text }
 
 // `lines` counts both of the bookmarked entries.
@@ -59,6 +62,7 @@ pub fn Report.new(log: Logbook, a: Size, b: Size) -> Report {
     elapsed_ms: log.elapsed_ms(from, to),
     lines: log.entries[to].end - log.entries[from].start,
     findings: newcomers(log, comparison.began(log, from, to), stops)
+      + comparison.surged(log, from, to).map(surge => surger(log, surge))
       + veterans(log, from, stops)
       + comparison.came_back(log, from, to).map(pause => returner(log, pause)),
   }
@@ -122,6 +126,11 @@ fn veteran(log: Logbook, stop: Stop) -> Finding {
   Finding { kind: stop.kind, heading, entry: stop.last, note: "Last at {stop_note(log, stop)}" }
 }
 
+fn surger(log: Logbook, surge: Surge) -> Finding {
+  kind = log.census.kind_of[surge.first]
+  Finding { kind, heading: :surged, entry: surge.first, note: log.surge_note(surge) }
+}
+
 fn returner(log: Logbook, pause: Pause) -> Finding {
   claim result.kind == pause.kind and result.heading is :came_back and result.entry == pause.last
 
@@ -152,8 +161,11 @@ pub fn Report.totals(self) -> Text {
   began = @findings.count(finding => finding.heading is :began | :both)
   stopped = @findings.count(finding => finding.heading is :stopped | :both)
   came_back = @findings.count(finding => finding.heading is :came_back)
-  text = "{counted(began, "kind")} of message began, and {stopped.with_commas()} stopped."
-  if came_back == 0 { text } else { "{text} {came_back.with_commas()} paused and came back." }
+  surged = @findings.count(finding => finding.heading is :surged)
+  var text = "{counted(began, "kind")} of message began, and {stopped.with_commas()} stopped."
+  if came_back > 0 { text.add(" {came_back.with_commas()} paused and came back.") }
+  if surged > 0 { text.add(" {surged.with_commas()} surged.") }
+  text
 }
 
 // The report as plain text, for an incident's notes.

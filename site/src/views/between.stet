@@ -17,7 +17,7 @@ pub view Between() {
       <Results a={a} b={b}/>
     } else {
       <p class="muted">
-        "Set both bookmarks to see the time between them, and the kinds of message that began, stopped or paused."
+        "Set both bookmarks to see the time between them, and the kinds of message that began, surged, stopped or paused."
       </p>
       <p class="muted">"Drag across the strip, or use the A and B beside any line."</p>
     }
