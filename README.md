@@ -15,12 +15,14 @@ It's written in Stet, whose pages are experimental. This one has only been tried
 Paste a log, drop a file, or open the 200,000-line sample. Nothing is saved, so a reload or a dropped
 file discards the log and its bookmarks without asking.
 
-- **The strip** is the whole log, by time or by line. A dot is a first appearance, hatching is a
-  silence, and each lane is a kind of message. Click to go there.
+- **The strip** is the whole log, by time or by line. A dot is a first appearance, a triangle is a
+  surge, and hatching is a silence. Each lane is a kind of message, and is thicker where that surges.
+  Click to go there. Surges whose marks would touch share one, which has their count and their worst
+  level's color, and goes to the earliest.
 - **Zoom** from *Every line* out to *Only new*. Click a band to unfold it, and the gray rail beside
-  its lines to fold it again. *Next new* steps through the first appearances and silences.
+  its lines to fold it again. *Next new* steps through the first appearances, surges and silences.
 - **Drag across the strip,** or press A and B beside two lines, to see the time between them and the
-  kinds that began, stopped, or paused and came back. You can copy that as text.
+  kinds that began, surged, stopped, or paused and came back. You can copy that as text.
 - **Search,** or pick a kind in the side panel, to bring those entries out of their bands. The first
   200 matches in a line are marked.
 - Press **?** for the keys.

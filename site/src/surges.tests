@@ -1,4 +1,4 @@
-import test_tabs { BrowserTab, css, wait }
+import test_tabs { BrowserTab, css, role, wait }
 
 import ./rules/examples { Flood, flooded_log, timeouts, traced_timeouts, untimed_timeouts }
 import ./steps { extents, open_log, outline, point_along, selected_lines }
@@ -180,4 +180,10 @@ test "errors that surged are listed first, then warnings, then routine kinds" {
   bookmark_both_ends(tab)
   expect tab.texts(css(".findings-surged .pattern"))
     == ["ERROR pay timeout", "WARN retrying", "INFO cache miss"]
+}
+
+test "Help says what a surge is" {
+  tab = open_log()
+  tab.click("Help")
+  expect tab.has_text(role(:dialog), "A triangle marks a surge")
 }

@@ -54,6 +54,10 @@ pub view Help() {
       "error. The bars count entries. Under them, each kind has a lane that shows when it was "
       "being logged. Hatching is a sudden silence."
     </p>
+    <p>
+      "A triangle marks a surge, where a known kind comes at least 20 times in a minute, and over "
+      "three times as often as usual. Its lane is thicker for as long as that lasts."
+    </p>
     <shortcuts.Sheet commands={all}/>
     <footer><button on.click={@is_helping = false}>"Close"</button></footer>
   </dialog.Dialog>
