@@ -32,8 +32,8 @@ pub spec fn has_its_entries(row: Row, entries: [Span]) -> Bool {
   start <= row.lines.start < end and row.lines.end == row.lines.start + 1
 }
 
-// Its kind has appeared before, it doesn't begin a surge, and it's neither the last before a silence
-// nor the first after one.
+// Its kind has appeared before, it doesn't begin a surge, and it's neither the last before a
+// silence nor the first after one.
 pub spec fn is_foldable(log: Logbook, entry: Int) -> Bool {
   0 <= entry < log.entries.size
     and log.census.kind_of[..entry].has(log.census.kind_of[entry])

@@ -3,16 +3,22 @@ import ./logbook { Logbook }
 
 pub type Direction = back | forward
 
-// Says for each entry whether it's a first appearance, the start of a surge or the end of a silence.
+// Says for each entry whether it's a first appearance, the start of a surge or the end of a
+// silence.
 pub fn landmarks(log: Logbook) -> List<Bool> {
   claim result.size == log.entries.size
   claim every entry, kind in log.census.kind_of {
-    result[entry] == (not log.census.kind_of[..entry].has(kind) or log.surges.begins_at[entry] or log.follows_silence[entry])
+    result[entry]
+      == (not log.census.kind_of[..entry].has(kind)
+        or log.surges.begins_at[entry]
+        or log.follows_silence[entry])
   }
 
   List.filled_by(
     log.entries.size,
-    entry => log.census.is_first(entry) or log.surges.begins_at[entry] or log.follows_silence[entry],
+    entry => log.census.is_first(entry)
+      or log.surges.begins_at[entry]
+      or log.follows_silence[entry],
   )
 }
 

@@ -148,7 +148,9 @@ view Legend(pointed: Pointed?) {
   <div class="legend">
     <span class="key new-key">{counted(viewer.log.census.kinds.size, "first appearance")}</span>
     <span class="key silence-key">{counted(minimap.picture.silences.size, "silence")}</span>
-    if @surges > 0 { <span class="key surge-key">{counted(@surges, "surge")}</span> }
+    if @surges > 0 {
+      <span class="key surge-key">{counted(@surges, "surge")}</span>
+    }
     <span class="readout wide-only">
       if pointed is some(Pointed { entry, kind }) {
         {viewer.log.place_of(entry)}

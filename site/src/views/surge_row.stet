@@ -1,5 +1,5 @@
-// The marks for surges. They have a row of their own above the plot, so that they and the dots never
-// hide each other.
+// The marks for surges. They have a row of their own above the plot, so that they and the dots
+// never hide each other.
 import browser
 
 import ../rules/overview { Mark }
@@ -9,9 +9,8 @@ import ./plot { MarkCount, percent }
 pub view SurgeRow() {
   <div
     class="surge-row"
-    on.mount={
-      ResizeObserver(sizes => minimap.set_width(sizes[0].content_rect.width)).observe(element)
-    }
+    on.mount={ResizeObserver(sizes => minimap.set_width(sizes[0].content_rect.width))
+      .observe(element)}
   >
     for mark in minimap.surge_marks {
       <span
