@@ -10,7 +10,7 @@ import ./shapes { has_server_error }
 import ./spans { Span, tiles }
 import ./spelling { is_level_line, is_trace_line, spells_crash }
 import ./stamps
-import ./surges { Surge, Surges }
+import ./surges { Surge, Surges, follow_the_rule }
 import ./traces { is_sure_message }
 import ./wording
 
@@ -29,7 +29,7 @@ pub type Logbook {
   claim tiles(@entries, @lines.size)
   claim @census.kind_of.size == @entries.size and @times.size == @entries.size
   claim @gaps.size == @entries.size and @follows_silence.size == @entries.size
-  claim @surges.begins_at.size == @entries.size and @surges.of_kind.size == @census.kinds.size
+  claim @surges.belong_to(@census)
   claim every gap in @gaps { gap >= 0 }
   claim @duration_ms == @gaps.sum()
 
@@ -84,6 +84,13 @@ pub fn Logbook.new(text: Str, now: Moment = Moment.epoch()) -> Logbook {
 
   claim result.follows_silence.first() != true
   claim if pace.are_in_order(result.times) { pace.are_gaps_of(result.gaps, result.times) }
+
+  // The surges are just those that their rule gives, too.
+  claim follow_the_rule(
+    result.surges.of_kind,
+    result.census.kind_of,
+    surges.minutes_of(result.entries, result.gaps),
+  )
 
   texts = split_lines(text)
   stripped = uncolored(texts)
