@@ -77,19 +77,28 @@ begins or ends.
 
 **Messages that differ only in their timestamps are of one kind.** This is only tested.
 
+**The surges are exactly those that the rule gives.** It's proved that each kind has just the rule's
+surges, with their first and last entries, sizes, highest counts and usuals, and that each entry is
+counted in the minute where its gaps or its line put it. So a minute of 20 or more that's past the
+opening, and over three times every earlier one, is always in a surge. A kind that stays within three
+times its first minute's count never has one. It's also proved that no zoom folds a surge's first
+entry, and that the counts on the strip's marks add up to the number of surges. Reading the times is
+only tested, as are the tags, the notes, and where the marks lie and lead.
+
 These are proved too, by the rules under "How it reads a log":
 
 | What's proved | What's only tested |
 |-|-|
 | Selected, bookmarked, matching and unfolded entries stay out of bands. | Finding the matches, and passing on the page's state. For the first three, that's checked after every event in the page tests. |
 | The entries on either side of a silence stay out of bands. | |
-| Of the rest, two neighbors that aren't first appearances share a band just when the zoom says so. | Reading a kind's level. |
+| Of the rest, two neighbors that aren't first appearances or a surge's first entry share a band just when the zoom says so. | Reading a kind's level. |
 | The silences are exactly the gaps that the rule picks, and the strip's list has them all. If the times are in order, each gap is the time since the last entry that has one. | Reading the times, and the gaps in a log whose times go backward. |
 | The kinds that are reported as begun between two bookmarks are exactly those that first appear there. | The notes, the totals and the copied text. |
 | Those reported as stopped are exactly those that paused, or are gone and overdue. None comes again before the later bookmark, and one that has repeated was away for over a step of the clock. | The report's list of kinds that are too near the end to tell. |
 | Those reported as paused and came back are exactly those that have a pause with both sides between the bookmarks. Each is found once, with its longest, and in order. | That the report keeps that order, and each one's note and click. |
+| Those reported as surged are exactly those that have an entry of a surge between the bookmarks. Each is found once, with its largest such surge, or the earliest of those. | Their order, and each one's note and click. |
 | The elapsed time is the difference between the first and last times from one bookmark to the other. | Reading and writing a time. |
-| The step behind *Next new* skips no first appearance or silence. | Its button and keys. |
+| The step behind *Next new* skips no first appearance, surge or silence. | Its button and keys. |
 
 The build refuses code that makes a request, loads an address or uses the browser's storage.
 
@@ -236,9 +245,9 @@ join, and with a time on every line, each line is an entry.
 ## The code
 
 It's all in site/src. rules/ has the plain functions and their claims, and folding.stet and
-logbook.stet are the places to start. spelling.stet says which lines the proofs about entries cover.
-state/ has the page's vars, views/ draws them, and sample/ writes the sample. The page tests are beside
-app.stet.
+logbook.stet are the places to start. spelling.stet says which lines the proofs about entries cover,
+and surge_rule.stet what a surge is. state/ has the page's vars, views/ draws them, and sample/ writes
+the sample. The page tests are beside app.stet.
 
 The page uses Stet's look, icons, uploads, data_table, panes, dialog, tabs, toasts, tooltips and
 shortcuts. It leaves out three parts that might seem to fit:

@@ -103,6 +103,8 @@ fn marks_of(log: Logbook, scale: Scale) -> List<Mark> {
 
 // Surges that begin closer than `width` share a mark.
 pub fn surge_marks(log: Logbook, scale: Scale, width: F64) -> List<Mark> {
+  claim result.sum(mark => mark.count) == log.surges.of_kind.sum(found => found.size)
+
   firsts = log.surges.of_kind.flat_map(found => found.map(surge => surge.first))
   marks_at(log, scale, firsts.sorted(), width)
 }

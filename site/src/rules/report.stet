@@ -1,5 +1,5 @@
 // Puts the comparison of two bookmarks into words.
-import ./comparison { Pause, Stop, has_each_kind_once }
+import ./comparison { Pause, Stop, has_each_kind_once, surges_in }
 import ./logbook { Logbook, is_time_across }
 import ./surges { Surge }
 import ./wording { counted }
@@ -54,6 +54,12 @@ pub fn Report.new(log: Logbook, a: Size, b: Size) -> Report {
       == any pause in comparison.came_back(log, min(a, b), max(a, b)) { pause.kind == id }
   }
 
+  // It's said to have surged just if an entry of one of its surges is between the bookmarks.
+  claim every id, own in log.surges.of_kind {
+    (any finding in result.findings { finding.kind == id and finding.heading is :surged })
+      == any surge in own { surges_in(log, surge, min(a, b), max(a, b)) }
+  }
+
   (from, to) = (min(a, b), max(a, b))
   stops = comparison.stopped(log, from, to)
   Report {
@@ -62,7 +68,7 @@ pub fn Report.new(log: Logbook, a: Size, b: Size) -> Report {
     elapsed_ms: log.elapsed_ms(from, to),
     lines: log.entries[to].end - log.entries[from].start,
     findings: newcomers(log, comparison.began(log, from, to), stops)
-      + comparison.surged(log, from, to).map(surge => surger(log, surge))
+      + surgers(log, from, to)
       + veterans(log, from, stops)
       + comparison.came_back(log, from, to).map(pause => returner(log, pause)),
   }
@@ -126,7 +132,22 @@ fn veteran(log: Logbook, stop: Stop) -> Finding {
   Finding { kind: stop.kind, heading, entry: stop.last, note: "Last at {stop_note(log, stop)}" }
 }
 
+fn surgers(log: Logbook, from: Size, to: Size) -> List<Finding> {
+  proved require from <= to < log.entries.size
+  claim every finding in result { finding.heading is :surged }
+  claim every id, own in log.surges.of_kind {
+    (any finding in result { finding.kind == id })
+      == any surge in own { surges_in(log, surge, from, to) }
+  }
+
+  comparison.surged(log, from, to).map(surge => surger(log, surge))
+}
+
 fn surger(log: Logbook, surge: Surge) -> Finding {
+  claim result.kind == log.census.kind_of[surge.first]
+    and result.heading is :surged
+    and result.entry == surge.first
+
   kind = log.census.kind_of[surge.first]
   Finding { kind, heading: :surged, entry: surge.first, note: log.surge_note(surge) }
 }

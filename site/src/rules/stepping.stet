@@ -14,6 +14,10 @@ pub fn landmarks(log: Logbook) -> List<Bool> {
         or log.follows_silence[entry])
   }
 
+  claim every found in log.surges.of_kind {
+    every surge in found { result[surge.first] }
+  }
+
   List.filled_by(
     log.entries.size,
     entry => log.census.is_first(entry)

@@ -50,6 +50,10 @@ pub fn Zoom.rows(self, log: Logbook, kept: [Bool]) -> List<Row> {
     if hides(result, entry) { is_foldable(log, at) and not kept[at] }
   }
 
+  claim every found in log.surges.of_kind {
+    every surge in found { not hides(result, log.entries[surge.first]) }
+  }
+
   // Each zoom folds just what it says of the rest.
   claim every at in 1..log.entries.size {
     are_free = is_foldable(log, at - 1) and is_foldable(log, at) and not (kept[at - 1] or kept[at])
