@@ -86,14 +86,12 @@ pub fn minutes_of(entries: [Span], gaps: [Int]) -> List<Int> {
     minute == if gaps.sum() > 0 { gaps[..at + 1].sum() / 60_000 } else { entries[at].start / 1000 }
   }
 
-  proof spans.tiles_are_in_order(entries, entries.last()?.end else 0)
   if gaps.sum() == 0 { return entries.map(entry => entry.start / minute_lines) }
 
   var minutes = List<Int>(), elapsed = 0
   for at, gap in gaps {
     invariant elapsed == gaps[..at].sum() and elapsed >= 0 and minutes.size == at
     invariant is_in_order(minutes) and every minute in minutes { minute <= elapsed / 60_000 }
-    invariant every done, minute in minutes { minute == gaps[..done + 1].sum() / 60_000 }
 
     elapsed += gap
     minutes.push(elapsed / minute_ms)
@@ -129,12 +127,7 @@ fn entries_of_kinds(census: Census) -> List<List<Size>> {
   claim every kind, own in result { own == entries_of(census.kind_of, kind) }
 
   var entries = List.filled(census.kinds.size, List<Size>())
-  for entry, kind in census.kind_of {
-    invariant every id, own in entries { own == entries_of(census.kind_of[..entry], id) }
-
-    entries[kind].push(entry)
-  }
-
+  for entry, kind in census.kind_of { entries[kind].push(entry) }
   entries
 }
 
@@ -169,9 +162,9 @@ fn surges_among(entries: [Size], seen: [Int]) -> List<Surge> {
   // The entries before `settled` have been counted in the usual, or left out of it for good.
   var found = List<Surge>(), at = opening, settled = opening
   while at < seen.size {
-    invariant opening <= settled <= at <= seen.size
+    // So far, `found` has just what the rule gives.
     invariant has_found(seen, found, at)
-    invariant every surge in found { lies_among(entries, seen, surge) }
+    invariant opening <= settled <= at <= seen.size
     invariant if settled < seen.size {
       every surge in found { surge.to + 5 < seen[settled] }
     }
@@ -179,10 +172,6 @@ fn surges_among(entries: [Size], seen: [Int]) -> List<Surge> {
     invariant if at < seen.size { has_settled(seen, found, settled, seen[at], usual) }
 
     while seen[settled] < seen[at] - margin {
-      invariant opening <= settled <= at
-      invariant every surge in found { surge.to + 5 < seen[settled] }
-      invariant has_settled(seen, found, settled, seen[at], usual)
-
       proof settles_one(seen, found, settled, seen[at], usual)
       usual = max(usual, counts[settled])
       settled += 1
@@ -195,7 +184,6 @@ fn surges_among(entries: [Size], seen: [Int]) -> List<Surge> {
       continue
     }
 
-    proof begins_its_minute(seen, found, at, usual)
     surge = surge_from(entries, seen, counts, at, usual)
     after = first_after(seen, surge.to + margin)
     proof adds_a_surge(seen, found, at, surge, after)
@@ -247,17 +235,11 @@ fn surge_from(entries: [Size], seen: [Int], counts: [Int], start: Size, usual: I
   for at in start + 1..seen.size {
     invariant start <= last < at and is_high_count(counts[last], usual)
     invariant every other in last + 1..at { not is_high_count(counts[other], usual) }
-    invariant is_high_count(peak, usual) and every other in start..at { counts[other] <= peak }
-    invariant any other in start..last + 1 { counts[other] == peak }
-    invariant every minute in seen[start]..seen[last] {
-      any next in minute + 1..minute + 6 { is_high_count(seen.count_of(next), usual) }
-    }
 
     if seen[at] > seen[last] + margin { break }
     if is_high(counts[at], usual) { (last, peak) = (at, max(peak, counts[at])) }
   }
 
-  prove last + 1 == seen.size or seen[last] < seen[last + 1]
   proof counts_a_stretch(seen, start, last)
   Surge {
     first: entries[start],

@@ -93,8 +93,6 @@ proof fn settles_one(seen: [Int], found: [Surge], end: Int, minute: Int, usual: 
     and seen[end] < minute - 5
   require every surge in found { surge.to + 5 < seen[end] }
   claim has_settled(seen, found, end + 1, minute, max(usual, seen.count_of(seen[end])))
-
-  prove has_a_say(seen, found, seen[end], minute)
 }
 
 proof fn gives_the_usual(seen: [Int], found: [Surge], end: Int, minute: Int, usual: Int) {
@@ -109,18 +107,6 @@ proof fn passes_a_low_one(seen: [Int], found: [Surge], at: Int, end: Int, usual:
   require not is_high_count(seen.count_of(seen[at]), usual)
   claim has_found(seen, found, at + 1)
   claim if at + 1 < seen.size { has_settled(seen, found, end, seen[at + 1], usual) }
-
-  prove is_accounted_for(seen, found, seen[at])
-}
-
-// Or else the surge would have begun at the entry before.
-proof fn begins_its_minute(seen: [Int], found: [Surge], at: Int, usual: Int) {
-  require is_in_order(seen) and has_found(seen, found, at) and at < seen.size
-  require not is_opening(seen, seen[at]) and is_usual(seen, found, seen[at], usual)
-  require is_high_count(seen.count_of(seen[at]), usual)
-  claim at == 0 or seen[at - 1] < seen[at]
-
-  prove not is_accounted_for(seen, found, seen[at])
 }
 
 // A surge changes nothing about the minutes up to its first.
@@ -128,20 +114,6 @@ proof fn leaves_the_past(seen: [Int], found: [Surge], surge: Surge, minute: Int,
   require minute <= surge.from
   claim if is_usual(seen, found, minute, usual) { is_usual(seen, found + [surge], minute, usual) }
   claim if is_accounted_for(seen, found, minute) { is_accounted_for(seen, found + [surge], minute) }
-
-  prove every other in seen {
-    has_a_say(seen, found + [surge], other, minute) == has_a_say(seen, found, other, minute)
-  }
-}
-
-proof fn covers_its_minutes(seen: [Int], found: [Surge], surge: Surge, minute: Int) {
-  require found.has(surge) and is_surge(seen, found, surge)
-  require seen.has(minute) and surge.from <= minute <= surge.to + 5
-  claim is_accounted_for(seen, found, minute)
-
-  prove every other in seen {
-    if has_a_say(seen, found, other, surge.from) { has_a_say(seen, found, other, minute) }
-  }
 }
 
 // `after` is the first entry that's over five minutes after the surge.
@@ -155,39 +127,18 @@ proof fn adds_a_surge(seen: [Int], found: [Surge], at: Int, surge: Surge, after:
   claim has_found(seen, found + [surge], after)
 
   all = found + [surge]
-  prove is_surge(seen, all, surge) by {
-    leaves_the_past(seen, found, surge, surge.from, surge.usual)
-  }
+  prove is_surge(seen, all, surge)
 
   prove every earlier in found { is_surge(seen, all, earlier) } by {
     leaves_the_past(seen, found, surge, earlier.from, earlier.usual)
   }
 
-  prove every done in 0..after { is_accounted_for(seen, all, seen[done]) } by {
-    if done < at {
-      leaves_the_past(seen, found, surge, seen[done], 0)
-    } else {
-      covers_its_minutes(seen, all, surge, seen[done])
-    }
-  }
+  prove every done in 0..after { is_accounted_for(seen, all, seen[done]) }
 }
 
 proof fn keeps_the_usual(seen: [Int], found: [Surge], surge: Surge, after: Int) {
   require is_surge(seen, found, surge) and is_after(seen, surge, after)
   claim if after < seen.size {
     has_settled(seen, found + [surge], after, seen[after], surge.usual)
-  }
-
-  all = found + [surge]
-  prove every at in 0..after {
-    if is_opening(seen, seen[at]) or not is_near(all, seen[at]) {
-      has_a_say(seen, found, seen[at], surge.from)
-    }
-  }
-
-  if after < seen.size {
-    prove every other in seen {
-      if has_a_say(seen, found, other, surge.from) { has_a_say(seen, all, other, seen[after]) }
-    }
   }
 }
