@@ -104,3 +104,33 @@ test "any log can be folded, drawn and compared" (lines: List<List<u8>>, a: u8, 
 
   expect Report(log, Int(a) % total, Int(b) % total).as_text(log).starts_with("From ")
 }
+
+// The times may jump either way, or be missing.
+test "any log of floods can be drawn and compared" (bursts: List<(u8, u8)>, a: u16, b: u16) {
+  var text = "03:00:00 INFO a\n03:00:00 ERROR b\n"
+  for (minute, pick) in bursts {
+    time = if minute % 8 == 7 { "" } else { "03:{(minute % 60).zero_pad(2)}:00 " }
+    text.add(
+      "{time}{if pick % 2 == 0 { "INFO a" } else { "ERROR b" }}\n".repeat(Int(pick) % 5 * 10)
+    )
+  }
+
+  log = Logbook(text)
+  all = log.surges.of_kind.flat_map(found => found)
+  for axis in Axis.all {
+    scale = Scale(log, axis)
+    expect Overview(log, scale).lanes.sum(lane => lane.surges.size) == all.size
+    expect overview.surge_marks(log, scale, 0.02).all(mark => log.surge_at(mark.entry) is not none)
+  }
+
+  // A surge's minutes are those of the strip by time.
+  positions = Scale(log, :time).positions
+  for surge in all {
+    expect surge.from == positions[surge.first] / if log.duration_ms > 0 { 60_000 } else { 1000 }
+  }
+
+  report = Report(log, Int(a) % log.entries.size, Int(b) % log.entries.size)
+  for finding in report.under(:surged) {
+    expect log.surge_at(finding.entry).map(surge => log.surge_note(surge)) == finding.note
+  }
+}
