@@ -205,8 +205,16 @@ These are judgments that the spec leaves open, and an unusual log can fool them.
   only that it began. A kind that appears just once is overdue straight away.
 - **An absence** only counts if it's over one step of the log's clock, which is a second if its times
   are all whole seconds apart.
-- **A band** has at least two entries. Selected, bookmarked and matching entries stay out of bands,
-  and so do a surge's first entry and those on either side of a silence.
+- **A band** has at least two entries, or else one that's muted. Selected, bookmarked and matching
+  entries stay out of bands, and so do a surge's first entry and those on either side of a silence.
+- **A muted kind's entries** go into bands at every zoom, however rare or severe the kind is. One shares
+  its band with a neighbor that's muted too, or whose kind the zoom folds among other kinds: a common
+  routine one in *Problems*, any common one in *Rare*, and any in *Only new*.
+  - What stays out of bands still does. That's the kind's first appearance, a surge's first entry, those
+    on either side of a silence, and any that are selected, bookmarked, matching or unfolded by hand.
+  - Muting leaves what's been unfolded as it is. Unmuting takes away the rail from a line that would no
+    longer fold.
+  - The strip, the legend and the report between bookmarks take no notice of mutes.
 - **The limits** are 100 MB and a million lines. Bytes that aren't UTF-8 are replaced as a file is read.
 
 ## Where a trace begins and ends
