@@ -82,14 +82,15 @@ test "any log can be folded, drawn and compared" (lines: List<List<u8>>, a: u8, 
   total = log.entries.size
   expect log.lines.size == 3 * max(lines.size, 1)
 
-  for level in Zoom.all {
-    rows = level.rows(log, List.filled(total, false))
+  mutes = [Set<Size>(), Set.of([log.census.kind_of[Int(a) % total]])]
+  for (level, muted) in Zoom.all.flat_map(level => mutes.map(muted => (level, muted))) {
+    rows = level.rows(log, List.filled(total, false), muted)
     for line in 0..log.lines.size {
       row = rows[folding.row_of_line(rows, line)]
       expect row.lines.has(line) and log.entries[log.entry_of_line(line)].has(line)
     }
 
-    for band in rows.filter(row => row.is_band()) {
+    for band in rows.filter(row => row.is_band) {
       kinds = log.census.kind_of[band.entries.start..band.entries.end]
       summary = bands.summarize(log, band.entries)
       expect summary.errors == kinds.count(kind => log.census.kinds[kind].level is :error)

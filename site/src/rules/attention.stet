@@ -38,10 +38,10 @@ pub fn Attention.kept(self) -> List<Bool> {
   kept
 }
 
-// No band hides a line of an unfolded, matching, bookmarked or selected entry.
-pub proof fn stays_in_sight(asked: Attention, log: Logbook, level: Zoom) {
+// No band hides a line of an unfolded, matching, bookmarked or selected entry, even a muted one.
+pub proof fn stays_in_sight(asked: Attention, log: Logbook, level: Zoom, muted: Set<Size>) {
   require asked.unfolded.size == log.entries.size
-  claim if level.rows(log, asked.kept()) returns rows {
+  claim if level.rows(log, asked.kept(), muted) returns rows {
     every at, entry in log.entries { not (asked.is_on(at) and hides(rows, entry)) }
   }
 }

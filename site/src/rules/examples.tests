@@ -23,6 +23,24 @@ pub const short_outage = """
   2027-01-08 03:02:19 INFO served order 10 in 8ms
   """
 
+// Three common kinds and no times. Lines 2, 6, 8, 9 and 11 are warnings, and 3, 10 and 12 errors.
+pub const noisy_log = """
+  INFO tick 1
+  WARN old api
+  ERROR pay timeout
+  INFO tick 1
+  INFO tick 1
+  WARN old api
+  INFO tick 1
+  WARN old api
+  WARN old api
+  ERROR pay timeout
+  WARN old api
+  ERROR pay timeout
+  INFO tick 1
+  INFO tick 1
+  """
+
 // A message and how often it comes. A plan such as "0:1 10:30" has one in minute 0 and 30 in
 // minute 10, each after one of that minute's first ticks.
 pub data Flood { message: Str, plan: Str }

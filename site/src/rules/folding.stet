@@ -5,15 +5,13 @@ import ./spans { Span, tiles }
 
 part folding_proofs
 
-// A row is either one visible line of an entry, or a band that stands for several whole entries.
-pub data Row { lines: Span, entries: Span }
+// A row is either one visible line of an entry, or a band that stands for whole entries.
+pub data Row { lines: Span, entries: Span, is_band: Bool }
 
-pub fn Row.is_band(self) -> Bool { @entries.end > @entries.start + 1 }
-
-pub fn visible_lines(rows: [Row]) -> Int { rows.count(row => not row.is_band()) }
+pub fn visible_lines(rows: [Row]) -> Int { rows.count(row => not row.is_band) }
 
 pub fn folded_lines(rows: [Row]) -> Int {
-  rows.sum(row => if row.is_band() { row.lines.size() } else { 0 })
+  rows.sum(row => if row.is_band { row.lines.size() } else { 0 })
 }
 
 // Nothing of the log is lost, repeated or out of order.
@@ -28,8 +26,10 @@ pub spec fn accounts_for(rows: [Row], log: Logbook) -> Bool {
 pub spec fn has_its_entries(row: Row, entries: [Span]) -> Bool {
   if not (row.entries.start < row.entries.end <= entries.size) { return false }
   (start, end) = (entries[row.entries.start].start, entries[row.entries.end - 1].end)
-  if row.is_band() { return row.lines.start == start and row.lines.end == end }
-  start <= row.lines.start < end and row.lines.end == row.lines.start + 1
+  if row.is_band { return row.lines.start == start and row.lines.end == end }
+  row.entries.end == row.entries.start + 1
+    and start <= row.lines.start < end
+    and row.lines.end == row.lines.start + 1
 }
 
 // Its kind has appeared before, it doesn't begin a surge, and it's neither the last before a
@@ -45,34 +45,35 @@ pub spec fn is_foldable(log: Logbook, entry: Int) -> Bool {
 // A band hides one or more of these lines.
 pub spec fn hides(rows: [Row], lines: Span) -> Bool {
   any row in rows {
-    row.is_band() and lines.start < row.lines.end and row.lines.start < lines.end
+    row.is_band and lines.start < row.lines.end and row.lines.start < lines.end
   }
 }
 
 // One band has this entry and the one before it.
 pub spec fn shares_a_band(rows: [Row], entry: Int) -> Bool {
   any row in rows {
-    row.is_band() and row.entries.start < entry < row.entries.end
+    row.is_band and row.entries.start < entry < row.entries.end
   }
 }
 
-// `proposed[i]` asks for entry i to be folded together with the one before it.
-pub fn fold(log: Logbook, proposed: [Bool]) -> List<Row> {
-  require proposed.size == log.entries.size
+// `proposed[i]` asks for entry i to be folded together with the one before it, and `unwanted[i]`
+// for it to be folded even if it's alone in its band.
+pub fn fold(log: Logbook, proposed: [Bool], unwanted: [Bool]) -> List<Row> {
+  require proposed.size == log.entries.size and unwanted.size == log.entries.size
 
   // Visible lines plus folded counts equal the lines in the log.
   claim visible_lines(result) + folded_lines(result) == log.lines.size
   claim accounts_for(result, log)
 
   // Asking for nothing to be folded shows every line.
-  claim if not proposed.has(true) {
-    every row in result { not row.is_band() }
+  claim if not proposed.has(true) and not unwanted.has(true) {
+    every row in result { not row.is_band }
   }
 
   // An entry is folded whole, with its stack trace.
   claim every row in result {
     every entry in log.entries {
-      if row.is_band() and entry.start < row.lines.end and row.lines.start < entry.end {
+      if row.is_band and entry.start < row.lines.end and row.lines.start < entry.end {
         row.lines.start <= entry.start and entry.end <= row.lines.end
       }
     }
@@ -81,7 +82,7 @@ pub fn fold(log: Logbook, proposed: [Bool]) -> List<Row> {
   // No line is hidden unless its entry may be folded, and that was asked for.
   claim every at, entry in log.entries {
     if hides(result, entry) {
-      is_foldable(log, at) and (proposed[at] or proposed.get(at + 1) == true)
+      is_foldable(log, at) and (proposed[at] or proposed.get(at + 1) == true or unwanted[at])
     }
   }
 
@@ -91,11 +92,19 @@ pub fn fold(log: Logbook, proposed: [Bool]) -> List<Row> {
       == (proposed[at] and is_foldable(log, at - 1) and is_foldable(log, at))
   }
 
+  claim every at, entry in log.entries {
+    hides(result, entry)
+      == (shares_a_band(result, at)
+        or shares_a_band(result, at + 1)
+        or (unwanted[at] and is_foldable(log, at)))
+  }
+
   joins = List.filled_by(proposed.size, entry => {
     entry > 0 and proposed[entry] and may_fold(log, entry - 1) and may_fold(log, entry)
   })
 
-  rows = rows_of(log, joins)
+  folds_alone = List.filled_by(unwanted.size, entry => unwanted[entry] and may_fold(log, entry))
+  rows = rows_of(log, joins, folds_alone)
   proof counts_add_up(rows)
   proof unfolds_in_order(rows, log.lines)
   proof spans.tiles_are_in_order(log.entries, log.lines.size)
@@ -112,11 +121,15 @@ fn may_fold(log: Logbook, entry: Size) -> Bool {
     and log.follows_silence.get(entry + 1) != true
 }
 
-fn rows_of(log: Logbook, joins: [Bool]) -> List<Row> {
-  proved require joins.size == log.entries.size
+fn rows_of(log: Logbook, joins: [Bool], folds_alone: [Bool]) -> List<Row> {
+  proved require joins.size == log.entries.size and folds_alone.size == log.entries.size
   claim is_chain(result) and end_of(result) == log.lines.size
   claim every row in result {
     has_its_entries(row, log.entries) and is_joined_run(row, joins)
+  }
+
+  claim every row in result {
+    row.is_band == (row.entries.size() > 1 or folds_alone[row.entries.start])
   }
 
   claim every entry in 1..joins.size {
@@ -131,13 +144,13 @@ fn rows_of(log: Logbook, joins: [Bool]) -> List<Row> {
     invariant has_bands_before(rows, joins, if at == 0 { 0 } else { runs[at - 1].end })
 
     lines = Span { start: log.entries[run.start].start, end: log.entries[run.end - 1].end }
-    if run.size() > 1 {
-      rows.push(Row { lines, entries: run })
+    if run.size() > 1 or folds_alone[run.start] {
+      rows.push(Row { lines, entries: run, is_band: true })
     } else {
       for line in lines.start..lines.end {
         invariant is_chain(rows) and end_of(rows) == line
 
-        rows.push(Row { lines: Span { start: line, end: line + 1 }, entries: run })
+        rows.push(Row { lines: Span { start: line, end: line + 1 }, entries: run, is_band: false })
       }
     }
   }

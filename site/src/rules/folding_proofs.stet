@@ -8,7 +8,7 @@ spec fn is_chain(rows: [Row]) -> Bool {
   every i, row in rows {
     row.lines.start == (if i == 0 { 0 } else { rows[i - 1].lines.end })
       and row.lines.start < row.lines.end
-      and (row.is_band() or row.lines.end == row.lines.start + 1)
+      and (row.is_band or row.lines.end == row.lines.start + 1)
   }
 }
 
@@ -24,8 +24,8 @@ spec fn has_bands_before(rows: [Row], joins: [Bool], end: Int) -> Bool {
 
 proof fn counts_add_up(rows: [Row]) {
   require is_chain(rows)
-  claim rows.count(row => not row.is_band())
-      + rows.sum(row => if row.is_band() { row.lines.size() } else { 0 })
+  claim rows.count(row => not row.is_band)
+      + rows.sum(row => if row.is_band { row.lines.size() } else { 0 })
     == end_of(rows)
 
   if rows.size > 0 { counts_add_up(rows[..rows.size - 1]) }

@@ -38,8 +38,21 @@ spec fn means_to_fold(zoom: Zoom, log: Logbook, one: Size, other: Size) -> Bool 
   }
 }
 
-// `kept` says which entries have to stay in sight, whatever the zoom.
-pub fn Zoom.rows(self, log: Logbook, kept: [Bool]) -> List<Row> {
+// Whether a muted entry shares its band with a neighbor of this kind.
+spec fn goes_with_muted(zoom: Zoom, log: Logbook, muted: Set<Size>, kind: Size) -> Bool {
+  require kind < log.census.kinds.size
+
+  muted.has(kind) or match zoom {
+    :every_line | :repeats => false
+    :problems => not is_rare(log, kind) and log.census.kinds[kind].level is :routine
+    :rare => not is_rare(log, kind)
+    :firsts => true
+  }
+}
+
+// `kept` says which entries have to stay in sight, whatever the zoom, and `muted` which kinds are
+// folded at every zoom.
+pub fn Zoom.rows(self, log: Logbook, kept: [Bool], muted: Set<Size>) -> List<Row> {
   require kept.size == log.entries.size
   claim visible_lines(result) + folded_lines(result) == log.lines.size
   claim accounts_for(result, log)
@@ -54,22 +67,34 @@ pub fn Zoom.rows(self, log: Logbook, kept: [Bool]) -> List<Row> {
     every surge in found { not hides(result, log.entries[surge.first]) }
   }
 
-  // Each zoom folds just what it says of the rest.
+  // Of the rest, each zoom folds just what it says, and what muting adds.
   claim every at in 1..log.entries.size {
     are_free = is_foldable(log, at - 1) and is_foldable(log, at) and not (kept[at - 1] or kept[at])
-    is_meant = means_to_fold(self, log, log.census.kind_of[at - 1], log.census.kind_of[at])
+    (one, other) = (log.census.kind_of[at - 1], log.census.kind_of[at])
+    is_meant = means_to_fold(self, log, one, other)
+      or (muted.has(one) and goes_with_muted(self, log, muted, other))
+      or (muted.has(other) and goes_with_muted(self, log, muted, one))
     shares_a_band(result, at) == (are_free and is_meant)
   }
 
-  kind_of = log.census.kind_of
-  blends = log.census.kinds.map(kind => @blends(kind, kind_of.size))
+  // A muted entry is folded even by itself, and no other is.
+  claim every at, entry in log.entries {
+    is_muted_away = muted.has(log.census.kind_of[at]) and is_foldable(log, at) and not kept[at]
+    hides(result, entry)
+      == (is_muted_away or shares_a_band(result, at) or shares_a_band(result, at + 1))
+  }
+
+  (kinds, kind_of) = (log.census.kinds[..], log.census.kind_of[..])
+  is_muted = List.filled_by(kinds.size, id => muted.has(id))
+  blends = List.filled_by(kinds.size, id => is_muted[id] or @blends(kinds[id], kind_of.size))
   proposed = List.filled_by(kind_of.size, entry => {
-    if self is :every_line or entry == 0 or kept[entry - 1] or kept[entry] { return false }
+    if entry == 0 or kept[entry - 1] or kept[entry] { return false }
     (before, kind) = (kind_of[entry - 1], kind_of[entry])
-    before == kind or (blends[before] and blends[kind])
+    (before == kind and self is not :every_line) or (blends[before] and blends[kind])
   })
 
-  folding.fold(log, proposed)
+  unwanted = List.filled_by(kind_of.size, entry => is_muted[kind_of[entry]] and not kept[entry])
+  folding.fold(log, proposed, unwanted)
 }
 
 // Whether a kind may share a band with other kinds.

@@ -37,7 +37,7 @@ var visited: Size? = none
 pub var on_screen = Span { start: 0, end: 0 }
 
 pub live landmarks = stepping.landmarks(@log)
-pub live rows = @zoom_level.rows(@log, kept_entries())
+pub live rows = @zoom_level.rows(@log, kept_entries(), Set())
 
 // The proofs cover any Attention. These check that it's made from the right vars.
 tested claim if @selected is some(entry) { is_in_sight(entry) }
@@ -45,7 +45,7 @@ tested claim every _, entry in bookmarks.places { is_in_sight(entry) }
 tested claim every entry, is_match in finder.matches { not is_match or is_in_sight(entry) }
 
 fn is_in_sight(entry: Size) -> Bool {
-  not @rows[folding.row_of_line(@rows, @log.entries[entry].start)].is_band()
+  not @rows[folding.row_of_line(@rows, @log.entries[entry].start)].is_band
 }
 
 fn kept_entries() -> List<Bool> {

@@ -34,7 +34,7 @@ pub view Listing() {
   >
     for row in viewer.rows key row.lines.start row_height 22 {
       <div class="log-row" data-line={row.lines.start}>
-        if row.is_band() { <Band row={row}/> } else { <Line row={row}/> }
+        if row.is_band { <Band row={row}/> } else { <Line row={row}/> }
       </div>
     }
   </div>
