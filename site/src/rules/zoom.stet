@@ -13,6 +13,11 @@ pub table Zoom | label: Str   | meaning: Str {
   firsts       | "Only new"   | "All is folded but first appearances, surges and silences."
 }
 
+pub fn Zoom.description(self, has_mutes: Bool) -> Text {
+  if not has_mutes { return @meaning }
+  if self is :every_line { "Only muted kinds are folded." } else { "{@meaning} Muted kinds are folded too." }
+}
+
 // A positive step zooms out. It stops at either end.
 pub fn Zoom.stepped(self, step: Int) -> Zoom { Zoom.all.get(Int(self) + step) else self }
 

@@ -24,6 +24,9 @@ pub var edition = 0
 
 pub var zoom_level = Zoom.every_line
 
+// The kinds that are folded at every zoom.
+pub var muted = Set<Size>()
+
 // Which entries have been unfolded by hand.
 pub var unfolded = List<Bool>()
 
@@ -37,7 +40,7 @@ var visited: Size? = none
 pub var on_screen = Span { start: 0, end: 0 }
 
 pub live landmarks = stepping.landmarks(@log)
-pub live rows = @zoom_level.rows(@log, kept_entries(), Set())
+pub live rows = @zoom_level.rows(@log, kept_entries(), @muted)
 
 // The proofs cover any Attention. These check that it's made from the right vars.
 tested claim if @selected is some(entry) { is_in_sight(entry) }
@@ -50,7 +53,7 @@ fn is_in_sight(entry: Size) -> Bool {
 
 fn kept_entries() -> List<Bool> {
   // Reading nothing else here saves rebuilding the longest list of rows at every click.
-  if @zoom_level is :every_line { return @unfolded }
+  if @zoom_level is :every_line and @muted.is_empty() { return @unfolded }
 
   asked = Attention {
     unfolded: @unfolded[..],
@@ -69,6 +72,7 @@ pub fn show(take opened: Logbook, title: Str) {
   @edition += 1
   bookmarks.clear()
   minimap.set_axis(scale.best_axis(@log))
+  @muted.clear()
   @selected = none
   @on_screen = Span { start: 0, end: 0 }
   set_zoom(if @log.lines.size > longest_to_read { :firsts } else { :every_line })
@@ -82,12 +86,48 @@ pub fn set_zoom(level: Zoom) {
   keep_place()
 }
 
-// The listing holds on to the selected entry if that's on the screen, and otherwise to its top row.
-pub fn keep_place() {
-  match @selected {
-    some(entry) if @on_screen.has(@log.entries[entry].start) => go_to(entry)
-    else => scroll_to_line(@on_screen.start, 0.0)
+// This doesn't call keep_place, which would let the visited entry fold, whatever its kind.
+pub fn toggle_mute(kind: Size) {
+  if @muted.swap_remove(kind) {
+    forget_needless_unfolding()
+  } else {
+    @muted.add(kind)
+    if @visited is some(entry) and @log.census.kind_of[entry] == kind { @visited = none }
   }
+
+  scroll_to_place()
+}
+
+pub fn unmute_all() {
+  @muted.clear()
+  forget_needless_unfolding()
+  scroll_to_place()
+}
+
+// An entry that only a mute had folded would otherwise be left with a rail that folds nothing.
+fn forget_needless_unfolding() {
+  if not @unfolded.has(true) { return }
+  for row in @zoom_level.rows(@log, List.filled(@unfolded.size, false), @muted) {
+    if not row.is_band { @unfolded[row.entries.start] = false }
+  }
+}
+
+pub fn keep_place() {
+  if selected_on_screen() is some(entry) { @visited = entry }
+  scroll_to_place()
+}
+
+// The listing holds on to the selected entry if that's on the screen, and otherwise to its top row.
+fn scroll_to_place() {
+  match selected_on_screen() {
+    some(entry) => scroll_to_line(@log.entries[entry].start, headroom)
+    none => scroll_to_line(@on_screen.start, 0.0)
+  }
+}
+
+fn selected_on_screen() -> Size? {
+  entry = try @selected
+  if @on_screen.has(@log.entries[entry].start) { entry } else { none }
 }
 
 pub fn unfold(entries: Span) { @unfolded[entries.start..entries.end].fill(true) }

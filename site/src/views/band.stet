@@ -15,7 +15,8 @@ pub view Band(row: Row) {
   live summary = bands.summarize(viewer.log, row.entries)
 
   (start, end) = (row.entries.start, row.entries.end)
-  range = "lines {(row.lines.start + 1).with_commas()} to {row.lines.end.with_commas()}"
+  (first, last) = ((row.lines.start + 1).with_commas(), row.lines.end.with_commas())
+  range = if row.lines.size() == 1 { "line {first}" } else { "lines {first} to {last}" }
 
   <div class="band">
     <button class="plain unfold" aria-label="Unfold {range}" on.click={viewer.unfold(row.entries)}>

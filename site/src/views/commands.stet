@@ -14,6 +14,7 @@ pub table Shortcut | keys: Str | label: Str {
   previous_entry   | "k"       | "Previous entry"
   bookmark_a       | "a"       | "Put bookmark A on the selected entry"
   bookmark_b       | "b"       | "Put bookmark B on the selected entry"
+  mute             | "m"       | "Mute or unmute the selected entry's kind"
   search           | "/"       | "Search"
   help             | "?"       | "Help"
 }
@@ -33,6 +34,7 @@ pub fn run(shortcut: Shortcut) {
     :previous_entry => viewer.step_to_neighbor(-1)
     :bookmark_a => mark_selected(:a)
     :bookmark_b => mark_selected(:b)
+    :mute => mute_selected()
     :search => Window.focus("search")
     :help => @is_helping = true
   }
@@ -42,6 +44,10 @@ fn zoom_by(step: Int) { viewer.set_zoom(viewer.zoom_level.stepped(step)) }
 
 fn mark_selected(bookmark: Bookmark) {
   if viewer.selected is some(entry) { bookmarks.toggle(bookmark, entry) }
+}
+
+fn mute_selected() {
+  if viewer.selected is some(entry) { viewer.toggle_mute(viewer.log.census.kind_of[entry]) }
 }
 
 pub view Help() {

@@ -20,10 +20,12 @@
 }
 
 .sum { font-weight: 600; font-variant-numeric: tabular-nums; }
+.mutes { display: flex; align-items: baseline; gap: 8px; margin-right: auto; }
 .meaning { overflow: hidden; text-overflow: ellipsis; }
 
 @media (width < 760px) {
   .toolbar { gap: 6px; padding-inline: 10px; }
+  .tally-bar { flex-wrap: wrap; row-gap: 2px; }
   .segmented { width: 100%; }
   .segmented button { flex: auto; padding-inline: 4px; }
 }

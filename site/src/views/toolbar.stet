@@ -8,6 +8,8 @@ import ../rules/zoom { Zoom }
 import ../state/viewer
 import ./search_box { SearchBox }
 
+live has_mutes = not viewer.muted.is_empty()
+
 pub view Toolbar() {
   <div class="toolbar">
     <div class="segmented" role="group" aria-label="Zoom">
@@ -15,7 +17,7 @@ pub view Toolbar() {
         <button
           class="small"
           aria-pressed={viewer.zoom_level == level}
-          data-tip={level.meaning}
+          data-tip={level.description(@has_mutes)}
           on.click={viewer.set_zoom(level)}
         >
           {level.label}
@@ -59,6 +61,12 @@ pub view Tally() {
     <span class="sum" role="status">
       "{@visible.with_commas()} visible + {@folded.with_commas()} folded = {counted(viewer.log.lines.size, "line")}"
     </span>
-    <span class="meaning muted wide-only">{viewer.zoom_level.meaning}</span>
+    if @has_mutes {
+      <span class="mutes">
+        <span role="status">"{counted(viewer.muted.size, "kind")} muted"</span>
+        <button class="link" on.click={viewer.unmute_all()}>"Unmute all"</button>
+      </span>
+    }
+    <span class="meaning muted wide-only">{viewer.zoom_level.description(@has_mutes)}</span>
   </footer>
 }
