@@ -1,4 +1,4 @@
-import test_tabs { BrowserTab, css, wait }
+import test_tabs { BrowserTab, css, open_blank_tab, wait }
 
 import ./rules/examples { noisy_log }
 import ./steps { open_log, outline, paste_log, selected_lines, tally }
@@ -25,6 +25,8 @@ fn open_muted(zoom: Str) -> BrowserTab {
 
 fn mutes(tab: BrowserTab) -> List<Text> { tab.texts(css(".mutes > *")) }
 
+fn muted_rows(tab: BrowserTab) -> List<Text> { tab.texts(css("tr:has(.muted-tag) td:first-child")) }
+
 test "M mutes the selected entry's kind, at every zoom" {
   tab = open_log(text: noisy_log)
   tab.press("m")
@@ -32,6 +34,7 @@ test "M mutes the selected entry's kind, at every zoom" {
 
   press_at(tab, 2, "m")
   expect mutes(tab) == ["1 kind muted", "Unmute all"] and selected_lines(tab) == "2"
+  expect muted_rows(tab) == ["WARN old api Muted"]
   expect tally(tab) == "10 visible + 4 folded = 14 lines"
   expect tab.texts(css(".unfold"))[0] == "1 line 1 warning all WARN old api"
   expect outline(tab) == "1 2 3 4 5 [1] 7 [2] 10 [1] 12 13 14"
@@ -46,9 +49,10 @@ test "M mutes the selected entry's kind, at every zoom" {
   }
 }
 
-test "M unmutes it again" {
+test "M unmutes it again, and so does its row's button" {
   tab = open_muted("Problems")
-  tab.press("m")
+  if each(true, false) { tab.press("m") } else { tab.click("Unmute WARN old api") }
+  expect muted_rows(tab).is_empty()
   expect outline(tab) == "1 2 3 [2] 6 7 [2] 10 11 12 [2]" and mutes(tab).is_empty()
 }
 
@@ -173,8 +177,11 @@ test "muting and unmuting keep the place in the log" {
 
 test "Unmute all shows every line again, and so does opening a log" {
   tab = open_log(text: noisy_log)
-  press_at(tab, 3, "m")
+  press_at(tab, 3, "a")
   press_at(tab, 2, "m")
+  tab.click("Kinds of message")
+  tab.click("Mute ERROR pay timeout")
+  expect outline(tab) == "1 2 3 4 5 [1] 7 [5] 13 14" and muted_rows(tab).size == 2
   expect mutes(tab) == ["2 kinds muted", "Unmute all"]
   if each(true, false) {
     tab.click("Unmute all")
@@ -183,13 +190,27 @@ test "Unmute all shows every line again, and so does opening a log" {
     paste_log(tab, noisy_log)
   }
 
-  expect outline(tab) == all_lines and mutes(tab).is_empty()
+  expect outline(tab) == all_lines and mutes(tab).is_empty() and muted_rows(tab).is_empty()
 }
 
-test "the count of muted kinds and its button fit a phone" {
-  tab = open_log(text: noisy_log.replace("INFO tick 1\n", "INFO tick 1\n".repeat(250)))
-  press_at(tab, 1, "m")
+test "a row's button mutes its own kind, however the table is sorted" {
+  tab = open_log(text: noisy_log)
+  tab.click("Count")
+  tab.click(css("tbody tr:has(.level-error) td:last-child button"))
+  expect muted_rows(tab) == ["ERROR pay timeout Muted"] and selected_lines(tab) == ""
+  expect outline(tab) == "1 2 3 4 5 6 7 8 9 [1] 11 [1] 13 14"
+}
+
+test "the buttons and the count of muted kinds fit a phone" {
+  tab = open_blank_tab()
+  tab.add_touch_screen()
   tab.resize(360, 800)
+  tab.visit("/")
+  paste_log(tab, noisy_log.repeat(100))
+  tab.tap("Mute INFO tick *")
   expect tab.is_visible("1 kind muted") and tab.is_visible("Unmute all")
-  expect not tab.overflows_horizontally(css("html, .workspace, .tally-bar"))
+  expect not tab.overflows_horizontally(css("html, .workspace, .tally-bar, .kinds-table"))
+  cell = tab.bounding_box(css("tr:has(.muted-tag) td:last-child"))
+  button = tab.bounding_box("Unmute INFO tick *")
+  expect button.x + button.width <= cell.x + cell.width - 8.0
 }

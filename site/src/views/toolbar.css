@@ -20,7 +20,7 @@
 }
 
 .sum { font-weight: 600; font-variant-numeric: tabular-nums; }
-.mutes { display: flex; align-items: baseline; gap: 8px; margin-right: auto; }
+.mutes { display: flex; flex: none; align-items: baseline; gap: 8px; margin-right: auto; }
 .meaning { overflow: hidden; text-overflow: ellipsis; }
 
 @media (width < 760px) {
