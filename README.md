@@ -25,6 +25,9 @@ file discards the log and its bookmarks without asking.
   kinds that began, surged, stopped, or paused and came back. You can copy that as text.
 - **Search,** or pick a kind in the side panel, to bring those entries out of their bands. The first
   200 matches in a line are marked.
+- **Mute** a noisy kind with the bell in its row, or press M on one of its entries, to fold it at every
+  zoom. The same again unmutes it, as does *Unmute all* beside the count of lines. Mutes last until
+  another log is opened.
 - Press **?** for the keys.
 
 ## The rules that it keeps

@@ -29,4 +29,4 @@
 .top-bar .end { margin-left: auto; }
 .log-name { overflow: hidden; text-overflow: ellipsis; white-space: nowrap; }
 
-.open-dialog { width: 46rem; }
+.open-dialog, .help-dialog { width: 46rem; }

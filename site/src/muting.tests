@@ -1,4 +1,4 @@
-import test_tabs { BrowserTab, css, open_blank_tab, wait }
+import test_tabs { BrowserTab, css, open_blank_tab, role, wait }
 
 import ./rules/examples { noisy_log }
 import ./steps { open_log, outline, paste_log, selected_lines, tally }
@@ -213,4 +213,13 @@ test "the buttons and the count of muted kinds fit a phone" {
   cell = tab.bounding_box(css("tr:has(.muted-tag) td:last-child"))
   button = tab.bounding_box("Unmute INFO tick *")
   expect button.x + button.width <= cell.x + cell.width - 8.0
+}
+
+test "Help explains muting, and lists its key" {
+  tab = open_log()
+  tab.resize(390, 700)
+  tab.click("Help")
+  expect tab.bounding_box(css("h2", text: "Reading the strip")).y > 0.0
+  expect tab.has_text(role(:dialog), "Mute a noisy kind")
+  expect tab.has_text(role(:dialog), "Mute or unmute the selected entry's kind")
 }

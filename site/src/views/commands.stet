@@ -53,8 +53,9 @@ fn mute_selected() {
 pub view Help() {
   if not @is_helping { return }
 
-  <dialog.Dialog aria-label="Help" on.close={@is_helping = false}>
-    <h2>"Reading the strip"</h2>
+  <dialog.Dialog class="help-dialog" aria-label="Help" on.close={@is_helping = false}>
+    // With the focus on Close, a short screen would open scrolled to the end.
+    <h2 tabindex="-1" autofocus>"Reading the strip"</h2>
     <p>
       "A dot marks where a kind of message first appears, in amber for a warning and red for an "
       "error. The bars count entries. Under them, each kind has a lane that shows when it was "
@@ -63,6 +64,13 @@ pub view Help() {
     <p>
       "A triangle marks a surge, where a known kind comes at least 20 times in a minute, and over "
       "three times as often as usual. Its lane is thicker for as long as that lasts."
+    </p>
+    <h2>"Muting"</h2>
+    <p>
+      "Mute a noisy kind with the bell in its row under Kinds of message, or with M. Its entries "
+      "are then folded at every zoom, but for its first appearance, the start of a surge, those "
+      "beside a silence, and any that you've selected, bookmarked, found or unfolded. The strip "
+      "and the report don't change, and opening a log clears the mutes."
     </p>
     <shortcuts.Sheet commands={all}/>
     <footer><button on.click={@is_helping = false}>"Close"</button></footer>
