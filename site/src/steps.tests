@@ -20,7 +20,11 @@ pub fn visible_text(tab: BrowserTab) -> List<Text> { tab.texts(css(".line .text"
 pub fn outline(tab: BrowserTab) -> Text {
   tab.texts(css(".line-number, .band-count"))
     .map(text => {
-      if (text.strip_suffix(" lines") else text.strip_suffix(" line")) is some(count) { "[{count}]" } else { text }
+      if (text.strip_suffix(" lines") else text.strip_suffix(" line")) is some(count) {
+        "[{count}]"
+      } else {
+        text
+      }
     })
     .join(" ")
 }

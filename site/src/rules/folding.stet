@@ -51,9 +51,7 @@ pub spec fn hides(rows: [Row], lines: Span) -> Bool {
 
 // One band has this entry and the one before it.
 pub spec fn shares_a_band(rows: [Row], entry: Int) -> Bool {
-  any row in rows {
-    row.is_band and row.entries.start < entry < row.entries.end
-  }
+  any row in rows { row.is_band and row.entries.start < entry < row.entries.end }
 }
 
 // `proposed[i]` asks for entry i to be folded together with the one before it, and `unwanted[i]`
@@ -103,8 +101,7 @@ pub fn fold(log: Logbook, proposed: [Bool], unwanted: [Bool]) -> List<Row> {
     entry > 0 and proposed[entry] and may_fold(log, entry - 1) and may_fold(log, entry)
   })
 
-  folds_alone = List.filled_by(unwanted.size, entry => unwanted[entry] and may_fold(log, entry))
-  rows = rows_of(log, joins, folds_alone)
+  rows = rows_of(log, joins, unwanted)
   proof counts_add_up(rows)
   proof unfolds_in_order(rows, log.lines)
   proof spans.tiles_are_in_order(log.entries, log.lines.size)
@@ -121,15 +118,16 @@ fn may_fold(log: Logbook, entry: Size) -> Bool {
     and log.follows_silence.get(entry + 1) != true
 }
 
-fn rows_of(log: Logbook, joins: [Bool], folds_alone: [Bool]) -> List<Row> {
-  proved require joins.size == log.entries.size and folds_alone.size == log.entries.size
+fn rows_of(log: Logbook, joins: [Bool], unwanted: [Bool]) -> List<Row> {
+  proved require joins.size == log.entries.size and unwanted.size == log.entries.size
   claim is_chain(result) and end_of(result) == log.lines.size
   claim every row in result {
     has_its_entries(row, log.entries) and is_joined_run(row, joins)
   }
 
   claim every row in result {
-    row.is_band == (row.entries.size() > 1 or folds_alone[row.entries.start])
+    first = row.entries.start
+    row.is_band == (row.entries.size() > 1 or (unwanted[first] and is_foldable(log, first)))
   }
 
   claim every entry in 1..joins.size {
@@ -144,7 +142,7 @@ fn rows_of(log: Logbook, joins: [Bool], folds_alone: [Bool]) -> List<Row> {
     invariant has_bands_before(rows, joins, if at == 0 { 0 } else { runs[at - 1].end })
 
     lines = Span { start: log.entries[run.start].start, end: log.entries[run.end - 1].end }
-    if run.size() > 1 or folds_alone[run.start] {
+    if run.size() > 1 or (unwanted[run.start] and may_fold(log, run.start)) {
       rows.push(Row { lines, entries: run, is_band: true })
     } else {
       for line in lines.start..lines.end {

@@ -15,7 +15,11 @@ pub table Zoom | label: Str   | meaning: Str {
 
 pub fn Zoom.description(self, has_mutes: Bool) -> Text {
   if not has_mutes { return @meaning }
-  if self is :every_line { "Only muted kinds are folded." } else { "{@meaning} Muted kinds are folded too." }
+  if self is :every_line {
+    "Only muted kinds are folded."
+  } else {
+    "{@meaning} Muted kinds are folded too."
+  }
 }
 
 // A positive step zooms out. It stops at either end.

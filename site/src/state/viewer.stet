@@ -42,6 +42,11 @@ pub var on_screen = Span { start: 0, end: 0 }
 pub live landmarks = stepping.landmarks(@log)
 pub live rows = @zoom_level.rows(@log, kept_entries(), @muted)
 
+// In Every line, only a muted entry needs keeping out of a band. These don't change when any other
+// is selected, so the rows aren't rebuilt.
+live kept_selected = if_it_could_fold(@selected)
+live kept_visited = if_it_could_fold(@visited)
+
 // The proofs cover any Attention. These check that it's made from the right vars.
 tested claim if @selected is some(entry) { is_in_sight(entry) }
 tested claim every _, entry in bookmarks.places { is_in_sight(entry) }
@@ -59,11 +64,17 @@ fn kept_entries() -> List<Bool> {
     unfolded: @unfolded[..],
     matches: finder.matches[..],
     bookmarked: bookmarks.places.values(),
-    selected: @selected,
-    visited: @visited,
+    selected: @kept_selected,
+    visited: @kept_visited,
   }
 
   asked.kept()
+}
+
+fn if_it_could_fold(place: Size?) -> Size? {
+  entry = try place
+  if @zoom_level is :every_line and not @muted.has(@log.census.kind_of[entry]) { return none }
+  entry
 }
 
 pub fn show(take opened: Logbook, title: Str) {
