@@ -1,6 +1,6 @@
 import test_tabs { BrowserTab, css, open_blank_tab, role, wait }
 
-import ./rules/examples { noisy_log }
+import ./rules/examples { noisy_log, timeouts }
 import ./steps { open_log, outline, paste_log, selected_lines, tally }
 
 with test_tabs
@@ -107,6 +107,16 @@ test "a muted entry is folded with its whole trace" {
   expect outline(tab) == "1 2 3 4 5 6 7 8 9 10 11 [3] 15 [3] 19 20"
   tab.click("Problems")
   expect outline(tab) == "1 2 3 4 5 [2] 8 9 [2] [3] 15 [5]"
+}
+
+test "a muted kind's surge keeps its note, and a silence keeps its neighbors" {
+  tab = open_log(text: timeouts("0:1 10:30 11:30"))
+  tab.click("Mute ERROR pay timeout")
+  expect outline(tab) == "1 2 [600] 603 [1,258]" and tab.count(css(".surge-note")) == 1
+
+  quiet = open_log(text: "03:00:00 a\n03:00:01 a\n03:00:02 a\n03:09:00 a\n03:09:01 a")
+  quiet.click("Mute a")
+  expect outline(quiet) == "1 [1] 3 4 [1]" and quiet.is_visible("Silent for 8 min 58 s")
 }
 
 test "a rare kind can be muted" {
