@@ -88,13 +88,21 @@ times its first minute's count never has one. It's also proved that no zoom fold
 entry, and that the counts on the strip's marks add up to the number of surges. Reading the times is
 only tested, as are the tags, the notes, and where the marks lie and lead.
 
+**Muting folds a kind, and hides no other problem.** All of the above holds whatever is muted. It's
+proved that a muted entry is in a band unless a rule keeps it in sight, and that *Every line* folds
+nothing else. In *Problems*, it's proved that muting other kinds never changes whether a warning or an
+error is folded. With nothing muted, it's proved that the bands are just the zoom's own, and that each
+has at least two entries. Those proofs take as given which kinds are muted and which entries are
+selected, bookmarked, matching or unfolded. That the buttons and M change the right kind, and don't fold
+another's unfolded or visited entries, is only tested. So is the count of muted kinds.
+
 These are proved too, by the rules under "How it reads a log":
 
 | What's proved | What's only tested |
 |-|-|
 | Selected, bookmarked, matching and unfolded entries stay out of bands. | Finding the matches, and passing on the page's state. For the first three, that's checked after every event in the page tests. |
 | The entries on either side of a silence stay out of bands. | |
-| Of the rest, two neighbors that aren't first appearances or a surge's first entry share a band just when the zoom says so. | Reading a kind's level. |
+| Of the rest, two neighbors that aren't first appearances or a surge's first entry share a band just when the zoom or a mute says so. | Reading a kind's level. |
 | The silences are exactly the gaps that the rule picks, and the strip's list has them all. If the times are in order, each gap is the time since the last entry that has one. | Reading the times, and the gaps in a log whose times go backward. |
 | The kinds that are reported as begun between two bookmarks are exactly those that first appear there. | The notes, the totals and the copied text. |
 | Those reported as stopped are exactly those that paused, or are gone and overdue. None comes again before the later bookmark, and one that has repeated was away for over a step of the clock. | The report's list of kinds that are too near the end to tell. |

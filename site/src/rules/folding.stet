@@ -134,12 +134,15 @@ fn rows_of(log: Logbook, joins: [Bool], unwanted: [Bool]) -> List<Row> {
     if joins[entry] { shares_a_band(result, entry) }
   }
 
+  claim folds_unwanted_before(result, log, unwanted, unwanted.size)
+
   var rows = List<Row>()
   runs = spans.runs(joins)
   for at, run in runs {
     invariant is_chain(rows)
     invariant end_of(rows) == if at == 0 { 0 } else { log.entries[runs[at - 1].end - 1].end }
     invariant has_bands_before(rows, joins, if at == 0 { 0 } else { runs[at - 1].end })
+    invariant folds_unwanted_before(rows, log, unwanted, if at == 0 { 0 } else { runs[at - 1].end })
 
     lines = Span { start: log.entries[run.start].start, end: log.entries[run.end - 1].end }
     if run.size() > 1 or (unwanted[run.start] and may_fold(log, run.start)) {

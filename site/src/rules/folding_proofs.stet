@@ -22,6 +22,14 @@ spec fn has_bands_before(rows: [Row], joins: [Bool], end: Int) -> Bool {
   }
 }
 
+spec fn folds_unwanted_before(rows: [Row], log: Logbook, unwanted: [Bool], end: Int) -> Bool {
+  every entry in 0..unwanted.size {
+    if entry < end and unwanted[entry] and is_foldable(log, entry) {
+      any row in rows { row.is_band and row.entries.start <= entry < row.entries.end }
+    }
+  }
+}
+
 proof fn counts_add_up(rows: [Row]) {
   require is_chain(rows)
   claim rows.count(row => not row.is_band)

@@ -93,6 +93,11 @@ pub fn Zoom.rows(self, log: Logbook, kept: [Bool], muted: Set<Size>) -> List<Row
       == (is_muted_away or shares_a_band(result, at) or shares_a_band(result, at + 1))
   }
 
+  // Every line hides nothing that isn't muted.
+  claim every at, entry in log.entries {
+    if self is :every_line and hides(result, entry) { muted.has(log.census.kind_of[at]) }
+  }
+
   (kinds, kind_of) = (log.census.kinds[..], log.census.kind_of[..])
   is_muted = List.filled_by(kinds.size, id => muted.has(id))
   blends = List.filled_by(kinds.size, id => is_muted[id] or @blends(kinds[id], kind_of.size))
@@ -104,6 +109,44 @@ pub fn Zoom.rows(self, log: Logbook, kept: [Bool], muted: Set<Size>) -> List<Row
 
   unwanted = List.filled_by(kind_of.size, entry => is_muted[kind_of[entry]] and not kept[entry])
   folding.fold(log, proposed, unwanted)
+}
+
+// In Problems, whether a warning or an error is folded doesn't depend on which other kinds are
+// muted.
+pub proof fn muting_spares_other_problems(
+  log: Logbook,
+  kept: [Bool],
+  before: Set<Size>,
+  after: Set<Size>,
+  at: Size,
+) {
+  require kept.size == log.entries.size and at < log.entries.size
+  require log.census.kinds[log.census.kind_of[at]].level is not :routine
+  require not before.has(log.census.kind_of[at]) and not after.has(log.census.kind_of[at])
+  claim if Zoom.problems.rows(log, kept, before) returns earlier {
+    if Zoom.problems.rows(log, kept, after) returns later {
+      hides(later, log.entries[at]) == hides(earlier, log.entries[at])
+    }
+  }
+}
+
+// With nothing muted, the bands are just those that the zoom means, and none has a single entry.
+pub proof fn no_mutes_leave_the_zoom(zoom: Zoom, log: Logbook, kept: [Bool], muted: Set<Size>) {
+  require kept.size == log.entries.size and muted.is_empty()
+  claim if zoom.rows(log, kept, muted) returns rows {
+    every at in 1..log.entries.size {
+      are_free =
+        is_foldable(log, at - 1) and is_foldable(log, at) and not (kept[at - 1] or kept[at])
+      is_meant = means_to_fold(zoom, log, log.census.kind_of[at - 1], log.census.kind_of[at])
+      shares_a_band(rows, at) == (are_free and is_meant)
+    }
+  }
+
+  claim if zoom.rows(log, kept, muted) returns rows {
+    every at, entry in log.entries {
+      hides(rows, entry) == (shares_a_band(rows, at) or shares_a_band(rows, at + 1))
+    }
+  }
 }
 
 // Whether a kind may share a band with other kinds.
