@@ -32,6 +32,10 @@ file discards the log and its bookmarks without asking.
 
 ## The rules that it keeps
 
+The proofs go by each line's time, level and pattern *as the page reads them*, and that reading is
+mostly only tested. So an error that's misread as routine is folded like any routine message, with
+every proof still true. "How it reads a log" has the limits, and REVIEWS.md has cases that go wrong.
+
 **Visible lines plus folded counts equal the lines in the log, and unfolding restores the original
 text and order.** It's proved that the text is cut just at its line feeds, and that the lines join
 back into it. At every zoom, it's proved that the counts add up, and that putting each band's lines in
@@ -39,12 +43,13 @@ its place gives back all the lines in order.
 
 **A kind's first appearance is never folded away.** It's proved that every folded entry has an earlier
 one of its kind, that two entries are of one kind just when they have the same pattern and level, and
-that learning an identifier never splits a kind. The rest of working out a pattern is only tested.
+that learning an identifier never splits a kind. That different messages get different patterns is only
+tested, so a new message can still be taken for a known kind and folded.
 
 **A warning or an error is never of one kind with a routine message.** It's proved that each entry's
 kind has the level that's read from that entry's own lines, whatever is learned. It's also proved that
-an entry is an error if a line that joins it has `FATAL` or `panic:` as its first bytes, once colors are
-out. The rest of reading a level is only tested, as are statuses, words for failure and events.
+an entry is an error if a line that joins it starts with `FATAL` or `panic:`, with no prefix or indent.
+Telling kinds apart by statuses, words for failure and events is only tested.
 
 **A stack trace stays with its entry.** It's proved that an entry is folded whole or not at all, and
 that none of these lines starts an entry, unless it starts the log:
@@ -52,49 +57,56 @@ that none of these lines starts an entry, unless it starts the log:
 - an indented one that begins with `at `, `... ` or `File "`, or is like `/app/main.go:12`
 - an unindented one that begins with `Caused by:` or `Traceback (most recent call last)`
 
-Behind a time, that's proved if some line of the log begins with such a time and a level.
-
 **A trace never swallows the message after it.** It's proved that a line starts an entry if its first
 word is TRACE, DEBUG, INFO, WARN, WARNING, ERROR, CRITICAL or FATAL, which may be in brackets or have a
-colon. It has to be in one of two places:
+colon. That word has to be in one of two places:
 
-- behind a time, unless it repeats words such as `ERROR db:` from the line above
-- in a log where nothing looks like a time, which means no `:12:` and no ten digits in a row
+- just after a time, unless the line repeats words such as `ERROR db:` from the one above
+- at the start of the line, in a log where nothing looks like a time (no `:12:`, and no ten digits in
+  a row)
 
-Those two proofs go by a line's bytes, and share no code with the reading of it. They cover Compose's
-prefix, and a time like `2027-01-08 03:00:00` or `2027-01-08T03:00:00.250Z` that's followed by one
-space, and perhaps by Kubernetes' `stdout F` or `stderr F`. They begin once colors have been taken out,
-which is only tested.
+Those two proofs about traces go by the text itself, once colors are out, so a misread line can't get
+past them. Taking out colors is only tested. They allow these prefixes, in this order, and no others:
 
-For other prefixes, frames and levels, recognizing the line is only tested. What follows is proved:
+- Compose's `web-1 |`, if the name is in lowercase and begins with a letter.
+- A time like `2027-01-08 03:00:00` or `2027-01-08T03:00:00.250Z`, and one space. If a trace's own lines
+  have such a time, some line of the log has to begin with one and a level.
+- After that time, Kubernetes' `stdout F` or `stderr F`.
 
-- A line that's recognized as a frame never starts an entry, unless it starts the log.
-- One that's recognized as beginning with a level starts an entry, if it has a time or no line does. If
-  it seems to have a syslog prefix, that's only proved if every line has one.
-- In a log where no trace is recognized, so does any line that isn't read as blank, indented or a row
-  of carets, again if it has a time or no line does.
+With other prefixes, frames and levels, less is proved:
 
-Joining the other lines of a trace is only tested, on Java, Python, Node, Go, .NET, Ruby and PHP. So
-are other messages after a trace, and the rule that a collector's prefix doesn't change where a trace
-begins or ends.
+- A line that's read as a frame never starts an entry, unless it starts the log.
+- A line that's read as beginning with a level starts an entry. If it seems to have a syslog prefix,
+  that's only proved if every line has one.
+- In a log where no trace is found, every line starts an entry, unless it's read as blank, indented or
+  a row of carets.
+
+The last two need a time to be found in that line, or else in no line of the log.
+
+Joining the rest of a trace, such as the line that names the exception, is only tested, on Java, Python,
+Node, Go, .NET, Ruby and PHP. So are other messages after a trace, and the rule that a collector's
+prefix doesn't change where a trace begins or ends.
 
 **Messages that differ only in their timestamps are of one kind.** This is only tested.
 
-**The surges are exactly those that the rule gives.** It's proved that each kind has just the rule's
-surges, with their first and last entries, sizes, highest counts and usuals, and that each entry is
-counted in the minute where its gaps or its line put it. So a minute of 20 or more that's past the
-opening, and over three times every earlier one, is always in a surge. A kind that stays within three
-times its first minute's count never has one. It's also proved that no zoom folds a surge's first
-entry, and that the counts on the strip's marks add up to the number of surges. Reading the times is
-only tested, as are the tags, the notes, and where the marks lie and lead.
+**The surges are exactly those that the rule gives.** The rule is under "How it reads a log". It's proved
+that each kind has just those surges, with the right first and last entries and figures, and that each
+entry is counted in the right minute. So after a kind's first two minutes, a minute with 20 or more
+entries and over three times as many as any before it is always in a surge. A kind that stays within
+three times its first minute's count never has one. It's also proved that no zoom folds a surge's first
+entry, and that the counts on the strip's marks add up to the number of surges. The tags, the notes, and
+where the marks lie and lead are only tested.
 
-**Muting folds a kind, and hides no other problem.** All of the above holds whatever is muted. It's
-proved that a muted entry is in a band unless a rule keeps it in sight, and that *Every line* folds
-nothing else. In *Problems*, it's proved that muting other kinds never changes whether a warning or an
-error is folded. With nothing muted, it's proved that the bands are just the zoom's own, and that each
-has at least two entries. Those proofs take as given which kinds are muted and which entries are
-selected, bookmarked, matching or unfolded. That the buttons and M change the right kind, and don't fold
-another's unfolded or visited entries, is only tested. So is the count of muted kinds.
+**Muting folds a kind, and in *Problems* it hides no other warning or error.** It's proved that:
+
+- All of the above holds whatever is muted.
+- A muted entry is in a band unless a rule keeps it in sight, and *Every line* folds nothing else.
+- In *Problems*, muting one kind never changes whether another's warning or error is folded. That isn't
+  so in *Rare*, where a common error may join a muted neighbor's band.
+- With nothing muted, the bands are just the zoom's own, and each has at least two entries.
+
+It's only tested that the buttons and M mute the right kind, that they don't fold another kind's entries
+that you've unfolded or gone to, and that the count of muted kinds is right.
 
 These are proved too, by the rules under "How it reads a log":
 
@@ -102,7 +114,7 @@ These are proved too, by the rules under "How it reads a log":
 |-|-|
 | Selected, bookmarked, matching and unfolded entries stay out of bands. | Finding the matches, and passing on the page's state. For the first three, that's checked after every event in the page tests. |
 | The entries on either side of a silence stay out of bands. | |
-| Of the rest, two neighbors that aren't first appearances or a surge's first entry share a band just when the zoom or a mute says so. | Reading a kind's level. |
+| Two neighbors that no rule keeps in sight share a band just when the zoom or a mute says so. | Reading a kind's level. |
 | The silences are exactly the gaps that the rule picks, and the strip's list has them all. If the times are in order, each gap is the time since the last entry that has one. | Reading the times, and the gaps in a log whose times go backward. |
 | The kinds that are reported as begun between two bookmarks are exactly those that first appear there. | The notes, the totals and the copied text. |
 | Those reported as stopped are exactly those that paused, or are gone and overdue. None comes again before the later bookmark, and one that has repeated was away for over a step of the clock. | The report's list of kinds that are too near the end to tell. |
