@@ -1,0 +1,46 @@
+// An error stays in sight, however its line is laid out.
+import test_tabs { BrowserTab, css }
+
+import ./steps { open_log, outline }
+
+with test_tabs
+
+// Nine lines, of which 2, 5 and 8 are the second. In each, # is its number.
+fn pair(first: Str, second: Str) -> Text {
+  List
+    .filled_by(9, at => (if at % 3 == 1 { second } else { first }).replace("#", "{at + 1}"))
+    .join("\n")
+}
+
+fn open_at(zoom: Str, text: Str) -> BrowserTab {
+  tab = open_log(text: text)
+  tab.click(zoom)
+  tab
+}
+
+// Each kind's count and level, as the side panel shows them.
+fn kinds(tab: BrowserTab) -> List<Text> {
+  ["routine", "warning", "error"].flat_map(level => {
+    tab.texts(css("tr:has(.level-{level}) td:nth-child(2)")).map(count => "{count} {level}")
+  })
+}
+
+fn expect_in_problems(first: Str, second: Str, level: Str = "error") -> BrowserTab {
+  tab = open_at("Problems", pair(first, second))
+  expect outline(tab) == "1 2 [2] 5 [2] 8 9"
+  expect kinds(tab) == ["6 routine", "3 {level}"]
+  tab
+}
+
+test "Problems shows an error or a warning that comes after a dotted name" {
+  form = each(
+    "2027-01-08 03:00:0# - shop.db.pool - LEVEL - SAID",
+    "Jan  8 03:00:0# web.prod.example.com app[7]: LEVEL SAID",
+  )
+  (word, level) = each(("ERROR", "error"), ("WARNING", "warning"))
+  _ = expect_in_problems(
+    form.replace("LEVEL", "INFO").replace("SAID", "tick"),
+    form.replace("LEVEL", word).replace("SAID", "down"),
+    level: level,
+  )
+}
