@@ -123,3 +123,38 @@ test "a level or a status isn't lost by being taken for a process's name" {
   said = if level is :error { "served" } else { "no error" }
   expect Logbook("03:00:00 {form.replace("$", word)} {said}").census.kinds[0].level == level
 }
+
+fn level_in(line: Str) -> Level { Logbook(line).census.kinds[0].level }
+
+fn picked(choices: [Text], pick: u8) -> Text { choices[Int(pick) % choices.size] }
+
+const level_words: List<(Text, Level)> = [
+  ("INFO", :routine), ("WARNING", :warning), ("ERROR", :error), ("err", :error),
+]
+
+// Some have a digit, and some would be a level by themselves.
+const dotted_parts: List<Text> = ["shop", "db", "v2", "a-b", "s3_failed", "café", "error", "debug"]
+
+test "a name is one of the first five words, however many parts its dots join" (picks: List<u8>) {
+  name = (picks.map(pick => picked(dotted_parts, pick)) + ["pool"]).join(".")
+  for form in [
+    "2027-01-08 03:00:00 - NAME - LEVEL - no error",
+    "Jan  8 03:00:00 NAME app[7]: LEVEL down",
+    "NAME NAME [NAME] NAME LEVEL",
+    "one two three four NAME.LEVEL: down",
+    "[2027-01-08 03:00:00] LEVEL NAME: info missing",
+  ] {
+    for (word, level) in level_words {
+      line = form.replace("NAME", name).replace("LEVEL", word)
+
+      // A level in a name still counts, if it's worse than the one that the name ends with.
+      if form.contains("NAME.LEVEL") and name.contains("error") {
+        expect (line, level_in(line)) == (line, :error)
+      } else {
+        expect (line, level_in(line)) == (line, level)
+      }
+    }
+  }
+
+  expect level_in("one two three four {name} WARNING") != :warning
+}
