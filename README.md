@@ -192,6 +192,8 @@ These are judgments that the spec leaves open, and an unusual log can fool them.
 
   pino's number has to be in the outermost JSON object, and klog's letter has to begin the message.
   The copied summary puts a kind's level in brackets if its pattern doesn't show it.
+  - A name that dots join is one word. If it ends with a level, as `production.ERROR` does, it has the
+    worst that its parts name. If not, as in `shop.debug.pool`, they only count when no other word does.
 - **A rare kind** has at most a thousandth of the entries. Two always count as rare, and 21 never do.
 - **A silence** is a gap of at least 5 seconds. It's five times as long as all but two of the last 500
   gaps, and as most of them. The first 20 gaps of a log have too little before them, so they're judged

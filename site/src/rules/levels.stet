@@ -12,6 +12,12 @@ const field_marks = ascii_set(`={"`)
 const digits = ascii_set("0123456789")
 const pino_name = `"level"`
 
+// In a shape, a part of a name that has a digit is a star.
+const name_joints = ascii_set(".*")
+
+// The parts of a name that dots join all have the same `place`, which counts from 0.
+data Word { text: Str, place: Int }
+
 // Most of a log's shapes are repeats, so each is only read once.
 pub fn levels_of(messages: [Text]) -> List<Level> {
   claim result == messages.map(message => level_of(message))
@@ -34,7 +40,11 @@ pub fn levels_of(messages: [Text]) -> List<Level> {
 
 pub fn level_of(message: Str) -> Level {
   if shapes.has_server_error(message) { return :error }
-  stated_level(message) else opening_level(words_of(message)) else :routine
+  if stated_level(message) is some(level) { return level }
+
+  // A part such as the "debug" of shop.debug.pool only counts if nothing else does.
+  words = words_of(message)
+  opening_level(words) else worst(words.filter(word => word.place < furthest_word)) else :routine
 }
 
 // A level that comes before any fields outranks one that a field names.
@@ -43,8 +53,8 @@ fn stated_level(message: Str) -> Level? {
   if opening_level(words_of(message[..fields_start])) is some(level) { return level }
 
   words = words_of(message)
-  label = try words.find_where(word => word is "level" | "lvl" | "severity")
-  named(try words.get(label + 1))
+  label = try words.find_where(word => word.text is "level" | "lvl" | "severity")
+  named((try words.get(label + 1)).text)
 }
 
 pub fn is_crash(words: [u8]) -> Bool { words.starts_with("FATAL") or words.starts_with("panic:") }
@@ -89,23 +99,39 @@ fn numbered(number: [u8]) -> Level? {
 }
 
 // "alert" is only a level in brackets.
-fn words_of(text: Str) -> List<Str> {
-  var words = List<Str>(), start = text.bytes.skip(0, separators)
+fn words_of(text: Str) -> List<Word> {
+  var words = List<Word>(), start = text.bytes.skip(0, separators), place = 0
   while start < text.size {
     end = start + text.bytes[start..].find_in_or_end(separators)
-    words.push(
-      if start > 0 and is_alert(text.bytes[start - 1..]) { "error" } else { text[start..end] }
-    )
+    is_bracketed_alert = start > 0 and is_alert(text.bytes[start - 1..])
+    words.push(Word { text: if is_bracketed_alert { "error" } else { text[start..end] }, place })
     start = text.bytes.skip(end, separators)
+    if not joins_name(text.bytes[end..start]) { place += 1 }
   }
 
   words
 }
 
+fn joins_name(gap: [u8]) -> Bool {
+  gap.skip(0, name_joints) == gap.size and gap.has('.') and not gap.contains("..")
+}
+
 fn is_alert(text: [u8]) -> Bool { text.starts_with_no_case_ascii("[alert]") }
 
-fn opening_level(words: [Str]) -> Level? {
-  words[..min(words.size, furthest_word)].filter_map(named).first()
+// That of the first word that's a level or ends with one, as production.ERROR does.
+fn opening_level(words: [Word]) -> Level? {
+  for at, word in words {
+    if word.place == furthest_word { break }
+    if words.get(at + 1)?.place != word.place and named(word.text) is not none {
+      return worst(words[..at + 1].filter(part => part.place == word.place))
+    }
+  }
+
+  none
+}
+
+fn worst(words: [Word]) -> Level? {
+  words.filter_map(word => named(word.text)).max_by(level => Int(level))
 }
 
 // The size of the level that a text begins with, if that's in capitals or in brackets.
@@ -155,6 +181,9 @@ test level_of {
   "ERROR water level high"              => :error
   "TypeError: x is undefined"           => :error
   "the job has ended with no error"     => :routine
+  "error.log is full"                   => :error
+  "error.trace: closed"                 => :error
+  "so...it...has...had...no...error"    => :routine
   ""                                    => :routine
 }
 
