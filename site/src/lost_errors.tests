@@ -44,3 +44,17 @@ test "Problems shows an error or a warning that comes after a dotted name" {
     level: level,
   )
 }
+
+test "Problems goes by a line's own level field" {
+  (first, second) = each(
+    (`{"msg":"tick","level":"info"}`, `{"msg":"stock level too low","level":"error"}`),
+    ("msg=tick level=info", `msg="stock level too low" level=error`),
+    (`{"level":"info","msg":"tick"}`, `{"cfg":{"level":"debug"},"level":"error","msg":"down"}`),
+    (
+      `debug  | {"level":30,"time":179937720#000,"msg":"sync ended"}`,
+      `debug  | {"level":50,"time":179937720#000,"msg":"sync ended"}`,
+    ),
+    (`{"msg":"set level=error for db","level":"info"}`, `{"msg":"down","level":"error"}`),
+  )
+  _ = expect_in_problems(first, second)
+}
