@@ -1,0 +1,127 @@
+// Lines are written from fields that are known, and no other field may pass for a line's own.
+import ./levels { Level }
+import ./logbook { Logbook }
+import ./whole_traces { Prefix }
+
+// The fields in a drawn order, with the line's own at a drawn place among them.
+fn mixed(others: [Text], picks: [u8], own: Str, place: u8) -> List<Text> {
+  var fields = picks.map(pick => others[Int(pick) % others.size])
+  fields.insert(Int(place) % (fields.size + 1), own)
+  fields
+}
+
+// Each has another level at its $.
+const json_decoys: List<Text> = [
+  `"msg":"$"`,
+  `"msg":"stock level too low"`,
+  `"msg":"level"`,
+  `"msg":"set level=$ for db"`,
+  `"msg":"a-$-b } { [ ' \\"`,
+  `"log":"{\"level\":\"$\"}"`,
+  `"user":"a\",\"level\":\"$"`,
+  `"cfg":{"level":"$"}`,
+  `"cfg": [{"a": "]", "severity": "$"}, "lvl", "$"]`,
+  `"tank":{"level":40}`,
+  `"water level":"$"`,
+  `"log.level":"$"`,
+  `"severity":"high"`,
+]
+
+const logfmt_decoys: List<Text> = [
+  "msg=$",
+  "msg=level",
+  "msg=",
+  "msg=it's",
+  `size=5"`,
+  "mood=:(",
+  `msg="stock level too low"`,
+  `msg="set level=$ for db"`,
+  "msg='set lvl=$ for db'",
+  `user="a\" level=$"`,
+  "job=a-$-b",
+  "set=level=$",
+  "url=/a?level=$&lvl=$",
+  "labels=app=a,level=$",
+  `cfg={"level":"$"}`,
+  "cfg=Config(a=1, level=$)",
+  "cfg=map[a:1 level:$]",
+  "log.level=$",
+  "severity=high",
+]
+
+const level_words: List<(Text, Level)> = [("info", :routine), ("WARN", :warning), ("ERROR", :error)]
+
+// With no pid, syslog's names can't be told from a message's first words, as in "error db:".
+fn named(prefix: Prefix, name: Str) -> Text {
+  if prefix is :syslog { prefix.text } else { prefix.text.replace("-1", "").replace("web", name) }
+}
+
+fn level_in(line: Str) -> Level { Logbook(line).census.kinds[0].level }
+
+test "no other field's value, and no name in a prefix, changes what a level field gives" (
+  picks: List<u8>,
+  place: u8,
+  prefix: Prefix,
+) {
+  name = each("level", "lvl", "severity")
+  for (word, level) in level_words {
+    for (other, _) in level_words {
+      json = mixed(json_decoys, picks, "\"{name}\":\"{word}\"", place)
+      logfmt = mixed(logfmt_decoys, picks, "{name}={word}", place)
+      before = named(prefix, other.lower_ascii())
+      for fields in ["\{{json.join(",")}}", "\{ {json.join(", ")} }", logfmt.join(" ")] {
+        line = "{before}{fields.replace("$", other)}"
+        expect (line, level_in(line)) == (line, level)
+      }
+    }
+  }
+}
+
+test "nor what pino's number gives" (picks: List<u8>, place: u8) {
+  (number, level) = each((30, Level.routine), (40, Level.warning), (50, Level.error))
+  fields = mixed(json_decoys, picks, "\"level\":{number}", place).join(",")
+  for (other, _) in level_words {
+    line = "{other.lower_ascii()}  | \{{fields.replace("$", other)}}"
+    expect (line, level_in(line)) == (line, level)
+  }
+}
+
+test "the message's own level before all its fields outranks them, and so does a 5xx" (
+  picks: List<u8>,
+  place: u8,
+  prefix: Prefix,
+) {
+  for (word, level) in level_words {
+    for (other, _) in level_words {
+      fields = mixed(logfmt_decoys, picks, "level=$", place).join(" ").replace("$", other)
+      expect level_in("{prefix.text}shop.db {word} sent {fields}") == level
+      expect level_in("{prefix.text}status=503 {fields}") == :error
+    }
+  }
+}
+
+test level_in {
+  `a=1,msg="stock level low",level=error`       => :error
+  `{'msg': 'level debug', 'level': 'error'}`    => :error
+  `{"msg"=>"level debug", "level"=>"error"}`    => :error
+  `[note="level low"] [level=error] down`       => :error
+  `got {"level":"debug"} level=error`           => :error
+  `{"msg":"level low","level":"error","a":"cut` => :error
+  `level=error | 2027-01-08 03:00:00 | down`    => :error
+  `DEBUG | {"level":50}`                        => :routine
+}
+
+test "a line with no level field of its own goes by the word after any that's called level" {
+  line = each(
+    `{"log":"{\"msg\":\"a b c d\",\"level\":\"error\"}"}`,
+    `{"msg":"a b c d","log.level":"error"}`,
+    `msg=read tank={"level":50}`,
+    `{"level":3,"message":"Error: down"}`,
+  )
+  expect level_in(line) == :error
+}
+
+test "a summary adds no level to a pattern whose own field shows it" {
+  line = `{"msg":"stock level too low","level":"error"}`
+  expect Logbook(line).census.kinds[0].as_text() == line
+}
