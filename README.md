@@ -155,7 +155,8 @@ These are judgments that the spec leaves open, and an unusual log can fool them.
   `host program[pid]:`, Heroku's `app[web.1]:`, PM2's `0|api |`, foreman's `03:00:00 web.1 |` or
   kubectl's `[pod/api-7d9f/api]`. The program's own timestamp may follow it. In the last four, the name
   can be anything. It's part of the kind, but for its numbers, and is never read as a level. But
-  `app[WARN]:` is a level and not Heroku's, and a name from Compose or syslog can be read as one.
+  `app[WARN]:` is a level and not Heroku's, and a name from Compose or syslog can be read as one if
+  the line has no level field.
 - **A terminal's color codes** are set aside before a line is read.
 - **An entry** is a line and its trace. If at least half of the messages have a time, a later line
   with none also joins the entry above it, even if it has a level. The lines of several containers or
@@ -180,9 +181,8 @@ These are judgments that the spec leaves open, and an unusual log can fool them.
     still ignored. If it's one name, that only loses the parts with a digit, so `s3_put` is `*_put`.
 - **An entry's kind** goes by all its lines above the trace, and by the names and messages of the
   exceptions, even nested ones. The trace's other indented lines don't count.
-- **A kind's level** is the first that's named in its first five words. A field such as `level=warn`
-  outranks that, unless the word comes before all the fields. Routine messages, warnings and errors are
-  never of one kind. These are all the levels, and a message with none of them is routine:
+- **A kind's level** is the first that's named in its first five words. Routine messages, warnings and
+  errors are never of one kind. These are all the levels, and a message with none of them is routine:
 
   | | Words, in any case | As written | pino's `"level":` | klog's letter |
   |-|-|-|-|-|
@@ -194,6 +194,13 @@ These are judgments that the spec leaves open, and an unusual log can fool them.
   The copied summary puts a kind's level in brackets if its pattern doesn't show it.
   - A name that dots join is one word. If it ends with a level, as `production.ERROR` does, it has the
     worst that its parts name. If not, as in `shop.debug.pool`, they only count when no other word does.
+  - A line's own `level`, `lvl` or `severity` field gives its level, whatever a quoted value, a nested
+    object, or a name from Compose or in syslog's `host program[pid]:` says. In JSON, its own is the
+    outermost object's. If it has several, it's the first that holds a level.
+  - Only a 5xx status outranks that, or the message's own level before all the fields. They begin with
+    the first word that has `=`, `{` or `"`.
+  - With no such field, or one that holds none of these levels, the word after the first `level`, `lvl`
+    or `severity` stands in for it, as in `log.level=warn`. It may be only a mention.
 - **A rare kind** has at most a thousandth of the entries. Two always count as rare, and 21 never do.
 - **A silence** is a gap of at least 5 seconds. It's five times as long as all but two of the last 500
   gaps, and as most of them. The first 20 gaps of a log have too little before them, so they're judged

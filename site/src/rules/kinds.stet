@@ -6,7 +6,8 @@ pub data Kind { pattern: Text, level: Level, first: Size, last: Size, count: Int
 
 // A pattern may not show its kind's level, and plain text has no color to show it with.
 pub fn Kind.as_text(self) -> Text {
-  if levels.level_of(@pattern) == @level { @pattern } else { "[{@level.name}] {@pattern}" }
+  is_shown = levels.level_of(@pattern) == @level or levels.field_level(@pattern) == @level
+  if is_shown { @pattern } else { "[{@level.name}] {@pattern}" }
 }
 
 // `kind_of` has each entry's place in `kinds`, which is in order of first appearance.

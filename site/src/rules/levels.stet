@@ -10,7 +10,9 @@ const furthest_word = 5
 const separators = ascii_set_where(c => c is not 'a'..='z' | 'A'..='Z' | '-' | '_')
 const field_marks = ascii_set(`={"`)
 const digits = ascii_set("0123456789")
+const quotes = ascii_set(`"'`)
 const pino_name = `"level"`
+const field_names: List<Text> = ["level", "lvl", "severity"]
 
 // In a shape, a part of a name that has a digit is a star.
 const name_joints = ascii_set(".*")
@@ -49,12 +51,38 @@ pub fn level_of(message: Str) -> Level {
 
 // A level that comes before any fields outranks one that a field names.
 fn stated_level(message: Str) -> Level? {
-  fields_start = message.cut_in(field_marks).0.find_last(' ') else 0
-  if opening_level(words_of(message[..fields_start])) is some(level) { return level }
+  if level_before_fields(message) is some(level) { return level }
 
   words = words_of(message)
-  label = try words.find_where(word => word.text is "level" | "lvl" | "severity")
+  label = try words.find_where(word => field_names.has(word.text))
   named((try words.get(label + 1)).text)
+}
+
+// The shape may begin with a collector's `names`, which say nothing here.
+pub fn level_before_fields(shape: Str, names: Str = "") -> Level? {
+  fields_start = shape.cut_in(field_marks).0.find_last(' ') else 0
+  opening_level(words_of(shape[..fields_start].trim_prefix(names)))
+}
+
+// What a line's own level field gives. This reads the line itself, since its shape may have lost a
+// number or a quote.
+pub fn field_level(line: [u8]) -> Level? {
+  if not field_names.any(name => line.contains(name)) { return none }
+  for field in field_values.own_fields(line, field_names) {
+    if value_level(line, field) is some(level) { return level }
+  }
+
+  none
+}
+
+fn value_level(line: [u8], field: field_values.Field) -> Level? {
+  if field.name == pino_name.bytes
+      and field.is_inside
+      and line.get(field.start) is some('0'..='9') {
+    return numbered(try field_values.number_at(line, field.start))
+  }
+
+  named(try line[line.skip(field.start, quotes)..].cut_in(separators).0.utf8())
 }
 
 pub fn is_crash(words: [u8]) -> Bool { words.starts_with("FATAL") or words.starts_with("panic:") }
@@ -70,8 +98,8 @@ pub fn klog_level(words: [u8]) -> Level? {
   }
 }
 
-// pino's level is a number in a JSON line's outermost object. One that's stated before that, in the
-// line's shape, outranks it.
+// In a line with no level field of its own, pino's number counts even if its object is a field's
+// value. A level that's stated before that, in the line's shape, outranks it.
 pub fn pino_level(line: [u8], shape: Str) -> Level? {
   if not shape.contains(pino_name) { return none }
 

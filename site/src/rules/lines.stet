@@ -2,6 +2,7 @@
 import fnv
 
 import ./date_words { opens_stamp }
+import ./levels { Level }
 import ./processes
 import ./roles { Role, role_of }
 import ./shapes
@@ -17,16 +18,17 @@ part lines_proofs
 
 // The host and program that syslog names, or the process that Heroku or foreman does.
 // `role_as_words` is what their line looks like if they're really just its first words.
-pub data Source { hash: u32, role_as_words: Role }
+pub data Source { hash: u32, role_as_words: Role, has_pid: Bool = false }
 
 // After a collector's time, a line may have another. That's its `inner_stamp` if the program dated
 // the line with it, and didn't just mention it. `leading_times` counts those before the line's
 // words, which begin at the byte `words_start`. `process` is the place of a prefix that
-// processes.stet knows.
+// processes.stet knows. What comes before `names_end` is surely a collector's, if it isn't a time.
 pub data Line {
   stamp: Stamp?,
   role: Role,
   words_start: Int,
+  names_end: Int,
   has_inner_time: Bool = false,
   inner_stamp: Stamp? = none,
   leading_times: Int = 0,
@@ -129,8 +131,14 @@ fn examine(line: [u8], above: [u8], below: [u8], margin: Int) -> Line {
 
   (sender, text) = split_sender(line)
   start = line.size - text.size
-  found = stamps.find(text)
-    else return Line { stamp: none, role: role_of(text), words_start: start, process: sender }
+  found = stamps.find(text) else return Line {
+    stamp: none,
+    role: role_of(text),
+    words_start: start,
+    names_end: start,
+    process: sender,
+  }
+
   proof has_times_of_its_end(line, start)
   proof if spells_trace(text) or spells_level(text) or spells_crash(text) {
     comes_before_any_stamp(text, found.start)
@@ -144,6 +152,7 @@ fn examine(line: [u8], above: [u8], below: [u8], margin: Int) -> Line {
       stamp: if role.is_prose { stamp } else { none },
       role,
       words_start: start,
+      names_end: start,
       process: sender,
     }
   }
@@ -158,10 +167,13 @@ fn examine(line: [u8], above: [u8], below: [u8], margin: Int) -> Line {
 
   process = place_of(line.size - behind.size, process_size) else sender
   words_start = line.size - message.size
+  is_syslog = source is some(it) and it.has_pid and it.role_as_words is :plain
+  names_end = if is_syslog { words_start } else { start }
   inner = stamps.find(message) else return Line {
     stamp,
     role: role_of(message),
     words_start,
+    names_end,
     leading_times: 1,
     source,
     process,
@@ -179,6 +191,7 @@ fn examine(line: [u8], above: [u8], below: [u8], margin: Int) -> Line {
     stamp,
     role,
     words_start: line.size - said.size,
+    names_end,
     has_inner_time: words is not none or role.is_prose,
     inner_stamp: if is_stamp { inner.shifted(words_start) } else { none },
     leading_times: if words is none { 1 } else { 2 },
@@ -220,15 +233,27 @@ pub fn Line.mentions_time(self) -> Bool {
 
 // The line's shape, leaving out its timestamps and its process.
 pub fn Line.shape(self, text: [u8]) -> Text {
-  from = @process?.end else 0
-  stamp = @stamp else return shapes.shape_of(text[from..])
-  if @leading_times == 0 {
-    return shape_around(text[from..stamp.start], text[stamp.end..])
-  }
+  start = @shape_start(text)
+  within = if @leading_times == 0 { @stamp } else { @inner_stamp }
+  stamp = within else return shapes.shape_of(text[start..])
+  shape_around(text[start..stamp.start], text[stamp.end..])
+}
 
-  start = max(from, if text.get(stamp.end) == ']' { stamp.end + 1 } else { stamp.end })
-  inner = @inner_stamp else return shapes.shape_of(text[start..])
-  shape_around(text[start..inner.start], text[inner.end..])
+// A shape starts after the line's process, and after a time that the line begins with.
+fn Line.shape_start(self, text: [u8]) -> Int {
+  from = @process?.end else 0
+  stamp = @stamp else return from
+  if @leading_times == 0 { return from }
+  max(from, if text.get(stamp.end) == ']' { stamp.end + 1 } else { stamp.end })
+}
+
+// The names from Compose or syslog that its shape starts with.
+fn Line.names(self, text: [u8]) -> [u8] { text[min(@shape_start(text), @names_end)..@names_end] }
+
+// If it has a level field of its own, only a level before all of its fields outranks that.
+pub fn Line.field_level(self, text: [u8], shape: Str) -> Level? {
+  level = try levels.field_level(text[(@process?.end else 0)..])
+  levels.level_before_fields(shape, names: shapes.shape_of(@names(text))) else level
 }
 
 // A process's name tells kinds apart, so it goes back in front once the level has been read.
@@ -301,7 +326,7 @@ fn split_source(text: [u8], above: [u8], below: [u8]) -> (Source?, [u8]) {
     or above.contains(source)
     or below.contains(source)
   if not is_source or stamps.find(source) is not none { return (none, text) }
-  (Source { hash: fnv.hash_32(source), role_as_words }, message)
+  (Source { hash: fnv.hash_32(source), role_as_words, has_pid }, message)
 }
 
 // After the program's own time, the only prefix is a repeated one such as "ERROR db: ".

@@ -145,7 +145,7 @@ spec fn own_level(texts: [Text], facts: [Line], entry: Span) -> Level {
   unnamed_level(texts, facts, entry, shape) else levels.level_of(shape)
 }
 
-// A level that the entry's shape doesn't show, and that outranks the words in it.
+// A level that the entry's shape may not show, and that outranks the words in it.
 fn unnamed_level(texts: [Text], facts: [Line], entry: Span, shape: Str) -> Level? {
   for at in entry.start + 1..entry.end {
     if levels.is_crash(texts[at].bytes[facts[at].words_start..]) { return :error }
@@ -153,6 +153,7 @@ fn unnamed_level(texts: [Text], facts: [Line], entry: Span, shape: Str) -> Level
 
   head = texts[entry.start].bytes
   coded = levels.klog_level(head[facts[entry.start].words_start..])
+    else facts[entry.start].field_level(head, shape)
     else try levels.pino_level(head, shape)
   if has_server_error(shape) { :error } else { coded }
 }
