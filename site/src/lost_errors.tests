@@ -58,3 +58,14 @@ test "Problems goes by a line's own level field" {
   )
   _ = expect_in_problems(first, second)
 }
+
+const hyphenated = "2027-01-08 03:00:0#,123-worker#-"
+
+test "a level between hyphens is read, and so is the message after it" {
+  _ = expect_in_problems("{hyphenated}INFO-tick", "{hyphenated}ERROR-down")
+
+  log = pair("{hyphenated}INFO-tick", "{hyphenated}ERROR-down")
+  tab = open_at("Only new", log.replace("worker8-ERROR-down", "worker8-ERROR-full"))
+  expect outline(tab) == "1 2 [5] 8 9"
+  expect kinds(tab) == ["6 routine", "2 error", "1 error"]
+}
