@@ -158,3 +158,48 @@ test "a name is one of the first five words, however many parts its dots join" (
 
   expect level_in("one two three four {name} WARNING") != :warning
 }
+
+// Up to five words, some of which name a level, begin the fields or have hyphens of their own.
+const lead_words: List<Text> = [
+  "worker2", "shop", "shop.db.pool", "on-error-hook", "[main]", "-", "info", "job=7", "level=warn",
+]
+
+type Lead = List<u8> where it.size <= 5
+
+test "a level between hyphens is read as if they had spaces, just where it's then the line's" (
+  lead: Lead,
+  prefix: Prefix,
+) {
+  time = each("", "2027-01-08 03:00:02,123-", "I0108 03:00:02.100000 1 a.go:12] ")
+  before = "{prefix.text}{time}{lead.map(pick => "{picked(lead_words, pick)} ").join("")}app2"
+  for after in ["down", "job 7 is full", "down level=info"] {
+    is_the_level = level_in("{before} - WARN - {after}") == :warning
+      and level_in("{before} - ERROR - {after}") == :error
+    for word in ["INFO", "WARNING", "ERROR", "FTL"] {
+      // Any other hyphens are part of one identifier, as they are in app2-x-down.
+      alike = if is_the_level { "{before} - {word} - {after}" } else { "{before}-x-{after}" }
+      line = "{before}-{word}-{after}"
+      expect (line, Logbook(line).census.kinds) == (line, Logbook(alike).census.kinds)
+    }
+  }
+}
+
+test "a level between the hyphens of a collector's name isn't the line's" {
+  prefix = each(Prefix.compose, :compose_time, :journal, :heroku, :pm2, :foreman, :kubectl)
+  before = prefix.text.replace("web", "web-INFO-a")
+  expect level_in("{before}ERROR down") == :error and level_in("{before}app2-WARN-slow") == :warning
+}
+
+test level_in {
+  "[2027-01-08 03:00:01] production.ERROR: down"                 => :error
+  "ERROR | 2027-01-08 03:00:01 | down"                           => :error
+  `2027-01-08 03:00:01 ERROR sent {"level":"info"}`              => :error
+  `{"level":"info","msg":"served","status":503}`                 => :error
+  "2027-01-08 03:00:01 - shop.db.pool - INFO - error count is 0" => :routine
+  "2027-01-08 03:00:01 INFO job7-ERROR-count is 0"               => :routine
+  "2027-01-08 03:00:01 started on-error-hook"                    => :routine
+  "2027-01-08 03:00:01 started on-Error-hook"                    => :routine
+  "2027-01-08 03:00:01 started NON-ERRORS-hook"                  => :routine
+  "2027-01-08 03:00:01-ERROR-down"                               => :error
+  "app-ERROR-2027-01-08 03:00:01-down"                           => :error
+}
