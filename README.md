@@ -194,6 +194,9 @@ These are judgments that the spec leaves open, and an unusual log can fool them.
   The copied summary puts a kind's level in brackets if its pattern doesn't show it.
   - A name that dots join is one word. If it ends with a level, as `production.ERROR` does, it has the
     worst that its parts name. If not, as in `shop.debug.pool`, they only count when no other word does.
+  - The first level in capitals between two hyphens, as in `worker2-ERROR-down`, is read as if they had
+    spaces around them, for the kind too. That's only if it's then the level that the line names, and
+    never in the name of a container, a process, or syslog's `host program[pid]:`.
   - A line's own `level`, `lvl` or `severity` field gives its level, whatever a quoted value, a nested
     object, or a name from Compose or in syslog's `host program[pid]:` says. In JSON, its own is the
     outermost object's. If it has several, it's the first that holds a level.

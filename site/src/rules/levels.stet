@@ -10,6 +10,7 @@ const furthest_word = 5
 const separators = ascii_set_where(c => c is not 'a'..='z' | 'A'..='Z' | '-' | '_')
 const field_marks = ascii_set(`={"`)
 const digits = ascii_set("0123456789")
+const capitals = ascii_set_where(c => c is 'A'..='Z')
 const quotes = ascii_set(`"'`)
 const pino_name = `"level"`
 const field_names: List<Text> = ["level", "lvl", "severity"]
@@ -50,9 +51,9 @@ pub fn level_of(message: Str) -> Level {
 }
 
 // A level that comes before any fields outranks one that a field names.
-fn stated_level(message: Str) -> Level? {
-  if level_before_fields(message) is some(level) { return level }
+fn stated_level(message: Str) -> Level? { level_before_fields(message) else labeled_level(message) }
 
+fn labeled_level(message: Str) -> Level? {
   words = words_of(message)
   label = try words.find_where(word => field_names.has(word.text))
   named((try words.get(label + 1)).text)
@@ -83,6 +84,38 @@ fn value_level(line: [u8], field: field_values.Field) -> Level? {
   }
 
   named(try line[line.skip(field.start, quotes)..].cut_in(separators).0.utf8())
+}
+
+// The shape that a line such as "worker2-ERROR-down" has with spaces around those hyphens, if that
+// word is then its level. The line's first `names_size` bytes are a collector's names.
+pub fn spaced_shape(line: [u8], names_size: Int) -> Text? {
+  (start, end) = try hyphenated_level(line, names_size)
+  has_field = field_level(line) is not none
+  before = shapes.shape_of(line[(if has_field { names_size } else { 0 })..start - 1])
+  words = words_of("{before} - ")
+  if words.any(word => word.place + 1 >= furthest_word) or opening_level(words) is not none {
+    return none
+  }
+
+  shape =
+    shapes.shape_of(concat([line[..start - 1], " - ", line[start..end], " - ", line[end + 1..]]))
+  is_outranked = before.bytes.find_in(field_marks) is not none
+    and (has_field or (labeled_level(shape) else pino_level(line, shape)) is not none)
+  if is_outranked { none } else { shape }
+}
+
+// Where the first level in capitals that's between two hyphens starts and ends.
+fn hyphenated_level(line: [u8], from: Int) -> (Int, Int)? {
+  var end = from
+  while line[end..].find('-') is some(offset) {
+    start = end + offset + 1
+    end = line.skip(start, capitals)
+    if end > start and line.get(end) == '-' and is_level_word(line[start..end]) {
+      return (start, end)
+    }
+  }
+
+  none
 }
 
 pub fn is_crash(words: [u8]) -> Bool { words.starts_with("FATAL") or words.starts_with("panic:") }
@@ -179,9 +212,10 @@ pub fn label_size(text: [u8]) -> Int? {
   }
 }
 
-pub fn is_level(word: [u8]) -> Bool {
-  word.equals_no_case_ascii("alert") or (word.utf8() is some(text) and named(text) is not none)
-}
+pub fn is_level(word: [u8]) -> Bool { word.equals_no_case_ascii("alert") or is_level_word(word) }
+
+// It's a level even with no brackets.
+fn is_level_word(word: [u8]) -> Bool { word.utf8() is some(text) and named(text) is not none }
 
 fn named(word: Str) -> Level? {
   match word.lower_ascii() {

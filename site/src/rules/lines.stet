@@ -235,8 +235,14 @@ pub fn Line.mentions_time(self) -> Bool {
 pub fn Line.shape(self, text: [u8]) -> Text {
   start = @shape_start(text)
   within = if @leading_times == 0 { @stamp } else { @inner_stamp }
-  stamp = within else return shapes.shape_of(text[start..])
-  shape_around(text[start..stamp.start], text[stamp.end..])
+  stamp = within else return @shape_of_words(text, text[start..])
+  @shape_of_words(text, concat([text[start..stamp.start], shapes.blank_mark, text[stamp.end..]]))
+}
+
+// klog's letter outranks a level between hyphens.
+fn Line.shape_of_words(self, text: [u8], words: [u8]) -> Text {
+  if levels.klog_level(text[@words_start..]) is not none { return shapes.shape_of(words) }
+  levels.spaced_shape(words, @names(text).size) else shapes.shape_of(words)
 }
 
 // A shape starts after the line's process, and after a time that the line begins with.
@@ -260,10 +266,6 @@ pub fn Line.field_level(self, text: [u8], shape: Str) -> Level? {
 pub fn Line.with_process(self, text: [u8], shape: Str) -> Text {
   place = @process else return shape
   "{shapes.shape_of(text[place.start..place.end])} {shape}"
-}
-
-fn shape_around(before: [u8], after: [u8]) -> Text {
-  shapes.shape_of(concat([before, shapes.blank_mark, after]))
 }
 
 // Returns the place of PM2's or kubectl's prefix, and the line without that or Compose's.
