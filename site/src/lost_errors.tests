@@ -69,3 +69,34 @@ test "a level between hyphens is read, and so is the message after it" {
   expect outline(tab) == "1 2 [5] 8 9"
   expect kinds(tab) == ["6 routine", "2 error", "1 error"]
 }
+
+fn time_between(tab: BrowserTab, first: Int, second: Int) -> List<Text> {
+  for (line, key) in [(first, "a"), (second, "b")] {
+    tab.click(css(".line-number", text: "{line}"))
+    tab.press(key)
+  }
+
+  tab.texts(css(".elapsed strong"))
+}
+
+test "a line whose time comes late is an entry of its own" {
+  tab = expect_in_problems(
+    "level=info ts=2027-01-08T03:00:0#Z msg=tick",
+    "level=error caller=compactor.go:123 component=compactor org_id=acme ts=2027-01-08T03:00:0#Z msg=down",
+  )
+  expect time_between(tab, 2, 8) == ["6 s"]
+}
+
+test "the elapsed time goes by each line's own time, and not one that it mentions" {
+  log = each(
+    """
+      level=info took=00:00:05 ts=2027-01-08T03:00:00Z msg=done
+      level=info took=00:00:07 ts=2027-01-08T03:10:00Z msg=done
+      """,
+    """
+      2027-01-08 03:00:00 INFO due time=2027-02-01T00:00:00Z
+      2027-01-08 03:10:00 INFO due time=2027-02-01T00:00:00Z
+      """,
+  )
+  expect time_between(open_log(text: log), 1, 2) == ["10 min"]
+}
