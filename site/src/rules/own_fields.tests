@@ -125,3 +125,63 @@ test "a summary adds no level to a pattern whose own field shows it" {
   line = `{"msg":"stock level too low","level":"error"}`
   expect Logbook(line).census.kinds[0].as_text() == line
 }
+
+const time_decoys: List<Text> = [
+  "took=00:00:05",
+  "expires=2030-01-01T00:00:00Z",
+  "start_time=2020-01-01T00:00:00Z",
+  "db.time=00:00:05",
+  "time=12",
+  "time=12 01:02:03",
+  "ts=",
+  `ts="n/a"`,
+  `msg="retry at time=01:02:03"`,
+  "msg=next time: 01:02:03",
+  "url=/a?ts=01:02:03",
+  "job=\{a=1 time=01:02:03}",
+  "err=TypeError: closed",
+  "caller=a-name-that-is-long-enough-to-put-the-time-far-along-in-its-line.go:123",
+]
+
+test "no other field changes the time of a line that begins with one, or joins it to another" (
+  picks: List<u8>,
+  place: u8,
+  prefix: Prefix,
+) {
+  name = each("ts", "time", "timestamp")
+  for value in [
+    "2027-01-08T03:$:00Z",
+    "2027-01-08 03:$:00",
+    `"Fri, 8 Jan 2027 03:$:00 GMT"`,
+    "[08/Jan/2027:03:$:00 +0000]",
+  ] {
+    fields = mixed(time_decoys, picks, "{name}={value}", place).join(" ")
+    line = "{prefix.text}{fields.replace("$", "10")} time=2031-01-01T00:00:00Z"
+    log = Logbook("{prefix.text}{name}={value.replace("$", "00")}\n{line}")
+    expect (line, log.entries.size) == (line, 2)
+
+    // A collector's time is still the entry's, as it is for any other line.
+    has_time = Logbook("{prefix.text}up").times[0] is not none
+    expect (line, log.elapsed_ms(0, 1)) == (line, if has_time { 0 } else { 10m.ms() })
+  }
+}
+
+test "a time in a field is no part of the kind, and shows where a trace ends, behind any prefix" {
+  prefix = each(Prefix.all)
+  late = `level=error caller=compactor.go:123 component=compactor org_id=acme time="$ 03:00:00"`
+  entry = "{late}\nCard Declined: no funds\n  at f\n"
+  lines = "{entry.replace("$", "Thu Jan 7")}{entry.replace("$", "Fri Jan 8")}".lines()
+  log = Logbook(lines.map(line => "{prefix.text}{line}").join("\n"))
+  expect log.entries.map(span => span.size()) == [3, 3] and log.census.kind_of == [0, 0]
+}
+
+fn time_in(line: Str) -> Text { Logbook(line).moment_of(0) }
+
+// The other lines, and the limits that README.md gives.
+test time_in {
+  "level=info took=00:00:05 msg=done"          => "00:00:05"
+  "done took=00:00:05 ts=2027-01-08T03:00:00Z" => "00:00:05"
+  "level=info ts=1799377200"                   => "line 1"
+  "{"a".repeat(68)} 03:00:00"                  => "03:00:00"
+  "{"a".repeat(69)} 03:00:00"                  => "line 1"
+}
