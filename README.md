@@ -139,7 +139,7 @@ These are judgments that the spec leaves open, and an unusual log can fool them.
   timestamp that they're written in, and ordinary words anywhere else. With a date, AM or PM, the hour
   may have one digit. CST is Chicago's and BST is London's, unless an offset is written too. An unknown
   zone such as IST is an ordinary word, so a trace is cut into single lines behind a prefix with one.
-- **A time that's only mentioned** counts if the line has no other, and `+1000` just after a time is
+- **A time that's only mentioned** counts if it's that first one, and `+1000` just after a time is
   read as its zone. But a line that begins with `-- ` and ends with ` --`, as journalctl's header does,
   has no time.
 - **Times that run backward** are left so. A log that's newest first has negative elapsed times, and
@@ -151,6 +151,11 @@ These are judgments that the spec leaves open, and an unusual log can fool them.
   to the first date that it gives.
 - **A JSON line's time** is in its first field that has one and is named `ts`, `time`, `timestamp`,
   `@timestamp`, `asctime`, `@t` or `$date`. If there's none, it's the first time in the line.
+- **A line that begins with `name=value`,** after any collector's prefix, has its own time in its first
+  field that has one and is named `ts`, `time` or `timestamp`, however late that comes.
+- **Any other line's time** is the first in it, and its hour has to be within 71 bytes of the line's
+  start, or of a collector's prefix. A line whose time comes later has none, so it may join the entry
+  above. Behind a collector's time, an entry has that one, and its own only shows where entries begin.
 - **A collector's prefix** is a time, Compose's `web-1 |`, Kubernetes' `stderr F`, syslog's
   `host program[pid]:`, Heroku's `app[web.1]:`, PM2's `0|api |`, foreman's `03:00:00 web.1 |` or
   kubectl's `[pod/api-7d9f/api]`. The program's own timestamp may follow it. In the last four, the name

@@ -13,6 +13,12 @@ pub data Field { name: [u8], start: Int, is_inside: Bool }
 // A bracket that's open, and how many fields had been found before it.
 data Bracket { found: Int, is_in_value: Bool, is_nested: Bool, is_in_object: Bool }
 
+// Whether it begins with name=value.
+pub fn begins_with_field(line: [u8]) -> Bool {
+  name_end = line.find_in_or_end(name_ends)
+  name_end > 0 and line.get(name_end) == '='
+}
+
 // The fields with one of these names that aren't in quotes, in another's value or in a nested
 // object. Those that are inside come last.
 pub fn own_fields(line: [u8], names: [Text]) -> List<Field> {

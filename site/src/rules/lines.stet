@@ -149,7 +149,7 @@ fn examine(line: [u8], above: [u8], below: [u8], margin: Int) -> Line {
     // A time in the middle of a trace's line is only something that the exception mentions.
     role = role_of(text)
     return Line {
-      stamp: if role.is_prose { stamp } else { none },
+      stamp: if role.is_prose or found.is_logfmt { stamp } else { none },
       role,
       words_start: start,
       names_end: start,
@@ -186,13 +186,13 @@ fn examine(line: [u8], above: [u8], below: [u8], margin: Int) -> Line {
   words = after_leading(message, inner)
   (logger, said) = if words is some(after) { split_logger(after, above) } else { (none, message) }
   role = role_of(said)
-  is_stamp = words is not none or introduces_stamp(message[..inner.start], role)
+  is_stamp = words is not none or inner.is_logfmt or introduces_stamp(message[..inner.start], role)
   Line {
     stamp,
     role,
     words_start: line.size - said.size,
     names_end,
-    has_inner_time: words is not none or role.is_prose,
+    has_inner_time: words is not none or inner.is_logfmt or role.is_prose,
     inner_stamp: if is_stamp { inner.shifted(words_start) } else { none },
     leading_times: if words is none { 1 } else { 2 },
     source: logger else source,

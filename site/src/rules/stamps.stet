@@ -4,6 +4,7 @@ import time { Date }
 
 import ./date_words { opens_stamp }
 import ./dates { Day }
+import ./field_values
 import ./spelling {
   begins_with_time, is_clock_at, is_long_number_at, is_timed_level, is_timed_trace, may_have_time,
   number_in, time_end,
@@ -25,8 +26,18 @@ const time_keys: List<Text> = [
   `"$date"`,
 ]
 
-// `start` and `end` are its place in the line, in bytes.
-pub data Stamp { start: Int, end: Int, day: Day, ms_of_day: Int, zone_minutes: Int? = none }
+const logfmt_keys: List<Text> = ["ts", "time", "timestamp"]
+
+// `start` and `end` are its place in the line, in bytes. One that `is_logfmt` is in a field such as
+// ts=, so it's surely the line's own.
+pub data Stamp {
+  start: Int,
+  end: Int,
+  day: Day,
+  ms_of_day: Int,
+  zone_minutes: Int? = none,
+  is_logfmt: Bool = false,
+}
 
 pub fn Stamp.shifted(self, bytes: Int) -> Stamp {
   if bytes == 0 { return self }
@@ -44,6 +55,7 @@ pub fn find(line: [u8]) -> Stamp? {
   if line.starts_with("-- ") and line.ends_with(" --") { return none }
 
   if epoch_at(line, 0) is some(stamp) { return stamp }
+  if field_values.begins_with_field(line) and logfmt_time(line) is some(stamp) { return stamp }
   is_json = line.starts_with("\{")
   if is_json and time_field(line) is some(stamp) { return stamp }
   first_clock(line, 1, if is_json { line.size } else { min(line.size, furthest_stamp) })
@@ -236,6 +248,23 @@ fn time_field(line: [u8]) -> Stamp? {
     end = if start > value { start + line[start..].find_or_end('"') } else { start }
     if epoch_at(line, start) is some(stamp) { return stamp }
     if first_clock(line, start, end) is some(stamp) { return stamp }
+  }
+
+  none
+}
+
+// The same, for a line of name=value fields. With no quotes, a time may run on past a space.
+fn logfmt_time(line: [u8]) -> Stamp? {
+  claim if result is some(stamp) { opens_stamp(line, stamp.start) }
+  claim result is none or may_have_time(line)
+
+  for field in field_values.own_fields(line, logfmt_keys) {
+    if line[field.start - 1] != '=' { continue }
+    end = min(line.size, field.start + furthest_stamp)
+    stamp = first_clock(line, field.start, end) else continue
+    if stamp.start < field_values.end_of(line[..end], field.start) {
+      return Stamp { ..stamp, is_logfmt: true }
+    }
   }
 
   none
