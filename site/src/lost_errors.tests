@@ -100,3 +100,12 @@ test "the elapsed time goes by each line's own time, and not one that it mention
   )
   expect time_between(open_log(text: log), 1, 2) == ["10 min"]
 }
+
+test "a trace is whole behind a name from Compose that begins with a capital or a digit" {
+  name = each("API", "2fa-1", "Shop_Web.1")
+  stack = "java.lang.IllegalStateException: closed\n\tat a.Pool.take(Pool.java:12)"
+  lines = "INFO tick\nERROR order failed\n{stack}\nERROR refund failed\n{stack}\nINFO tick".lines()
+  tab = open_at("Only new", lines.map(line => "{name}  | {line}").join("\n"))
+  expect outline(tab) == "1 2 3 4 5 6 7 8"
+  expect tab.is_visible("3 first appearances")
+}
