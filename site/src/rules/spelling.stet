@@ -5,7 +5,9 @@ import time { Date }
 const digits = ascii_set("0123456789")
 const indents = ascii_set(" \t")
 const spaces = ascii_set(" ")
-const name_bytes = ascii_set("abcdefghijklmnopqrstuvwxyz0123456789-_.")
+const letters = ascii_set_where(c => c is 'a'..='z' | 'A'..='Z')
+const name_ends =
+  ascii_set_where(c => c is not 'a'..='z' | 'A'..='Z' | '0'..='9' | '-' | '_' | '.' | '@')
 
 // A frame from Java, Node, Python or Go, or a line that leads to more of them.
 pub spec fn spells_trace(text: [u8]) -> Bool {
@@ -40,8 +42,9 @@ pub spec fn begins_with_word(text: [u8], word: [u8]) -> Bool {
   text.starts_with(word) and text.get(word.size) is none | some(' ' | '\t' | ':' | ']')
 }
 
+// In "FATAL-1  | up", that's only the start of a container's name.
 pub spec fn spells_crash(line: [u8]) -> Bool {
-  line.starts_with("FATAL") or line.starts_with("panic:")
+  (line.starts_with("FATAL") and not has_container(line)) or line.starts_with("panic:")
 }
 
 // Something in it is written like the middle of 07:12:36, or has ten digits in a row.
@@ -59,10 +62,31 @@ pub spec fn is_long_number_at(line: [u8], at: Int) -> Bool {
 
 // The rest of a line after Compose's "web-1  | ", or else all of it.
 pub spec fn after_container(line: [u8]) -> [u8] {
-  name_end = line.skip(0, name_bytes)
+  bar = line.skip(line.find_in_or_end(name_ends), spaces)
+  if has_container(line) and line.get(bar + 1) == ' ' { line[bar + 2..] } else { line }
+}
+
+pub spec fn has_container(line: [u8]) -> Bool {
+  name_end = line.find_in_or_end(name_ends)
   bar = line.skip(name_end, spaces)
-  has_one = name_end < bar and line[0] is 'a'..='z' and line[bar..].starts_with("| ")
-  if has_one { line[bar + 2..] } else { line }
+  name_end < bar and line.get(bar) == '|' and is_service(line[..name_end])
+}
+
+// It has a letter, and unless it begins with a small one, it isn't a level.
+spec fn is_service(name: [u8]) -> Bool {
+  name.first() is some('a'..='z')
+    or (name.first() is some('A'..='Z' | '0'..='9')
+      and name.find_in(letters) is not none
+      and not is_level_name(name))
+}
+
+spec fn is_level_name(name: [u8]) -> Bool {
+  lower = name.lower_ascii()
+  lower is "trace" | "debug" | "info" | "notice" | "warn" | "warning" | "wrn"
+    or lower is "err" | "error" | "severe" | "crit" | "critical" | "fatal" | "panic" | "emerg"
+    or name is "FTL"
+    or name.ends_with("Error")
+    or name.ends_with("Exception")
 }
 
 // It begins with a real date and time, such as 2027-01-08T03:00:00.
@@ -147,6 +171,8 @@ pub spec fn is_level_line(lines: [Text], at: Int) -> Bool {
 pub proof fn covers_real_lines() {
   claim spells_trace(text_of("\tat shop.Pool.take(Pool.java:12)\r\n"))
   claim spells_trace(text_of(`web-1  |   File "a.py", line 3`))
+  claim spells_trace(text_of("API  | \tat a.b")) and spells_trace(text_of("2fa-1 | \tat a.b"))
+  claim spells_level(text_of("ERROR | down")) and spells_crash("FATAL | down")
   claim spells_trace("\t/app/main.go:12 +0x1d")
   claim spells_level("[ERROR] db: down") and not may_have_time("[ERROR] db: down")
   claim is_timed_trace("2027-01-08T03:00:00.250Z stderr F     at f (a.js:1:2)")

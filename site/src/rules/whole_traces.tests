@@ -57,8 +57,15 @@ fn Entry.lines(self, time: Time) -> List<Text> {
 }
 
 // A log that has been through an editor may have lost the spaces that ended its lines.
-fn read_back(entries: [Entry], prefix: Prefix, time: Time, is_edited: Bool = false) -> Logbook {
-  lines = entries.flat_map(entry => entry.lines(time)).map(line => "{prefix.text}{line}")
+fn read_back(
+  entries: [Entry],
+  prefix: Prefix,
+  time: Time,
+  is_edited: Bool = false,
+  service: Str = "web-1",
+) -> Logbook {
+  before = prefix.text.replace("web-1", service)
+  lines = entries.flat_map(entry => entry.lines(time)).map(line => "{before}{line}")
   Logbook(lines.map(line => if is_edited { "{line.trim_end()}\r\n" } else { "{line}\n" }).join(""))
 }
 
@@ -148,6 +155,35 @@ test "whatever its process is called, a prefix changes no entry, kind or level" 
   expect log.entries == bare.entries
   expect log.census.kind_of == bare.census.kind_of
   expect log.census.kinds.map(kind => kind.level) == bare.census.kinds.map(kind => kind.level)
+}
+
+// Some of these begin like a level, a crash or a date.
+const service_starts: List<Text> = [
+  "api", "API", "2fa", "Shop_Web.1", "7-a", "FATAL-", "INFO2", "Alert", "Sat", "Error.",
+]
+
+test "whatever its Compose service is called, a trace begins and ends at the same lines" (
+  entries: List<Entry>,
+  time: Time,
+  picks: List<u8>,
+  is_edited: Bool,
+) {
+  prefix = each(Prefix.compose, :compose_time)
+  rest = picks.map(pick => name_parts[Int(pick) % name_parts.size]).join("")
+  expected = read_back(entries, :bare, time).entries
+  for start in service_starts {
+    for name in [start, "{start}{rest}@node"] {
+      expect (name, read_back(entries, prefix, time, is_edited: is_edited, service: name).entries)
+        == (name, expected)
+    }
+  }
+}
+
+test "a level or a time before a bar isn't a container's name" {
+  word =
+    each("ERROR", "Error", "FTL", "TypeError", "[ERROR]", "ERROR[main]", "7\tERROR", "Level=error")
+  expect Logbook("{word} | 2027-01-08 03:00:01 | down").census.kinds[0].level == :error
+  expect Logbook("1799377200 | up\n1799377207 | up").duration_ms == 7000
 }
 
 test "the same message from two processes is two kinds, unless only their numbers differ" {
