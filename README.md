@@ -68,7 +68,8 @@ colon. That word has to be in one of two places:
 Those two proofs about traces go by the text itself, once colors are out, so a misread line can't get
 past them. Taking out colors is only tested. They allow these prefixes, in this order, and no others:
 
-- Compose's `web-1 |`, if the name is in lowercase and begins with a letter.
+- Compose's `web-1 |`, `API |` or `2fa |`. The name has just letters, digits and `-_.@`, and is one
+  that "How it reads a log" allows.
 - A time like `2027-01-08 03:00:00` or `2027-01-08T03:00:00.250Z`, and one space. If a trace's own lines
   have such a time, some line of the log has to begin with one and a level.
 - After that time, Kubernetes' `stdout F` or `stderr F`.
@@ -162,6 +163,9 @@ These are judgments that the spec leaves open, and an unusual log can fool them.
   can be anything. It's part of the kind, but for its numbers, and is never read as a level. But
   `app[WARN]:` is a level and not Heroku's, and a name from Compose or syslog can be read as one if
   the line has no level field.
+- **Compose's name** begins with a small letter, or else with a capital or a digit. Then it needs a
+  letter, has no punctuation but `-_.@`, and isn't a level, so `ERROR | down` is a message. Before a
+  time, the name is no part of the kind, even if it's really a word such as `PASS` or `FAIL`.
 - **A terminal's color codes** are set aside before a line is read.
 - **An entry** is a line and its trace. If at least half of the messages have a time, a later line
   with none also joins the entry above it, even if it has a level. The lines of several containers or

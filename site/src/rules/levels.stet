@@ -215,7 +215,7 @@ pub fn label_size(text: [u8]) -> Int? {
 pub fn is_level(word: [u8]) -> Bool { word.equals_no_case_ascii("alert") or is_level_word(word) }
 
 // It's a level even with no brackets.
-fn is_level_word(word: [u8]) -> Bool { word.utf8() is some(text) and named(text) is not none }
+pub fn is_level_word(word: [u8]) -> Bool { word.utf8() is some(text) and named(text) is not none }
 
 fn named(word: Str) -> Level? {
   match word.lower_ascii() {

@@ -16,6 +16,12 @@ import ./stamps { Stamp }
 
 part lines_proofs
 
+const spaces = ascii_set(" ")
+const letters = ascii_set_where(c => c is 'a'..='z' | 'A'..='Z')
+
+const name_ends =
+  ascii_set_where(c => not (letters.has(c) or c is '0'..='9' | '-' | '_' | '.' | '@'))
+
 // The host and program that syslog names, or the process that Heroku or foreman does.
 // `role_as_words` is what their line looks like if they're really just its first words.
 pub data Source { hash: u32, role_as_words: Role, has_pid: Bool = false }
@@ -286,7 +292,19 @@ fn without_container(line: [u8]) -> [u8] {
 
   (name, some(rest)) = line.cut('|') else return line
   is_container = name.ends_with(" ") and not name.trim().has(' ') and not name.has(':')
-  if is_container and line[0] is 'a'..='z' { rest.strip_prefix(" ") else rest } else { line }
+  if is_container and may_be_service(name) { rest.strip_prefix(" ") else rest } else { line }
+}
+
+// A log may have bars between its own fields, as in "ERROR | down" or "1799377200 | up".
+fn may_be_service(padded: [u8]) -> Bool {
+  name = padded.trim_end_chars(spaces)
+  match padded[0] {
+    'a'..='z' => true
+    'A'..='Z' | '0'..='9' => name.find_in(name_ends) is none
+      and name.find_in(letters) is not none
+      and not levels.is_level_word(name)
+    else => false
+  }
 }
 
 // The text after its timestamp, if it begins with that.

@@ -1,7 +1,7 @@
 // The prefixes by which PM2, kubectl, Heroku and foreman name the process that wrote a line. Each
 // size includes the space after the prefix, and is 0 if there's no prefix.
 import ./levels
-import ./spelling { after_stream, begins_with_time, spells_level, spells_trace }
+import ./spelling { after_stream, begins_with_time, has_container, spells_level, spells_trace }
 import ./stamps
 
 const digits = ascii_set("0123456789")
@@ -13,7 +13,7 @@ pub fn size_before_time(line: [u8]) -> Int {
   claim 0 <= result <= line.size
   claim result == 0
     or line.starts_with("[pod/")
-    or (line[0].is_digit() and not begins_with_time(line))
+    or (line[0].is_digit() and not begins_with_time(line) and not has_container(line))
 
   if line.starts_with("[pod/") { return size_through(line, line.find_or_end(']'), "]") }
 

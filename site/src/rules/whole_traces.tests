@@ -165,17 +165,16 @@ const service_starts: List<Text> = [
 test "whatever its Compose service is called, a trace begins and ends at the same lines" (
   entries: List<Entry>,
   time: Time,
-  picks: List<u8>,
+  picks: (u8, u8?, u8?),
   is_edited: Bool,
 ) {
   prefix = each(Prefix.compose, :compose_time)
-  rest = picks.map(pick => name_parts[Int(pick) % name_parts.size]).join("")
+  start = service_starts[Int(picks.0) % service_starts.size]
+  rest = [picks.1, picks.2].filter_map(pick => name_parts[Int(try pick) % name_parts.size]).join("")
   expected = read_back(entries, :bare, time).entries
-  for start in service_starts {
-    for name in [start, "{start}{rest}@node"] {
-      expect (name, read_back(entries, prefix, time, is_edited: is_edited, service: name).entries)
-        == (name, expected)
-    }
+  for name in [start, "{start}{rest}@node"] {
+    log = read_back(entries, prefix, time, is_edited: is_edited, service: name)
+    expect (name, log.entries) == (name, expected)
   }
 }
 
