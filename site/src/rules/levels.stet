@@ -83,7 +83,7 @@ fn value_level(line: [u8], field: field_values.Field) -> Level? {
     return numbered(try field_values.number_at(line, field.start))
   }
 
-  named(try line[line.skip(field.start, quotes)..].cut_in(separators).0.utf8())
+  named(line[line.skip(field.start, quotes)..].cut_in(separators).0)
 }
 
 // The shape that a line such as "worker2-ERROR-down" has with spaces around those hyphens, if that
@@ -205,7 +205,7 @@ pub fn label_size(text: [u8]) -> Int? {
   start = if text.starts_with("[") { 1 } else { 0 }
   word = text[start..].cut_in(separators).0
   if start == 0 and word.any(byte => byte is not 'A'..='Z') { return none }
-  if shapes.is_error_name(word) or (named(try word.utf8()) is none and not is_alert(text)) {
+  if shapes.is_error_name(word) or (named(word) is none and not is_alert(text)) {
     none
   } else {
     start + word.size
@@ -215,14 +215,14 @@ pub fn label_size(text: [u8]) -> Int? {
 pub fn is_level(word: [u8]) -> Bool { word.equals_no_case_ascii("alert") or is_level_word(word) }
 
 // It's a level even with no brackets.
-pub fn is_level_word(word: [u8]) -> Bool { word.utf8() is some(text) and named(text) is not none }
+pub fn is_level_word(word: [u8]) -> Bool { named(word) is not none }
 
-fn named(word: Str) -> Level? {
+fn named(word: [u8]) -> Level? {
   match word.lower_ascii() {
     "trace" | "debug" | "info" | "notice" => :routine
     "warn" | "warning" | "wrn" => :warning
     "err" | "error" | "severe" | "crit" | "critical" | "fatal" | "panic" | "emerg" => :error
-    "ftl" if word == "FTL" => :error  // In lowercase, it ends the name of a template.
+    "ftl" if word is "FTL" => :error  // In lowercase, it ends the name of a template.
     else => if shapes.is_error_name(word) { :error } else { none }
   }
 }

@@ -8,9 +8,9 @@ import ./roles { Role, role_of }
 import ./shapes
 import ./spans { Span }
 import ./spelling {
-  after_container, after_stream, after_time, begins_with_time, is_level_line, is_timed_level,
-  is_timed_trace, is_trace_line, may_have_time, repeats_logger, spells_crash, spells_level,
-  spells_trace, text_of,
+  after_container, after_stream, after_time, begins_with_time, has_container, is_level_line,
+  is_timed_level, is_timed_trace, is_trace_line, may_have_time, repeats_logger, spells_crash,
+  spells_level, spells_trace, text_of,
 }
 import ./stamps { Stamp }
 
@@ -281,6 +281,7 @@ fn split_sender(line: [u8]) -> (Span?, [u8]) {
   claim if spells_trace(own) or spells_level(own) or begins_with_time(own) { result.1 == own }
   claim if spells_crash(line) { result.1 == line }
 
+  proof if has_container(line) { is_only_a_name(line) }
   size = processes.size_before_time(line)
   (place_of(0, size), if size > 0 { line[size..] } else { without_container(line) })
 }
@@ -288,10 +289,16 @@ fn split_sender(line: [u8]) -> (Span?, [u8]) {
 // Docker Compose begins every line with its container's name, as in "web-1  | ".
 fn without_container(line: [u8]) -> [u8] {
   claim result.size <= line.size and result == line[line.size - result.size..]
-  claim after_container(line).first() is some('a'..='z') or result == after_container(line)
+  claim after_container(line).size == line.size or result == after_container(line)
+  claim has_container(line) or line.first() is some('a'..='z') or result == line
 
   (name, some(rest)) = line.cut('|') else return line
   is_container = name.ends_with(" ") and not name.trim().has(' ') and not name.has(':')
+  spec name_end = name.trim_end_chars(spaces).size
+  prove if is_container and name[..name_end].find_in(name_ends) is none {
+    line.find_in_or_end(name_ends) == name_end and line.skip(name_end, spaces) == name.size
+  }
+
   if is_container and may_be_service(name) { rest.strip_prefix(" ") else rest } else { line }
 }
 

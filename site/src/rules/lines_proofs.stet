@@ -20,3 +20,11 @@ proof fn comes_before_any_stamp(text: [u8], start: Int) {
 proof fn keeps_crash_when_trimmed(line: Str) {
   claim if spells_crash(line) { spells_crash(line.trim_end()) }
 }
+
+// A container's name is never the start of a frame, a level or a time.
+proof fn is_only_a_name(line: [u8]) {
+  require has_container(line)
+  claim not spells_trace(line)
+  claim not spells_level(line)
+  claim not begins_with_time(line)
+}

@@ -6,6 +6,7 @@ const digits = ascii_set("0123456789")
 const indents = ascii_set(" \t")
 const spaces = ascii_set(" ")
 const letters = ascii_set_where(c => c is 'a'..='z' | 'A'..='Z')
+
 const name_ends =
   ascii_set_where(c => c is not 'a'..='z' | 'A'..='Z' | '0'..='9' | '-' | '_' | '.' | '@')
 
