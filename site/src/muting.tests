@@ -56,6 +56,21 @@ test "M unmutes it again, and so does its row's button" {
   expect outline(tab) == "1 2 3 [2] 6 7 [2] 10 11 12 [2]" and mutes(tab).is_empty()
 }
 
+// Whether each row's bell has the stroke that crosses it out.
+fn crossed_bells(tab: BrowserTab) -> List<Bool> {
+  ["routine", "warning", "error"].map(level => {
+    drawing = tab.attribute(css("tr:has(.level-{level}) button.icon path"), "d")
+    (drawing else panic("each row has a bell")).contains("M2 2l20 20")
+  })
+}
+
+test "only a muted kind's bell is crossed out" {
+  tab = open_muted("Problems")
+  expect crossed_bells(tab) == [false, true, false]
+  tab.click("Unmute WARN old api")
+  expect crossed_bells(tab) == [false, false, false]
+}
+
 test "a band of one line unfolds, and folds again" {
   tab = open_muted("Problems")
   tab.click("Unfold line 11")
