@@ -61,6 +61,6 @@ view MuteButton(id: Size) {
     data-tip={verb}
     on.click={viewer.toggle_mute(id)}
   >
-    <Icon name={if is_muted { icons.bell } else { icons.bell_off }}/>
+    <Icon name={if is_muted { icons.bell_off } else { icons.bell }}/>
   </button>
 }
