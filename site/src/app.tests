@@ -93,3 +93,11 @@ test "both screens fit a phone" {
   tab.type("Search", "order")
   expect not tab.overflows_horizontally(css("html, .workspace, .toolbar, .listing, .legend"))
 }
+
+// The look grays a dialog's paragraph if it's just below a heading, and any other needs the class.
+test "all of Help's paragraphs are gray" {
+  tab = open_log()
+  tab.click("Help")
+  expect tab.texts(css(".help-dialog :is(h2 + p, p.muted)")) == tab.texts(css(".help-dialog p"))
+  expect tab.count(css(".help-dialog p")) > 0
+}
