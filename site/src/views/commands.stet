@@ -61,7 +61,7 @@ pub view Help() {
       "error. The bars count entries. Under them, each kind has a lane that shows when it was "
       "being logged. Hatching is a sudden silence."
     </p>
-    <p>
+    <p class="muted">
       "A triangle marks a surge, where a known kind comes at least 20 times in a minute, and over "
       "three times as often as usual. Its lane is thicker for as long as that lasts."
     </p>
