@@ -10,8 +10,8 @@ const name_ends = ascii_set(" \t\r\n=:>,;|\{}[]()")
 // `is_inside` is in an object, or follows a comma that may be part of another's value.
 pub data Field { name: [u8], start: Int, is_inside: Bool }
 
-// A bracket that's open, and how many fields had been found before it.
-data Bracket { found: Int, is_in_value: Bool, is_nested: Bool, is_in_object: Bool }
+// A bracket that's open, and how many fields were waiting before it.
+data Bracket { waiting: Int = 0, is_in_value: Bool = false, is_nested: Bool = false, is_in_object: Bool = false }
 
 // Whether it begins with name=value.
 pub fn begins_with_field(line: [u8]) -> Bool {
@@ -19,40 +19,47 @@ pub fn begins_with_field(line: [u8]) -> Bool {
   name_end > 0 and line.get(name_end) == '='
 }
 
-// The fields with one of these names that aren't in quotes, in another's value or in a nested
-// object. Those that are inside come last.
-pub fn own_fields(line: [u8], names: [Text]) -> List<Field> {
-  var fields = List<Field>(), open = List<Bracket>(), at = 0, is_in_value = false
+// Gives `read` the fields with one of these names, until it returns something. They aren't in quotes,
+// in another's value or in a nested object. Unless the line is JSON, those that are inside come last.
+pub fn first_own<T>(line: [u8], names: [Text], read: fn(Field) -> T?) -> T? {
+  is_json = line.starts_with("\{")
+  var waiting = List<Field>(), outer = List<Bracket>(), inner = Bracket {}
+  var at = 0, is_in_value = false
   while at < line.size {
     byte = line[at]
-    is_in_object = open.last()?.is_in_object == true
     if not name_ends.has(byte) {
-      word = line[at..end_of_word(line, at)]
+      end = end_of_word(line, at)
       may_be_name = not is_in_value or line[at - 1] is ',' | ';' | '|'
-      if may_be_name
-          and is_one_of(word, names)
-          and start_after(line, at + word.size) is some(start) {
-        fields.push(Field { name: word, start, is_inside: is_in_object or is_in_value })
+      if may_be_name and is_one_of(line[at..end], names) and start_after(line, end) is some(start) {
+        field = Field { name: line[at..end], start, is_inside: inner.is_in_object or is_in_value }
+        if inner.is_nested or (field.is_inside and not is_json) {
+          waiting.push(field)
+        } else if read(field) is some(found) {
+          return found
+        }
       }
 
-      at += word.size
+      at = end
       continue
     }
 
     match byte {
       '=' => is_in_value = true
       ' ' | '\t' => is_in_value = false
-      '{' | '[' | '(' => open.push(Bracket {
-        found: fields.size,
-        is_in_value,
-        is_nested: is_in_value or is_in_object,
-        is_in_object: is_in_object or byte == '{',
-      })
+      '{' | '[' | '(' => {
+        outer.push(inner)
+        inner = Bracket {
+          waiting: waiting.size,
+          is_in_value,
+          is_nested: is_in_value or inner.is_nested or inner.is_in_object,
+          is_in_object: inner.is_in_object or byte == '{',
+        }
+      }
 
       // What's in a bracket is only dropped when it closes, since one may be just a character.
-      '}' | ']' | ')' => if open.pop() is some(bracket) {
-        if bracket.is_nested { fields.truncate(bracket.found) }
-        is_in_value = bracket.is_in_value
+      '}' | ']' | ')' => if outer.pop() is some(around) {
+        if inner.is_nested { waiting.truncate(inner.waiting) }
+        (is_in_value, inner) = (inner.is_in_value, around)
       }
       else => {}
     }
@@ -60,8 +67,11 @@ pub fn own_fields(line: [u8], names: [Text]) -> List<Field> {
     at += 1
   }
 
-  fields.sort_by(field => field.is_inside)
-  fields
+  for field in waiting.sorted_by(field => field.is_inside) {
+    if read(field) is some(found) { return found }
+  }
+
+  none
 }
 
 // A quote only opens at the start of a word, so the one in "it's" doesn't.
@@ -76,8 +86,8 @@ fn end_of_word(line: [u8], start: Int) -> Int {
 }
 
 fn is_one_of(word: [u8], names: [Text]) -> Bool {
-  bare = if word is ['"' | '\'', _, _, ..] { word[1..word.size - 1] } else { word }
-  names.any(name => bare == name.bytes)
+  quotes = if word[0] is '"' | '\'' { 1 } else { 0 }
+  names.any(name => name.size + 2 * quotes == word.size and word[quotes..].starts_with(name))
 }
 
 // Where the value starts, if the word that ends here is the name of a field.

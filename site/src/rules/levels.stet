@@ -65,15 +65,16 @@ pub fn level_before_fields(shape: Str, names: Str = "") -> Level? {
   opening_level(words_of(shape[..fields_start].trim_prefix(names)))
 }
 
+pub fn begins_with_fields(text: [u8]) -> Bool {
+  (before, after) = text.trim_start().cut_in(field_marks)
+  after is not none and not before.any(byte => byte.is_space())
+}
+
 // What a line's own level field gives. This reads the line itself, since its shape may have lost a
 // number or a quote.
 pub fn field_level(line: [u8]) -> Level? {
   if not field_names.any(name => line.contains(name)) { return none }
-  for field in field_values.own_fields(line, field_names) {
-    if value_level(line, field) is some(level) { return level }
-  }
-
-  none
+  field_values.first_own(line, field_names, field => value_level(line, field))
 }
 
 fn value_level(line: [u8], field: field_values.Field) -> Level? {

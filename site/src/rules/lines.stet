@@ -2,6 +2,7 @@
 import fnv
 
 import ./date_words { opens_stamp }
+import ./field_values
 import ./levels { Level }
 import ./processes
 import ./roles { Role, role_of }
@@ -109,6 +110,7 @@ fn margin_of(texts: [Text]) -> Int {
     invariant (margin else 0) >= 0
 
     (_, text) = split_sender(line.trim_end())
+    if field_values.begins_with_field(text) { continue }  // That saves looking for its time.
     rest = after_leading(text, stamps.find(text)) else continue
     words = rest.trim_start()
     if words.is_empty() { continue }
@@ -264,7 +266,11 @@ fn Line.names(self, text: [u8]) -> [u8] { text[min(@shape_start(text), @names_en
 
 // If it has a level field of its own, only a level before all of its fields outranks that.
 pub fn Line.field_level(self, text: [u8], shape: Str) -> Level? {
-  level = try levels.field_level(text[(@process?.end else 0)..])
+  from = if text.get(@words_start) == '{' { @words_start } else { @process?.end else 0 }
+  level = try levels.field_level(text[from..])
+
+  // Most such lines have no words before their fields, which is quick to see.
+  if levels.begins_with_fields(text[max(@shape_start(text), @names_end)..]) { return level }
   levels.level_before_fields(shape, names: shapes.shape_of(@names(text))) else level
 }
 

@@ -258,16 +258,13 @@ fn logfmt_time(line: [u8]) -> Stamp? {
   claim if result is some(stamp) { opens_stamp(line, stamp.start) }
   claim result is none or may_have_time(line)
 
-  for field in field_values.own_fields(line, logfmt_keys) {
-    if line[field.start - 1] != '=' { continue }
+  field_values.first_own(line, logfmt_keys, field => {
+    if line[field.start - 1] != '=' { return none }
     end = min(line.size, field.start + furthest_stamp)
-    stamp = first_clock(line, field.start, end) else continue
-    if stamp.start < field_values.end_of(line[..end], field.start) {
-      return Stamp { ..stamp, is_logfmt: true }
-    }
-  }
-
-  none
+    stamp = try first_clock(line, field.start, end)
+    if stamp.start >= field_values.end_of(line[..end], field.start) { return none }
+    Stamp { ..stamp, is_logfmt: true }
+  })
 }
 
 // Reads the seconds or milliseconds since 1970. Only the years 2014 to 2039 count, so that few
