@@ -101,14 +101,16 @@ test "the message's own level before all its fields outranks them, and so does a
 }
 
 test level_in {
-  `a=1,msg="stock level low",level=error`       => :error
-  `{'msg': 'level debug', 'level': 'error'}`    => :error
-  `{"msg"=>"level debug", "level"=>"error"}`    => :error
-  `[note="level low"] [level=error] down`       => :error
-  `got {"level":"debug"} level=error`           => :error
-  `{"msg":"level low","level":"error","a":"cut` => :error
-  `level=error | 2027-01-08 03:00:00 | down`    => :error
-  `DEBUG | {"level":50}`                        => :routine
+  `a=1,msg="stock level low",level=error`          => :error
+  `{'msg': 'level debug', 'level': 'error'}`       => :error
+  `{"msg"=>"level debug", "level"=>"error"}`       => :error
+  `[note="level low"] [level=error] down`          => :error
+  `got {"level":"debug"} level=error`              => :error
+  `{"msg":"level low","level":"error","a":"cut`    => :error
+  `level=error | 2027-01-08 03:00:00 | down`       => :error
+  `level=error | {"level":"info"}`                 => :error
+  `03:00:00 level=error body[7]: {"level":"info"}` => :error
+  `DEBUG | {"level":50}`                           => :routine
 }
 
 test "a line with no level field of its own goes by the word after any that's called level" {

@@ -200,6 +200,7 @@ test level_in {
   "2027-01-08 03:00:01 started on-error-hook"                    => :routine
   "2027-01-08 03:00:01 started on-Error-hook"                    => :routine
   "2027-01-08 03:00:01 started NON-ERRORS-hook"                  => :routine
+  "2027-01-08 03:00:01-shop-ERROR-db conn[7]: down"              => :error
   "2027-01-08 03:00:01-ERROR-down"                               => :error
   "app-ERROR-2027-01-08 03:00:01-down"                           => :error
 }
