@@ -175,7 +175,9 @@ fn examine(line: [u8], above: [u8], below: [u8], margin: Int) -> Line {
 
   process = place_of(line.size - behind.size, process_size) else sender
   words_start = line.size - message.size
-  is_syslog = source is some(it) and it.has_pid and it.role_as_words is :plain
+
+  // No host begins with a hyphen, as what follows the time in "03:00:00-shop-ERROR-down" does.
+  is_syslog = source is some(it) and it.has_pid and it.role_as_words is :plain and behind[0] != '-'
   names_end = if is_syslog { words_start } else { start }
   inner = stamps.find(message) else return Line {
     stamp,
@@ -266,7 +268,8 @@ fn Line.names(self, text: [u8]) -> [u8] { text[min(@shape_start(text), @names_en
 
 // If it has a level field of its own, only a level before all of its fields outranks that.
 pub fn Line.field_level(self, text: [u8], shape: Str) -> Level? {
-  from = if text.get(@words_start) == '{' { @words_start } else { @process?.end else 0 }
+  is_json = text.get(@words_start) == '{' and not text[..@words_start].has('=')
+  from = if is_json { @words_start } else { @process?.end else 0 }
   level = try levels.field_level(text[from..])
 
   // Most such lines have no words before their fields, which is quick to see.
