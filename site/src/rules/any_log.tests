@@ -74,6 +74,18 @@ const scraps: List<Text> = [
   "502",
   "event=",
   "s3_failed",
+  "API | ",
+  "2fa |",
+  "-ERROR-",
+  "-",
+  "a.b.",
+  "level=",
+  "lvl: ",
+  "ts=",
+  "'",
+  "(",
+  "]",
+  "\{",
 ]
 
 test "any log can be folded, drawn and compared" (lines: List<List<u8>>, a: u8, b: u8) {
