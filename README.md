@@ -34,7 +34,7 @@ file discards the log and its bookmarks without asking.
 
 The proofs go by each line's time, level and pattern *as the page reads them*, and that reading is
 mostly only tested. So an error that's misread as routine is folded like any routine message, with
-every proof still true. "How it reads a log" has the limits, and REVIEWS.md has cases that go wrong.
+every proof still true. "How it reads a log" has the rules, and "Limits" has the known misreadings.
 
 **Visible lines plus folded counts equal the lines in the log, and unfolding restores the original
 text and order.** It's proved that the text is cut just at its line feeds, and that the lines join
@@ -46,13 +46,14 @@ one of its kind, that two entries are of one kind just when they have the same p
 that learning an identifier never splits a kind. That different messages get different patterns is only
 tested, so a new message can still be taken for a known kind and folded.
 
-**A warning or an error is never of one kind with a routine message.** It's proved that each entry's
-kind has the level that's read from that entry's own lines, whatever is learned. It's also proved that
-an entry is an error if a line that joins it starts with `FATAL` or `panic:`, with no prefix or indent.
-Telling kinds apart by statuses, words for failure and events is only tested.
+**What's read as a warning or an error is never of one kind with a routine message.** It's proved that
+each entry's kind has the level that's read from that entry's own lines, whatever is learned. It's also
+proved that an entry is an error if a line that joins it starts with `FATAL` or `panic:`, with no prefix
+or indent. Reading a level is only tested, as is the rule that no other field's value changes what a
+level field gives. So is telling kinds apart by statuses, words for failure and events.
 
-**A stack trace stays with its entry.** It's proved that an entry is folded whole or not at all, and
-that none of these lines starts an entry, unless it starts the log:
+**A stack trace stays with its entry,** but for the cases under "Limits". It's proved that an entry is
+folded whole or not at all, and that none of these lines starts an entry, unless it starts the log:
 
 - an indented one that begins with `at `, `... ` or `File "`, or is like `/app/main.go:12`
 - an unindented one that begins with `Caused by:` or `Traceback (most recent call last)`
@@ -86,9 +87,10 @@ The last two need a time to be found in that line, or else in no line of the log
 
 Joining the rest of a trace, such as the line that names the exception, is only tested, on Java, Python,
 Node, Go, .NET, Ruby and PHP. So are other messages after a trace, and the rule that a collector's
-prefix doesn't change where a trace begins or ends.
+prefix, whatever name it has, doesn't change where a trace begins or ends.
 
-**Messages that differ only in their timestamps are of one kind.** This is only tested.
+**Messages that differ only in their timestamps are of one kind,** if those are in a form that the page
+reads. This is only tested.
 
 **The surges are exactly those that the rule gives.** The rule is under "How it reads a log". It's proved
 that each kind has just those surges, with the right first and last entries and figures, and that each
@@ -135,14 +137,15 @@ things lie on the strip, search, and everything that the page draws from the pro
 These are judgments that the spec leaves open, and an unusual log can fool them.
 
 - **Times** can be in ISO, syslog or Apache form, a bare `07:12:36`, or seconds or milliseconds since
-  1970. They're shown in the first zone that the log names. Lines are never sorted, so "first" means
-  first in the text. A weekday, a month's name, AM or PM, and a common zone's name are part of the
+  1970. Those last two have to begin the line, after any prefix, or be in a JSON line's time field.
+  Times are shown in the first zone that the log names. Lines are never sorted, so "first" means first
+  in the text. A weekday, a month's name, AM or PM, and a common zone's name are part of the
   timestamp that they're written in, and ordinary words anywhere else. With a date, AM or PM, the hour
   may have one digit. CST is Chicago's and BST is London's, unless an offset is written too. An unknown
   zone such as IST is an ordinary word, so a trace is cut into single lines behind a prefix with one.
-- **A time that's only mentioned** counts if it's that first one, and `+1000` just after a time is
-  read as its zone. But a line that begins with `-- ` and ends with ` --`, as journalctl's header does,
-  has no time.
+- **A time that's only mentioned** counts if it's the line's first and no time field outranks it, and
+  `+1000` just after a time is read as its zone. But a line that begins with `-- ` and ends with ` --`,
+  as journalctl's header does, has no time.
 - **Times that run backward** are left so. A log that's newest first has negative elapsed times, and
   there "first" means latest. With no date that's read (a bare time, klog's `I0108`, a two-digit year),
   a gap of over 12 hours is taken as a step back.
@@ -151,31 +154,34 @@ These are judgments that the spec leaves open, and an unusual log can fool them.
   least. A missing year or date is the one that's nearest to the line above, or at the top of a log,
   to the first date that it gives.
 - **A JSON line's time** is in its first field that has one and is named `ts`, `time`, `timestamp`,
-  `@timestamp`, `asctime`, `@t` or `$date`. If there's none, it's the first time in the line.
+  `@timestamp`, `asctime`, `@t` or `$date`, even in a nested object. If there's none, it's the first
+  time in the line.
 - **A line that begins with `name=value`,** after any collector's prefix, has its own time in its first
   field that has one and is named `ts`, `time` or `timestamp`, however late that comes.
 - **Any other line's time** is the first in it, and its hour has to be within 71 bytes of the line's
   start, or of a collector's prefix. A line whose time comes later has none, so it may join the entry
-  above. Behind a collector's time, an entry has that one, and its own only shows where entries begin.
+  above.
+- **Behind a collector's time,** that's the entry's time. The line's own, in a field or not, only shows
+  where entries begin.
 - **A collector's prefix** is a time, Compose's `web-1 |`, Kubernetes' `stderr F`, syslog's
   `host program[pid]:`, Heroku's `app[web.1]:`, PM2's `0|api |`, foreman's `03:00:00 web.1 |` or
   kubectl's `[pod/api-7d9f/api]`. The program's own timestamp may follow it. In the last four, the name
   can be anything. It's part of the kind, but for its numbers, and is never read as a level. But
   `app[WARN]:` is a level and not Heroku's, and a name from Compose or syslog can be read as one if
-  the line has no level field.
+  the line has no level field. Syslog's can even then, if there's no pid.
 - **Compose's name** begins with a small letter, or else with a capital or a digit. Then it needs a
   letter, has no punctuation but `-_.@`, and isn't a level, so `ERROR | down` is a message. Before a
   time, the name is no part of the kind, even if it's really a word such as `PASS` or `FAIL`.
-- **A terminal's color codes** are set aside before a line is read.
+- **A terminal's color codes** are set aside before a line is read, but not by search.
 - **An entry** is a line and its trace. If at least half of the messages have a time, a later line
   with none also joins the entry above it, even if it has a level. The lines of several containers or
   processes aren't untangled, so a trace is cut where another's line comes in the middle of it.
 - **A crash** is an unindented line that begins with `FATAL` or `panic:`. If it joins the entry above
   it, it makes that an error. An indented one doesn't, and deep below a trace it isn't marked at all.
-- **A kind** ignores words that have a digit, hashes, addresses, and values such as `user=ann`. A word
-  that has 12 or more spellings in otherwise equal messages is learned as an identifier, if they have at
-  least four words, it's among the first 24, and it names no error or warning. Such a word ends at a
-  space, a comma, a semicolon or a bar.
+- **A kind** ignores words that have a digit, hashes, most addresses, and values such as `user=ann`. A
+  word that has 12 or more spellings in otherwise equal messages is learned as an identifier, if they
+  have at least four words, it's among the first 24, and it names no error or warning. Such a word ends
+  at a space, a comma, a semicolon or a bar.
 - **These tell kinds apart** all the same. They're the whole rule, so a failure that only shows in some
   other number or identifier, such as a 404, `code=500` or `web-1-failed`, is still folded away.
   - Whether a message is routine, a warning or an error.
@@ -259,7 +265,6 @@ These are judgments that the spec leaves open, and an unusual log can fool them.
   - Muting leaves what's been unfolded as it is. Unmuting takes away the rail from a line that would no
     longer fold.
   - The strip, the legend and the report between bookmarks take no notice of mutes.
-- **The limits** are 100 MB and a million lines. Bytes that aren't UTF-8 are replaced as a file is read.
 
 ## Where a trace begins and ends
 
@@ -293,6 +298,46 @@ prefix. But behind a collector's time, a line that begins with a level is still 
 **Traces of other families** are only recognized where their lines look like these. The rest, such as
 Elixir's, are whole if only the messages have times. With no times, just their blank and indented lines
 join, and with a time on every line, each line is an entry.
+
+## Limits
+
+A log can have 100 MB and a million lines. Bytes that aren't UTF-8 are replaced as a file is read, but
+one in UTF-16, or that begins with NUL bytes, is refused. If several files are dropped, only the first is
+opened. These misreadings are known too, and REVIEWS.md has examples of most.
+
+**An error can be hidden.**
+
+- These are routine:
+  - ASP.NET's `fail:`, logrus's `ERRO[0002]`, and a field named `Level` or `levelname`
+  - `[trace=a1] ERROR down`, since "trace" comes first
+  - `12|ERROR | down`, and `error | 03:00:00 | down` in lowercase, where the level is taken for a name
+  - a level just after an escape, as in `\tERROR` in Docker's JSON files, or rsyslog's `#033[31mERROR`
+  - a 404, `code=500`, or a 5xx that comes before its request, as HAProxy's and Gin's do
+- In a timed log, an uncaught trace or an `ERROR` with no time joins the entry above, which stays routine.
+- In a log that's indented throughout, a line that doesn't begin with its time may join the one above.
+- Different messages can be one kind. `feed::add` and `feed::dead` look like addresses, and 12 sentences
+  with no spaces, as in Chinese, may be learned as an identifier. The other way round, `.5` and `::1`
+  aren't of a kind with `0.5` and `10.0.0.1`.
+- Search misses words that have a color code between them. *Next match* goes to an entry's first line,
+  so a match deep in a trace may be off the screen.
+
+**A trace can be cut:**
+
+- by another container's or process's line, or behind a prefix with an unknown zone such as IST
+- in a log with no times, at a line of Python source such as `INFO = load()`
+- in a timed log, at an exception's last line if that mentions a time, as psycopg2's `DETAIL:` may
+- at every line of Docker's JSON files, which aren't unwrapped
+
+**A time can be wrong.**
+
+- `pm` in lowercase, or `PM` after a narrow space, is read as the morning, and is part of the kind.
+- Seconds since 1970 aren't read in brackets or after `ts=`.
+- A time that's mentioned, or is in a nested JSON object, can be taken for the line's. One that's far
+  ahead can hide a silence just after it.
+- `13/01/2027` doesn't settle which way round the log's other dates are.
+- A clock that's set back, as when summer time ends or two logs are joined, can make a false surge and
+  hide a silence. Over 50 late lines in a row can make a false silence, and a log that's newest first
+  shows none.
 
 ## The code
 

@@ -1,5 +1,9 @@
 # Reviews
 
+Each review is of the program as it was then. Since fixed are the first one's bugs 1 to 4, and the
+second's bugs 1 and 5 and its nested level. The owner has settled that the rest stay as they are, so no
+question here is open. README.md gives them as limits.
+
 ## 2027-01-08, at a22892a
 
 I tried the released page in Chromium: muting at every zoom, M in a dialog and with Ctrl, opening

@@ -177,7 +177,7 @@ test "a time in a field is no part of the kind, and shows where a trace ends, be
   expect log.entries.map(span => span.size()) == [3, 3] and log.census.kind_of == [0, 0]
 }
 
-fn time_in(line: Str) -> Text { Logbook(line).moment_of(0) }
+fn time_in(line: Str) -> Text { Logbook("{line}\n").moment_of(0) }
 
 // The other lines, and the limits that README.md gives.
 test time_in {
