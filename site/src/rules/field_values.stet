@@ -11,7 +11,12 @@ const name_ends = ascii_set(" \t\r\n=:>,;|\{}[]()")
 pub data Field { name: [u8], start: Int, is_inside: Bool }
 
 // A bracket that's open, and how many fields were waiting before it.
-data Bracket { waiting: Int = 0, is_in_value: Bool = false, is_nested: Bool = false, is_in_object: Bool = false }
+data Bracket {
+  waiting: Int = 0,
+  is_in_value: Bool = false,
+  is_nested: Bool = false,
+  is_in_object: Bool = false,
+}
 
 // Whether it begins with name=value.
 pub fn begins_with_field(line: [u8]) -> Bool {
@@ -19,8 +24,9 @@ pub fn begins_with_field(line: [u8]) -> Bool {
   name_end > 0 and line.get(name_end) == '='
 }
 
-// Gives `read` the fields with one of these names, until it returns something. They aren't in quotes,
-// in another's value or in a nested object. Unless the line is JSON, those that are inside come last.
+// Gives `read` the fields with one of these names, until it returns something. They aren't in
+// quotes, in another's value or in a nested object. Unless the line is JSON, those that are inside
+// come last.
 pub fn first_own<T>(line: [u8], names: [Text], read: fn(Field) -> T?) -> T? {
   is_json = line.starts_with("\{")
   var waiting = List<Field>(), outer = List<Bracket>(), inner = Bracket {}
