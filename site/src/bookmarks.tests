@@ -1,19 +1,11 @@
 import test_tabs { BrowserTab, css }
 
-import ./steps { extents, long_log, open_log, outline, paste_log, point_along, selected_lines }
+import ./steps {
+  begin_drag, bookmark, drag_along, extents, long_log, open_at, open_log, outline, paste_log,
+  select, selected_lines,
+}
 
 with test_tabs
-
-fn bookmark(tab: BrowserTab, letter: Str, line: Int) {
-  tab.click(css(".line-number", text: "{line}"))
-  tab.click("Bookmark {letter} at line {line}")
-}
-
-fn begin_drag(tab: BrowserTab, from: F64, to: F64) {
-  point_along(tab, from)
-  tab.pointer_down()
-  point_along(tab, to)
-}
 
 test "two bookmarks give the elapsed time, and what began and stopped" {
   tab = open_log()
@@ -41,8 +33,7 @@ test "two bookmarks give the elapsed time, and what began and stopped" {
 test "a drag either way sets both bookmarks, which stay in sight until they're cleared" {
   tab = open_log(text: long_log())
   (from, to) = each((0.1, 0.3), (0.3, 0.1))
-  begin_drag(tab, from, to)
-  tab.pointer_up()
+  drag_along(tab, from, to)
   expect outline(tab) == "1 [99] 101 [199] 301 [299] 601 [399]"
   expect extents(tab, ".bookmarked, .bookmark") == ["10-30", "10-10", "30-30"]
   expect tab.texts(css(".elapsed p")) == ["3 min 20 s 201 lines"]
@@ -55,8 +46,7 @@ test "a drag either way sets both bookmarks, which stay in sight until they're c
 
 test "a drag that leaves the strip stops at the end of the log" {
   tab = open_log(text: long_log())
-  begin_drag(tab, 0.3, 1.01)
-  tab.pointer_up()
+  drag_along(tab, 0.3, 1.01)
   expect tab.texts(css(".ends button")) == ["A 03:05:00, line 301", "B 03:16:39, line 1,000"]
 }
 
@@ -97,8 +87,7 @@ test "midnight makes nothing new, and bookmarks measure across it" {
     [Fri Jan 08 00:00:00.100 2027] [core:info] served 3
     [Fri Jan 08 00:00:01.100 2027] [core:info] served 4
     """
-  tab = open_log(text: text)
-  tab.click("Only new")
+  tab = open_at("Only new", text)
   expect outline(tab) == "1 [3]"
   expect tab.texts(css(".pick .pattern")) == ["[core:info] served *"]
   tab.click("Every line")
@@ -111,7 +100,7 @@ test "a bookmark, a match and the selected entry each stay out of bands, at ever
   tab = open_log(text: List.filled_by(16, i => "tick {i + 1}.").join("\n"))
   bookmark(tab, "A", 4)
   bookmark(tab, "B", 7)
-  tab.click(css(".line-number", text: "10"))
+  select(tab, 10)
   tab.type("Search", "tick 13.")
   for label in ["No repeats", "Problems", "Rare", "Only new"] {
     tab.click(label)
@@ -121,14 +110,13 @@ test "a bookmark, a match and the selected entry each stay out of bands, at ever
   // Line 7 is now only selected, and line 10 is only the last that was gone to.
   bookmark(tab, "B", 7)
   expect outline(tab) == "1 [2] 4 [2] 7 [2] 10 [2] 13 [3]"
-  tab.click(css(".line-number", text: "1"))
+  select(tab, 1)
   expect outline(tab) == "1 [2] 4 [5] 10 [2] 13 [3]"
 }
 
 test "a drag from a log's opening banner gives the elapsed time" {
   tab = open_log(text: "Attaching to web\n{long_log()}")
-  begin_drag(tab, 0.3, -0.005)
-  tab.pointer_up()
+  drag_along(tab, 0.3, -0.005)
   expect tab.texts(css(".ends button")) == ["A line 1", "B 03:05:00, line 302"]
   expect tab.texts(css(".elapsed strong")) == ["5 min"]
 }

@@ -1,7 +1,7 @@
 import test_tabs { css, wait }
 
 import ./rules/examples { short_outage }
-import ./steps { long_log, open_log, outline, tally, visible_text }
+import ./steps { long_log, open_at, open_log, outline, tally, visible_text }
 
 with test_tabs
 
@@ -28,8 +28,7 @@ test "a band says what it hides" {
 }
 
 test "a band in a log with no times counts its warnings and errors" {
-  tab = open_log(text: "ERROR a\nWARN b\nERROR a\nWARN b\nWARN b")
-  tab.click("Only new")
+  tab = open_at("Only new", "ERROR a\nWARN b\nERROR a\nWARN b\nWARN b")
   expect tab.texts(css(".unfold")) == ["3 lines 1 error 2 warnings 2 kinds, led by WARN b"]
 }
 
@@ -58,8 +57,7 @@ test "a long log opens zoomed out, and a long band can be peeked into at either 
 }
 
 test "zooming keeps the place in the log" {
-  tab = open_log(text: "INFO a\nINFO a\nINFO b\n".repeat(1000))
-  tab.click("Every line")
+  tab = open_at("Every line", "INFO a\nINFO a\nINFO b\n".repeat(1000))
   tab.scroll_by(css("#listing"), 0.0, 22.0 * 1502.0)
   wait(100ms)
   tab.click("No repeats")

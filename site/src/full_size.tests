@@ -1,6 +1,6 @@
 import test_tabs { css, open_tab, wait }
 
-import ./steps { long_log, open_log, point_along, selected_lines, tally }
+import ./steps { drag_along, long_log, open_log, selected_lines, tally }
 
 with test_tabs
 
@@ -14,10 +14,7 @@ test "the sample's outage can be traced from its release to its crash" {
   expect tally(tab) == "37 visible + 199,963 folded = 200,000 lines"
   expect tab.texts(css(".key")) == ["25 first appearances", "1 silence"]
 
-  point_along(tab, 1885.0 / 7200.0)
-  tab.pointer_down()
-  point_along(tab, 4471.0 / 7200.0)
-  tab.pointer_up()
+  drag_along(tab, 1885.0 / 7200.0, 4471.0 / 7200.0)
   expect tab.texts(css(".elapsed strong")) == ["43 min 6 s"]
 
   // Three kinds fell quiet before the crash, and the busiest one only at the crash itself.
@@ -34,10 +31,7 @@ test "the sample's outage can be traced from its release to its crash" {
   tab.type("Search", "swept")
   expect tab.is_visible("4 found")
 
-  point_along(tab, 0.9)
-  tab.pointer_down()
-  point_along(tab, 1.01)
-  tab.pointer_up()
+  drag_along(tab, 0.9, 1.01)
   tab.click(css(".ends button:last-child"))
   expect selected_lines(tab) == "200,000"
   tab.press("k")

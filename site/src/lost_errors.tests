@@ -1,7 +1,7 @@
 // An error stays in sight, however its line is laid out.
 import test_tabs { BrowserTab, css }
 
-import ./steps { open_log, outline }
+import ./steps { open_at, open_log, outline, time_between }
 
 with test_tabs
 
@@ -10,12 +10,6 @@ fn pair(first: Str, second: Str) -> Text {
   List
     .filled_by(9, at => (if at % 3 == 1 { second } else { first }).replace("#", "{at + 1}"))
     .join("\n")
-}
-
-fn open_at(zoom: Str, text: Str) -> BrowserTab {
-  tab = open_log(text: text)
-  tab.click(zoom)
-  tab
 }
 
 // Each kind's count and level, as the side panel shows them.
@@ -68,15 +62,6 @@ test "a level between hyphens is read, and so is the message after it" {
   tab = open_at("Only new", log.replace("worker8-ERROR-down", "worker8-ERROR-full"))
   expect outline(tab) == "1 2 [5] 8 9"
   expect kinds(tab) == ["6 routine", "2 error", "1 error"]
-}
-
-fn time_between(tab: BrowserTab, first: Int, second: Int) -> List<Text> {
-  for (line, key) in [(first, "a"), (second, "b")] {
-    tab.click(css(".line-number", text: "{line}"))
-    tab.press(key)
-  }
-
-  tab.texts(css(".elapsed strong"))
 }
 
 test "a line whose time comes late is an entry of its own" {

@@ -1,6 +1,8 @@
 import test_tabs { css, role, wait }
 
-import ./steps { extents, long_log, open_log, outline, paste_log, point_along, selected_lines }
+import ./steps {
+  extents, long_log, open_log, outline, paste_log, point_along, select, selected_lines,
+}
 
 with test_tabs
 
@@ -67,7 +69,7 @@ test "the keys zoom and step, and stop at the ends" {
 test "folding again takes the selected entry with it" {
   tab = open_log(text: long_log())
   tab.click("Unfold lines 2 to 600")
-  tab.click(css(".line-number", text: "5"))
+  select(tab, 5)
   tab.click("Fold again around line 8")
   expect outline(tab) == "1 [599] 601 [399]"
 }

@@ -1,19 +1,12 @@
 import test_tabs { BrowserTab, css, open_blank_tab, role, wait }
 
 import ./rules/examples { noisy_log, timeouts }
-import ./steps { open_log, outline, paste_log, selected_lines, tally }
+import ./steps { open_at, open_log, outline, paste_log, press_at, select, selected_lines, tally }
 
 with test_tabs
 
 const all_lines = "1 2 3 4 5 6 7 8 9 10 11 12 13 14"
 const muted_problems = "1 2 3 [6] 10 [1] 12 [2]"
-
-fn select(tab: BrowserTab, line: Int) { tab.click(css(".line-number", text: line.with_commas())) }
-
-fn press_at(tab: BrowserTab, line: Int, key: Str) {
-  select(tab, line)
-  tab.press(key)
-}
 
 // The short log, with its warning muted.
 fn open_muted(zoom: Str) -> BrowserTab {
@@ -136,8 +129,7 @@ test "a muted kind's surge keeps its note, and a silence keeps its neighbors" {
 
 test "a rare kind can be muted" {
   tick = "INFO tick 1\n"
-  tab = open_log(text: tick + "WARN old api\n{tick.repeat(3)}".repeat(2))
-  tab.click("Rare")
+  tab = open_at("Rare", tick + "WARN old api\n{tick.repeat(3)}".repeat(2))
   expect outline(tab) == "1 2 [3] 6 [3]"
   press_at(tab, 2, "m")
   expect outline(tab) == "1 2 [7]"
@@ -156,8 +148,7 @@ test "no zoom says that nothing is folded while a kind is muted" {
 }
 
 test "muting doesn't fold another kind's errors that were unfolded or gone to" {
-  tab = open_log(text: "WARN old api\n{"ERROR pay timeout\n".repeat(4)}WARN old api")
-  tab.click("Problems")
+  tab = open_at("Problems", "WARN old api\n{"ERROR pay timeout\n".repeat(4)}WARN old api")
   if each(true, false) { tab.click("Unfold lines 3 to 5") } else { press_at(tab, 2, "j") }
   select(tab, 1)
   shown = outline(tab)
@@ -186,8 +177,7 @@ test "what's unfolded stays so, but unmuting leaves no rail that would fold noth
 
 test "muting and unmuting keep the place in the log" {
   set_time_limit(120s)
-  tab = open_log(text: "WARN a\nWARN a\nINFO b\n".repeat(1000))
-  tab.click("Every line")
+  tab = open_at("Every line", "WARN a\nWARN a\nINFO b\n".repeat(1000))
   select(tab, 1)
   tab.scroll_by(css("#listing"), 0.0, 22.0 * 1502.0)
   wait(100ms)

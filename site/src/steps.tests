@@ -9,6 +9,12 @@ pub fn open_log(text: Str = short_outage) -> BrowserTab {
   tab
 }
 
+pub fn open_at(zoom: Str, text: Str) -> BrowserTab {
+  tab = open_log(text: text)
+  tab.click(zoom)
+  tab
+}
+
 pub fn paste_log(tab: BrowserTab, text: Str) {
   tab.paste("Log text", text)
   wait(100ms)
@@ -41,6 +47,28 @@ pub fn long_log() -> Text {
     .join("\n")
 }
 
+pub fn select(tab: BrowserTab, line: Int) {
+  tab.click(css(".line-number", text: line.with_commas()))
+}
+
+pub fn press_at(tab: BrowserTab, line: Int, key: Str) {
+  select(tab, line)
+  tab.press(key)
+}
+
+// This uses the button beside the line.
+pub fn bookmark(tab: BrowserTab, letter: Str, line: Int) {
+  select(tab, line)
+  tab.click("Bookmark {letter} at line {line.with_commas()}")
+}
+
+// The elapsed time that shows once the keys have bookmarked two lines.
+pub fn time_between(tab: BrowserTab, first: Int, second: Int) -> List<Text> {
+  press_at(tab, first, "a")
+  press_at(tab, second, "b")
+  tab.texts(css(".elapsed strong"))
+}
+
 pub fn selected_lines(tab: BrowserTab) -> Text {
   tab.texts(css(".line.selected .line-number")).join(" ")
 }
@@ -48,6 +76,17 @@ pub fn selected_lines(tab: BrowserTab) -> Text {
 // Moves the pointer to a share of the way along the strip.
 pub fn point_along(tab: BrowserTab, x: F64) {
   tab.point_at(css(".plot"), x * tab.bounding_box(css(".plot")).width, 40.0)
+}
+
+pub fn begin_drag(tab: BrowserTab, from: F64, to: F64) {
+  point_along(tab, from)
+  tab.pointer_down()
+  point_along(tab, to)
+}
+
+pub fn drag_along(tab: BrowserTab, from: F64, to: F64) {
+  begin_drag(tab, from, to)
+  tab.pointer_up()
 }
 
 // How far along the strip each match begins and ends, as percentages.

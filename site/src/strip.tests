@@ -1,6 +1,6 @@
 import test_tabs { css }
 
-import ./steps { extents, open_log }
+import ./steps { extents, open_log, select }
 
 with test_tabs
 
@@ -39,7 +39,7 @@ test "a log with no times isn't offered a time axis" {
 
 test "a selected line's needle stands over the tick that has its number" {
   tab = open_log()
-  tab.click(css(".line-number", text: "5"))
+  select(tab, 5)
   expect extents(tab, ".tick:first-of-type, .selection") == ["20-20", "20-20"]
 }
 

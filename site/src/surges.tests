@@ -1,7 +1,7 @@
 import test_tabs { BrowserTab, css, role, wait }
 
 import ./rules/examples { Flood, flooded_log, timeouts, traced_timeouts, untimed_timeouts }
-import ./steps { extents, open_log, outline, point_along, selected_lines }
+import ./steps { drag_along, extents, open_at, open_log, outline, selected_lines }
 
 with test_tabs
 
@@ -41,8 +41,7 @@ test "a surge's first entry is in sight, with a tag and a note" {
 
 test "the buttons and keys for what's new stop at a surge, both ways" {
   set_time_limit(120s)
-  tab = open_log(text: timeouts("0:1 10:30 11:30"))
-  tab.click("Every line")
+  tab = open_at("Every line", timeouts("0:1 10:30 11:30"))
   expect stops(tab) == ["1", "2", "603"]
   expect tab.texts(css(".surge-note")) == [first_note]
 
@@ -148,16 +147,9 @@ test "a dot and a surge's mark at the same place can each be seen and clicked, e
   expect selected_lines(tab) == "603"
 }
 
-fn bookmark_both_ends(tab: BrowserTab) {
-  point_along(tab, 0.0)
-  tab.pointer_down()
-  point_along(tab, 1.01)
-  tab.pointer_up()
-}
-
 test "bookmarks list a kind that surged once, with its largest surge" {
   tab = open_log(text: timeouts("0:1 10:30 20:40"))
-  bookmark_both_ends(tab)
+  drag_along(tab, 0.0, 1.01)
   note = "From 03:20:00 to 03:20:39, 40 entries, up to 40 a minute, usually at most 1"
   expect tab.texts(css(".ends button")) == ["A 03:00:00, line 1", "B 03:29:59, line 1,871"]
   expect tab.texts(css(".between h3"))[..2] == ["Began 1", "Surged 1"]
@@ -177,7 +169,7 @@ test "bookmarks list a kind that surged once, with its largest surge" {
 
 test "errors that surged are listed first, then warnings, then routine kinds" {
   tab = open_log(text: three_floods())
-  bookmark_both_ends(tab)
+  drag_along(tab, 0.0, 1.01)
   expect tab.texts(css(".findings-surged .pattern"))
     == ["ERROR pay timeout", "WARN retrying", "INFO cache miss"]
 }

@@ -1,13 +1,13 @@
 // What Only new shows of logs that have stack traces.
 import test_tabs { BrowserTab, css }
 
-import ./steps { open_log, outline, tally }
+import ./steps { open_at, outline, tally }
 
 with test_tabs
 
 type Prefix = bare | container | journal
 
-fn open_only_new(prefix: Prefix, text: Str) -> BrowserTab {
+fn behind(prefix: Prefix, text: Str) -> Text {
   var log = ""
   for at, line in text.lines() {
     log.add(match prefix {
@@ -17,9 +17,7 @@ fn open_only_new(prefix: Prefix, text: Str) -> BrowserTab {
     })
   }
 
-  tab = open_log(text: log)
-  tab.click("Only new")
-  tab
+  log
 }
 
 fn new_lines(tab: BrowserTab) -> Text { tab.texts(css(".line:has(.new) .line-number")).join(" ") }
@@ -80,7 +78,8 @@ test "two new errors are shown with all of their traces, and no piece of one is 
     },
   )
   tick = "INFO tick 1"
-  tab = open_only_new(prefix, "{tick}\n{first}\n{stack}\n{tick}\n{second}\n{stack}\n{tick}\n{tick}")
+  text = "{tick}\n{first}\n{stack}\n{tick}\n{second}\n{stack}\n{tick}\n{tick}"
+  tab = open_at("Only new", behind(prefix, text))
   expect tally(tab) == "{visible} visible + 2 folded = {visible + 2} lines"
   expect outline(tab).ends_with(" {visible} [2]")
   expect tab.is_visible("3 first appearances")
@@ -90,7 +89,8 @@ test "two new errors are shown with all of their traces, and no piece of one is 
 
 test "an error that follows a trace is a message of its own" {
   refusals = "Error: refused\n".repeat(3)
-  tab = open_only_new(:container, "INFO tick 1\nERROR order failed\n{node}\n{refusals}")
+  text = "INFO tick 1\nERROR order failed\n{node}\n{refusals}"
+  tab = open_at("Only new", behind(:container, text))
   expect new_lines(tab) == "1 2 8"
   expect outline(tab) == "1 2 3 4 5 6 7 8 [2]"
 }
@@ -106,7 +106,7 @@ test "a trace stays with its entry behind Heroku, PM2, foreman and kubectl" {
   )
   (tick, stack) = ("INFO tick 1", "{java}\n\tat a.Shop.buy(Shop.java:7)")
   text = "{tick}\nERROR order failed{stack}\n{tick}\nERROR refund failed{stack}\n{tick}\n{tick}"
-  tab = open_only_new(:bare, text.lines().map(line => "{prefix} {line}").join("\n"))
+  tab = open_at("Only new", text.lines().map(line => "{prefix} {line}\n").join(""))
   expect new_lines(tab) == "1 2 7"
   expect outline(tab) == "1 2 3 4 5 6 7 8 9 10 [2]"
 }
