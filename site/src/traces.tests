@@ -1,20 +1,16 @@
 // What Only new shows of logs that have stack traces.
 import test_tabs { BrowserTab, css }
 
+import ./rules/helpers { Prefix }
 import ./steps { open_at, outline, tally }
 
 with test_tabs
 
-type Prefix = bare | container | journal
-
+// A prefix that has milliseconds moves on by one with each line.
 fn behind(prefix: Prefix, text: Str) -> Text {
   var log = ""
   for at, line in text.lines() {
-    log.add(match prefix {
-      :bare => "{line}\n"
-      :container => "2027-01-08T03:00:00.{at.zero_pad(3)}Z {line}\n"
-      :journal => "Jan  8 03:00:00 web app[7]: {line}\n"
-    })
+    log.add("{prefix.text.replace(".000Z", ".{at.zero_pad(3)}Z")}{line}\n")
   }
 
   log

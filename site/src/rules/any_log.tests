@@ -2,6 +2,7 @@
 // out.
 import ./bands
 import ./folding
+import ./helpers { picked }
 import ./logbook { Logbook }
 import ./overview { Overview }
 import ./report { Report }
@@ -89,7 +90,7 @@ const scraps: List<Text> = [
 ]
 
 test "any log can be folded, drawn and compared" (lines: List<List<u8>>, a: u8, b: u8) {
-  texts = lines.map(picks => picks.map(pick => scraps[Int(pick) % scraps.size]).join(""))
+  texts = lines.map(picks => picks.map(pick => picked(scraps, pick)).join(""))
   log = Logbook("{texts.join("\n")}\n".repeat(3))
   total = log.entries.size
   expect log.lines.size == 3 * max(lines.size, 1)

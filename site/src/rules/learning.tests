@@ -1,6 +1,7 @@
+import ./helpers { twelve_names }
+
 fn with_names(count: Int, shape: Str) -> List<Text> {
-  names = "ann bob cy di ed flo gus hal ida jo kim lou".split(' ').list()
-  names[..count].map(name => shape.replace("NAME", name))
+  twelve_names[..count].map(name => shape.replace("NAME", name))
 }
 
 test "a word with twelve spellings is an identifier, and other messages are left alone" {

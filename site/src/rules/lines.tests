@@ -1,5 +1,5 @@
+import ./helpers { Prefix }
 import ./trace_examples { Example }
-import ./whole_traces { Prefix }
 
 test "a prefix doesn't change what a line looks like" {
   prefix = each(Prefix.all)

@@ -1,7 +1,7 @@
 import time
 
 import ./examples { short_outage }
-import ./timeless_kinds { When, spellings }
+import ./helpers { When, spellings }
 
 test "a short outage is read into entries, kinds and a silence" {
   log = Logbook(short_outage)

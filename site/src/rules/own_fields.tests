@@ -1,11 +1,11 @@
 // Lines are written from fields that are known, and no other field may pass for a line's own.
+import ./helpers { Prefix, level_in, level_words, picked }
 import ./levels { Level }
 import ./logbook { Logbook }
-import ./whole_traces { Prefix }
 
 // The fields in a drawn order, with the line's own at a drawn place among them.
 fn mixed(others: [Text], picks: [u8], own: Str, place: u8) -> List<Text> {
-  var fields = picks.map(pick => others[Int(pick) % others.size])
+  var fields = picks.map(pick => picked(others, pick))
   fields.insert(Int(place) % (fields.size + 1), own)
   fields
 }
@@ -49,14 +49,10 @@ const logfmt_decoys: List<Text> = [
   "severity=high",
 ]
 
-const level_words: List<(Text, Level)> = [("info", :routine), ("WARN", :warning), ("ERROR", :error)]
-
 // With no pid, syslog's names can't be told from a message's first words, as in "error db:".
 fn named(prefix: Prefix, name: Str) -> Text {
   if prefix is :syslog { prefix.text } else { prefix.text.replace("-1", "").replace("web", name) }
 }
-
-fn level_in(line: Str) -> Level { Logbook(line).census.kinds[0].level }
 
 test "no other field's value, and no name in a prefix, changes what a level field gives" (
   picks: List<u8>,

@@ -1,5 +1,6 @@
 import time
 
+import ./helpers { picked }
 import ./log_clock { LogClock }
 
 // The time of each line, for a log that's read on 8 January 2027.
@@ -137,7 +138,7 @@ test "no other field changes a JSON line's time" (picks: List<u8>, place: u8) {
     "1799377200",
     `"1799377200000"`,
   ] {
-    var fields = picks.map(pick => other_fields[Int(pick) % other_fields.size])
+    var fields = picks.map(pick => picked(other_fields, pick))
     fields.retain(field => not field.starts_with("\"{name}\""))
     fields.insert(Int(place) % (fields.size + 1), "\"{name}\":{value}")
     expect time_in("\{{fields.join(",")}}") == "2027-01-08T03:00:00.000"

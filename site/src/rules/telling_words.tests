@@ -1,9 +1,6 @@
 // Some words tell kinds apart wherever they stand, however many others have stood there.
+import ./helpers { twelve_names }
 import ./logbook { Logbook }
-
-const names: List<Text> = [
-  "ann", "bob", "cy", "di", "ed", "flo", "gus", "hal", "ida", "jo", "kim", "lou",
-]
 
 // The kinds of a line for each word. The word goes at the form's $, and the line's number at its #.
 fn kinds_with(form: Str, words: [Text]) -> List<Size> {
@@ -33,14 +30,15 @@ test "a word for failure makes one new kind, in any case and in any name" (capit
     "put_$#",
     "$_abcdef",
   ] {
-    expect (place, kinds_with("INFO job # is now {place}", names + [word, word])[11..])
+    expect (place, kinds_with("INFO job # is now {place}", twelve_names + [word, word])[11..])
       == (place, [0, 1, 1])
   }
 }
 
 test "what's beside a word for failure, or only looks like one, is still ignored" {
-  expect Set.of(kinds_with(each("INFO job is now $_failed", "INFO job has timeout=$"), names)).size
-    == 1
+  expect Set.of(
+    kinds_with(each("INFO job is now $_failed", "INFO job has timeout=$"), twelve_names)
+  ).size == 1
   expect kinds_with(each("user=$", "job_id=s3_$", "s3_$@example.com", "web-#-$", "s3_$over"), [
     "ann", "fail",
   ]) == [0, 0]
@@ -62,7 +60,7 @@ test "no word of an event is learned, however the field is written" {
     "event=s3_$_#",
     "event=aws.s3-$",
   )
-  expect kinds_with("INFO job # sent {field} ok", names + names)
+  expect kinds_with("INFO job # sent {field} ok", twelve_names + twelve_names)
     == List.filled_by(24, at => at % 12)
 }
 
@@ -80,7 +78,7 @@ test "the words outside an event are still learned, and its numbers are still ig
     "event=job_#",
     `event="pod web-#-$ is up"`,
   )
-  expect Set.of(kinds_with("INFO job # sent {field} ok", names)).size == 1
+  expect Set.of(kinds_with("INFO job # sent {field} ok", twelve_names)).size == 1
   expect kinds_with("event=3f2b8c1e-$-4e0b-a1c2-0123456789ab", ["9d4a", "beef"]) == [0, 0]
   expect kinds_with("event=$", ["1", "-2", "3.5", "4-5"]) == [0, 0, 0, 0]
 }

@@ -1,41 +1,6 @@
 // Messages that differ only in their timestamps are of one kind.
-import time { Date }
-
+import ./helpers { Prefix, When, spellings }
 import ./logbook { Logbook }
-import ./whole_traces { Prefix }
-
-pub data When { day: u16, hour: u8, is_summer: Bool }
-
-const day_names: List<Text> = [
-  "Monday", "Tuesday", "Wednesday", "Thursday", "Friday", "Saturday", "Sunday",
-]
-
-// One moment, in each of the ways that it might be written.
-pub fn spellings(when: When) -> List<Text> {
-  date = Date.from_day_number(18_000 + Int(when.day) % 4000)
-  (long_day, long_month) = (day_names[date.weekday() - 1], time.month_names[date.month - 1])
-  (weekday, month, day, year) = (long_day[..3], long_month[..3], date.day.zero_pad(2), date.year)
-  hour = Int(when.hour) % 24
-  clock = "{hour.zero_pad(2)}:59:58"
-  half_clock = "{((hour + 11) % 12 + 1).zero_pad(2)}:59:58 {if hour < 12 { "AM" } else { "PM" }}"
-  zone = if when.is_summer { "CEST" } else { "CET" }
-  [
-    "{date}T{clock}.100Z",
-    "{month} {day} {clock}",
-    "{day}/{month}/{year}:{clock} +0000",
-    "{day}-{month}-{year} {clock}.100",
-    "{weekday} {month} {day} {clock}.100 {year}",
-    "{weekday} {month} {"{date.day}".pad_start(2)} {clock} {zone} {year}",
-    "{weekday} {month} {date.day} {clock} {year}",
-    "{weekday} {month} {day} {year} {clock} GMT+0000",
-    "{weekday}, {day} {month} {year} {clock} GMT",
-    "{weekday} {date} {clock} {zone}",
-    "{weekday} {date.month}/{day}/{year} {clock}",
-    "{date} {weekday} {clock}",
-    "{weekday.upper_ascii()} {clock}",
-    "{long_day}, {long_month} {date.day}, {year} {half_clock}",
-  ]
-}
 
 table Layout | text: Str {
   leading    | "TIME served"

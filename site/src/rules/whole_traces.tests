@@ -1,4 +1,5 @@
 // Logs are written from entries that are known, in every form, and have to read back as those.
+import ./helpers { Prefix, picked }
 import ./logbook { Logbook }
 import ./trace_examples { Example }
 
@@ -17,27 +18,6 @@ table Message | text: Str {
   like_frame  | "at least one replica is down (db-2)"
   numbered    | "#2 is next in line"
   crash       | "panic: bad address"
-}
-
-// What a collector puts on every line.
-pub table Prefix | text: Str {
-  bare           | ""
-  container      | "2027-01-08T03:00:00.000Z "
-  bracketed      | "[03:00:00] "
-  tabbed         | "2027-01-08T03:00:00.000Z\t"
-  spaced         | "2027-01-08 03:00:00  "
-  epoch          | "1799377200.250 "
-  compose        | "web-1  | "
-  compose_time   | "web-1  | 2027-01-08T03:00:00.000Z "
-  kubernetes     | "2027-01-08T03:00:00.000Z stderr F "
-  journal        | "Jan  8 03:00:00 web app[7]: "
-  syslog         | "2027-01-08T03:00:00+00:00 web app: "
-  heroku         | "2027-01-08T03:00:00.000000+00:00 app[web.1]: "
-  pm2            | "0|web      | "
-  pm2_time       | "0|web | 2027-01-08T03:00:00: "
-  foreman        | "03:00:00 web.1  | "
-  kubectl        | "[pod/web-7d9f8b-xk2lp/web] "
-  kubectl_time   | "[pod/web/web] 2027-01-08T03:00:00.000000000Z "
 }
 
 // What the program itself puts on its messages.
@@ -146,9 +126,7 @@ test "whatever its process is called, a prefix changes no entry, kind or level" 
   picks: (u8, u8?, u8?),
 ) {
   prefix = each(Prefix.heroku, :pm2, :pm2_time, :foreman, :kubectl, :kubectl_time)
-  name = [some(picks.0), picks.1, picks.2]
-    .filter_map(pick => name_parts[Int(try pick) % name_parts.size])
-    .join("")
+  name = [some(picks.0), picks.1, picks.2].filter_map(pick => picked(name_parts, try pick)).join("")
   lines = entries.flat_map(entry => entry.lines(time))
   log = Logbook(lines.map(line => "{prefix.text.replace("web", name)}{line}\n").join(""))
   bare = read_back(entries, :bare, time)
@@ -169,8 +147,8 @@ test "whatever its Compose service is called, a trace begins and ends at the sam
   is_edited: Bool,
 ) {
   prefix = each(Prefix.compose, :compose_time)
-  start = service_starts[Int(picks.0) % service_starts.size]
-  rest = [picks.1, picks.2].filter_map(pick => name_parts[Int(try pick) % name_parts.size]).join("")
+  start = picked(service_starts, picks.0)
+  rest = [picks.1, picks.2].filter_map(pick => picked(name_parts, try pick)).join("")
   expected = read_back(entries, :bare, time).entries
   for name in [start, "{start}{rest}@node"] {
     log = read_back(entries, prefix, time, is_edited: is_edited, service: name)

@@ -1,7 +1,7 @@
 // Logs are written from messages whose levels are known, and have to read back with those.
+import ./helpers { Prefix, level_in, level_words, picked, twelve_names }
 import ./levels { Level }
 import ./logbook { Logbook }
-import ./whole_traces { Prefix }
 
 // Messages that have the same `family` and level are of one kind.
 data Form { family: Text, text: Text, level: Level }
@@ -35,11 +35,9 @@ fn forms() -> List<Form> {
     + family("the build by NAME has $0308", "I W E F", "", "")
 }
 
-const names = "ann bob cy di ed flo gus hal ida jo kim lou"
-
 // There are enough names for them to be learned as identifiers.
 fn read_back(texts: [Text], prefix: Prefix) -> Logbook {
-  lines = names.words().list().flat_map(name => texts.map(text => text.replace("NAME", name)))
+  lines = twelve_names.flat_map(name => texts.map(text => text.replace("NAME", name)))
   Logbook(lines.map(line => "{prefix.text}{line}\n").join(""))
 }
 
@@ -123,14 +121,6 @@ test "a level or a status isn't lost by being taken for a process's name" {
   said = if level is :error { "served" } else { "no error" }
   expect Logbook("03:00:00 {form.replace("$", word)} {said}").census.kinds[0].level == level
 }
-
-fn level_in(line: Str) -> Level { Logbook(line).census.kinds[0].level }
-
-fn picked(choices: [Text], pick: u8) -> Text { choices[Int(pick) % choices.size] }
-
-const level_words: List<(Text, Level)> = [
-  ("INFO", :routine), ("WARNING", :warning), ("ERROR", :error), ("err", :error),
-]
 
 // Some have a digit, and some would be a level by themselves.
 const dotted_parts: List<Text> = ["shop", "db", "v2", "a-b", "s3_failed", "café", "error", "debug"]
