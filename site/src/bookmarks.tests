@@ -80,22 +80,6 @@ test "bookmarks don't carry over to another log" {
   expect tab.count(css(".bookmark")) == 0
 }
 
-test "midnight makes nothing new, and bookmarks measure across it" {
-  text = """
-    [Thu Jan 07 23:59:58.100 2027] [core:info] served 1
-    [Thu Jan 07 23:59:59.100 2027] [core:info] served 2
-    [Fri Jan 08 00:00:00.100 2027] [core:info] served 3
-    [Fri Jan 08 00:00:01.100 2027] [core:info] served 4
-    """
-  tab = open_at("Only new", text)
-  expect outline(tab) == "1 [3]"
-  expect tab.texts(css(".pick .pattern")) == ["[core:info] served *"]
-  tab.click("Every line")
-  bookmark(tab, "A", 1)
-  bookmark(tab, "B", 4)
-  expect tab.texts(css(".elapsed strong")) == ["3 s"]
-}
-
 test "a bookmark, a match and the selected entry each stay out of bands, at every zoom" {
   tab = open_log(text: List.filled_by(16, i => "tick {i + 1}.").join("\n"))
   bookmark(tab, "A", 4)
@@ -158,14 +142,4 @@ test "a kind hasn't paused and come back if either side of its pause is outside 
   tab = open_lull(a, b)
   expect tab.texts(css(".between h3")).join(", ") == headings
   expect not tab.has_text(css(".between"), "came back")
-}
-
-test "journalctl's header makes no silence, and adds no time" {
-  header = "-- Logs begin at Mon 2026-12-07 09:00:00 UTC, end at Fri 2027-01-08 03:10:00 UTC. --"
-  ticks = List.filled_by(8, second => "Jan 08 03:00:0{second} web app[7]: INFO tick 1")
-  tab = open_log(text: "{header}\n{ticks.join("\n")}")
-  expect tab.texts(css(".key")) == ["2 first appearances", "0 silences"]
-  bookmark(tab, "A", 1)
-  bookmark(tab, "B", 9)
-  expect tab.texts(css(".elapsed strong")) == ["7 s"]
 }

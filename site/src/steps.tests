@@ -1,4 +1,4 @@
-// Steps and questions that the page tests share.
+// Steps, questions and logs that the page tests share.
 import test_tabs { BrowserTab, css, open_tab, wait }
 
 import ./rules/examples { short_outage }
@@ -95,4 +95,42 @@ pub fn extents(tab: BrowserTab, selector: Str) -> List<Text> {
   tab.bounding_boxes(css(selector)).map(box => {
     [box.x, box.x + box.width].map(x => ((x - plot.x) * 100.0 / plot.width).to_fixed(0)).join("-")
   })
+}
+
+// In a line, # is its number, and TIME is that many seconds past three.
+pub fn numbered(lines: [Text]) -> Text {
+  var text = ""
+  for at, line in lines {
+    time = "2027-01-08 03:00:{(at + 1).zero_pad(2)}"
+    text.add("{line.replace("#", "{at + 1}").replace("TIME", time)}\n")
+  }
+
+  text
+}
+
+// Some lines for each of the values, which have it in place of the form's $.
+pub fn lines_with(form: Str, values: Str, repeats: Size = 1) -> List<Text> {
+  values.split(' ').list().flat_map(value => List.filled(repeats, form.replace("$", value)))
+}
+
+// Nine lines, of which 2, 5 and 8 are the second. In each, # is its number.
+pub fn nine_lines(first: Str, second: Str) -> Text {
+  List
+    .filled_by(9, at => (if at % 3 == 1 { second } else { first }).replace("#", "{at + 1}"))
+    .join("\n")
+}
+
+// Each kind's count and level, as the side panel shows them.
+pub fn kind_counts(tab: BrowserTab) -> List<Text> {
+  ["routine", "warning", "error"].flat_map(level => {
+    tab.texts(css("tr:has(.level-{level}) td:nth-child(2)")).map(count => "{count} {level}")
+  })
+}
+
+// Problems shows the second of `nine_lines` each time, as a kind of this level.
+pub fn expect_in_problems(first: Str, second: Str, level: Str = "error") -> BrowserTab {
+  tab = open_at("Problems", nine_lines(first, second))
+  expect outline(tab) == "1 2 [2] 5 [2] 8 9"
+  expect kind_counts(tab) == ["6 routine", "3 {level}"]
+  tab
 }

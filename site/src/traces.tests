@@ -106,3 +106,12 @@ test "a trace stays with its entry behind Heroku, PM2, foreman and kubectl" {
   expect new_lines(tab) == "1 2 7"
   expect outline(tab) == "1 2 3 4 5 6 7 8 9 10 [2]"
 }
+
+test "a trace is whole behind a name from Compose that begins with a capital or a digit" {
+  name = each("API", "2fa-1", "Shop_Web.1")
+  stack = "java.lang.IllegalStateException: closed\n\tat a.Pool.take(Pool.java:12)"
+  lines = "INFO tick\nERROR order failed\n{stack}\nERROR refund failed\n{stack}\nINFO tick".lines()
+  tab = open_at("Only new", lines.map(line => "{name}  | {line}").join("\n"))
+  expect outline(tab) == "1 2 3 4 5 6 7 8"
+  expect tab.is_visible("3 first appearances")
+}
