@@ -1,7 +1,7 @@
 import test_tabs { css, open_tab, role, wait }
 
 import ./rules/examples { short_outage }
-import ./steps { open_log, paste_log, visible_text }
+import ./steps { open_log, paste_log, time_between, visible_text }
 
 with test_tabs
 
@@ -43,6 +43,17 @@ test "a dropped file is read despite a broken byte, but a compressed one is refu
   wait(100ms)
   expect visible_text(tab) == ["up\u{fffd}"]
   expect tab.is_visible("app.log")
+}
+
+test "of two dropped files only the first is opened, without its byte order mark" {
+  tab = open_tab("/")
+  tab.add_file("a.log", "text/plain", "\u{feff}1799377200 up\n1799377260 up\n")
+  tab.add_file("b.log", "text/plain", "ERROR down\n")
+  tab.drop_files(css(each(".opener", "h1")), ["a.log", "b.log"])
+  wait(100ms)
+  expect visible_text(tab) == ["1799377200 up", "1799377260 up"]
+  expect tab.is_visible("a.log") and tab.is_visible("1 first appearance")
+  expect time_between(tab, 1, 2) == ["1 min"]
 }
 
 test "a file can be dropped on an open log, which stays if the file is too long" {

@@ -143,3 +143,12 @@ test "a kind hasn't paused and come back if either side of its pause is outside 
   expect tab.texts(css(".between h3")).join(", ") == headings
   expect not tab.has_text(css(".between"), "came back")
 }
+
+test "kinds that aren't overdue when the log ends are too near it to tell" {
+  tab = open_log(text: "a\nb\nc\n".repeat(3))
+  bookmark(tab, "A", 4)
+  bookmark(tab, "B", 9)
+  expect tab.is_visible("0 kinds of message began, and 0 stopped.")
+  expect tab.texts(css(".between h3")) == ["Too near the log's end to tell 2"]
+  expect tab.texts(css(".finding")) == ["a Last at line 7", "b Last at line 8"]
+}

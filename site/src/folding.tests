@@ -56,6 +56,18 @@ test "a long log opens zoomed out, and a long band can be peeked into at either 
   expect tally(tab) == "42 visible + 958 folded = 1,000 lines"
 }
 
+test "a log opens in Every line if it has at most 200 lines, and otherwise in Only new" {
+  (lines, zoom) = each((200, "Every line"), (201, "Only new"))
+  expect open_log(text: "tick\n".repeat(lines)).attribute(zoom, "aria-pressed") == "true"
+}
+
+test "only a band of over 40 entries can be peeked into" {
+  (lines, peeks) = each((41, ""), (42, "First 20, Last 20"))
+  tab = open_at("Only new", "tick\n".repeat(lines))
+  expect outline(tab) == "1 [{lines - 1}]"
+  expect tab.texts(css(".peek")).join(", ") == peeks
+}
+
 test "zooming keeps the place in the log" {
   tab = open_at("Every line", "INFO a\nINFO a\nINFO b\n".repeat(1000))
   tab.scroll_by(css("#listing"), 0.0, 22.0 * 1502.0)

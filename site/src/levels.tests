@@ -2,7 +2,7 @@
 import test_tabs { BrowserTab, css }
 
 import ./steps {
-  expect_in_problems, kind_counts, lines_with, nine_lines, numbered, open_at, outline,
+  expect_in_problems, kind_counts, lines_with, nine_lines, numbered, open_at, open_log, outline,
 }
 
 with test_tabs
@@ -82,4 +82,16 @@ test "Problems shows every crash, though it has no time of its own" {
   tab.click("Problems")
   expect outline(tab) == "1 2 3 4 [2] 7 8 [2] 11 12"
   expect lines_by_level(tab) == ["1 2", "", "3 4 7 8 11 12"]
+}
+
+test "where a line shows two levels, the stronger clue gives its own" {
+  (line, level) = each(
+    ("I0108 03:00:00.100000 1 a.go:12] level=error up", "routine"),
+    ("I0108 03:00:00.100000 1 a.go:12] status=503", "error"),
+    ("lvl=warn level=error msg=slow", "warning"),
+    ("level=verbose severity=error msg=down", "error"),
+    ("shop.error.pool down", "error"),
+    ("shop.error.pool INFO up", "routine"),
+  )
+  expect kind_counts(open_log(text: line)) == ["1 {level}"]
 }

@@ -48,3 +48,13 @@ test "with eighty kinds, each two share a lane" {
   tab = open_log(text: "{kinds.join("\n")}\nERROR last")
   expect tab.attribute(css(".lanes .level-error"), "d") == "M237 39.5h1"
 }
+
+test "a mark's tip names its kind, or counts its kinds or surges and names the first" {
+  (axis, dot, triangle) =
+    each(("By time", "2 new kinds, from a", "2 surges, from a"), ("By line", "New: a", "Surge: a"))
+  floods = "03:09:00 a\n".repeat(20) + "03:09:00 b\n".repeat(20)
+  tab = open_log(text: "03:00:00 a\n03:00:00 b\n{floods}")
+  tab.click(axis)
+  expect tab.attribute(css(".mark:not(.mark + .mark) .pin"), "data-tip") == dot
+  expect tab.attribute(css(".surge-mark:first-child"), "data-tip") == triangle
+}

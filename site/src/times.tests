@@ -52,3 +52,21 @@ test "journalctl's header makes no silence, and adds no time" {
   bookmark(tab, "B", 9)
   expect tab.texts(css(".elapsed strong")) == ["7 s"]
 }
+
+test "a JSON line's time field may be Serilog's, MongoDB's or in capitals" {
+  form = each(
+    `{"took":"00:00:05","@t":"2027-01-08T03:MM:00Z"}`,
+    `{"took":"00:00:05","t":{"$date":"2027-01-08T03:MM:00Z"}}`,
+    `{"took":"00:00:05","Timestamp":"2027-01-08T03:MM:00Z"}`,
+  )
+  tab = open_log(text: "{form.replace("MM", "00")}\n{form.replace("MM", "10")}")
+  expect time_between(tab, 1, 2) == ["10 min"]
+}
+
+test "the listing dims just a line's own time" {
+  (line, time) = each(
+    ("level=info took=00:00:05 ts=2027-01-08T03:00:00Z", "2027-01-08T03:00:00Z"),
+    ("\u{1b}[32mThu Jan 07 23:59:58\u{1b}[0m served", "Thu Jan 07 23:59:58"),
+  )
+  expect open_log(text: line).texts(css(".stamp")) == [time]
+}
