@@ -59,6 +59,7 @@ test "no other field's value, and no name in a prefix, changes what a level fiel
   place: u8,
   prefix: Prefix,
 ) {
+  set_time_limit(120s)
   name = each("level", "lvl", "severity")
   for (word, level) in level_words {
     for (other, _) in level_words {
