@@ -1,6 +1,7 @@
 // The words that are written as part of a timestamp, as in "Thu, 7 Jan 2027 11:59:58 PM GMT".
 import time
 
+import ./characters { digits, is_number }
 import ./spelling { after_stream, spells_level, spells_trace }
 
 const weekdays: List<Text> = [
@@ -14,8 +15,7 @@ const zones: List<(Text, Int)> = [
   ("AEST", 10), ("AEDT", 11), ("NZST", 12), ("NZDT", 13),
 ]
 
-const digits = ascii_set("0123456789")
-const word_bytes = ascii_set_where(c => c is 'a'..='z' | 'A'..='Z' | '0'..='9' | '_')
+pub const word_bytes = ascii_set_where(c => c is 'a'..='z' | 'A'..='Z' | '0'..='9' | '_')
 const date_bytes = ascii_set("0123456789-/")
 const separators = ascii_set(" ,-/.()")
 
@@ -117,7 +117,8 @@ pub fn half_day_at(line: [u8], at: Int) -> Int? {
   }
 }
 
-// A terminal's color code ends in digits and an m, which aren't part of the word after it.
+// A log is read with its colors out, but the listing looks for a time to dim in the line as it was
+// written. There a color code ends in digits and an m, which aren't part of the word after it.
 fn last_word(text: [u8]) -> [u8] {
   claim result.size <= text.size and result == text[text.size - result.size..]
 
@@ -141,5 +142,3 @@ pub fn month_of(word: [u8]) -> Int? {
 fn stands_for(word: [u8], name: [u8]) -> Bool {
   word.size >= 3 and name.starts_with_no_case_ascii(word)
 }
-
-fn is_number(word: [u8]) -> Bool { not word.is_empty() and word.skip(0, digits) == word.size }

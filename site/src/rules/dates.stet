@@ -1,7 +1,7 @@
 // Reads a date whose parts may come in any order, as in "Jan 7, 2027" or "07.01.2027".
 import time { Date }
 
-import ./date_words { is_weekday, month_of, opens_stamp }
+import ./date_words { is_weekday, month_of, opens_stamp, word_bytes }
 
 // As much of its date as a timestamp gives. One such as 01/07/2027 is `ambiguous`.
 pub type Day =
@@ -12,7 +12,6 @@ pub type Day =
 
 const separators = ascii_set(" ,-/.@")
 const longest_separator = 3
-const word_bytes = ascii_set_where(c => c is 'a'..='z' | 'A'..='Z' | '0'..='9' | '_')
 
 // Returns where the date before a time starts, and what it says.
 pub fn whole_date_before(line: [u8], clock: Int) -> (Int, Day)? {

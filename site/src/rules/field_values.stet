@@ -1,10 +1,9 @@
 // Reads a field's value, as in `status=502`, `status: 502` or `"status":"502"`.
+import ./characters { digits, spaces }
 
 const closing_bytes = ascii_set(`"'\ `)
-const spaces = ascii_set(" ")
 const value_ends = ascii_set(" ,;|}")
-const digits = ascii_set("0123456789")
-const name_ends = ascii_set(" \t\r\n=:>,;|\{}[]()")
+const field_name_ends = ascii_set(" \t\r\n=:>,;|\{}[]()")
 
 // `name` is as it's written, with any quotes, and `start` is where the value starts. One that
 // `is_inside` is in an object, or follows a comma that may be part of another's value.
@@ -20,7 +19,7 @@ data Bracket {
 
 // Whether it begins with name=value.
 pub fn begins_with_field(line: [u8]) -> Bool {
-  name_end = line.find_in_or_end(name_ends)
+  name_end = line.find_in_or_end(field_name_ends)
   name_end > 0 and line.get(name_end) == '='
 }
 
@@ -33,7 +32,7 @@ pub fn first_own<T>(line: [u8], names: [Text], read: fn(Field) -> T?) -> T? {
   var at = 0, is_in_value = false
   while at < line.size {
     byte = line[at]
-    if not name_ends.has(byte) {
+    if not field_name_ends.has(byte) {
       end = end_of_word(line, at)
       may_be_name = not is_in_value or line[at - 1] is ',' | ';' | '|'
       if may_be_name and is_one_of(line[at..end], names) and start_after(line, end) is some(start) {
@@ -86,7 +85,7 @@ fn end_of_word(line: [u8], start: Int) -> Int {
 
   // In a browser, this is quicker than `find_in_or_end`.
   var end = start
-  while end < line.size and not name_ends.has(line[end]) { end += 1 }
+  while end < line.size and not field_name_ends.has(line[end]) { end += 1 }
 
   end
 }
@@ -137,7 +136,7 @@ fn bracketed_size(value: [u8]) -> Int? {
 }
 
 // The digits that start here, unless they're only part of something like 500ms or 500.5.
-pub fn number_at(line: [u8], start: Int) -> [u8]? {
+pub fn bare_digits_at(line: [u8], start: Int) -> [u8]? {
   end = line.skip(start, digits)
   if line[end..] is ['a'..='z' | 'A'..='Z' | '_' | '-', ..] | ['.', '0'..='9', ..] { return none }
   line[start..end]

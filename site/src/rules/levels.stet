@@ -1,4 +1,5 @@
 // How serious a message says that it is.
+import ./characters { capitals, digits }
 import ./field_values
 import ./shapes
 import ./spelling { spells_level }
@@ -9,8 +10,6 @@ pub type Level = routine | warning | error
 const furthest_word = 5
 const separators = ascii_set_where(c => c is not 'a'..='z' | 'A'..='Z' | '-' | '_')
 const field_marks = ascii_set(`={"`)
-const digits = ascii_set("0123456789")
-const capitals = ascii_set_where(c => c is 'A'..='Z')
 const quotes = ascii_set(`"'`)
 const pino_name = `"level"`
 const field_names: List<Text> = ["level", "lvl", "severity"]
@@ -81,7 +80,7 @@ fn value_level(line: [u8], field: field_values.Field) -> Level? {
   if field.name == pino_name.bytes
       and field.is_inside
       and line.get(field.start) is some('0'..='9') {
-    return numbered(try field_values.number_at(line, field.start))
+    return numbered(try field_values.bare_digits_at(line, field.start))
   }
 
   named(line[line.skip(field.start, quotes)..].cut_in(separators).0)
@@ -143,7 +142,7 @@ pub fn pino_level(line: [u8], shape: Str) -> Level? {
     depth += passed.count(byte => byte == '{') - passed.count(byte => byte == '}')
     from += offset + pino_name.size
     if depth == 1 and field_values.start_after(line, from) is some(start) {
-      level = try numbered(try field_values.number_at(line, start))
+      level = try numbered(try field_values.bare_digits_at(line, start))
       return stated_level(shape.cut_text(pino_name).0) else level
     }
   }

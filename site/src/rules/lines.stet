@@ -1,6 +1,7 @@
 // What one line says about itself: when it was written, and whether it looks like part of a trace.
 import fnv
 
+import ./characters { letters, spaces }
 import ./date_words { opens_stamp }
 import ./field_values
 import ./levels { Level }
@@ -17,10 +18,7 @@ import ./stamps { Stamp }
 
 part lines_proofs
 
-const spaces = ascii_set(" ")
-const letters = ascii_set_where(c => c is 'a'..='z' | 'A'..='Z')
-
-const name_ends =
+const compose_name_ends =
   ascii_set_where(c => not (letters.has(c) or c is '0'..='9' | '-' | '_' | '.' | '@'))
 
 // The host and program that syslog names, or the process that Heroku or foreman does.
@@ -304,8 +302,8 @@ fn without_container(line: [u8]) -> [u8] {
   (name, some(rest)) = line.cut('|') else return line
   is_container = name.ends_with(" ") and not name.trim().has(' ') and not name.has(':')
   spec name_end = name.trim_end_chars(spaces).size
-  prove if is_container and name[..name_end].find_in(name_ends) is none {
-    line.find_in_or_end(name_ends) == name_end and line.skip(name_end, spaces) == name.size
+  prove if is_container and name[..name_end].find_in(compose_name_ends) is none {
+    line.find_in_or_end(compose_name_ends) == name_end and line.skip(name_end, spaces) == name.size
   }
 
   if is_container and may_be_service(name) { rest.strip_prefix(" ") else rest } else { line }
@@ -316,7 +314,7 @@ fn may_be_service(padded: [u8]) -> Bool {
   name = padded.trim_end_chars(spaces)
   match padded[0] {
     'a'..='z' => true
-    'A'..='Z' | '0'..='9' => name.find_in(name_ends) is none
+    'A'..='Z' | '0'..='9' => name.find_in(compose_name_ends) is none
       and name.find_in(letters) is not none
       and not levels.is_level_word(name)
     else => false

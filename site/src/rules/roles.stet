@@ -1,4 +1,5 @@
 // What a line looks like, once its prefix is gone. traces.stet decides by its neighbors what it is.
+import ./characters { is_number }
 import ./levels
 import ./shapes
 import ./spelling { spells_level, spells_trace }
@@ -33,7 +34,6 @@ pub table Role | marks_trace: Bool | is_prose: Bool | tells_kind: Bool {
   plain        | false             | true           | true
 }
 
-const digits = ascii_set("0123456789")
 const carets = ascii_set("^~")
 
 const beginnings: List<(Text, Role)> = [
@@ -180,5 +180,3 @@ fn named_role(words: [u8]) -> Role {
 
 // Whether it ends in a line's number, as "main.go:12" does.
 fn is_place(text: [u8]) -> Bool { text.cut_last(':').1 is some(line) and is_number(line) }
-
-fn is_number(text: [u8]) -> Bool { not text.is_empty() and text.skip(0, digits) == text.size }

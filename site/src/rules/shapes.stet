@@ -1,5 +1,6 @@
 // A line's shape is its text with a star in place of each number and identifier, so messages that
 // differ only in those have the same shape.
+import ./characters { capitals, digits, letters }
 import ./field_values
 
 pub const blank_mark = "*"
@@ -12,11 +13,8 @@ const email_bytes = ascii_set_where(c => word_bytes.has(c) or c is '.' | '+' | '
 const address_bytes = ascii_set("0123456789abcdefABCDEF:")
 const shortest_address = 7
 const hex_letters = ascii_set("abcdefABCDEF")
-const digits = ascii_set("0123456789")
 const name_joints = ascii_set("_-")
 const uuid_size = 36
-const letters = ascii_set_where(c => c is 'a'..='z' | 'A'..='Z')
-const capitals = ascii_set_where(c => c is 'A'..='Z')
 const quotes = ascii_set(`"'\`)
 
 // What may stand between the parts of one value, such as 10.0.0.1:80 or a list of ids.
@@ -128,7 +126,7 @@ pub fn has_server_error(shape: [u8]) -> Bool {
 
 // Whether the number that starts here is an HTTP status. The word before it is its key.
 fn is_status(line: [u8], key_start: Int, key_end: Int, at: Int) -> Bool {
-  if field_values.number_at(line, at) is none { return false }
+  if field_values.bare_digits_at(line, at) is none { return false }
   if line[key_start..key_end] is "status" | "status_code" | "statusCode"
       and field_values.start_after(line, key_end) is some(start) {
     // In an address's query, it's only something that was asked for.

@@ -2,6 +2,7 @@
 // for that first, and then for a date before it and a zone after it.
 import time { Date }
 
+import ./characters { digits }
 import ./date_words { opens_stamp }
 import ./dates { Day }
 import ./field_values
@@ -14,7 +15,6 @@ pub const day_ms = 86_400_000
 
 // A time that's further into a line of plain text is taken to be part of its message.
 const furthest_stamp = 72
-const digits = ascii_set("0123456789")
 
 const time_keys: List<Text> = [
   `"ts"`,
@@ -287,6 +287,7 @@ fn epoch_at(line: [u8], start: Int) -> Stamp? {
   Stamp { start, end, day, ms_of_day: seconds % 86_400 * 1000 + ms, zone_minutes: 0 }
 }
 
+// The value of exactly `width` digits, whatever stands around them.
 fn number_at(line: [u8], at: Int, width: Size) -> Int? {
   spec has_digits = 0 <= at <= line.size - width
     and every i in at..at + width { line[i].is_digit() }

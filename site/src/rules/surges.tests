@@ -78,7 +78,7 @@ test "a surge can come thousands of years after its kind's opening" {
   expect sketch("2027-01-08 03:00:00 a\n" + "9027-01-08 03:00:00 a\n".repeat(20)) == "2-21 20 20 1"
 }
 
-// The ticket's words, followed minute by minute. It gives each surge's first and last minutes, its
+// README.md's rule, followed minute by minute. It gives each surge's first and last minutes, its
 // size, its highest count and its usual.
 fn model(counts: [Int]) -> List<(Int, Int, Int, Int, Int)> {
   var found = List<(Int, Int, Int, Int, Int)>()

@@ -46,7 +46,9 @@ pub view Plot(picture: Overview, children: view(), ...div) {
     }
     for mark in picture.marks {
       <div class="mark level-{mark.level.name}" style.left="{percent(mark.x)}%">
-        <span class="pin" data-tip={describe(mark)}><MarkCount count={mark.count}/></span>
+        <span class="pin" data-tip={tip_of(mark, "New", "new kind")}>
+          <MarkCount count={mark.count}/>
+        </span>
       </div>
     }
     for i, tick in picture.ticks key i {
@@ -62,11 +64,12 @@ pub view MarkCount(count: Int) {
   }
 }
 
-fn describe(mark: Mark) -> Text {
+// A mark that stands for one thing has the `label`, and one for several counts them by the `noun`.
+pub fn tip_of(mark: Mark, label: Str, noun: Str) -> Text {
   pattern = mark.pattern.first_chars(120)
   if mark.count == 1 {
-    "New: {pattern}"
+    "{label}: {pattern}"
   } else {
-    "{mark.count.with_commas()} new kinds, from {pattern}"
+    "{wording.counted(mark.count, noun)}, from {pattern}"
   }
 }

@@ -2,9 +2,8 @@
 // never hide each other.
 import browser
 
-import ../rules/overview { Mark }
 import ../state/minimap
-import ./plot { MarkCount, percent }
+import ./plot { MarkCount, percent, tip_of }
 
 pub view SurgeRow() {
   <div
@@ -17,19 +16,10 @@ pub view SurgeRow() {
         class="surge-mark level-{mark.level.name}"
         class.counted={mark.count > 1}
         style.left="{percent(mark.x)}%"
-        data-tip={describe(mark)}
+        data-tip={tip_of(mark, "Surge", "surge")}
       >
         <MarkCount count={mark.count}/>
       </span>
     }
   </div>
-}
-
-fn describe(mark: Mark) -> Text {
-  pattern = mark.pattern.first_chars(120)
-  if mark.count == 1 {
-    "Surge: {pattern}"
-  } else {
-    "{mark.count.with_commas()} surges, from {pattern}"
-  }
 }
