@@ -158,6 +158,9 @@ fn unnamed_level(texts: [Text], facts: [Line], entry: Span, shape: Str) -> Level
   if has_server_error(shape) { :error } else { coded }
 }
 
+// If it doesn't, the strip, the surges and the pauses all go by lines.
+pub fn Logbook.does_time_pass(self) -> Bool { @duration_ms > 0 }
+
 // The number that people know an entry by, which is that of its first line.
 pub fn Logbook.line_number(self, entry: Size) -> Int { @entries[entry].start + 1 }
 
@@ -214,7 +217,7 @@ pub fn Logbook.surge_at(self, entry: Size) -> Surge? {
 
 // Such as "From 03:10:00 to 03:11:29, 60 entries, up to 30 a minute, usually at most 1".
 pub fn Logbook.surge_note(self, surge: Surge) -> Text {
-  rate = if @duration_ms > 0 { "a minute" } else { "per 1,000 lines" }
+  rate = if @does_time_pass() { "a minute" } else { "per 1,000 lines" }
   [
     "From {@moment_of(surge.first)} to {@moment_of(surge.last)}",
     "{surge.size.with_commas()} entries",

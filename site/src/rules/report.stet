@@ -155,7 +155,7 @@ fn surger(log: Logbook, surge: Surge) -> Finding {
 fn returner(log: Logbook, pause: Pause) -> Finding {
   claim result.kind == pause.kind and result.heading is :came_back and result.entry == pause.last
 
-  length = if log.duration_ms > 0 {
+  length = if log.does_time_pass() {
     wording.duration(pause.length)
   } else {
     counted(pause.length, "line")

@@ -35,7 +35,7 @@ pub fn Scale.new(log: Logbook, wanted: Axis) -> Scale {
     position == if result.axis is :time { log.gaps[..at + 1].sum() } else { log.entries[at].start }
   }
 
-  axis = if log.duration_ms > 0 { wanted } else { Axis.line }
+  axis = if log.does_time_pass() { wanted } else { Axis.line }
   var positions = List<Int>(), elapsed = 0
   for at, entry in log.entries {
     elapsed += log.gaps[at]

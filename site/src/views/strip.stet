@@ -163,7 +163,7 @@ view Legend(pointed: Pointed?) {
         </span>
       }
     </span>
-    if viewer.log.duration_ms > 0 {
+    if viewer.log.does_time_pass() {
       <div class="segmented" role="group" aria-label="Axis">
         for axis in Axis.all {
           <button
