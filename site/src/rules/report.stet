@@ -4,13 +4,13 @@ import ./logbook { Logbook, is_time_across }
 import ./surges { Surge }
 import ./wording { counted }
 
-pub table Heading | title: Str {
-  began           | "Began"
-  surged          | "Surged"
-  stopped         | "Stopped"
-  came_back       | "Paused and came back"
-  both            | "Began and stopped"
-  unclear         | "Too near the log's end to tell"
+pub table Heading   | title: Str {
+  began             | "Began"
+  surged            | "Surged"
+  stopped           | "Stopped"
+  came_back         | "Paused and came back"
+  began_and_stopped | "Began and stopped"
+  unclear           | "Too near the log's end to tell"
 }
 
 // `entry` is the place to look at: where the kind or its surge began, or else where it stopped or
@@ -23,7 +23,7 @@ pub data Report { from: Size, to: Size, elapsed_ms: Int?, lines: Int, findings: 
 // The kind is under this heading, or under "Began and stopped".
 spec fn lists(findings: [Finding], kind: Size, heading: Heading) -> Bool {
   any finding in findings {
-    finding.kind == kind and (finding.heading == heading or finding.heading is :both)
+    finding.kind == kind and (finding.heading == heading or finding.heading is :began_and_stopped)
   }
 }
 
@@ -67,14 +67,15 @@ pub fn Report.new(log: Logbook, a: Size, b: Size) -> Report {
     to,
     elapsed_ms: log.elapsed_ms(from, to),
     lines: log.entries[to].end - log.entries[from].start,
-    findings: newcomers(log, comparison.began(log, from, to), stops)
-      + surgers(log, from, to)
-      + veterans(log, from, stops)
-      + comparison.came_back(log, from, to).map(pause => returner(log, pause)),
+    findings: began_findings(log, comparison.began(log, from, to), stops)
+      + surged_findings(log, from, to)
+      + stopped_findings(log, from, stops)
+      + comparison.came_back(log, from, to).map(pause => came_back_finding(log, pause)),
   }
 }
 
-fn newcomers(log: Logbook, begun: [Size], stops: [Stop]) -> List<Finding> {
+// A kind that stops too is under "Began and stopped".
+fn began_findings(log: Logbook, begun: [Size], stops: [Stop]) -> List<Finding> {
   proved require has_each_kind_once(stops)
   proved require every stop in stops {
     stop.fate is not :unclear or log.census.kind_of.count_of(stop.kind) != 1
@@ -83,7 +84,8 @@ fn newcomers(log: Logbook, begun: [Size], stops: [Stop]) -> List<Finding> {
   claim result.size == begun.size
   claim every at, kind in begun {
     result[at].kind == kind
-      and result[at].heading == if has_stopped(stops, kind) { Heading.both } else { Heading.began }
+      and result[at].heading
+        == if has_stopped(stops, kind) { Heading.began_and_stopped } else { Heading.began }
   }
 
   stop_of = Map.of(stops, stop => (stop.kind, stop))
@@ -92,10 +94,49 @@ fn newcomers(log: Logbook, begun: [Size], stops: [Stop]) -> List<Finding> {
     stop.kind == kind and any other in stops { other == stop }
   }
 
-  begun.map(kind => newcomer(log, kind, stop_of.get(kind)))
+  begun.map(kind => began_finding(log, kind, stop_of.get(kind)))
 }
 
-fn veterans(log: Logbook, from: Size, stops: [Stop]) -> List<Finding> {
+fn began_finding(log: Logbook, kind: Size, ending: Stop?) -> Finding {
+  claim result.kind == kind and result.heading is :began | :began_and_stopped
+  claim (result.heading is :began_and_stopped)
+    == (ending is some(stop) and (stop.fate is not :unclear or log.census.kinds[kind].count == 1))
+
+  (entry, count) = (log.census.kinds[kind].first, log.census.kinds[kind].count)
+  since = log.moment_of(entry)
+  (heading, note) = match ending {
+    some(_) if count == 1 => (Heading.began_and_stopped, "Once, at {since}")
+    some(stop) if stop.fate != :unclear =>
+      (Heading.began_and_stopped, "From {since} to {stop_note(log, stop)}")
+    else => (Heading.began, "First at {since}")
+  }
+
+  Finding { kind, heading, entry, note }
+}
+
+fn surged_findings(log: Logbook, from: Size, to: Size) -> List<Finding> {
+  proved require from <= to < log.entries.size
+  claim every finding in result { finding.heading is :surged }
+  claim every id, own in log.surges.of_kind {
+    (any finding in result { finding.kind == id })
+      == any surge in own { surges_in(log, surge, from, to) }
+  }
+
+  comparison.surged(log, from, to).map(surge => surged_finding(log, surge))
+}
+
+fn surged_finding(log: Logbook, surge: Surge) -> Finding {
+  claim result.kind == log.census.kind_of[surge.first]
+    and result.heading is :surged
+    and result.entry == surge.first
+
+  kind = log.census.kind_of[surge.first]
+  Finding { kind, heading: :surged, entry: surge.first, note: log.surge_note(surge) }
+}
+
+// These are the kinds that were known before the stretch. Those too near the end to tell are here
+// too.
+fn stopped_findings(log: Logbook, from: Size, stops: [Stop]) -> List<Finding> {
   claim every finding in result {
     finding.heading is :unclear
       or (finding.heading is :stopped and has_stopped(stops, finding.kind))
@@ -105,26 +146,12 @@ fn veterans(log: Logbook, from: Size, stops: [Stop]) -> List<Finding> {
     if kind.first < from and has_stopped(stops, id) { lists(result, id, :stopped) }
   }
 
-  stops.filter(stop => log.census.kinds[stop.kind].first < from).map(stop => veteran(log, stop))
+  stops
+    .filter(stop => log.census.kinds[stop.kind].first < from)
+    .map(stop => stopped_finding(log, stop))
 }
 
-fn newcomer(log: Logbook, kind: Size, ending: Stop?) -> Finding {
-  claim result.kind == kind and result.heading is :began | :both
-  claim (result.heading is :both)
-    == (ending is some(stop) and (stop.fate is not :unclear or log.census.kinds[kind].count == 1))
-
-  (entry, count) = (log.census.kinds[kind].first, log.census.kinds[kind].count)
-  since = log.moment_of(entry)
-  (heading, note) = match ending {
-    some(_) if count == 1 => (Heading.both, "Once, at {since}")
-    some(stop) if stop.fate != :unclear => (Heading.both, "From {since} to {stop_note(log, stop)}")
-    else => (Heading.began, "First at {since}")
-  }
-
-  Finding { kind, heading, entry, note }
-}
-
-fn veteran(log: Logbook, stop: Stop) -> Finding {
+fn stopped_finding(log: Logbook, stop: Stop) -> Finding {
   claim result.kind == stop.kind
   claim result.heading == if stop.fate is :unclear { Heading.unclear } else { Heading.stopped }
 
@@ -132,27 +159,7 @@ fn veteran(log: Logbook, stop: Stop) -> Finding {
   Finding { kind: stop.kind, heading, entry: stop.last, note: "Last at {stop_note(log, stop)}" }
 }
 
-fn surgers(log: Logbook, from: Size, to: Size) -> List<Finding> {
-  proved require from <= to < log.entries.size
-  claim every finding in result { finding.heading is :surged }
-  claim every id, own in log.surges.of_kind {
-    (any finding in result { finding.kind == id })
-      == any surge in own { surges_in(log, surge, from, to) }
-  }
-
-  comparison.surged(log, from, to).map(surge => surger(log, surge))
-}
-
-fn surger(log: Logbook, surge: Surge) -> Finding {
-  claim result.kind == log.census.kind_of[surge.first]
-    and result.heading is :surged
-    and result.entry == surge.first
-
-  kind = log.census.kind_of[surge.first]
-  Finding { kind, heading: :surged, entry: surge.first, note: log.surge_note(surge) }
-}
-
-fn returner(log: Logbook, pause: Pause) -> Finding {
+fn came_back_finding(log: Logbook, pause: Pause) -> Finding {
   claim result.kind == pause.kind and result.heading is :came_back and result.entry == pause.last
 
   length = if log.does_time_pass() {
@@ -179,8 +186,8 @@ pub fn Report.under(self, heading: Heading) -> List<Finding> {
 }
 
 pub fn Report.totals(self) -> Text {
-  began = @findings.count(finding => finding.heading is :began | :both)
-  stopped = @findings.count(finding => finding.heading is :stopped | :both)
+  began = @findings.count(finding => finding.heading is :began | :began_and_stopped)
+  stopped = @findings.count(finding => finding.heading is :stopped | :began_and_stopped)
   came_back = @findings.count(finding => finding.heading is :came_back)
   surged = @findings.count(finding => finding.heading is :surged)
   var text = "{counted(began, "kind")} of message began, and {stopped.with_commas()} stopped."

@@ -19,7 +19,7 @@ test "nine kinds pause and come back in the sample's outage" {
   expect not log.surges.begins_at.has(true)  // Its floods are all of new kinds.
 
   report = Report(log, log.entry_of_line(18_931), log.entry_of_line(191_731))
-  expect (report.under(:stopped).size, report.under(:both).size) == (1, 15)
+  expect (report.under(:stopped).size, report.under(:began_and_stopped).size) == (1, 15)
 
   found = report.under(:came_back)
   expect found.size == 9
