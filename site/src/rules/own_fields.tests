@@ -184,3 +184,38 @@ test time_in {
   "{"a".repeat(68)} 03:00:00"                  => "03:00:00"
   "{"a".repeat(69)} 03:00:00"                  => "line 1"
 }
+
+test "a line's own field is never nested or quoted, but a JSON line's time may be" {
+  expect level_in(`{"a":{"level":"error"},"level":"info"}`) == :routine
+  expect level_in(`{"a":'"level":"error"',"level":"info"}`) == :routine
+  expect time_in(`a={"time":"01:00:00"} time=03:00:00`) == "03:00:00"
+  expect time_in(`{"a":{"time":"01:00:00"},"time":"03:00:00"}`) == "01:00:00"
+  expect time_in(`{"a":'"time":"01:00:00"',"time":"03:00:00"}`) == "01:00:00"
+}
+
+test "only a JSON line's time field may have capitals in its name" {
+  expect time_in(`{"took":"00:00:05","Time":"03:00:00"}`) == "03:00:00"
+  expect time_in("took=00:00:05 Time=03:00:00") == "00:00:05"
+  expect level_in(`{"Message":"could not reach db","Level":"Error"}`) == :routine
+}
+
+test "pino's number in another field's value goes by a count of braces, even quoted ones" {
+  (line, level) = each(
+    (`msg='got {"level":50}'`, Level.error),
+    (`tanks=[{"level":50}]`, Level.error),
+    (`tank={"a":{"level":50}}`, Level.routine),
+    (`open="{" tank={"level":50}`, Level.routine),
+    (`a={"level":3} b={"level":50}`, Level.routine),
+  )
+  expect level_in(line) == level
+}
+
+test "a field after a bracket that never closes comes before one that may be in a value" {
+  (line, level) = each(
+    ("a=1,level=warn mood=:( level=error", Level.error),
+    ("a=1,level=warn mood=:( level=error :)", Level.warning),
+    ("a=1,level=warn mood=:( f(b level=info) level=error", Level.error),
+    ("a=1,level=warn f(b level=info) level=error", Level.routine),
+  )
+  expect level_in(line) == level
+}
