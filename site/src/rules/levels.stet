@@ -1,5 +1,6 @@
 // How serious a message says that it is.
 import ./characters { capitals, digits }
+import ./field_search
 import ./field_values
 import ./shapes
 import ./spelling { spells_level }
@@ -64,7 +65,7 @@ pub fn level_before_fields(shape: Str, names: Str = "") -> Level? {
   opening_level(words_of(shape[..fields_start].trim_prefix(names)))
 }
 
-pub fn begins_with_fields(text: [u8]) -> Bool {
+pub fn has_no_words_before_fields(text: [u8]) -> Bool {
   (before, after) = text.trim_start().cut_in(field_marks)
   after is not none and not before.any(byte => byte.is_space())
 }
@@ -73,10 +74,10 @@ pub fn begins_with_fields(text: [u8]) -> Bool {
 // number or a quote.
 pub fn field_level(line: [u8]) -> Level? {
   if not field_names.any(name => line.contains(name)) { return none }
-  field_values.first_own(line, field_names, field => value_level(line, field))
+  field_search.first_own(line, field_names, field => value_level(line, field))
 }
 
-fn value_level(line: [u8], field: field_values.Field) -> Level? {
+fn value_level(line: [u8], field: field_search.Field) -> Level? {
   if field.name == pino_name.bytes
       and field.is_inside
       and line.get(field.start) is some('0'..='9') {
@@ -135,19 +136,9 @@ pub fn klog_level(words: [u8]) -> Level? {
 // value. A level that's stated before that, in the line's shape, outranks it.
 pub fn pino_level(line: [u8], shape: Str) -> Level? {
   if not shape.contains(pino_name) { return none }
-
-  var depth = 0, from = 0
-  while line[from..].find_bytes(pino_name) is some(offset) {
-    passed = line[from..from + offset]
-    depth += passed.count(byte => byte == '{') - passed.count(byte => byte == '}')
-    from += offset + pino_name.size
-    if depth == 1 and field_values.start_after(line, from) is some(start) {
-      level = try numbered(try field_values.bare_digits_at(line, start))
-      return stated_level(shape.cut_text(pino_name).0) else level
-    }
-  }
-
-  none
+  start = try field_search.first_in_one_brace(line, pino_name)
+  level = try numbered(try field_values.bare_digits_at(line, start))
+  stated_level(shape.cut_text(pino_name).0) else level
 }
 
 fn numbered(number: [u8]) -> Level? {

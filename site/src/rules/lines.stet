@@ -3,7 +3,7 @@ import fnv
 
 import ./characters { letters, spaces }
 import ./date_words { opens_stamp }
-import ./field_values
+import ./field_search
 import ./levels { Level }
 import ./processes
 import ./roles { Role, role_of }
@@ -108,7 +108,7 @@ fn margin_of(texts: [Text]) -> Int {
     invariant (margin else 0) >= 0
 
     (_, text) = split_sender(line.trim_end())
-    if field_values.begins_with_field(text) { continue }  // That saves looking for its time.
+    if field_search.is_logfmt(text) { continue }  // That saves looking for its time.
     rest = after_leading(text, stamps.find(text)) else continue
     words = rest.trim_start()
     if words.is_empty() { continue }
@@ -271,7 +271,7 @@ pub fn Line.field_level(self, text: [u8], shape: Str) -> Level? {
   level = try levels.field_level(text[from..])
 
   // Most such lines have no words before their fields, which is quick to see.
-  if levels.begins_with_fields(text[max(@shape_start(text), @names_end)..]) { return level }
+  if levels.has_no_words_before_fields(text[max(@shape_start(text), @names_end)..]) { return level }
   levels.level_before_fields(shape, names: shapes.shape_of(@names(text))) else level
 }
 

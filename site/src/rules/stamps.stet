@@ -5,6 +5,7 @@ import time { Date }
 import ./characters { digits }
 import ./date_words { opens_stamp }
 import ./dates { Day }
+import ./field_search
 import ./field_values
 import ./spelling {
   begins_with_time, is_clock_at, is_long_number_at, is_timed_level, is_timed_trace, may_have_time,
@@ -16,7 +17,7 @@ pub const day_ms = 86_400_000
 // A time that's further into a line of plain text is taken to be part of its message.
 const furthest_stamp = 72
 
-const time_keys: List<Text> = [
+const json_keys: List<Text> = [
   `"ts"`,
   `"time"`,
   `"timestamp"`,
@@ -55,9 +56,9 @@ pub fn find(line: [u8]) -> Stamp? {
   if line.starts_with("-- ") and line.ends_with(" --") { return none }
 
   if epoch_at(line, 0) is some(stamp) { return stamp }
-  if field_values.begins_with_field(line) and logfmt_time(line) is some(stamp) { return stamp }
+  if field_search.is_logfmt(line) and logfmt_time(line) is some(stamp) { return stamp }
   is_json = line.starts_with("\{")
-  if is_json and time_field(line) is some(stamp) { return stamp }
+  if is_json and json_time(line) is some(stamp) { return stamp }
   first_clock(line, 1, if is_json { line.size } else { min(line.size, furthest_stamp) })
 }
 
@@ -236,21 +237,15 @@ fn zone_at(line: [u8], at: Int) -> (Int?, Int) {
 }
 
 // The first field of a JSON line that's named as its time, and has one.
-fn time_field(line: [u8]) -> Stamp? {
+fn json_time(line: [u8]) -> Stamp? {
   claim if result is some(stamp) { opens_stamp(line, stamp.start) }
   claim result is none or may_have_time(line)
 
-  for colon in 1..line.size {
-    if line[colon] != ':' or line[colon - 1] != '"' { continue }
-    if not time_keys.any(name => line[..colon].ends_with_no_case_ascii(name)) { continue }
-    value = if line.get(colon + 1) == ' ' { colon + 2 } else { colon + 1 }
+  field_search.first_at_any_depth(line, json_keys, value => {
     start = if line.get(value) == '"' { value + 1 } else { value }
     end = if start > value { start + line[start..].find_or_end('"') } else { start }
-    if epoch_at(line, start) is some(stamp) { return stamp }
-    if first_clock(line, start, end) is some(stamp) { return stamp }
-  }
-
-  none
+    epoch_at(line, start) else first_clock(line, start, end)
+  })
 }
 
 // The same, for a line of name=value fields. With no quotes, a time may run on past a space.
@@ -258,7 +253,7 @@ fn logfmt_time(line: [u8]) -> Stamp? {
   claim if result is some(stamp) { opens_stamp(line, stamp.start) }
   claim result is none or may_have_time(line)
 
-  field_values.first_own(line, logfmt_keys, field => {
+  field_search.first_own(line, logfmt_keys, field => {
     if line[field.start - 1] != '=' { return none }
     end = min(line.size, field.start + furthest_stamp)
     stamp = try first_clock(line, field.start, end)
