@@ -7,7 +7,6 @@ import ./field_search
 import ./levels { Level }
 import ./processes
 import ./roles { Role, role_of }
-import ./shapes
 import ./spans { Span }
 import ./spelling {
   after_container, after_stream, after_time, begins_with_time, has_container, is_level_line,
@@ -39,32 +38,6 @@ pub data Line {
   leading_times: Int = 0,
   source: Source? = none,
   process: Span? = none,
-}
-
-pub spec fn joined(lines: [Text]) -> [u8] { lines.flat_map(line => line.bytes) }
-
-// Each ends at its first line feed, which only the last may lack.
-pub spec fn are_lines(lines: [Text]) -> Bool {
-  every at, line in lines {
-    line.size > 0
-      and (line[line.size - 1] == '\n' or at == lines.size - 1)
-      and every i in 0..line.size - 1 { line[i] != '\n' }
-  }
-}
-
-// Each line keeps its ending, so that nothing of the original is lost.
-pub fn split_lines(text: Str) -> List<Text> {
-  claim joined(result) == text.bytes
-  claim are_lines(result)
-
-  var lines = List<Text>(), rest: Str = text
-  while not rest.is_empty() {
-    end = (rest.find('\n') else rest.size - 1) + 1
-    lines.push(rest[..end])
-    rest = rest[end..]
-  }
-
-  lines
 }
 
 // The lines on either side help to tell a collector's prefix from the start of a message.
@@ -237,48 +210,6 @@ pub fn Line.mentions_time(self) -> Bool {
     1 => @has_inner_time
     else => false
   }
-}
-
-// The line's shape, leaving out its timestamps and its process.
-pub fn Line.shape(self, text: [u8]) -> Text {
-  start = @shape_start(text)
-  within = if @leading_times == 0 { @stamp } else { @inner_stamp }
-  stamp = within else return @shape_of_words(text, text[start..])
-  @shape_of_words(text, concat([text[start..stamp.start], shapes.blank_mark, text[stamp.end..]]))
-}
-
-// klog's letter outranks a level between hyphens.
-fn Line.shape_of_words(self, text: [u8], words: [u8]) -> Text {
-  if levels.klog_level(text[@words_start..]) is not none { return shapes.shape_of(words) }
-  levels.spaced_shape(words, @names(text).size) else shapes.shape_of(words)
-}
-
-// A shape starts after the line's process, and after a time that the line begins with.
-fn Line.shape_start(self, text: [u8]) -> Int {
-  from = @process?.end else 0
-  stamp = @stamp else return from
-  if @leading_times == 0 { return from }
-  max(from, if text.get(stamp.end) == ']' { stamp.end + 1 } else { stamp.end })
-}
-
-// The names from Compose or syslog that its shape starts with.
-fn Line.names(self, text: [u8]) -> [u8] { text[min(@shape_start(text), @names_end)..@names_end] }
-
-// If it has a level field of its own, only a level before all of its fields outranks that.
-pub fn Line.field_level(self, text: [u8], shape: Str) -> Level? {
-  is_json = text.get(@words_start) == '{' and not text[..@words_start].has('=')
-  from = if is_json { @words_start } else { @process?.end else 0 }
-  level = try levels.field_level(text[from..])
-
-  // Most such lines have no words before their fields, which is quick to see.
-  if levels.has_no_words_before_fields(text[max(@shape_start(text), @names_end)..]) { return level }
-  levels.level_before_fields(shape, names: shapes.shape_of(@names(text))) else level
-}
-
-// A process's name tells kinds apart, so it goes back in front once the level has been read.
-pub fn Line.with_process(self, text: [u8], shape: Str) -> Text {
-  place = @process else return shape
-  "{shapes.shape_of(text[place.start..place.end])} {shape}"
 }
 
 // Returns the place of PM2's or kubectl's prefix, and the line without that or Compose's.

@@ -1,14 +1,16 @@
 // A log that has been read: its lines, joined into entries, with each one's kind and time.
 import ./colors { uncolored }
+import ./entry_shapes { entry_shape }
 import ./kinds { Census }
 import ./learning
 import ./levels { Level }
-import ./lines { Line, are_lines, examine_all, joined, split_lines }
+import ./lines { Line, examine_all }
 import ./log_clock
 import ./pace
 import ./shapes { has_server_error }
 import ./spans { Span, tiles }
 import ./spelling { is_level_line, is_trace_line, spells_crash }
+import ./splitting { are_lines, joined, split_lines }
 import ./stamps
 import ./surges { Surge, Surges, follow_the_rule }
 import ./traces { is_sure_message }
@@ -100,7 +102,7 @@ pub fn Logbook.new(text: Str, now: Moment = Moment.epoch()) -> Logbook {
   shapes = entries.map(entry => entry_shape(plain, facts, entry))
   patterns = learning.patterns_of(List.filled_by(entries.size, at => {
     head = entries[at].start
-    facts[head].with_process(plain[head], shapes[at])
+    entry_shapes.with_process(facts[head], plain[head], shapes[at])
   }))
 
   named = levels.levels_of(shapes)
@@ -124,22 +126,6 @@ pub fn Logbook.new(text: Str, now: Moment = Moment.epoch()) -> Logbook {
   }
 }
 
-// A new exception under a familiar message is news, so an entry's shape has all that comes above
-// its trace, and the exceptions in that. It leaves out frames, since one failure has many callers.
-fn entry_shape(texts: [Text], facts: [Line], entry: Span) -> Text {
-  var shape = facts[entry.start].shape(texts[entry.start])
-  var is_above_trace = not facts[entry.start].role.marks_trace
-  for at in entry.start + 1..entry.end {
-    role = facts[at].role
-    if role.marks_trace { is_above_trace = false }
-    if role.tells_kind or (is_above_trace and role is :indented) {
-      shape.add(" | {facts[at].shape(texts[at])}")
-    }
-  }
-
-  shape
-}
-
 spec fn own_level(texts: [Text], facts: [Line], entry: Span) -> Level {
   shape = entry_shape(texts, facts, entry)
   unnamed_level(texts, facts, entry, shape) else levels.level_of(shape)
@@ -153,13 +139,30 @@ fn unnamed_level(texts: [Text], facts: [Line], entry: Span, shape: Str) -> Level
 
   head = texts[entry.start].bytes
   coded = levels.klog_level(head[facts[entry.start].words_start..])
-    else facts[entry.start].field_level(head, shape)
+    else own_field_level(facts[entry.start], head, shape)
     else try levels.pino_level(head, shape)
   if has_server_error(shape) { :error } else { coded }
 }
 
 // If it doesn't, the strip, the surges and the pauses all go by lines.
 pub fn Logbook.does_time_pass(self) -> Bool { @duration_ms > 0 }
+
+// If it has a level field of its own, only a level before all of its fields outranks that.
+fn own_field_level(line: Line, text: [u8], shape: Str) -> Level? {
+  is_json = text.get(line.words_start) == '{' and not text[..line.words_start].has('=')
+  from = if is_json { line.words_start } else { line.process?.end else 0 }
+  level = try levels.field_level(text[from..])
+
+  // Most such lines have no words before their fields, which is quick to see.
+  if levels.has_no_words_before_fields(
+    text[max(entry_shapes.shape_start(line, text), line.names_end)..]
+  ) {
+    return level
+  }
+
+  levels.level_before_fields(shape, names: shapes.shape_of(entry_shapes.names(line, text)))
+    else level
+}
 
 // The number that people know an entry by, which is that of its first line.
 pub fn Logbook.line_number(self, entry: Size) -> Int { @entries[entry].start + 1 }
