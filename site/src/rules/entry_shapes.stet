@@ -21,7 +21,7 @@ pub fn entry_shape(texts: [Text], facts: [Line], entry: Span) -> Text {
   shape
 }
 
-// The line's shape, leaving out its timestamps and its process.
+// The line's shape, leaving out its timestamps and any sure prefix.
 fn line_shape(line: Line, text: [u8]) -> Text {
   start = shape_start(line, text)
   within = if line.leading_times == 0 { line.stamp } else { line.inner_stamp }
@@ -35,25 +35,25 @@ fn line_shape(line: Line, text: [u8]) -> Text {
 
 // klog's letter outranks a level between hyphens.
 fn shape_of_words(line: Line, text: [u8], words: [u8]) -> Text {
-  if levels.klog_level(text[line.words_start..]) is not none { return shapes.shape_of(words) }
-  levels.spaced_shape(words, names(line, text).size) else shapes.shape_of(words)
+  if levels.klog_level(text[line.prefix.end..]) is not none { return shapes.shape_of(words) }
+  levels.spaced_shape(words, likely_prefix(line, text).size) else shapes.shape_of(words)
 }
 
-// A shape starts after the line's process, and after a time that the line begins with.
+// A shape starts after the line's sure prefix, and after a time that the line begins with.
 pub fn shape_start(line: Line, text: [u8]) -> Int {
-  from = line.process?.end else 0
+  from = line.prefix.sure?.end else 0
   stamp = line.stamp else return from
   if line.leading_times == 0 { return from }
   max(from, if text.get(stamp.end) == ']' { stamp.end + 1 } else { stamp.end })
 }
 
-// The names from Compose or syslog that its shape starts with.
-pub fn names(line: Line, text: [u8]) -> [u8] {
-  text[min(shape_start(line, text), line.names_end)..line.names_end]
+// The prefix from Compose or syslog that its shape starts with.
+pub fn likely_prefix(line: Line, text: [u8]) -> [u8] {
+  text[min(shape_start(line, text), line.prefix.likely_end)..line.prefix.likely_end]
 }
 
-// A process's name tells kinds apart, so it goes back in front once the level has been read.
-pub fn with_process(line: Line, text: [u8], shape: Str) -> Text {
-  place = line.process else return shape
+// The sender tells kinds apart, so a sure prefix goes back in front once the level has been read.
+pub fn with_sure_prefix(line: Line, text: [u8], shape: Str) -> Text {
+  place = line.prefix.sure else return shape
   "{shapes.shape_of(text[place.start..place.end])} {shape}"
 }

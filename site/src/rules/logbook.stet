@@ -102,7 +102,7 @@ pub fn Logbook.new(text: Str, now: Moment = Moment.epoch()) -> Logbook {
   shapes = entries.map(entry => entry_shape(plain, facts, entry))
   patterns = learning.patterns_of(List.filled_by(entries.size, at => {
     head = entries[at].start
-    entry_shapes.with_process(facts[head], plain[head], shapes[at])
+    entry_shapes.with_sure_prefix(facts[head], plain[head], shapes[at])
   }))
 
   named = levels.levels_of(shapes)
@@ -134,11 +134,11 @@ spec fn own_level(texts: [Text], facts: [Line], entry: Span) -> Level {
 // A level that the entry's shape may not show, and that outranks the words in it.
 fn unnamed_level(texts: [Text], facts: [Line], entry: Span, shape: Str) -> Level? {
   for at in entry.start + 1..entry.end {
-    if levels.is_crash(texts[at].bytes[facts[at].words_start..]) { return :error }
+    if levels.is_crash(texts[at].bytes[facts[at].prefix.end..]) { return :error }
   }
 
   head = texts[entry.start].bytes
-  coded = levels.klog_level(head[facts[entry.start].words_start..])
+  coded = levels.klog_level(head[facts[entry.start].prefix.end..])
     else own_field_level(facts[entry.start], head, shape)
     else try levels.pino_level(head, shape)
   if has_server_error(shape) { :error } else { coded }
@@ -149,18 +149,18 @@ pub fn Logbook.does_time_pass(self) -> Bool { @duration_ms > 0 }
 
 // If it has a level field of its own, only a level before all of its fields outranks that.
 fn own_field_level(line: Line, text: [u8], shape: Str) -> Level? {
-  is_json = text.get(line.words_start) == '{' and not text[..line.words_start].has('=')
-  from = if is_json { line.words_start } else { line.process?.end else 0 }
+  is_json = text.get(line.prefix.end) == '{' and not text[..line.prefix.end].has('=')
+  from = if is_json { line.prefix.end } else { line.prefix.sure?.end else 0 }
   level = try levels.field_level(text[from..])
 
   // Most such lines have no words before their fields, which is quick to see.
   if levels.has_no_words_before_fields(
-    text[max(entry_shapes.shape_start(line, text), line.names_end)..]
+    text[max(entry_shapes.shape_start(line, text), line.prefix.likely_end)..]
   ) {
     return level
   }
 
-  levels.level_before_fields(shape, names: shapes.shape_of(entry_shapes.names(line, text)))
+  levels.level_before_fields(shape, names: shapes.shape_of(entry_shapes.likely_prefix(line, text)))
     else level
 }
 

@@ -43,9 +43,9 @@ pub spec fn begins_with_word(text: [u8], word: [u8]) -> Bool {
   text.starts_with(word) and text.get(word.size) is none | some(' ' | '\t' | ':' | ']')
 }
 
-// In "FATAL-1  | up", that's only the start of a container's name.
+// In "FATAL-1  | up", that's only the start of Compose's prefix.
 pub spec fn spells_crash(line: [u8]) -> Bool {
-  (line.starts_with("FATAL") and not has_container(line)) or line.starts_with("panic:")
+  (line.starts_with("FATAL") and not has_compose_prefix(line)) or line.starts_with("panic:")
 }
 
 // Something in it is written like the middle of 07:12:36, or has ten digits in a row.
@@ -62,19 +62,19 @@ pub spec fn is_long_number_at(line: [u8], at: Int) -> Bool {
 }
 
 // The rest of a line after Compose's "web-1  | ", or else all of it.
-pub spec fn after_container(line: [u8]) -> [u8] {
+pub spec fn after_compose(line: [u8]) -> [u8] {
   bar = line.skip(line.find_in_or_end(name_ends), spaces)
-  if has_container(line) and line.get(bar + 1) == ' ' { line[bar + 2..] } else { line }
+  if has_compose_prefix(line) and line.get(bar + 1) == ' ' { line[bar + 2..] } else { line }
 }
 
-pub spec fn has_container(line: [u8]) -> Bool {
+pub spec fn has_compose_prefix(line: [u8]) -> Bool {
   name_end = line.find_in_or_end(name_ends)
   bar = line.skip(name_end, spaces)
-  name_end < bar and line.get(bar) == '|' and is_service(line[..name_end])
+  name_end < bar and line.get(bar) == '|' and is_compose_name(line[..name_end])
 }
 
 // It has a letter, and unless it begins with a small one, it isn't a level.
-spec fn is_service(name: [u8]) -> Bool {
+spec fn is_compose_name(name: [u8]) -> Bool {
   name.first() is some('a'..='z')
     or (name.first() is some('A'..='Z' | '0'..='9')
       and name.find_in(letters) is not none
@@ -150,7 +150,7 @@ pub spec fn repeats_logger(text: [u8], above: [u8]) -> Bool {
   name.ends_with(":") and above.contains(text[..level.size + 1 + name.size])
 }
 
-pub spec fn text_of(line: [u8]) -> [u8] { after_container(line.trim_end()) }
+pub spec fn text_of(line: [u8]) -> [u8] { after_compose(line.trim_end()) }
 
 // Behind a time, it takes a message with a level to show that an indent isn't part of the prefix.
 pub spec fn is_trace_line(lines: [Text], at: Int) -> Bool {
