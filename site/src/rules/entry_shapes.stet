@@ -1,6 +1,9 @@
 // Which of an entry's text goes into its shape. shapes.stet then blanks the numbers and
 // identifiers.
-import ./levels
+import ./characters { capitals }
+import ./level_clues
+import ./level_words
+import ./levels { Clue, Evidence, OwnField }
 import ./lines { Line }
 import ./shapes
 import ./spans { Span }
@@ -23,37 +26,57 @@ pub fn entry_shape(texts: [Text], facts: [Line], entry: Span) -> Text {
 
 // The line's shape, leaving out its timestamps and any sure prefix.
 fn line_shape(line: Line, text: [u8]) -> Text {
-  start = shape_start(line, text)
+  likely = line.likely_prefix(text)
   within = if line.leading_times == 0 { line.stamp } else { line.inner_stamp }
-  stamp = within else return shape_of_words(line, text, text[start..])
-  shape_of_words(line, text, concat([
-    text[start..stamp.start],
-    shapes.blank_mark,
-    text[stamp.end..],
-  ]))
+  undated = within.map(stamp => {
+    concat([text[likely.start..stamp.start], shapes.blank_mark, text[stamp.end..]])
+  })
+
+  words = if undated is some(changed) { changed[..] } else { text[likely.start..] }
+  spaced_shape(words, likely.size(), text[line.words_start..]) else shapes.shape_of(words)
 }
 
-// klog's letter outranks a level between hyphens.
-fn shape_of_words(line: Line, text: [u8], words: [u8]) -> Text {
-  if levels.klog_level(text[line.prefix.end..]) is not none { return shapes.shape_of(words) }
-  levels.spaced_shape(words, likely_prefix(line, text).size) else shapes.shape_of(words)
+// The shape that words such as "worker2-ERROR-down" have with spaces around those hyphens, if
+// that's then the level that they name. They begin with `prefix_size` bytes of a likely prefix.
+fn spaced_shape(words: [u8], prefix_size: Int, message: [u8]) -> Text? {
+  (start, end) = try hyphenated_level(words, prefix_size)
+  own_field = level_clues.field_level(words).map(level => OwnField { level })
+
+  // Beside a level field, the prefix is none of the message's words.
+  from = if own_field is none { 0 } else { prefix_size }
+  before = shapes.shape_of(words[from..start - 1])
+  if not level_words.has_room_for_level("{before} - ") { return none }
+
+  spaced = concat([words[..start - 1], " - ", words[start..end], " - ", words[end + 1..]])
+  shape = shapes.shape_of(spaced)
+  evidence = Evidence {
+    klog_letter: level_clues.klog_letter(message),
+    pino_number: level_clues.pino_number(words, shape),
+    own_field,
+    shape,
+  }
+
+  // With its spaces, the word would be one of these clues.
+  clue = if level_words.has_fields(before) { Clue.early_word } else { Clue.word_before_fields }
+  if evidence.outranks(clue) { none } else { evidence.shape }
 }
 
-// A shape starts after the line's sure prefix, and after a time that the line begins with.
-pub fn shape_start(line: Line, text: [u8]) -> Int {
-  from = line.prefix.sure?.end else 0
-  stamp = line.stamp else return from
-  if line.leading_times == 0 { return from }
-  max(from, if text.get(stamp.end) == ']' { stamp.end + 1 } else { stamp.end })
-}
+// Where the first level in capitals that's between two hyphens starts and ends.
+fn hyphenated_level(words: [u8], from: Int) -> (Int, Int)? {
+  var end = from
+  while words[end..].find('-') is some(offset) {
+    start = end + offset + 1
+    end = words.skip(start, capitals)
+    if end > start and words.get(end) == '-' and level_words.is_level_word(words[start..end]) {
+      return (start, end)
+    }
+  }
 
-// The prefix from Compose or syslog that its shape starts with.
-pub fn likely_prefix(line: Line, text: [u8]) -> [u8] {
-  text[min(shape_start(line, text), line.prefix.likely_end)..line.prefix.likely_end]
+  none
 }
 
 // The sender tells kinds apart, so a sure prefix goes back in front once the level has been read.
 pub fn with_sure_prefix(line: Line, text: [u8], shape: Str) -> Text {
-  place = line.prefix.sure else return shape
+  place = line.sure_prefix else return shape
   "{shapes.shape_of(text[place.start..place.end])} {shape}"
 }

@@ -1,4 +1,5 @@
 // Sorts entries into kinds of message, by their patterns and levels.
+import ./level_clues
 import ./levels { Level }
 
 // `first` and `last` are the entries where it first and last appears.
@@ -6,7 +7,7 @@ pub data Kind { pattern: Text, level: Level, first: Size, last: Size, count: Int
 
 // A pattern may not show its kind's level, and plain text has no color to show it with.
 pub fn Kind.as_text(self) -> Text {
-  is_shown = levels.level_of(@pattern) == @level or levels.field_level(@pattern) == @level
+  is_shown = levels.level_of(@pattern) == @level or level_clues.field_level(@pattern) == @level
   if is_shown { @pattern } else { "[{@level.name}] {@pattern}" }
 }
 

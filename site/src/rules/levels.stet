@@ -1,248 +1,90 @@
-// How serious a message says that it is.
-import ./characters { capitals, digits }
-import ./field_search
-import ./field_values
+// How serious an entry is, and which clue wins when it has several.
+import ./level_words { before_fields, early_word, part_of_name, word_after_label }
 import ./shapes
-import ./spelling { spells_level }
 
 pub type Level = routine | warning | error
 
-// A word such as "error" that comes later than this is just part of the message.
-const furthest_word = 5
-const separators = ascii_set_where(c => c is not 'a'..='z' | 'A'..='Z' | '-' | '_')
-const field_marks = ascii_set(`={"`)
-const quotes = ascii_set(`"'`)
-const pino_name = `"level"`
-const field_names: List<Text> = ["level", "lvl", "severity"]
+// This is the whole order. The first of these clues that an entry has gives its level, and one that
+// has none is routine. A clue that `names_level` is where the message says what its level is.
+pub table Clue       | names_level: Bool {
+  crash              | false  // A line such as "panic: nil map" has joined the entry.
+  server_error       | false  // status=503
+  klog_letter        | true   // W0108 03:00:00
+  word_before_fields | true   // ERROR sent level=info
+  own_field          | true   // msg=down level=error
+  label_before_pino  | true   // log.level=warn tank={"level":50}
+  pino_number        | true   // tank={"level":50}
+  word_after_label   | true   // log.level=warn
+  early_word         | true   // job=7 ERROR down
+  part_of_name       | true   // shop.error.pool down
+}
 
-// In a shape, a part of a name that has a digit is a star.
-const name_joints = ascii_set(".*")
+// An entry's shape, with the clues that only its lines can give. level_clues.stet gathers them.
+pub data Evidence {
+  shape: Text,
+  has_crash: Bool = false,
+  klog_letter: Level? = none,
+  own_field: OwnField? = none,
+  pino_number: Level? = none,
+}
 
-// The parts of a name that dots join all have the same `place`, which counts from 0.
-data Word { text: Str, place: Int }
+// `words_before` is the part of the shape that's before all the fields, less any likely prefix.
+pub data OwnField { level: Level, words_before: Text = "" }
 
-// Most of a log's shapes are repeats, so each is only read once.
-pub fn levels_of(messages: [Text]) -> List<Level> {
-  claim result == messages.map(message => level_of(message))
+pub const pino_name = `"level"`
 
-  var known = Map<Text, Level>(), found = List<Level>()
-  for message in messages {
-    invariant every other, level in known { level == level_of(other) }
+pub fn Evidence.level(self) -> Level {
+  claim if @has_crash { result is :error }
 
-    if known.get(message) is some(level) {
-      found.push(level)
+  for clue in Clue.all {
+    if @level_by(clue) is some(level) { return level }
+  }
+
+  :routine
+}
+
+fn Evidence.level_by(self, clue: Clue) -> Level? {
+  match clue {
+    :crash => if @has_crash { :error } else { none }
+    :server_error => if shapes.has_server_error(@shape) { :error } else { none }
+    :klog_letter => @klog_letter
+    :word_before_fields => match @own_field {
+      some(field) => early_word(field.words_before)
+      none => early_word(before_fields(@shape))
+    }
+    :own_field => @own_field?.level
+    :label_before_pino => if @pino_number is none {
+      none
     } else {
-      level = level_of(message)
-      known[message] = level
-      found.push(level)
+      word_after_label(@shape.cut_text(pino_name).0)
     }
-  }
-
-  found
-}
-
-pub fn level_of(message: Str) -> Level {
-  if shapes.has_server_error(message) { return :error }
-  if stated_level(message) is some(level) { return level }
-
-  // A part such as the "debug" of shop.debug.pool only counts if nothing else does.
-  words = words_of(message)
-  opening_level(words) else worst(words.filter(word => word.place < furthest_word)) else :routine
-}
-
-// A level that comes before any fields outranks one that a field names.
-fn stated_level(message: Str) -> Level? { level_before_fields(message) else labeled_level(message) }
-
-fn labeled_level(message: Str) -> Level? {
-  words = words_of(message)
-  label = try words.find_where(word => field_names.has(word.text))
-  named((try words.get(label + 1)).text)
-}
-
-// The shape may begin with a collector's `names`, which say nothing here.
-pub fn level_before_fields(shape: Str, names: Str = "") -> Level? {
-  fields_start = shape.cut_in(field_marks).0.find_last(' ') else 0
-  opening_level(words_of(shape[..fields_start].trim_prefix(names)))
-}
-
-pub fn has_no_words_before_fields(text: [u8]) -> Bool {
-  (before, after) = text.trim_start().cut_in(field_marks)
-  after is not none and not before.any(byte => byte.is_space())
-}
-
-// What a line's own level field gives. This reads the line itself, since its shape may have lost a
-// number or a quote.
-pub fn field_level(line: [u8]) -> Level? {
-  if not field_names.any(name => line.contains(name)) { return none }
-  field_search.first_own(line, field_names, field => value_level(line, field))
-}
-
-fn value_level(line: [u8], field: field_search.Field) -> Level? {
-  if field.name == pino_name.bytes
-      and field.is_inside
-      and line.get(field.start) is some('0'..='9') {
-    return numbered(try field_values.bare_digits_at(line, field.start))
-  }
-
-  named(line[line.skip(field.start, quotes)..].cut_in(separators).0)
-}
-
-// The shape that a line such as "worker2-ERROR-down" has with spaces around those hyphens, if that
-// word is then its level. The line's first `names_size` bytes are a collector's names.
-pub fn spaced_shape(line: [u8], names_size: Int) -> Text? {
-  (start, end) = try hyphenated_level(line, names_size)
-  has_field = field_level(line) is not none
-  before = shapes.shape_of(line[(if has_field { names_size } else { 0 })..start - 1])
-  words = words_of("{before} - ")
-  if words.any(word => word.place + 1 >= furthest_word) or opening_level(words) is not none {
-    return none
-  }
-
-  shape =
-    shapes.shape_of(concat([line[..start - 1], " - ", line[start..end], " - ", line[end + 1..]]))
-  is_outranked = before.bytes.find_in(field_marks) is not none
-    and (has_field or (labeled_level(shape) else pino_level(line, shape)) is not none)
-  if is_outranked { none } else { shape }
-}
-
-// Where the first level in capitals that's between two hyphens starts and ends.
-fn hyphenated_level(line: [u8], from: Int) -> (Int, Int)? {
-  var end = from
-  while line[end..].find('-') is some(offset) {
-    start = end + offset + 1
-    end = line.skip(start, capitals)
-    if end > start and line.get(end) == '-' and is_level_word(line[start..end]) {
-      return (start, end)
-    }
-  }
-
-  none
-}
-
-pub fn is_crash(words: [u8]) -> Bool { words.starts_with("FATAL") or words.starts_with("panic:") }
-
-// klog begins a message with a letter for its level and then the date, as in "W0108 03:00:00".
-pub fn klog_level(words: [u8]) -> Level? {
-  if words.get(5) != ' ' or words.get(8) != ':' or words.skip(1, digits) != 5 { return none }
-  match words[0] {
-    'I' => :routine
-    'W' => :warning
-    'E' | 'F' => :error
-    else => none
+    :pino_number => @pino_number
+    :word_after_label => word_after_label(@shape)
+    :early_word => early_word(@shape)
+    :part_of_name => part_of_name(@shape)
   }
 }
 
-// In a line with no level field of its own, pino's number counts even if its object is a field's
-// value. A level that's stated before that, in the line's shape, outranks it.
-pub fn pino_level(line: [u8], shape: Str) -> Level? {
-  if not shape.contains(pino_name) { return none }
-  start = try field_search.first_in_one_brace(line, pino_name)
-  level = try numbered(try field_values.bare_digits_at(line, start))
-  stated_level(shape.cut_text(pino_name).0) else level
+// Whether the message names a level in some way that wins over this clue.
+pub fn Evidence.outranks(self, clue: Clue) -> Bool {
+  Clue.all[..Int(clue)].any(other => other.names_level and @level_by(other) is not none)
 }
 
-fn numbered(number: [u8]) -> Level? {
-  match number {
-    "10" | "20" | "30" => :routine
-    "40" => :warning
-    "50" | "60" => :error
-    else => none
-  }
-}
+// The level that a shape, or a word of one, shows by itself.
+pub fn level_of(shape: Str) -> Level { Evidence { shape }.level() }
 
-// "alert" is only a level in brackets.
-fn words_of(text: Str) -> List<Word> {
-  var words = List<Word>(), start = text.bytes.skip(0, separators), place = 0
-  while start < text.size {
-    end = start + text.bytes[start..].find_in_or_end(separators)
-    is_bracketed_alert = start > 0 and is_alert(text.bytes[start - 1..])
-    words.push(Word { text: if is_bracketed_alert { "error" } else { text[start..end] }, place })
-    start = text.bytes.skip(end, separators)
-    if not joins_name(text.bytes[end..start]) { place += 1 }
-  }
+// Most of a log's entries are repeats, so this remembers the last one that had each shape. In a
+// browser, that's quicker than a map whose key is all of the evidence.
+pub type LevelCache { known: Map<Text, (Evidence, Level)> }
+  claim every _, judged in @known { judged.1 == judged.0.level() }
 
-  words
-}
+pub fn LevelCache.new() -> LevelCache { LevelCache { known: Map() } }
 
-fn joins_name(gap: [u8]) -> Bool {
-  gap.skip(0, name_joints) == gap.size and gap.has('.') and not gap.contains("..")
-}
+pub fn LevelCache.level(edit self, evidence: Evidence) -> Level {
+  claim result == evidence.level()
 
-fn is_alert(text: [u8]) -> Bool { text.starts_with_no_case_ascii("[alert]") }
-
-// That of the first word that's a level or ends with one, as production.ERROR does.
-fn opening_level(words: [Word]) -> Level? {
-  for at, word in words {
-    if word.place == furthest_word { break }
-    if words.get(at + 1)?.place != word.place and named(word.text) is not none {
-      return worst(words[..at + 1].filter(part => part.place == word.place))
-    }
-  }
-
-  none
-}
-
-fn worst(words: [Word]) -> Level? {
-  words.filter_map(word => named(word.text)).max_by(level => Int(level))
-}
-
-// The size of the level that a text begins with, if that's in capitals or in brackets.
-pub fn label_size(text: [u8]) -> Int? {
-  claim if spells_level(text) { result is not none }
-  claim if result is not none {
-    text.starts_with("[") or (text.get(0) is some('A'..='Z') and text.get(1) is some('A'..='Z'))
-  }
-
-  start = if text.starts_with("[") { 1 } else { 0 }
-  word = text[start..].cut_in(separators).0
-  if start == 0 and word.any(byte => byte is not 'A'..='Z') { return none }
-  if shapes.is_error_name(word) or (named(word) is none and not is_alert(text)) {
-    none
-  } else {
-    start + word.size
-  }
-}
-
-pub fn is_level(word: [u8]) -> Bool { word.equals_no_case_ascii("alert") or is_level_word(word) }
-
-// It's a level even with no brackets.
-pub fn is_level_word(word: [u8]) -> Bool { named(word) is not none }
-
-fn named(word: [u8]) -> Level? {
-  match word.lower_ascii() {
-    "trace" | "debug" | "info" | "notice" => :routine
-    "warn" | "warning" | "wrn" => :warning
-    "err" | "error" | "severe" | "crit" | "critical" | "fatal" | "panic" | "emerg" => :error
-    "ftl" if word is "FTL" => :error  // In lowercase, it ends the name of a template.
-    else => if shapes.is_error_name(word) { :error } else { none }
-  }
-}
-
-test level_of {
-  "ERROR [db] down"                     => :error
-  "unpacked libgpg-error"               => :routine
-  "[* WRN] slow"                        => :warning
-  "[* FTL] down"                        => :error
-  "[alert] *#*: worker exited"          => :error
-  "sent an alert"                       => :routine
-  "drew index.ftl"                      => :routine
-  "[warn] slow"                         => :warning
-  "INFO retrying after error"           => :routine
-  `{"msg":"no error at all today","level":"warning"}` => :warning
-  "ERROR could not set log level debug" => :error
-  "error=nil level=info"                => :routine
-  "ERROR water level high"              => :error
-  "TypeError: x is undefined"           => :error
-  "the job has ended with no error"     => :routine
-  "error.log is full"                   => :error
-  "error.trace: closed"                 => :error
-  "so...it...has...had...no...error"    => :routine
-  ""                                    => :routine
-}
-
-test "nothing that a message says outranks its own level" {
-  (label, level) = each(("INFO", Level.routine), ("WARN", Level.warning), ("ERROR", Level.error))
-  form = each("LABEL SAID", "web app[*]: [LABEL] SAID", `level=LABEL msg="SAID"`)
-  said = each("log level debug", "set level=error", `sent {"severity":"warn"}`, "no TypeError")
-  expect level_of(form.replace("LABEL", label).replace("SAID", said)) == level
+  if @known.get(evidence.shape) is some((last, level)) and last == evidence { return level }
+  level = evidence.level()
+  @known[evidence.shape] = (evidence, level)
+  level
 }

@@ -3,11 +3,11 @@ import ./colors { uncolored }
 import ./entry_shapes { entry_shape }
 import ./kinds { Census }
 import ./learning
-import ./levels { Level }
+import ./level_clues { evidence_of }
+import ./levels { Level, LevelCache }
 import ./lines { Line, examine_all }
 import ./log_clock
 import ./pace
-import ./shapes { has_server_error }
 import ./spans { Span, tiles }
 import ./spelling { is_level_line, is_trace_line, spells_crash }
 import ./splitting { are_lines, joined, split_lines }
@@ -105,9 +105,9 @@ pub fn Logbook.new(text: Str, now: Moment = Moment.epoch()) -> Logbook {
     entry_shapes.with_sure_prefix(facts[head], plain[head], shapes[at])
   }))
 
-  named = levels.levels_of(shapes)
+  var cache = LevelCache()
   entry_levels = List.filled_by(entries.size, at => {
-    unnamed_level(plain, facts, entries[at], shapes[at]) else named[at]
+    cache.level(evidence_of(plain, facts, entries[at], shapes[at]))
   })
 
   times = log_clock.times_of(entries.map(entry => facts[entry.start].stamp), now)
@@ -127,42 +127,11 @@ pub fn Logbook.new(text: Str, now: Moment = Moment.epoch()) -> Logbook {
 }
 
 spec fn own_level(texts: [Text], facts: [Line], entry: Span) -> Level {
-  shape = entry_shape(texts, facts, entry)
-  unnamed_level(texts, facts, entry, shape) else levels.level_of(shape)
-}
-
-// A level that the entry's shape may not show, and that outranks the words in it.
-fn unnamed_level(texts: [Text], facts: [Line], entry: Span, shape: Str) -> Level? {
-  for at in entry.start + 1..entry.end {
-    if levels.is_crash(texts[at].bytes[facts[at].prefix.end..]) { return :error }
-  }
-
-  head = texts[entry.start].bytes
-  coded = levels.klog_level(head[facts[entry.start].prefix.end..])
-    else own_field_level(facts[entry.start], head, shape)
-    else try levels.pino_level(head, shape)
-  if has_server_error(shape) { :error } else { coded }
+  evidence_of(texts, facts, entry, entry_shape(texts, facts, entry)).level()
 }
 
 // If it doesn't, the strip, the surges and the pauses all go by lines.
 pub fn Logbook.does_time_pass(self) -> Bool { @duration_ms > 0 }
-
-// If it has a level field of its own, only a level before all of its fields outranks that.
-fn own_field_level(line: Line, text: [u8], shape: Str) -> Level? {
-  is_json = text.get(line.prefix.end) == '{' and not text[..line.prefix.end].has('=')
-  from = if is_json { line.prefix.end } else { line.prefix.sure?.end else 0 }
-  level = try levels.field_level(text[from..])
-
-  // Most such lines have no words before their fields, which is quick to see.
-  if levels.has_no_words_before_fields(
-    text[max(entry_shapes.shape_start(line, text), line.prefix.likely_end)..]
-  ) {
-    return level
-  }
-
-  levels.level_before_fields(shape, names: shapes.shape_of(entry_shapes.likely_prefix(line, text)))
-    else level
-}
 
 // The number that people know an entry by, which is that of its first line.
 pub fn Logbook.line_number(self, entry: Size) -> Int { @entries[entry].start + 1 }

@@ -1,6 +1,6 @@
 // What a line looks like, once its prefix is gone. traces.stet decides by its neighbors what it is.
 import ./characters { is_number }
-import ./levels
+import ./level_words
 import ./shapes
 import ./spelling { spells_level, spells_trace }
 
@@ -88,7 +88,7 @@ pub fn role_of(text: [u8]) -> Role {
 // Some loggers pad the shorter levels on the left, to line them up with ERROR or CRITICAL.
 fn is_labeled(text: [u8]) -> Bool {
   words = text.trim_start()
-  size = levels.label_size(words) else return false
+  size = level_words.label_size(words) else return false
   padding = text.size - words.size
   padding == 0
     or (padding == 1 and text[0] == ' ')

@@ -9,7 +9,7 @@ const longest_run_on = 10
 // It begins with a level, behind a syslog prefix only if every line has one.
 pub spec fn is_labeled(lines: [Line], at: Int) -> Bool {
   lines[at].role is :message
-    and (lines[at].prefix.sender is none or every line in lines { line.prefix.sender is not none })
+    and (lines[at].sender is none or every line in lines { line.sender is not none })
 }
 
 // A line that nothing may join to the one above. It has a level, or is unindented in a log with no

@@ -1,0 +1,88 @@
+// The clues to a level that are read from an entry's own lines, since its shape may have lost a
+// number or a quote. levels.stet ranks them.
+import ./characters { digits }
+import ./field_search { Field }
+import ./field_values { bare_digits_at }
+import ./level_words
+import ./levels { Evidence, Level, OwnField, pino_name }
+import ./lines { Line }
+import ./shapes
+import ./spans { Span }
+
+const quotes = ascii_set(`"'`)
+
+pub fn evidence_of(texts: [Text], facts: [Line], entry: Span, shape: Str) -> Evidence {
+  (line, text) = (facts[entry.start], texts[entry.start].bytes)
+  own_field = own_field_of(line, text, shape)
+  Evidence {
+    shape,
+    has_crash: is_joined_by_crash(texts, facts, entry),
+    klog_letter: klog_letter(text[line.words_start..]),
+    pino_number: if own_field is none { pino_number(text, shape) } else { none },
+    own_field,
+  }
+}
+
+fn is_joined_by_crash(texts: [Text], facts: [Line], entry: Span) -> Bool {
+  for at in entry.start + 1..entry.end {
+    words = texts[at].bytes[facts[at].words_start..]
+    if words.starts_with("FATAL") or words.starts_with("panic:") { return true }
+  }
+
+  false
+}
+
+// klog begins a message with a letter for its level and then the date, as in "W0108 03:00:00".
+pub fn klog_letter(words: [u8]) -> Level? {
+  if words.get(5) != ' ' or words.get(8) != ':' or words.skip(1, digits) != 5 { return none }
+  match words[0] {
+    'I' => :routine
+    'W' => :warning
+    'E' | 'F' => :error
+    else => none
+  }
+}
+
+// Words that only look like a prefix may hold the field, as in "level=error | down".
+fn own_field_of(line: Line, text: [u8], shape: Str) -> OwnField? {
+  is_json = text.get(line.words_start) == '{' and not text[..line.words_start].has('=')
+  from = if is_json { line.words_start } else { line.sure_prefix?.end else 0 }
+  level = try field_level(text[from..])
+
+  // Most such lines have no words before their fields, which is quick to see.
+  likely = line.likely_prefix(text)
+  if level_words.has_no_words_before_fields(text[likely.end..]) { return OwnField { level } }
+  prefix = shapes.shape_of(text[likely.start..likely.end])
+  OwnField { level, words_before: level_words.before_fields(shape).trim_prefix(prefix) }
+}
+
+// The level in the first of a text's own level fields that holds one.
+pub fn field_level(text: [u8]) -> Level? {
+  if not level_words.has_label(text) { return none }
+  field_search.first_own(text, level_words.labels, field => value_level(text, field))
+}
+
+fn value_level(text: [u8], field: Field) -> Level? {
+  if field.name == pino_name.bytes
+      and field.is_inside
+      and text.get(field.start) is some('0'..='9') {
+    return numbered(text, field.start)
+  }
+
+  level_words.leading_word(text[text.skip(field.start, quotes)..])
+}
+
+// This is for a line with no level field of its own, so pino's object may be another field's value.
+pub fn pino_number(text: [u8], shape: Str) -> Level? {
+  if not shape.contains(pino_name) { return none }
+  numbered(text, try field_search.first_in_one_brace(text, pino_name))
+}
+
+fn numbered(text: [u8], start: Int) -> Level? {
+  match try bare_digits_at(text, start) {
+    "10" | "20" | "30" => :routine
+    "40" => :warning
+    "50" | "60" => :error
+    else => none
+  }
+}
