@@ -8,8 +8,45 @@ import ./levels { Evidence, Level, OwnField, pino_name }
 import ./lines { Line }
 import ./shapes
 import ./spans { Span }
+import ./spelling { spells_crash }
 
 const quotes = ascii_set(`"'`)
+
+// `entry_shapes` has the shape of each entry.
+pub fn levels_of(
+  texts: [Text],
+  facts: [Line],
+  entries: [Span],
+  entry_shapes: [Text],
+) -> List<Level> {
+  proved require entry_shapes.size == entries.size and facts.size == texts.size
+  proved require every entry in entries { entry.end <= texts.size }
+  claim result.size == entries.size
+  claim every at, entry in entries {
+    result[at] == evidence_of(texts, facts, entry, entry_shapes[at]).level()
+  }
+
+  claim every at, entry in entries {
+    every line in entry.start + 1..entry.end {
+      if spells_crash(texts[line]) and facts[line].words_start == 0 { result[at] is :error }
+    }
+  }
+
+  // Most entries are repeats, so this remembers the last one that had each shape. In a browser,
+  // that's quicker than a map whose key is all of the evidence.
+  var known = Map<Text, (Evidence, Level)>()
+  List.filled_by(entries.size, at => {
+    invariant every _, judged in known {
+      judged.1 == judged.0.level() and (judged.1 is :error or not judged.0.has_crash)
+    }
+
+    evidence = evidence_of(texts, facts, entries[at], entry_shapes[at])
+    if known.get(evidence.shape) is some((last, level)) and last == evidence { return level }
+    level = evidence.level()
+    known[evidence.shape] = (evidence, level)
+    level
+  })
+}
 
 pub fn evidence_of(texts: [Text], facts: [Line], entry: Span, shape: Str) -> Evidence {
   (line, text) = (facts[entry.start], texts[entry.start].bytes)

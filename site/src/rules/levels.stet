@@ -72,19 +72,3 @@ pub fn Evidence.outranks(self, clue: Clue) -> Bool {
 
 // The level that a shape, or a word of one, shows by itself.
 pub fn level_of(shape: Str) -> Level { Evidence { shape }.level() }
-
-// Most of a log's entries are repeats, so this remembers the last one that had each shape. In a
-// browser, that's quicker than a map whose key is all of the evidence.
-pub type LevelCache { known: Map<Text, (Evidence, Level)> }
-  claim every _, judged in @known { judged.1 == judged.0.level() }
-
-pub fn LevelCache.new() -> LevelCache { LevelCache { known: Map() } }
-
-pub fn LevelCache.level(edit self, evidence: Evidence) -> Level {
-  claim result == evidence.level()
-
-  if @known.get(evidence.shape) is some((last, level)) and last == evidence { return level }
-  level = evidence.level()
-  @known[evidence.shape] = (evidence, level)
-  level
-}

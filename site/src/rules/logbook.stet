@@ -3,8 +3,8 @@ import ./colors { uncolored }
 import ./entry_shapes { entry_shape }
 import ./kinds { Census }
 import ./learning
-import ./level_clues { evidence_of }
-import ./levels { Level, LevelCache }
+import ./level_clues { evidence_of, levels_of }
+import ./levels { Level }
 import ./lines { Line, examine_all }
 import ./log_clock
 import ./pace
@@ -105,11 +105,7 @@ pub fn Logbook.new(text: Str, now: Moment = Moment.epoch()) -> Logbook {
     entry_shapes.with_sure_prefix(facts[head], plain[head], shapes[at])
   }))
 
-  var cache = LevelCache()
-  entry_levels = List.filled_by(entries.size, at => {
-    cache.level(evidence_of(plain, facts, entries[at], shapes[at]))
-  })
-
+  entry_levels = levels_of(plain, facts, entries, shapes)
   times = log_clock.times_of(entries.map(entry => facts[entry.start].stamp), now)
   gaps = pace.gaps_before(times)
   census = Census(patterns, entry_levels)
