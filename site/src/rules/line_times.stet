@@ -21,7 +21,6 @@ pub fn find_from(line: [u8], start: Int) -> (Stamp?, Int?) {
 
   text = line[start..]
   found = stamps.find(text) else return (none, none)
-  proof has_times_of_its_end(line, start)
   proof if spells_trace(text) or spells_level(text) or spells_crash(text) {
     comes_before_any_stamp(text, found.start)
   }
@@ -54,11 +53,6 @@ pub fn is_surely_own(found: Stamp?, role: Role, line: [u8], start: Int) -> Bool 
     or (role is :message and not (before.strip_suffix("[") else before).trim().has(' '))
     or (before.ends_with(" [") and before.contains(" - "))
     or before.starts_with("\{")
-}
-
-proof fn has_times_of_its_end(line: [u8], from: Int) {
-  require 0 <= from <= line.size and may_have_time(line[from..])
-  claim may_have_time(line)
 }
 
 // No timestamp opens with an indent, a frame's first word, a level or a crash.

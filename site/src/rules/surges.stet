@@ -172,7 +172,6 @@ fn surges_among(entries: [Size], seen: [Int]) -> List<Surge> {
     invariant if at < seen.size { has_settled(seen, found, settled, seen[at], usual) }
 
     while seen[settled] < seen[at] - margin {
-      proof settles_one(seen, found, settled, seen[at], usual)
       usual = max(usual, counts[settled])
       settled += 1
     }

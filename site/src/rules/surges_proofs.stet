@@ -87,14 +87,6 @@ spec fn has_settled(seen: [Int], found: [Surge], end: Int, minute: Int, usual: I
     }
 }
 
-proof fn settles_one(seen: [Int], found: [Surge], end: Int, minute: Int, usual: Int) {
-  require has_settled(seen, found, end, minute, usual)
-    and end < seen.size
-    and seen[end] < minute - 5
-  require every surge in found { surge.to + 5 < seen[end] }
-  claim has_settled(seen, found, end + 1, minute, max(usual, seen.count_of(seen[end])))
-}
-
 proof fn gives_the_usual(seen: [Int], found: [Surge], end: Int, minute: Int, usual: Int) {
   require is_in_order(seen) and has_settled(seen, found, end, minute, usual)
   require end < seen.size and seen[end] >= minute - 5 and not is_opening(seen, seen[end])
