@@ -19,8 +19,10 @@ data Word { text: Str, place: Int }
 // The level of the first early word that is one, or that ends with one as production.ERROR does.
 pub fn early_word(shape: Str) -> Level? { first_level(words_of(shape, places: early_places)) }
 
-// The worst level in any part of an early word, such as the "debug" of shop.debug.pool.
-pub fn part_of_name(shape: Str) -> Level? { worst(words_of(shape, places: early_places)) }
+// The worst level in any part of an early word that has dots, as shop.debug.pool does.
+pub fn part_of_name(shape: Str) -> Level? {
+  if shape.has('.') { worst(words_of(shape, places: early_places)) } else { none }
+}
 
 // The level that follows the first of the `labels`, which may be only a mention.
 pub fn word_after_label(shape: Str) -> Level? {
