@@ -38,6 +38,18 @@ test "the sample's outage can be traced from its release to its crash" {
   expect selected_lines(tab) == "199,999"
 }
 
+test "half a million of klog's lines fold into one band, whatever level they mention" {
+  set_time_limit(300s)
+  message =
+    each("level=info msg=synced pod=web-", `"Update limit" priority level="workload-low" seats=`)
+  lines = List.filled_by(500_000, at => {
+    clock = [at / 360_000, at / 6000 % 60, at / 100 % 60].map(part => part.zero_pad(2)).join(":")
+    "I0108 {clock}.100000 1 a.go:12] {message}{at}"
+  })
+
+  expect tally(open_log(text: lines.join("\n"))) == "1 visible + 499,999 folded = 500,000 lines"
+}
+
 test "the page stands up to someone pressing things at random" {
   set_time_limit(180s)
   open_log(text: long_log()).run_random_steps(60)

@@ -95,3 +95,22 @@ test "where a line shows two levels, the stronger clue gives its own" {
   )
   expect kind_counts(open_log(text: line)) == ["1 {level}"]
 }
+
+// What klog writes after its letter, and before the message.
+const klog = "0108 03:00:00.100000 1 a.go:12]"
+
+test "klog's letter wins over a level field, but not over a server's error or a crash" {
+  (text, level) = each(
+    ("W{klog} level=info msg=slow", "warning"),
+    ("E{klog} level=debug msg=down", "error"),
+    ("I{klog} tank=\{\"level\":50}", "routine"),
+    ("I{klog} level=info status=503", "error"),
+    ("I{klog} level=info msg=synced\npanic: nil map", "error"),
+  )
+  expect kind_counts(open_log(text: text)) == ["1 {level}"]
+}
+
+test "klog's letter tells kinds apart, though their level fields agree" {
+  log = lines_with("${klog} level=info msg=synced", "I E I E I").join("\n")
+  expect kind_counts(open_log(text: log)) == ["3 routine", "2 error"]
+}
