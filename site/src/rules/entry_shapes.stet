@@ -26,6 +26,13 @@ pub fn entry_shape(texts: [Text], facts: [Line], entry: Span) -> Text {
 
 // The line's shape, leaving out its timestamps and any sure prefix.
 fn line_shape(line: Line, text: [u8]) -> Text {
+  // A line isn't searched for a level that's already outranked.
+  claim if level_clues.klog_letter(text[line.words_start..]) is not none {
+    hyphenated_level never called and level_clues.field_level never called
+  }
+
+  claim before level_clues.pino_number(_, _) { last level_clues.field_level returned none }
+
   likely = line.likely_prefix(text)
   within = if line.leading_times == 0 { line.stamp } else { line.inner_stamp }
   undated = within.map(stamp => {

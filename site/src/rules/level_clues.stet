@@ -49,6 +49,12 @@ pub fn levels_of(
 }
 
 pub fn evidence_of(texts: [Text], facts: [Line], entry: Span, shape: Str) -> Evidence {
+  // A line isn't searched for a field once the entry's lines have given a stronger clue.
+  claim if result.has_crash or result.klog_letter is not none { field_level never called }
+  claim if result.has_crash or result.klog_letter is not none or result.own_field is not none {
+    pino_number never called
+  }
+
   (line, text) = (facts[entry.start], texts[entry.start].bytes)
   own_field = own_field_of(line, text, shape)
   Evidence {

@@ -79,6 +79,9 @@ pub fn Logbook.new(text: Str, now: Moment = Moment.epoch()) -> Logbook {
     }
   }
 
+  // Nothing spends time on the level fields of a log whose lines all have klog's letter.
+  claim before level_clues.field_level(_) { not is_all_klog(split_lines(text)) }
+
   // The silences are just those that the rule gives. Times that are in order give exact gaps.
   claim every at in 1..result.entries.size {
     result.follows_silence[at] == pace.is_sudden(result.gaps, at)
@@ -124,6 +127,13 @@ pub fn Logbook.new(text: Str, now: Moment = Moment.epoch()) -> Logbook {
 
 spec fn own_level(texts: [Text], facts: [Line], entry: Span) -> Level {
   evidence_of(texts, facts, entry, entry_shape(texts, facts, entry)).level()
+}
+
+spec fn is_all_klog(texts: [Text]) -> Bool {
+  bare = uncolored(texts) else texts
+  every at, line in examine_all(bare) {
+    level_clues.klog_letter(bare[at].bytes[line.words_start..]) is not none
+  }
 }
 
 // If it doesn't, the strip, the surges and the pauses all go by lines.
