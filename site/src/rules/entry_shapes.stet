@@ -46,6 +46,10 @@ fn line_shape(line: Line, text: [u8]) -> Text {
 // The shape that words such as "worker2-ERROR-down" have with spaces around those hyphens, if
 // that's then the level that they name. They begin with `prefix_size` bytes of a likely prefix.
 fn spaced_shape(words: [u8], prefix_size: Int, message: [u8]) -> Text? {
+  // The word would be a `word_before_fields` at best, and the rest of this is slow.
+  klog_letter = level_clues.klog_letter(message)
+  if klog_letter is not none and Clue.klog_letter.wins_over(:word_before_fields) { return none }
+
   (start, end) = try hyphenated_level(words, prefix_size)
   own_field = level_clues.field_level(words).map(level => OwnField { level })
 
@@ -55,16 +59,14 @@ fn spaced_shape(words: [u8], prefix_size: Int, message: [u8]) -> Text? {
   if not level_words.has_room_for_level("{before} - ") { return none }
 
   spaced = concat([words[..start - 1], " - ", words[start..end], " - ", words[end + 1..]])
-  shape = shapes.shape_of(spaced)
-  evidence = Evidence {
-    klog_letter: level_clues.klog_letter(message),
-    pino_number: level_clues.pino_number(words, shape),
-    own_field,
-    shape,
-  }
+  var evidence = Evidence { shape: shapes.shape_of(spaced), klog_letter, own_field }
 
   // With its spaces, the word would be one of these clues.
   clue = if level_words.has_fields(before) { Clue.early_word } else { Clue.word_before_fields }
+  if Clue.label_before_pino.wins_over(clue) and evidence.may_need(:label_before_pino) {
+    evidence.pino_number = level_clues.pino_number(words, evidence.shape)
+  }
+
   if evidence.outranks(clue) { none } else { evidence.shape }
 }
 

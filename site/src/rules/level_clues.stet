@@ -55,15 +55,28 @@ pub fn evidence_of(texts: [Text], facts: [Line], entry: Span, shape: Str) -> Evi
     pino_number never called
   }
 
+  // What's left out never changes the level.
+  spec head = texts[entry.start].bytes
+  claim result.level()
+    == Evidence {
+      shape,
+      has_crash: is_joined_by_crash(texts, facts, entry),
+      klog_letter: klog_letter(head[facts[entry.start].words_start..]),
+      own_field: own_field_of(facts[entry.start], head, shape),
+      pino_number: pino_number(head, shape),
+    }.level()
+
   (line, text) = (facts[entry.start], texts[entry.start].bytes)
-  own_field = own_field_of(line, text, shape)
-  Evidence {
+  var evidence = Evidence {
     shape,
     has_crash: is_joined_by_crash(texts, facts, entry),
     klog_letter: klog_letter(text[line.words_start..]),
-    pino_number: if own_field is none { pino_number(text, shape) } else { none },
-    own_field,
   }
+
+  // Searching a line is slow, so each search asks about the strongest clue that depends on it.
+  if evidence.may_need(:word_before_fields) { evidence.own_field = own_field_of(line, text, shape) }
+  if evidence.may_need(:label_before_pino) { evidence.pino_number = pino_number(text, shape) }
+  evidence
 }
 
 fn is_joined_by_crash(texts: [Text], facts: [Line], entry: Span) -> Bool {

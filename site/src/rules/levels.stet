@@ -19,7 +19,10 @@ pub table Clue       | names_level: Bool {
   part_of_name       | true   // shop.error.pool down
 }
 
-// An entry's shape, with the clues that only its lines can give. level_clues.stet gathers them.
+pub fn Clue.wins_over(self, other: Clue) -> Bool { Int(self) < Int(other) }
+
+// An entry's shape, with the clues that only its lines can give. level_clues.stet gathers them, and
+// leaves out any that can't matter.
 pub data Evidence {
   shape: Text,
   has_crash: Bool = false,
@@ -63,6 +66,15 @@ fn Evidence.level_by(self, clue: Clue) -> Level? {
     :early_word => early_word(@shape)
     :part_of_name => part_of_name(@shape)
   }
+}
+
+// It's false if a clue that's been read from the lines wins over this one. It's asked of every
+// entry, so it doesn't take the time to read the shape.
+pub fn Evidence.may_need(self, clue: Clue) -> Bool {
+  is_settled = (@has_crash and Clue.crash.wins_over(clue))
+    or (@klog_letter is not none and Clue.klog_letter.wins_over(clue))
+    or (@own_field is not none and Clue.own_field.wins_over(clue))
+  not is_settled
 }
 
 // Whether the message names a level in some way that wins over this clue.

@@ -162,7 +162,7 @@ test "a level between hyphens is read as if they had spaces, just where it's the
 ) {
   time = each("", "2027-01-08 03:00:02,123-", "I0108 03:00:02.100000 1 a.go:12] ")
   before = "{prefix.text}{time}{lead.map(pick => "{picked(lead_words, pick)} ").join("")}app2"
-  for after in ["down", "job 7 is full", "down level=info"] {
+  for after in ["down", "job 7 is full", "down level=info", `down tank={"level":30}`] {
     is_the_level = level_in("{before} - WARN - {after}") == :warning
       and level_in("{before} - ERROR - {after}") == :error
     for word in ["INFO", "WARNING", "ERROR", "FTL"] {
