@@ -16,6 +16,11 @@ entries("03:00:00 sent it {each("level", "label")}=info\npanic: nil map")
 
 // pino's number is outranked here, and only a name in double quotes could be that.
 entries("app-WARN-slow \{\"msg\":\"it took a long time\",{each(`"level"`, "'level'")}:\"info\"}")
+
+// Levels that take turns in lines of one shape cost no more than a single level.
+entries("read tank=\{\"level\":30}\nread tank=\{\"level\":{each(50, 30)}}")
+entries("\{\"level\":30,\"msg\":\"sent\"}\n\{\"level\":{each(50, 30)},\"msg\":\"sent\"}")
+entries("{klog} synced\n{klog.replace("I", each("E", "I"))} synced")
 END
 )
 
