@@ -32,6 +32,9 @@ pub fn levels_of(
     }
   }
 
+  // The same evidence is never judged twice, whatever order the entries come in.
+  claim before Evidence.level(evidence) { Evidence.level(evidence) never called }
+
   // Most entries are repeats, so this remembers the last one that had each shape. In a browser,
   // that's quicker than a map whose key is all of the evidence.
   var known = Map<Text, (Evidence, Level)>()
