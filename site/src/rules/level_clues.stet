@@ -35,20 +35,32 @@ pub fn levels_of(
   // The same evidence is never judged twice, whatever order the entries come in.
   claim before Evidence.level(evidence) { Evidence.level(evidence) never called }
 
-  // Most entries are repeats, so this remembers the last one that had each shape. In a browser,
-  // that's quicker than a map whose key is all of the evidence.
-  var known = Map<Text, (Evidence, Level)>()
-  List.filled_by(entries.size, at => {
+  // Most entries are repeats, so this remembers the few ways that each shape has been judged. In a
+  // browser, that's quicker than a map whose key is all of the evidence.
+  var known = Map<Text, List<(Evidence, Level)>>(), found = List<Level>()
+  for at, entry in entries {
     invariant every _, judged in known {
-      judged.1 == judged.0.level() and (judged.1 is :error or not judged.0.has_crash)
+      every (seen, level) in judged {
+        level == seen.level() and (level is :error or not seen.has_crash)
+      }
     }
 
-    evidence = evidence_of(texts, facts, entries[at], entry_shapes[at])
-    if known.get(evidence.shape) is some((last, level)) and last == evidence { return level }
-    level = evidence.level()
-    known[evidence.shape] = (evidence, level)
-    level
-  })
+    invariant every Evidence.level(seen) returned level {
+      known.get(seen.shape) is some(judged) and judged.has((seen, level))
+    }
+
+    evidence = evidence_of(texts, facts, entry, entry_shapes[at])
+    edit judged = known.get_or_insert(evidence.shape, [])
+    if judged.first_where(((seen, _)) => seen == evidence) is some((_, level)) {
+      found.push(level)
+    } else {
+      level = evidence.level()
+      judged.push((evidence, level))
+      found.push(level)
+    }
+  }
+
+  found
 }
 
 pub fn evidence_of(texts: [Text], facts: [Line], entry: Span, shape: Str) -> Evidence {
