@@ -433,6 +433,11 @@ starts with `FATAL` or `panic:`, with no prefix or indent. Reading a level is on
 the rest of the order in which its clues count and the rule that no other field's value changes what
 a level field gives. So is telling kinds apart by statuses, words for failure and events.
 
+To save time, some clues that are already outranked aren't read. It's proved that an entry with a
+given shape has the level that it would have if they were, and that no level field is looked for in
+a log whose lines all have klog's letter. It's only tested that the shape is right where there's a
+level between hyphens, and no proof limits how long a log takes to open.
+
 **Traces.** It's proved that none of these lines starts an entry, unless it starts the log:
 
 - an indented one that begins with `at `, `... ` or `File "`, or is like `/app/main.go:12`
@@ -529,7 +534,8 @@ purpose. Don't merge them with it, or one slip would change both.
 
 The page tests are beside app.stet, with a file for each subject, and share steps.tests. The rules'
 tests share rules/helpers.tests, and the logs in examples.tests and trace_examples.tests.
-readme.tests runs the example above.
+readme.tests runs the example above. At the project's top, test/wasted_work.sh counts the work of
+reading pairs of logs that should cost the same, and `stet test --scripts` runs it.
 
 The page uses Stet's look, icons, uploads, data_table, panes, dialog, tabs, toasts, tooltips and
 shortcuts. It leaves out three parts that might seem to fit:
